@@ -1,0 +1,30 @@
+# Notes
+
+## Open questions about the spec
+- **Does a recommendation take its units out of the pool?** The spec doesn't say, but otherwise two
+  calls in one minute would get the same engine. So it does: each unit is *held* for the incident
+  until its terminal reports a status other than `available`, or a dispatcher releases it.
+- **Which comes first, filling requirements or saving time?** Sending nobody takes the least time.
+  So as many requirements as possible are filled, however far away the units are, and the time is
+  the least among the ways of doing that.
+- **Which requirement goes unmet when a unit could fill either of two?** The spec ranks no kind above
+  another, so neither does the service. The same units and rules always give the same answer.
+- **Is "exchange of two assigned units" all that's meant?** All units drive to one place, so two of
+  them trading roles never changes the total. The service keeps the stronger rule 5 below.
+- **How is travel time estimated?** There's no road map. It's the RAND formula of 0.65 minutes plus
+  1.7 minutes a mile, on 1.3 times the great-circle distance, so it knows nothing of rivers.
+- **Is a unit still available when its terminal has gone quiet?** Yes, its last report stands. A
+  dispatcher sees when each unit last reported.
+- **What does a rule make of a fact that the caller couldn't give?** A comparison with it is false.
+  With unknown floors, neither `floors >= 3` nor `floors < 3` matches, but `not floors < 3` does.
+
+## Rules that must always hold
+1. Each unit fills at most one requirement, and is held for at most one incident.
+2. Every recommended unit is available, and has the capability that its requirement names.
+3. When several matching rules require the same kind of unit, the incident gets the largest count
+   that any of them requires.
+4. Every requirement is either filled or shown as unmet, and no other choice of units fills more.
+5. No exchange of two assigned units would lower the total travel time, and nor would any other
+   choice of units that fills as many requirements.
+6. Only officers change the rules, and a terminal reports only for its own station's units.
+7. A past incident shows what was recommended at the time, whatever has changed since.
