@@ -3,6 +3,8 @@
 // A unit takes as long to arrive whichever role it fills. So it's enough to go through the units
 // nearest first, and take each one that can be fitted in, if need be by giving other roles to those
 // already taken.
+part proofs/matching
+
 import ./needs { Kind, Needs }
 import ./travel { Seconds }
 
@@ -11,17 +13,105 @@ pub data Candidate { unit_id: Int, capabilities: List<Kind>, travel_seconds: Sec
 // The kind of requirement that each candidate fills, or none if it stays where it is.
 pub type Roles = List<Kind?>
 
-// The candidates have to be in order of their travel times.
+pub spec fn required(needs: Needs, kind: Kind) -> Int { needs.get(kind) else 0 }
+pub spec fn filling(roles: [Kind?], kind: Kind) -> Int { roles.count(role => role == kind) }
+pub spec fn sent(roles: [Kind?]) -> Int { roles.count(role => role is not none) }
+
+pub spec fn total_seconds(units: [Candidate], roles: [Kind?]) -> Int {
+  if roles.is_empty() or roles.size > units.size { return 0 }
+  last = roles.size - 1
+  total_seconds(units, roles[..last])
+    + if roles[last] is none { 0 } else { units[last].travel_seconds }
+}
+
+// Each unit has at most one role, which it's capable of, and no kind has more than it requires.
+pub spec fn is_allowed(needs: Needs, units: [Candidate], roles: [Kind?]) -> Bool {
+  roles.size == units.size
+    and (every at in 0..roles.size {
+      if roles[at] is some(kind) { units[at].capabilities.has(kind) }
+    })
+    and (every kind: Kind { filling(roles, kind) <= required(needs, kind) })
+}
+
+// No other allowed choice fills more requirements, or fills as many in less time.
+pub spec fn is_best(needs: Needs, units: [Candidate], roles: [Kind?]) -> Bool {
+  every other: Roles {
+    if is_allowed(needs, units, other) {
+      sent(other) < sent(roles)
+        or (sent(other) == sent(roles)
+          and total_seconds(units, roles) <= total_seconds(units, other))
+    }
+  }
+}
+
+pub spec fn is_nearest_first(units: [Candidate]) -> Bool {
+  every j in 0..units.size {
+    every i in 0..j { units[i].travel_seconds <= units[j].travel_seconds }
+  }
+}
+
+// Two units that trade places would take no less time. One of them may be staying where it is.
+pub proof fn no_exchange_helps(needs: Needs, units: [Candidate], roles: Roles, i: Size, j: Size) {
+  require is_allowed(needs, units, roles), is_best(needs, units, roles)
+  require i < units.size, j < units.size
+  require if roles[i] is some(kind) { units[j].capabilities.has(kind) }
+  require if roles[j] is some(kind) { units[i].capabilities.has(kind) }
+  claim total_seconds(units, roles)
+    <= total_seconds(units, roles.with_item_at(i, roles[j]).with_item_at(j, roles[i]))
+
+  exchanged = roles.with_item_at(i, roles[j]).with_item_at(j, roles[i])
+  prove is_allowed(needs, units, exchanged)
+  prove sent(exchanged) == sent(roles)
+}
+
+// A unit never stays where it is while a requirement that it could fill goes unmet.
+pub proof fn no_useful_unit_stays(
+  needs: Needs,
+  units: [Candidate],
+  roles: Roles,
+  at: Size,
+  kind: Kind,
+) {
+  require is_allowed(needs, units, roles), is_best(needs, units, roles)
+  require at < units.size, roles[at] is none, units[at].capabilities.has(kind)
+  claim filling(roles, kind) == required(needs, kind)
+
+  if filling(roles, kind) < required(needs, kind) {
+    prove is_allowed(needs, units, roles.with_item_at(at, kind))
+    prove sent(roles.with_item_at(at, kind)) == sent(roles) + 1
+  }
+}
+
 pub fn assign(needs: Needs, units: [Candidate]) -> Roles {
+  proved require is_nearest_first(units)
+  claim is_allowed(needs, units, result)
+  claim is_best(needs, units, result)
+
   var roles: Roles = List.filled(units.size, none)
 
   // No change of roles can make room in these kinds, so they aren't searched again.
   var exhausted = Set<Kind>()
   for at in 0..units.size {
+    invariant is_allowed(needs, units, roles)
+    invariant every i in at..units.size { roles[i] is none }
+    invariant every kind in exhausted { is_stuck(needs, units, roles, exhausted, kind) }
+    invariant every i in 0..at {
+      if roles[i] is none { can_only_fill(units[i], exhausted) }
+    }
+
+    invariant every n in 0..=at { leads_at(needs, units, roles, n) }
+
+    spec before = roles
     var tried = copy exhausted
-    if not place(needs, units, at, edit roles, edit tried) { exhausted = tried }
+    if not place(needs, units, at, edit roles, edit tried) {
+      exhausted = tried
+      proof leads_past_idle_unit(needs, units, roles, exhausted, at + 1)
+    } else {
+      proof leads_past_placed_unit(needs, units, before, roles, at)
+    }
   }
 
+  proof leader_is_best(needs, units, roles)
   roles
 }
 
@@ -34,7 +124,29 @@ fn place(
   edit roles: Roles,
   edit tried: Set<Kind>,
 ) -> Bool {
-  for kind in units[at].capabilities {
+  proved require is_allowed(needs, units, roles), at < units.size
+  proved require if roles[at] is some(kind) { tried.has(kind) }
+  claim is_allowed(needs, units, roles)
+  claim if not result {
+    roles == old roles
+      and can_only_fill(units[at], tried)
+      and found_no_room(needs, units, roles, old tried, tried)
+  }
+
+  claim if result {
+    is_outside(roles[at], old tried) and every i in 0..units.size {
+      i == at
+        or roles[i] == (old roles)[i]
+        or (is_outside((old roles)[i], old tried) and is_outside(roles[i], old tried))
+    }
+  }
+
+  claim if result { only_frees(old roles, roles, old tried, (old roles)[at]) }
+
+  for n, kind in units[at].capabilities {
+    invariant roles == old roles and found_no_room(needs, units, roles, old tried, tried)
+    invariant every j in 0..n { tried.has(units[at].capabilities[j]) }
+
     if tried.has(kind) { continue }
     tried.add(kind)
     wanted = needs.get(kind) else continue
@@ -56,7 +168,32 @@ fn move_one(
   edit roles: Roles,
   edit tried: Set<Kind>,
 ) -> Bool {
+  proved require is_allowed(needs, units, roles), tried.has(kind)
+  claim is_allowed(needs, units, roles)
+  claim if not result {
+    roles == old roles
+      and found_no_room(needs, units, roles, old tried, tried)
+      and every i in 0..units.size {
+        if roles[i] == kind { can_only_fill(units[i], tried) }
+      }
+  }
+
+  claim if result {
+    every i in 0..units.size {
+      roles[i] == (old roles)[i]
+        or (((old roles)[i] == kind or is_outside((old roles)[i], old tried))
+          and is_outside(roles[i], old tried))
+    }
+  }
+
+  claim if result { only_frees(old roles, roles, old tried, kind) }
+
   for at in 0..units.size {
+    invariant roles == old roles and found_no_room(needs, units, roles, old tried, tried)
+    invariant every i in 0..at {
+      if roles[i] == kind { can_only_fill(units[i], tried) }
+    }
+
     if roles[at] == kind and place(needs, units, at, edit roles, edit tried) { return true }
   }
 

@@ -1,0 +1,194 @@
+// Why taking units nearest first gives the best answer. However many of the nearest units you look
+// at, no allowed choice sends more of them than `assign` does. So none sends more in all, and one
+// that sends as many has to make up for a nearer unit with one that's at least as far.
+part of matching
+
+// ## What a search finds
+
+spec fn can_only_fill(unit: Candidate, kinds: Set<Kind>) -> Bool {
+  every kind in unit.capabilities { kinds.has(kind) }
+}
+
+spec fn is_outside(role: Kind?, kinds: Set<Kind>) -> Bool {
+  role is some(kind) and not kinds.has(kind)
+}
+
+// This kind is full, and none of its units could take a role outside `kinds`.
+spec fn is_stuck(
+  needs: Needs,
+  units: [Candidate],
+  roles: [Kind?],
+  kinds: Set<Kind>,
+  kind: Kind,
+) -> Bool {
+  roles.size == units.size
+    and filling(roles, kind) == required(needs, kind)
+    and every i in 0..roles.size {
+      if roles[i] == kind { can_only_fill(units[i], kinds) }
+    }
+}
+
+spec fn found_no_room(
+  needs: Needs,
+  units: [Candidate],
+  roles: [Kind?],
+  before: Set<Kind>,
+  after: Set<Kind>,
+) -> Bool {
+  (every kind in before { after.has(kind) })
+    and (every kind in after {
+      before.has(kind) or is_stuck(needs, units, roles, after, kind)
+    })
+}
+
+// Among `kinds`, `freed` has lost one unit, and the others have as many as they had.
+spec fn only_frees(before: [Kind?], after: [Kind?], kinds: Set<Kind>, freed: Kind?) -> Bool {
+  every kind in kinds {
+    filling(after, kind) == filling(before, kind) - Int(freed == kind)
+  }
+}
+
+// ## Staying in the lead
+
+// No allowed choice sends more of the first n units.
+spec fn leads_at(needs: Needs, units: [Candidate], roles: [Kind?], n: Int) -> Bool {
+  0 <= n <= roles.size and roles.size == units.size and every other: Roles {
+    if is_allowed(needs, units, other) { sent(other[..n]) <= sent(roles[..n]) }
+  }
+}
+
+proof fn same_units_sent(a: [Kind?], b: [Kind?], n: Int) {
+  require 0 <= n <= a.size, n <= b.size, every i in 0..n { (a[i] is none) == (b[i] is none) }
+  claim sent(a[..n]) == sent(b[..n])
+
+  if n > 0 { same_units_sent(a, b, n - 1) }
+}
+
+proof fn leads_past_placed_unit(
+  needs: Needs,
+  units: [Candidate],
+  before: [Kind?],
+  after: [Kind?],
+  at: Int,
+) {
+  require before.size == units.size, after.size == units.size, 0 <= at < units.size
+  require every n in 0..=at { leads_at(needs, units, before, n) }
+  require after[at] is not none, every i in 0..at { (before[i] is none) == (after[i] is none) }
+  claim every n in 0..=at + 1 { leads_at(needs, units, after, n) }
+
+  prove every n in 0..=at { leads_at(needs, units, after, n) } by {
+    same_units_sent(before, after, n)
+  }
+
+  prove leads_at(needs, units, after, at)
+  prove leads_at(needs, units, after, at + 1)
+}
+
+spec fn filling_any(roles: [Kind?], kinds: [Kind]) -> Int {
+  roles.count(role => role is some(kind) and kinds.has(kind))
+}
+
+proof fn one_more_kind(roles: [Kind?], kinds: [Kind]) {
+  require kinds.size > 0
+  claim filling_any(roles, kinds)
+    == filling_any(roles, kinds[..kinds.size - 1])
+      + if kinds[..kinds.size - 1].has(kinds[kinds.size - 1]) {
+        0
+      } else {
+        filling(roles, kinds[kinds.size - 1])
+      }
+
+  if roles.size > 0 { one_more_kind(roles[..roles.size - 1], kinds) }
+}
+
+proof fn full_kinds_hold_no_more(roles: [Kind?], other: [Kind?], kinds: [Kind]) {
+  require every kind in kinds { filling(other, kind) <= filling(roles, kind) }
+  claim filling_any(other, kinds) <= filling_any(roles, kinds)
+
+  if kinds.size > 0 {
+    full_kinds_hold_no_more(roles, other, kinds[..kinds.size - 1])
+    one_more_kind(roles, kinds)
+    one_more_kind(other, kinds)
+  }
+}
+
+proof fn no_more_outside(roles: [Kind?], other: [Kind?], kinds: [Kind], n: Int) {
+  require 0 <= n <= roles.size, other.size == roles.size
+  require every i in 0..n {
+    if other[i] is some(kind) and not kinds.has(kind) {
+      roles[i] is some(ours) and not kinds.has(ours)
+    }
+  }
+
+  claim sent(other[..n]) - filling_any(other[..n], kinds)
+    <= sent(roles[..n]) - filling_any(roles[..n], kinds)
+
+  if n > 0 { no_more_outside(roles, other, kinds, n - 1) }
+}
+
+// The stuck kinds are full, and every unit that could fill another kind already does.
+proof fn leads_past_idle_unit(
+  needs: Needs,
+  units: [Candidate],
+  roles: [Kind?],
+  stuck: Set<Kind>,
+  n: Int,
+) {
+  require is_allowed(needs, units, roles), 0 <= n <= units.size
+  require every i in n..units.size { roles[i] is none }
+  require every kind in stuck { is_stuck(needs, units, roles, stuck, kind) }
+  require every i in 0..n {
+    if roles[i] is none { can_only_fill(units[i], stuck) }
+  }
+
+  claim leads_at(needs, units, roles, n)
+
+  kinds = stuck.keys()
+  prove filling_any(roles[n..], kinds) == 0
+  prove filling_any(roles[..n], kinds) == filling_any(roles, kinds)
+  prove every other: Roles {
+    if is_allowed(needs, units, other) { sent(other[..n]) <= sent(roles[..n]) }
+  } by {
+    full_kinds_hold_no_more(roles, other, kinds)
+    no_more_outside(roles, other, kinds, n)
+    prove filling_any(other[..n], kinds) <= filling_any(other, kinds)
+  }
+}
+
+// ## From the lead to the least time
+
+// Each unit of the lead has cost no more than the farthest unit so far.
+proof fn lead_bounds_time(units: [Candidate], roles: [Kind?], other: [Kind?], n: Int) {
+  require is_nearest_first(units),
+    roles.size == units.size,
+    other.size == units.size,
+    1 <= n <= units.size
+  require every m in 0..=n { sent(other[..m]) <= sent(roles[..m]) }
+  claim total_seconds(units, roles[..n]) - total_seconds(units, other[..n])
+    <= (sent(roles[..n]) - sent(other[..n])) * units[n - 1].travel_seconds
+
+  if n > 1 {
+    lead_bounds_time(units, roles, other, n - 1)
+    lead = sent(roles[..n - 1]) - sent(other[..n - 1])
+    prove lead * units[n - 2].travel_seconds <= lead * units[n - 1].travel_seconds
+  }
+}
+
+proof fn leader_is_best(needs: Needs, units: [Candidate], roles: [Kind?]) {
+  require is_nearest_first(units), roles.size == units.size
+  require every n in 0..=units.size { leads_at(needs, units, roles, n) }
+  claim is_best(needs, units, roles)
+
+  prove leads_at(needs, units, roles, units.size)
+  prove every other: Roles {
+    if is_allowed(needs, units, other) and sent(other) == sent(roles) {
+      total_seconds(units, roles) <= total_seconds(units, other)
+    }
+  } by {
+    prove every m in 0..=units.size { sent(other[..m]) <= sent(roles[..m]) } by {
+      prove leads_at(needs, units, roles, m)
+    }
+
+    if units.size > 0 { lead_bounds_time(units, roles, other, units.size) }
+  }
+}
