@@ -9,6 +9,10 @@ import server/members_sql
 pub type Role = dispatcher | officer | admin
 pub Role is Json
 
+// A handler's first parameter is one of these.
+pub type Dispatcher = http.SignedIn<Text>
+pub type Admin = http.Staff<Text>
+
 pub const accounts = members_sql.Accounts {}
 
 pub fn sign_in(request: http.SignInRequest) -> auth.SignIn<Text> {

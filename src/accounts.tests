@@ -1,0 +1,48 @@
+import keys { KeyChecks }
+import server/scenarios { anonymous, as_user }
+import ./scenes { account_body, add_person, password_of, try_login, with_server }
+
+with scenarios
+with Keys, KeyChecks = scenes.database_keys()
+
+test "the first admin logs in with the password from the settings" {
+  with_server(() => {
+    expect try_login("admin", password_of("admin")).text_at("role") == "admin"
+    expect try_login("admin", "a guess").status() == 401
+  })
+}
+
+test "only an admin adds, lists and removes accounts" {
+  with_server(() => {
+    (admin, olga) = (scenes.log_in("admin"), add_person("olga", :officer))
+    listed = admin.get("/accounts")
+    expect listed.text_at("items.1.name") == "olga" and listed.text_at("items.1.role") == "officer"
+    path = "/accounts/{listed.text_at("items.1.id")}"
+
+    expect anonymous().post("/accounts", account_body("eve", :admin)).status() == 401
+    expect olga.post("/accounts", account_body("eve", :dispatcher)).status() == 403
+    expect olga.get("/accounts").status() == 403 and olga.delete(path).status() == 403
+    expect admin.post("/accounts", account_body("olga", :dispatcher)).status() == 409
+
+    expect admin.delete(path).status() == 204
+    expect olga.post("/logout", "").status() == 401
+    expect try_login("olga", password_of("olga")).status() == 401
+  })
+}
+
+test "a new password ends the old one and its sessions, and logging out ends a session" {
+  with_server(() => {
+    dana = add_person("dana", :dispatcher)
+    guess = `{"old_password":"a guess","password":"one that only dana knows"}`
+    expect dana.put("/password", guess).status() == 403
+
+    changed = dana.put("/password", guess.replace("a guess", password_of("dana")))
+    expect dana.post("/logout", "").status() == 401
+    expect try_login("dana", password_of("dana")).status() == 401
+    expect try_login("dana", "one that only dana knows").status() == 200
+
+    again = as_user("dana").with_login(changed)
+    expect again.post("/logout", "").status() == 204
+    expect again.post("/logout", "").status() == 401
+  })
+}

@@ -1,0 +1,37 @@
+// Helpers for tests that run the real server beside an empty database, on a simulated network and
+// clock.
+import json
+import keys { FakeKeys }
+import server/db { Schema }
+import server/scenarios { Reply, TestClient, anonymous, as_user }
+import server/test_db
+import ./access { Role }
+import ./database
+import ./main
+
+// The test database accepts any client, so its password is empty.
+pub fn database_keys() -> FakeKeys { FakeKeys.with_keys([("DATABASE_URL", "".bytes)]) }
+
+pub fn with_server(scene: fn()) {
+  settings = ["ADMIN_NAME=admin", "ADMIN_PASSWORD={password_of("admin")}"]
+  test_db.run(main.main, database.Migrations.steps, settings: settings, scene)
+}
+
+pub fn password_of(name: Str) -> Text { "{name}'s own password" }
+
+pub fn try_login(name: Str, password: Str) -> Reply {
+  anonymous().post("/login", json.object().put("name", name).put("password", password).finish())
+}
+
+pub fn log_in(name: Str) -> TestClient {
+  as_user(name).with_login(try_login(name, password_of(name)))
+}
+
+pub fn account_body(name: Str, role: Role) -> Text {
+  json.object().put("name", name).put("password", password_of(name)).put("role", role).finish()
+}
+
+pub fn add_person(name: Str, role: Role) -> TestClient {
+  expect log_in("admin").post("/accounts", account_body(name, role)).status() == 201
+  log_in(name)
+}
