@@ -35,3 +35,19 @@ pub fn add_person(name: Str, role: Role) -> TestClient {
   expect log_in("admin").post("/accounts", account_body(name, role)).status() == 201
   log_in(name)
 }
+
+pub fn add_station(officer: TestClient, name: Str) -> Int {
+  officer.post("/stations", json.object().put("name", name).finish()).int_at("id")
+}
+
+pub fn key_body(name: Str) -> Text {
+  json.object().put("label", "watch desk").put("password", password_of(name)).finish()
+}
+
+pub fn with_key(key: Str) -> TestClient {
+  as_user(key).with_header("authorization", "Bearer {key}")
+}
+
+pub fn add_terminal(station_id: Int) -> TestClient {
+  with_key(log_in("admin").post("/stations/{station_id}/keys", key_body("admin")).text_at("key"))
+}

@@ -1,0 +1,40 @@
+import keys { KeyChecks }
+import server/scenarios
+import ./scenes { add_person, key_body, with_key, with_server }
+
+with scenarios
+with Keys, KeyChecks = scenes.database_keys()
+
+test "officers add stations, each with a name of its own" {
+  with_server(() => {
+    (olga, dana) = (add_person("olga", :officer), add_person("dana", :dispatcher))
+    expect dana.post("/stations", `{"name":"North"}`).status() == 403
+    expect olga.post("/stations", `{"name":"North"}`).status() == 201
+    expect olga.post("/stations", `{"name":"North"}`).status() == 409
+    expect dana.get("/stations").json_at("items") == `[{"id":1,"name":"North"}]`
+  })
+}
+
+test "a key takes an officer's password, is shown once, and can be revoked" {
+  with_server(() => {
+    (olga, dana) = (add_person("olga", :officer), add_person("dana", :dispatcher))
+    path = "/stations/{scenes.add_station(olga, "North")}/keys"
+    expect dana.post(path, key_body("dana")).status() == 403
+    expect olga.post(path, key_body("dana")).status() == 403
+    expect olga.post("/stations/99/keys", key_body("olga")).status() == 404
+
+    made = olga.post(path, key_body("olga"))
+    (id, key) = (made.text_at("id"), made.text_at("key"))
+    listed = olga.get(path)
+    expect listed.text_at("items.0.id") == id and not listed.contains(key)
+    expect dana.get(path).status() == 403 and dana.delete("{path}/{id}").status() == 403
+
+    // A key is not for a person's routes.
+    expect with_key(key).get("/stations").status() == 401
+
+    expect olga.delete("/stations/99/keys/{id}").status() == 404
+    expect olga.delete("{path}/{id}").status() == 204
+    expect olga.delete("{path}/{id}").status() == 404
+    expect olga.get(path).int_at("items.size") == 0
+  })
+}
