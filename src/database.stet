@@ -20,5 +20,21 @@ pub Migrations is db.Schema {
       "create_station",
       "create table station (id bigserial primary key, name text not null unique)",
     ),
+    db.step(
+      "create_unit",
+      """
+        create table unit (
+          id bigserial primary key,
+          call_sign text not null unique,
+          station_id bigint not null references station,
+          capabilities text[] not null)
+        """,
+    ),
   ]
+}
+
+// Waits for any other transaction that has taken the turn with this name, and keeps it until the
+// commit. A write takes one before it counts rows against a quota.
+pub fn take_turn(edit tx: db.Tx, name: Str) {
+  tx.execute("select pg_advisory_xact_lock(hashtext(current_schema() || {name}))")
 }

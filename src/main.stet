@@ -12,11 +12,13 @@ import server/session_sql
 import ./access { Role }
 import ./accounts
 import ./database
+import ./units
 import ./stations
 
 fn add_routes(edit router: http.Router<Text>) {
   accounts.add_routes(edit router)
   stations.add_routes(edit router)
+  units.add_routes(edit router)
   router.health("/healthz", () => true)
 }
 

@@ -2,6 +2,7 @@
 // clock.
 import json
 import keys { FakeKeys }
+import sql
 import server/db { Schema }
 import server/scenarios { Reply, TestClient, anonymous, as_user }
 import server/test_db
@@ -12,9 +13,9 @@ import ./main
 // The test database accepts any client, so its password is empty.
 pub fn database_keys() -> FakeKeys { FakeKeys.with_keys([("DATABASE_URL", "".bytes)]) }
 
-pub fn with_server(scene: fn()) {
+pub fn with_server(inserts: [Sql] = [], scene: fn()) {
   settings = ["ADMIN_NAME=admin", "ADMIN_PASSWORD={password_of("admin")}"]
-  test_db.run(main.main, database.Migrations.steps, settings: settings, scene)
+  test_db.run(main.main, database.Migrations.steps, settings: settings, inserts: inserts, scene)
 }
 
 pub fn password_of(name: Str) -> Text { "{name}'s own password" }
@@ -50,4 +51,12 @@ pub fn with_key(key: Str) -> TestClient {
 
 pub fn add_terminal(station_id: Int) -> TestClient {
   with_key(log_in("admin").post("/stations/{station_id}/keys", key_body("admin")).text_at("key"))
+}
+
+pub fn unit_body(call_sign: Str, station_id: Int, capabilities: [Text]) -> Text {
+  json.object()
+    .put("call_sign", call_sign)
+    .put("station_id", station_id)
+    .put("capabilities", capabilities)
+    .finish()
 }
