@@ -16,6 +16,10 @@ pub type Dispatcher = http.SignedIn<Text>
 pub type Officer = verbs.HasRole<Text, 1>
 pub type Admin = http.Staff<Text>
 
+// A station's key only works on a route with these options, and a person's session doesn't.
+pub const for_terminals = http.Options { caller_kinds: ["device"] }
+pub type Terminal = http.SignedIn<Text>
+
 pub const accounts = members_sql.Accounts {}
 
 // A person sends a session's token, and a terminal sends its station's key.

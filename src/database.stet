@@ -30,6 +30,18 @@ pub Migrations is db.Schema {
           capabilities text[] not null)
         """,
     ),
+    db.step(
+      "add_unit_report",
+      """
+        alter table unit
+          add column status text not null default 'out_of_service',
+          add column latitude float8,
+          add column longitude float8,
+          add column reported_at timestamptz,
+          add constraint report_is_whole check (num_nulls(latitude, longitude, reported_at) in (0, 3)),
+          add constraint in_service_has_reported check (status = 'out_of_service' or reported_at is not null)
+        """,
+    ),
   ]
 }
 

@@ -60,3 +60,15 @@ pub fn unit_body(call_sign: Str, station_id: Int, capabilities: [Text]) -> Text 
     .put("capabilities", capabilities)
     .finish()
 }
+
+// A report from so many hundredths of a degree north of latitude 39, where the tests' incidents
+// are.
+pub fn report_body(status: Str, hundredths: Int, as_of: Str? = none) -> Text {
+  latitude = 39.0 + F64(hundredths) / 100.0
+  json.object()
+    .put("status", status)
+    .put("latitude", latitude)
+    .put("longitude", -77.0)
+    .put("as_of", as_of)
+    .finish()
+}

@@ -13,7 +13,7 @@ import server/owned
 import server/row_ids { Id }
 import server/tables
 import server/verbs { Verbs }
-import ./access { Dispatcher, Officer, accounts }
+import ./access { Dispatcher, Officer, Terminal, accounts }
 
 pub fn add_routes(edit router: http.Router<Text>) {
   router.read("GET /stations", list_stations)
@@ -50,6 +50,17 @@ fn add_station(_: Officer, edit tx: Tx, new: NewStation) -> Created<Station> {
 
 // ## Keys
 // To the library, a station is a device whose id is the station's.
+
+pub fn of_terminal(terminal: Terminal) -> Int { station_id(api_keys_sql.device_of(terminal)) }
+
+// Like `of_terminal`, but revoking the key then waits for the transaction to end.
+pub fn lock_terminal(edit tx: Tx, terminal: Terminal) -> Int {
+  station_id(api_keys_sql.lock_device(edit tx, terminal))
+}
+
+fn station_id(device_id: Str) -> Int {
+  device_id.to_int() else panic("keys are only made for stations")
+}
 
 data NewKey is Json { label: Name, password: account.Password }
 data KeyList is Json { items: List<api_keys_sql.Key> }

@@ -1,4 +1,4 @@
-// The fleet, as officers keep it.
+// The fleet. Officers say what each unit is, and its station's terminal says what it's doing.
 import error
 import json { Json }
 import sql { Row }
@@ -9,10 +9,12 @@ import server/row
 import server/row_ids { Id }
 import server/tables
 import server/verbs { Verbs }
-import ./access { Dispatcher, Officer }
+import ./access { Dispatcher, Officer, Terminal }
 import ./database
 import ./needs { Kind }
+import ./recommendation { Status }
 import ./stations
+import ./travel { Latitude, Longitude }
 
 // These bound the work of a recommendation, and are several times what the largest counties have.
 const max_units = 2_000
@@ -23,6 +25,10 @@ pub fn add_routes(edit router: http.Router<Text>) {
   router.change("POST /units", add_unit)
   router.change("PUT /units/:id", replace_unit)
   router.change("DELETE /units/:id", remove_unit)
+  router.with(access.for_terminals, group => {
+    group.read("GET /terminal/units", list_own_units)
+    group.change("PUT /terminal/units/:id", report, key: :ignored)
+  })
 }
 
 type Units {}
@@ -33,7 +39,19 @@ Units is row_ids.Table {
   fn column() -> row_ids.Column { Units.whole().ids_in("id") }
 }
 
-data Unit is Json, Row { id: Id<Units>, call_sign: Text, station_id: Int, capabilities: List<Kind> }
+// A unit that has never reported is out of service, and has no position.
+data Unit is Json, Row {
+  id: Id<Units>,
+  call_sign: Text,
+  station_id: Int,
+  capabilities: List<Kind>,
+  status: Status,
+  latitude: Latitude?,
+  longitude: Longitude?,
+  reported_at: Moment?,
+}
+
+// ## For officers
 
 type CallSign = Text where 1 <= it.char_count() <= 40
 type Capabilities = List<Kind> where 1 <= it.size <= 20, "must list 1 to 20 kinds"
@@ -82,4 +100,43 @@ fn save(edit tx: Tx, new: Details, statement: sql.Statement<sql.Returning<Unit>>
 
 fn remove_unit(_: Officer, edit tx: Tx, id: Int) {
   tx.must_change("delete from {Units.rows()} where id = {id}")
+}
+
+// ## For terminals
+
+fn units_of(station_id: Int) -> sql.Writable<Units, sql.Everyone> {
+  Units.rows().where("station_id = {station_id}")
+}
+
+fn list_own_units(terminal: Terminal, paging: owned.Wanted<500>) -> Page<Unit> {
+  db.page<Unit>(units_of(stations.of_terminal(terminal)), "id", paging.page())
+}
+
+type ReportTime = Moment where it >= Moment.epoch(), "can't be before 1970"
+
+// `as_of` is when the terminal made the report, so that a delayed one can't undo a newer one.
+data Report is Json {
+  status: Status,
+  latitude: Latitude,
+  longitude: Longitude,
+  as_of: ReportTime? = none,
+}
+
+fn report(terminal: Terminal, edit tx: Tx, id: Int, new: Report) -> Unit {
+  own = units_of(stations.lock_terminal(edit tx, terminal))
+  unit = error.found(tx.find_for_update<Unit>(own, id))
+
+  // A time in the future would shut out every report until then, so it counts as now. That's read
+  // once the unit is locked, so that a report with no time always comes after the last one.
+  now = row.required(tx.one<Moment>("select clock_timestamp()"))
+  as_of = min(new.as_of else now, now)
+  if unit.reported_at is some(last) and as_of < last {
+    fail error.conflict("the unit has made a newer report", code: "stale_report")
+  }
+
+  row.required(tx.execute_one<Unit>("""
+    update {own}
+    set status = {new.status}, latitude = {new.latitude}, longitude = {new.longitude}, reported_at = {as_of}
+    where id = {id} returning *
+    """))
 }

@@ -1,7 +1,7 @@
 import keys { KeyChecks }
 import tasks
-import server/scenarios
-import ./scenes { add_person, add_station, unit_body, with_server }
+import server/scenarios { TestClient, wait }
+import ./scenes { add_person, add_station, add_terminal, report_body, unit_body, with_server }
 
 with scenarios
 with Keys, KeyChecks = scenes.database_keys()
@@ -66,5 +66,77 @@ test "the fleet has a limit on its kinds" {
 
     expect admin.post("/units", unit_body("E1", north, ["engine"])).text_at("code") == "over_quota"
     expect admin.get("/units").int_at("items.size") == 5
+  })
+}
+
+test "a terminal sees and reports its own station's units, and no others" {
+  with_server(() => {
+    admin = scenes.log_in("admin")
+    (north, south) = (add_station(admin, "North"), add_station(admin, "South"))
+    added = admin.post("/units", unit_body("E1", north, ["engine"]))
+    expect added.text_at("status") == "out_of_service"
+    (path, ready) = ("/terminal/units/{added.int_at("id")}", report_body("available", 50))
+
+    (ours, theirs) = (add_terminal(north), add_terminal(south))
+    expect theirs.put(path, ready).status() == 404 and admin.put(path, ready).status() == 401
+    expect theirs.get("/terminal/units").int_at("items.size") == 0
+    expect ours.put(path, ready).status() == 200
+    expect ours.get("/terminal/units").text_at("items.0.status") == "available"
+    expect admin.get("/units").json_at("items.0.latitude") == "39.5"
+
+    expect admin.put("/units/1", unit_body("E1", south, ["engine"])).status() == 200
+    expect ours.put(path, ready).status() == 404 and theirs.put(path, ready).status() == 200
+  })
+}
+
+// Adds a station with one unit, whose id is 1, and returns its terminal.
+fn lone_unit(admin: TestClient) -> TestClient {
+  north = add_station(admin, "North")
+  expect admin.post("/units", unit_body("E1", north, ["engine"])).int_at("id") == 1
+  add_terminal(north)
+}
+
+test "a key outlasts the officer who made it, and ends when it's revoked" {
+  with_server(() => {
+    (admin, olga) = (scenes.log_in("admin"), add_person("olga", :officer))
+    _ = lone_unit(admin)
+    made = olga.post("/stations/1/keys", scenes.key_body("olga"))
+    terminal = scenes.with_key(made.text_at("key"))
+    expect admin.delete("/accounts/{made.text_at("creator")}").status() == 204
+    expect terminal.put("/terminal/units/1", report_body("available", 0)).status() == 200
+    expect admin.delete("/stations/1/keys/{made.text_at("id")}").status() == 204
+    expect terminal.put("/terminal/units/1", report_body("available", 0)).status() == 401
+  })
+}
+
+test "a report needs a known status and a place on the Earth" {
+  with_server(() => {
+    terminal = lone_unit(scenes.log_in("admin"))
+    for body in [
+      report_body("asleep", 0),
+      report_body("available", 5_101),
+      `{"status":"available","latitude":39,"longitude":-180.5}`,
+      `{"status":"available","latitude":"NaN","longitude":0}`,
+      `{"status":"available"}`,
+      report_body("available", 0, "0000-01-01T00:00:00+23:59"),
+    ] {
+      expect terminal.put("/terminal/units/1", body).status() == 400
+    }
+  })
+}
+
+// The clock starts just after 09:00 on this day.
+test "a delayed report doesn't undo a newer one, and one from the future blocks nothing" {
+  with_server(() => {
+    (terminal, path) = (lone_unit(scenes.log_in("admin")), "/terminal/units/1")
+    expect terminal.put(path, report_body("responding", 0, "2027-03-01T08:59:00Z")).status() == 200
+    late = terminal.put(path, report_body("available", 0, "2027-03-01T08:58:59Z"))
+    expect late.status() == 409 and late.text_at("code") == "stale_report"
+    expect terminal.get("/terminal/units").text_at("items.0.status") == "responding"
+    expect terminal.put(path, report_body("on_scene", 0, "2027-03-01T08:59:00Z")).status() == 200
+
+    expect terminal.put(path, report_body("available", 0, "2099-01-01T00:00:00Z")).status() == 200
+    wait(1s)
+    expect terminal.put(path, report_body("out_of_service", 0)).status() == 200
   })
 }
