@@ -42,6 +42,16 @@ pub Migrations is db.Schema {
           add constraint in_service_has_reported check (status = 'out_of_service' or reported_at is not null)
         """,
     ),
+    db.step(
+      "create_rule",
+      """
+        create table rule (
+          id bigserial primary key,
+          name text not null unique,
+          condition text not null,
+          requires jsonb not null)
+        """,
+    ),
   ]
 }
 

@@ -12,6 +12,7 @@ import server/session_sql
 import ./access { Role }
 import ./accounts
 import ./database
+import ./rules
 import ./units
 import ./stations
 
@@ -19,6 +20,7 @@ fn add_routes(edit router: http.Router<Text>) {
   accounts.add_routes(edit router)
   stations.add_routes(edit router)
   units.add_routes(edit router)
+  rules.add_routes(edit router)
   router.health("/healthz", () => true)
 }
 

@@ -72,3 +72,11 @@ pub fn report_body(status: Str, hundredths: Int, as_of: Str? = none) -> Text {
     .put("as_of", as_of)
     .finish()
 }
+
+pub fn rule_body(name: Str, condition: Str, requires: [(Text, Int)]) -> Text {
+  json.object()
+    .put("name", name)
+    .put("condition", condition)
+    .put("requires", Map.of_pairs(copy requires))
+    .finish()
+}

@@ -1,0 +1,80 @@
+// The response rules, each a condition on the incident and the units that it requires.
+import error
+import json { Json }
+import sql { Row }
+import server/db { Page, Tx }
+import server/http { Created }
+import server/owned
+import server/row
+import server/row_ids { Id }
+import server/tables
+import server/verbs { Verbs }
+import ./access { Dispatcher, Officer }
+import ./conditions
+import ./database
+import ./needs { Needs }
+
+// Every rule is tried on every incident, so this bounds the work of a recommendation.
+const max_rules = 1_000
+
+pub fn add_routes(edit router: http.Router<Text>) {
+  router.read("GET /rules", list_rules)
+  router.change("POST /rules", add_rule)
+  router.change("PUT /rules/:id", replace_rule)
+  router.change("DELETE /rules/:id", remove_rule)
+}
+
+pub type Rules {}
+Rules is tables.Shared { name = "rule" }
+
+pub Rules is row_ids.Table {
+  Key = Int
+  fn column() -> row_ids.Column { Rules.whole().ids_in("id") }
+}
+
+pub data Rule is Json, Row {
+  id: Id<Rules>,
+  name: Text,
+  condition: Text,
+  requires: json.AsText<Needs>,
+}
+
+type Name = Text where 1 <= it.char_count() <= 100
+type ConditionText = Text where 1 <= it.char_count() <= 2_000
+type Requires = Needs where 1 <= it.size <= 20, "must name 1 to 20 kinds"
+data Details is Json { name: Name, condition: ConditionText, requires: Requires }
+
+fn list_rules(_: Dispatcher, paging: owned.Wanted<100>) -> Page<Rule> {
+  db.page<Rule>(Rules.rows(), "id", paging.page())
+}
+
+// Here and below, a name that's taken gets a 409 from the unique key.
+fn add_rule(_: Officer, edit tx: Tx, new: Details) -> Created<Rule> {
+  check_condition(new.condition)
+  database.take_turn(edit tx, "rules")
+  if row.required(tx.one<Int>("select count(*) from {Rules.rows()}")) >= max_rules {
+    fail error.conflict("there can be {max_rules} rules", code: "over_quota")
+  }
+
+  Created(row.required(tx.execute_one<Rule>("""
+    insert into {Rules.rows()} (name, condition, requires)
+    values ({new.name}, {new.condition}, {json.AsText(new.requires)}) returning *
+    """)))
+}
+
+fn replace_rule(_: Officer, edit tx: Tx, id: Int, new: Details) -> Rule {
+  check_condition(new.condition)
+  error.found(tx.execute_one<Rule>("""
+    update {Rules.rows()}
+    set name = {new.name}, condition = {new.condition}, requires = {json.AsText(new.requires)}
+    where id = {id} returning *
+    """))
+}
+
+fn check_condition(text: Str) {
+  _ = conditions.parse(text) catch e { fail error.with_field(e, "condition") }
+}
+
+fn remove_rule(_: Officer, edit tx: Tx, id: Int) {
+  tx.must_change("delete from {Rules.rows()} where id = {id}")
+}
