@@ -52,6 +52,54 @@ pub Migrations is db.Schema {
           requires jsonb not null)
         """,
     ),
+    // An incident keeps its own copies of its rules and units, so these don't refer to theirs.
+    db.step(
+      "create_incident",
+      """
+        create table incident (
+          id bigserial primary key,
+          received_at timestamptz not null default now(),
+          call_type text not null,
+          address text not null,
+          latitude float8 not null,
+          longitude float8 not null,
+          occupancy text,
+          floors bigint,
+          patients bigint,
+          entrapment boolean not null,
+          hazmat boolean not null);
+        create table incident_rule (
+          incident_id bigint not null references incident,
+          rule_id bigint not null,
+          name text not null,
+          condition text not null,
+          requires jsonb not null,
+          primary key (incident_id, rule_id));
+        create table requirement (
+          incident_id bigint not null references incident,
+          kind text not null,
+          required bigint not null,
+          unmet bigint not null check (unmet between 0 and required),
+          primary key (incident_id, kind));
+        create table assignment (
+          incident_id bigint not null,
+          unit_id bigint not null,
+          call_sign text not null,
+          kind text not null,
+          travel_seconds bigint not null,
+          reported_at timestamptz not null,
+          primary key (incident_id, unit_id),
+          foreign key (incident_id, kind) references requirement)
+        """,
+    ),
+    db.step(
+      "add_unit_hold",
+      """
+        alter table unit
+          add column held_for bigint references incident,
+          add constraint held_while_available check (held_for is null or status = 'available')
+        """,
+    ),
   ]
 }
 

@@ -12,6 +12,7 @@ import server/session_sql
 import ./access { Role }
 import ./accounts
 import ./database
+import ./dispatch
 import ./rules
 import ./units
 import ./stations
@@ -21,6 +22,7 @@ fn add_routes(edit router: http.Router<Text>) {
   stations.add_routes(edit router)
   units.add_routes(edit router)
   rules.add_routes(edit router)
+  dispatch.add_routes(edit router)
   router.health("/healthz", () => true)
 }
 

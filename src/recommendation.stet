@@ -10,7 +10,7 @@ pub type Status = available | responding | on_scene | out_of_service
 pub Status is Json, Row
 
 // `held_for` is an incident that the unit has been recommended for, and isn't yet on its way to.
-pub data Unit {
+pub data Unit is Row {
   id: Int,
   capabilities: List<Kind>,
   status: Status,
@@ -19,7 +19,7 @@ pub data Unit {
 }
 
 pub data Assignment { unit_id: Int, kind: Kind, travel_seconds: Seconds }
-pub data Requirement { kind: Kind, required: Count, unmet: Size }
+pub data Requirement is Json, Row { kind: Kind, required: Count, unmet: Size }
 
 // The assignments are nearest first.
 pub data Recommendation { assignments: List<Assignment>, requirements: List<Requirement> }

@@ -44,6 +44,18 @@ type ConditionText = Text where 1 <= it.char_count() <= 2_000
 type Requires = Needs where 1 <= it.size <= 20, "must name 1 to 20 kinds"
 data Details is Json { name: Name, condition: ConditionText, requires: Requires }
 
+// The rules that an incident with these facts matches, oldest first.
+pub fn matching(edit tx: Tx, facts: conditions.Facts) -> List<Rule> {
+  incident = facts.record()
+  tx.all<Rule>("select * from {Rules.rows()} order by id").filter(rule => {
+    condition = conditions.parse(rule.condition) catch _ {
+      panic("a rule is parsed before it's saved")
+    }
+
+    condition.matches(incident)
+  })
+}
+
 fn list_rules(_: Dispatcher, paging: owned.Wanted<100>) -> Page<Rule> {
   db.page<Rule>(Rules.rows(), "id", paging.page())
 }

@@ -80,3 +80,61 @@ pub fn rule_body(name: Str, condition: Str, requires: [(Text, Int)]) -> Text {
     .put("requires", Map.of_pairs(copy requires))
     .finish()
 }
+
+// A station, its terminal, and the people who work with it.
+pub data County {
+  station_id: Int,
+  terminal: TestClient,
+  officer: TestClient,
+  dispatcher: TestClient,
+}
+
+// The county starts with the two rules that SPEC.md describes, and one for any collision.
+pub fn set_up_county() -> County {
+  officer = add_person("olga", :officer)
+  for body in [
+    rule_body("Tall fire", `call_type = "structure_fire" and floors >= 3`, [
+      ("engine", 2),
+      ("ladder", 1),
+      ("battalion_chief", 1),
+    ]),
+    rule_body("Collision", `call_type = "collision"`, [("engine", 1)]),
+    rule_body("Entrapment", `call_type = "collision" and entrapment`, [
+      ("engine", 1),
+      ("rescue", 1),
+    ]),
+  ] {
+    expect officer.post("/rules", body).status() == 201
+  }
+
+  station_id = add_station(officer, "North")
+  County {
+    station_id,
+    terminal: add_terminal(station_id),
+    officer,
+    dispatcher: add_person("dana", :dispatcher),
+  }
+}
+
+pub fn County.report(self, unit_id: Int, status: Str, hundredths: Int = 0) {
+  expect @terminal.put("/terminal/units/{unit_id}", report_body(status, hundredths)).status() == 200
+}
+
+// Adds a unit that's available, so many hundredths of a degree from the incidents.
+pub fn County.add_unit(self, call_sign: Str, capabilities: [Text], hundredths: Int) -> Int {
+  id = @officer.post("/units", unit_body(call_sign, @station_id, capabilities)).int_at("id")
+  @report(id, "available", hundredths)
+  id
+}
+
+// `more` has any other fields, each after a comma.
+pub fn incident_body(call_type: Str, more: Str = "") -> Text {
+  `{"address":"9 Elm St","latitude":39,"longitude":-77,"call_type":`
+    + json.quote(call_type)
+    + more
+    + `}`
+}
+
+pub fn County.enter(self, call_type: Str, more: Str = "") -> Reply {
+  @dispatcher.post("/incidents", incident_body(call_type, more))
+}

@@ -1,8 +1,9 @@
 // Estimates how long a unit takes to reach a place.
+import sql { Row }
 
 pub type Latitude = F64 where -90.0 <= it <= 90.0
 pub type Longitude = F64 where -180.0 <= it <= 180.0
-pub data Position { latitude: Latitude, longitude: Longitude }
+pub data Position is Row { latitude: Latitude, longitude: Longitude }
 
 pub type Seconds = u32
 

@@ -49,6 +49,7 @@ data Unit is Json, Row {
   latitude: Latitude?,
   longitude: Longitude?,
   reported_at: Moment?,
+  held_for: Int?,
 }
 
 // ## For officers
@@ -134,9 +135,28 @@ fn report(terminal: Terminal, edit tx: Tx, id: Int, new: Report) -> Unit {
     fail error.conflict("the unit has made a newer report", code: "stale_report")
   }
 
+  // A crew that hasn't seen the call yet still reports that it's available, so that keeps the hold.
+  held_for = if new.status == :available { unit.held_for } else { none }
   row.required(tx.execute_one<Unit>("""
     update {own}
-    set status = {new.status}, latitude = {new.latitude}, longitude = {new.longitude}, reported_at = {as_of}
+    set status = {new.status}, latitude = {new.latitude}, longitude = {new.longitude},
+      reported_at = {as_of}, held_for = {held_for}
     where id = {id} returning *
     """))
+}
+
+// ## For dispatch
+
+pub data Reported is Row { unit: recommendation.Unit, call_sign: Text, reported_at: Moment }
+
+// Returns every unit that has a position, oldest first. None of them can change until the commit,
+// so incidents take turns, and a unit that's chosen is still available when it's held.
+pub fn lock_fleet(edit tx: Tx) -> List<Reported> {
+  tx.all<Reported>(
+    "select * from {Units.rows()} where reported_at is not null order by id for update"
+  )
+}
+
+pub fn hold(edit tx: Tx, unit_ids: [Int], incident_id: Int) {
+  tx.execute("update {Units.rows()} set held_for = {incident_id} where id = any({unit_ids})")
 }

@@ -1,0 +1,88 @@
+import keys { KeyChecks }
+import server/scenarios { Reply }
+import ./scenes { rule_body, set_up_county, unit_body, with_server }
+
+with scenarios
+with Keys, KeyChecks = scenes.database_keys()
+
+// The recommended units, nearest first, each as "E1:engine".
+fn units_in(reply: Reply) -> List<Text> {
+  List.filled_by(reply.int_at("assignments.size"), i => {
+    "{reply.text_at("assignments.{i}.call_sign")}:{reply.text_at("assignments.{i}.kind")}"
+  })
+}
+
+test "a tall building's fire gets two engines, a ladder and a chief, in the least time" {
+  with_server(() => {
+    county = set_up_county()
+    _ = county.add_unit("L9", ["ladder"], 30)
+    _ = county.add_unit("E3", ["engine"], 3)
+    _ = county.add_unit("Q1", ["engine", "ladder"], 1)
+    _ = county.add_unit("E2", ["engine"], 2)
+    _ = county.add_unit("B1", ["battalion_chief"], 10)
+    _ = county.add_unit("R1", ["rescue"], 0)
+    county.report(county.add_unit("E0", ["engine"], 0), "on_scene")
+    _ = county.officer.post("/units", unit_body("Silent", county.station_id, ["engine"]))
+
+    fire = county.enter("structure_fire", `,"floors":3`)
+    expect fire.status() == 201
+    expect units_in(fire) == ["Q1:ladder", "E2:engine", "E3:engine", "B1:battalion_chief"]
+    expect fire.int_at("total_travel_seconds") == 131 + 222 + 314 + 955
+    expect fire.json_at("needs_mutual_aid") == "false"
+  })
+}
+
+test "entrapment adds a rescue and no second engine, and what's missing is shown" {
+  with_server(() => {
+    county = set_up_county()
+    for n in 1..=2 { _ = county.add_unit("E{n}", ["engine"], n) }
+    crash = county.enter("collision", `,"entrapment":true`)
+    expect units_in(crash) == ["E1:engine"] and crash.int_at("rules.size") == 2
+    expect crash.json_at("needs_mutual_aid") == "true"
+    expect crash.json_at("requirements")
+      == `[{"kind":"engine","required":1,"unmet":0},{"kind":"rescue","required":1,"unmet":1}]`
+  })
+}
+
+test "an incident that matches no rule is still recorded" {
+  with_server(() => {
+    county = set_up_county()
+    _ = county.add_unit("E1", ["engine"], 1)
+    odd = county.enter("cat_in_tree")
+    expect odd.status() == 201 and odd.int_at("rules.size") == 0 and units_in(odd).is_empty()
+    expect county.enter("collision", `,"entrapmnet":true`).status() == 400
+    expect county.dispatcher.get("/incidents/2").status() == 404
+  })
+}
+
+test "a unit is held until its crew reports something other than available" {
+  with_server(() => {
+    county = set_up_county()
+    engine = county.add_unit("E1", ["engine"], 1)
+    expect units_in(county.enter("collision")) == ["E1:engine"]
+    county.report(engine, "available")
+    expect county.terminal.get("/terminal/units").int_at("items.0.held_for") == 1
+    expect units_in(county.enter("collision")).is_empty()
+    county.report(engine, "responding")
+    expect units_in(county.enter("collision")).is_empty()
+    county.report(engine, "available")
+    expect units_in(county.enter("collision")) == ["E1:engine"]
+  })
+}
+
+test "a past incident stays as it was when its rules and units change" {
+  with_server(() => {
+    county = set_up_county()
+    engine = county.add_unit("E1", ["engine"], 1)
+    crash =
+      county.enter("collision", `,"entrapment":true,"patients":2,"floors":4,"occupancy":"garage"`)
+    expect crash.int_at("patients") == 2 and crash.int_at("floors") == 4
+    expect crash.text_at("occupancy") == "garage" and crash.json_at("hazmat") == "false"
+
+    county.report(engine, "responding", 7)
+    expect county.officer.put("/rules/2", rule_body("Other", "true", [("boat", 9)])).status() == 200
+    expect county.officer.delete("/rules/3").status() == 204
+    expect county.officer.delete("/units/{engine}").status() == 204
+    expect county.dispatcher.get("/incidents/1").body == crash.body
+  })
+}

@@ -1,0 +1,101 @@
+// The record of each incident, and of what was recommended for it. It's written once, and never
+// changed.
+import error
+import format
+import json { Json }
+import sql { Row }
+import server/db { Tx }
+import server/row
+import server/tables
+import ./conditions { Facts }
+import ./needs { Kind, Needs }
+import ./recommendation { Requirement }
+import ./travel { Seconds }
+
+type Incidents {}
+Incidents is tables.Shared { name = "incident" }
+
+type MatchedRules {}
+MatchedRules is tables.Shared { name = "incident_rule" }
+
+type Requirements {}
+Requirements is tables.Shared { name = "requirement" }
+
+type Assignments {}
+Assignments is tables.Shared { name = "assignment" }
+
+pub data MatchedRule is Json, Row {
+  rule_id: Int,
+  name: Text,
+  condition: Text,
+  requires: json.AsText<Needs>,
+}
+
+// `reported_at` is the time of the report that the travel time was estimated from.
+pub data Assignment is Json, Row {
+  unit_id: Int,
+  call_sign: Text,
+  kind: Kind,
+  travel_seconds: Seconds,
+  reported_at: Moment,
+}
+
+pub data Outcome {
+  rules: List<MatchedRule>,
+  requirements: List<Requirement>,
+  assignments: List<Assignment>,
+}
+
+data Of<T> { incident_id: Int, part: T }
+Of<T: Row> is Row
+
+// Returns the new incident's id.
+pub fn save(edit tx: Tx, facts: Facts, outcome: Outcome) -> Int {
+  incident_id = row.required(tx.execute_one<Int>("""
+    insert into {Incidents.rows()}
+      (call_type, address, latitude, longitude, occupancy, floors, patients, entrapment, hazmat)
+    values ({facts.call_type}, {facts.address}, {facts.latitude}, {facts.longitude}, {facts.occupancy},
+      {facts.floors}, {facts.patients}, {facts.entrapment}, {facts.hazmat})
+    returning id
+    """))
+  _ = tx.insert_all(MatchedRules.rows(), outcome.rules.map(part => Of { incident_id, part }))
+  _ = tx.insert_all(Requirements.rows(), outcome.requirements.map(part => Of { incident_id, part }))
+  _ = tx.insert_all(Assignments.rows(), outcome.assignments.map(part => Of { incident_id, part }))
+  incident_id
+}
+
+data Entered is Row { id: Int, received_at: Moment, facts: Facts }
+
+pub data Incident is Json {
+  id: Int,
+  received_at: Moment,
+  facts: format.Flat<Facts>,
+  needs_mutual_aid: Bool,
+  total_travel_seconds: Int,
+  outcome: format.Flat<Outcome>,
+}
+
+// Fails with 404 if there's no such incident.
+pub fn load(edit tx: Tx, id: Int) -> Incident {
+  entered = error.found(tx.find<Entered>(Incidents.rows(), id))
+  outcome = Outcome {
+    rules: tx.all<MatchedRule>(
+      "select * from {MatchedRules.rows()} where incident_id = {id} order by rule_id"
+    ),
+    requirements: tx.all<Requirement>(
+      "select * from {Requirements.rows()} where incident_id = {id} order by kind"
+    ),
+    assignments: tx.all<Assignment>(
+      "select * from {Assignments.rows()} where incident_id = {id} order by travel_seconds, unit_id"
+    ),
+  }
+
+  Incident {
+    id,
+    received_at: entered.received_at,
+    facts: format.Flat(entered.facts),
+    needs_mutual_aid: outcome.requirements.any(requirement => requirement.unmet > 0),
+    total_travel_seconds: outcome.assignments.sum(assignment => Int(assignment.travel_seconds)),
+    outcome: format.Flat(outcome),
+  }
+}
