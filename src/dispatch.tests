@@ -1,6 +1,8 @@
 import keys { KeyChecks }
+import tasks
 import server/scenarios { Reply }
-import ./scenes { rule_body, set_up_county, unit_body, with_server }
+import server/test_db
+import ./scenes { incident_body, rule_body, set_up_county, unit_body, with_server }
 
 with scenarios
 with Keys, KeyChecks = scenes.database_keys()
@@ -84,5 +86,51 @@ test "a past incident stays as it was when its rules and units change" {
     expect county.officer.delete("/rules/3").status() == 204
     expect county.officer.delete("/units/{engine}").status() == 204
     expect county.dispatcher.get("/incidents/1").body == crash.body
+  })
+}
+
+test "incidents that are entered at once get different units" {
+  with_server(() => {
+    county = set_up_county()
+    for n in 1..=2 { _ = county.add_unit("E{n}", ["engine"], n) }
+    replies = simulate(only: [], () => tasks.map_index(3, _ => county.enter("collision")))
+    expect replies.flat_map(units_in).sorted() == ["E1:engine", "E2:engine"]
+    expect replies.count(reply => reply.int_at("requirements.0.unmet") == 1) == 1
+  })
+}
+
+test "a unit that breaks down during an incident's entry is chosen before that, or not at all" {
+  with_server(() => {
+    county = set_up_county()
+    engine = county.add_unit("E1", ["engine"], 1)
+    (crash, _) = simulate(
+      only: [],
+      () => tasks.all(
+        () => county.enter("collision"),
+        () => county.report(engine, "out_of_service", 10),
+      ),
+    )
+
+    // The first report puts it 131 seconds away.
+    expect crash.status() == 201
+    expect units_in(crash).is_empty() or crash.int_at("total_travel_seconds") == 131
+    expect test_db.rows(
+      "select 1 from unit where status = 'out_of_service' and held_for is null"
+    ).size == 1
+  })
+}
+
+test "a retry takes no more units, whatever failed the first time" {
+  set_time_limit(120s)
+  with_server(() => {
+    county = set_up_county()
+    for n in 1..=2 { _ = county.add_unit("E{n}", ["engine"], n) }
+    dispatcher = county.dispatcher.with_header("idempotency-key", "call 17")
+    _ = simulate(() => dispatcher.post("/incidents", incident_body("collision")))
+
+    expect units_in(dispatcher.post("/incidents", incident_body("collision"))) == ["E1:engine"]
+    expect dispatcher.post("/incidents", incident_body("alarm")).status() == 409
+    expect test_db.rows("select 1 from incident").size == 1
+    expect test_db.rows("select 1 from unit where held_for is not null").size == 1
   })
 }
