@@ -16,6 +16,7 @@ import ./units
 pub fn add_routes(edit router: http.Router<Text>) {
   router.write("POST /incidents", enter)
   router.query("GET /incidents/:id", show)
+  router.change("DELETE /incidents/:id/holds/:unit_id", release)
 }
 
 // A retry with the same idempotency-key gets the first incident, and takes no more units.
@@ -66,3 +67,9 @@ fn with_details(assignment: recommendation.Assignment, fleet: [units.Reported]) 
 }
 
 fn show(_: Dispatcher, edit tx: Tx, id: Int) -> Incident { incidents.load(edit tx, id) }
+
+// For a unit that won't be sent after all. The path names the incident, so that a late retry can't
+// free a unit that has since been held for another.
+fn release(_: Dispatcher, edit tx: Tx, id: Int, unit_id: Int) {
+  units.release(edit tx, unit_id, id)
+}

@@ -72,6 +72,19 @@ test "a unit is held until its crew reports something other than available" {
   })
 }
 
+test "a dispatcher releases a unit, but only from the incident that holds it" {
+  with_server(() => {
+    county = set_up_county()
+    engine = county.add_unit("E1", ["engine"], 1)
+    path = "/incidents/{county.enter("collision").int_at("id")}/holds/{engine}"
+    expect county.terminal.delete(path).status() == 401
+    expect county.dispatcher.delete(path).status() == 204
+    expect units_in(county.enter("collision")) == ["E1:engine"]
+    expect county.dispatcher.delete(path).status() == 404
+    expect units_in(county.enter("collision")).is_empty()
+  })
+}
+
 test "a past incident stays as it was when its rules and units change" {
   with_server(() => {
     county = set_up_county()

@@ -160,3 +160,10 @@ pub fn lock_fleet(edit tx: Tx) -> List<Reported> {
 pub fn hold(edit tx: Tx, unit_ids: [Int], incident_id: Int) {
   tx.execute("update {Units.rows()} set held_for = {incident_id} where id = any({unit_ids})")
 }
+
+// The transaction fails with 404 unless the unit is held for that incident.
+pub fn release(edit tx: Tx, unit_id: Int, incident_id: Int) {
+  tx.must_change(
+    "update {Units.rows()} set held_for = null where id = {unit_id} and held_for = {incident_id}"
+  )
+}
