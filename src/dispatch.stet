@@ -1,5 +1,6 @@
 // A dispatcher enters an incident, and gets the units to send.
 import error
+import logging
 import server/db { Tx }
 import server/http { Created, Request }
 import server/repeats
@@ -23,11 +24,51 @@ pub fn add_routes(edit router: http.Router<Text>) {
 fn enter(dispatcher: Dispatcher, request: Request, facts: Facts) -> Created<Incident> {
   key = request.header("idempotency-key")
     .map(text => repeats.key(request, whose: dispatcher.id, text, compared: facts))
-  Created(db.transaction(tx => match tx.once(key, same => respond_to(edit same, facts)) {
-    :first(id) | :repeat(id) => incidents.load(edit tx, id)
-    :different => fail error.conflict("that key was for another request", code: "key_reused")
-    :running => fail repeats.still_running()
-  }))
+  (incident, is_new) = db.transaction(
+    tx => match tx.once(key, same => respond_to(edit same, facts)) {
+      :first(id) => (incidents.load(edit tx, id), true)
+      :repeat(id) => (incidents.load(edit tx, id), false)
+      :different => fail error.conflict("that key was for another request", code: "key_reused")
+      :running => fail repeats.still_running()
+    }
+  )
+
+  // This comes after the commit, since a transaction may be run again or rolled back.
+  if is_new { log(incident.id, facts.call_type, incident.outcome.value) }
+  Created(incident)
+}
+
+// Each unit and each unmet kind has a line of its own, since the log cuts a long value short. The
+// address is left out, as it may be someone's home.
+fn log(id: Int, call_type: Str, outcome: Outcome) {
+  logging.log(
+    :info,
+    "recommendation",
+    [("call_type", "{call_type}")],
+    [("incident", id), ("rules", outcome.rules.size), ("units", outcome.assignments.size)],
+  )
+  if outcome.rules.is_empty() {
+    logging.log(:warn, "no rule matched", [], [("incident", id)])
+  }
+
+  for each in outcome.assignments {
+    logging.log(
+      :info,
+      "unit recommended",
+      [("unit", "{each.call_sign}"), ("kind", "{each.kind}")],
+      [("incident", id), ("travel_seconds", each.travel_seconds)],
+    )
+  }
+
+  for each in outcome.requirements {
+    if each.unmet == 0 { continue }
+    logging.log(
+      :warn,
+      "requirement unmet",
+      [("kind", "{each.kind}")],
+      [("incident", id), ("required", each.required), ("unmet", each.unmet)],
+    )
+  }
 }
 
 // Saves the incident with its recommendation, holds the units for it, and returns its id.

@@ -1,6 +1,6 @@
 import keys { KeyChecks }
 import tasks
-import server/scenarios { Reply }
+import server/scenarios { Reply, checkpoint }
 import server/test_db
 import ./scenes { incident_body, rule_body, set_up_county, unit_body, with_server }
 
@@ -145,5 +145,30 @@ test "a retry takes no more units, whatever failed the first time" {
     expect dispatcher.post("/incidents", incident_body("alarm")).status() == 409
     expect test_db.rows("select 1 from incident").size == 1
     expect test_db.rows("select 1 from unit where held_for is not null").size == 1
+  })
+}
+
+test "a recommendation and its unmet requirements are logged once, without the address" {
+  with_server(() => {
+    county = set_up_county()
+    _ = county.add_unit("E1", ["engine"], 1)
+    since = checkpoint()
+    dispatcher = county.dispatcher.with_header("idempotency-key", "call 17")
+    for _ in 0..2 {
+      _ = dispatcher.post("/incidents", incident_body("collision", `,"entrapment":true`))
+    }
+
+    _ = county.enter("cat_in_tree")
+
+    lines = since.log_lines().filter(line => line.contains(`"incident":`))
+    expect lines.map(line => Text(line.cut_text(`Z",`).1 else line)) == [
+      `"level":"info","msg":"recommendation","call_type":"collision","incident":1,"rules":2,"units":1}`,
+      `"level":"info","msg":"unit recommended","unit":"E1","kind":"engine","incident":1,"travel_seconds":131}`,
+      `"level":"warn","msg":"requirement unmet","kind":"rescue","incident":1,"required":1,"unmet":1}`,
+      `"level":"info","msg":"recommendation","call_type":"cat_in_tree","incident":2,"rules":0,"units":0}`,
+      `"level":"warn","msg":"no rule matched","incident":2}`,
+    ]
+
+    expect since.places_reached("9 Elm St") == [:peer("sql")]
   })
 }

@@ -2,6 +2,7 @@
 // the database. NOTES.md lists the rules that must always hold, and README.md says what checks
 // each.
 import cores
+import logging
 import settings
 import system
 import server/config
@@ -27,6 +28,10 @@ fn add_routes(edit router: http.Router<Text>) {
 }
 
 fn main() {
+  with Log = logging.JsonLogger.new() { serve() }
+}
+
+fn serve() {
   system.private_file_modes()
   session.bearer_only()
   host = settings.host("HOST") else "127.0.0.1"
