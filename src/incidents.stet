@@ -15,13 +15,13 @@ import ./travel { Seconds }
 type Incidents {}
 Incidents is tables.Shared { name = "incident" }
 
-type MatchedRules {}
+pub type MatchedRules {}
 MatchedRules is tables.Shared { name = "incident_rule" }
 
-type Requirements {}
+pub type Requirements {}
 Requirements is tables.Shared { name = "requirement" }
 
-type Assignments {}
+pub type Assignments {}
 Assignments is tables.Shared { name = "assignment" }
 
 pub data MatchedRule is Json, Row {
@@ -99,3 +99,29 @@ pub fn load(edit tx: Tx, id: Int) -> Incident {
     outcome: format.Flat(outcome),
   }
 }
+
+// ## For searches
+
+// An incident, with totals in place of its lists. `unmet` is how many units it was short of.
+pub data Summary is Row {
+  id: Int,
+  received_at: Moment,
+  facts: Facts,
+  unmet: Int,
+  total_travel_seconds: Int,
+}
+
+pub fn summaries() -> sql.Rows<Summary> {
+  """
+    select incident.*,
+      (select coalesce(sum(requirement.unmet), 0)::bigint from {Requirements.rows()}
+        where requirement.incident_id = incident.id) as unmet,
+      (select coalesce(sum(assignment.travel_seconds), 0)::bigint from {Assignments.rows()}
+        where assignment.incident_id = incident.id) as total_travel_seconds
+    from {Incidents.rows()}
+    """
+}
+
+pub fn matched_rules() -> sql.Rows<MatchedRules> { MatchedRules.rows().read_only() }
+pub fn requirements() -> sql.Rows<Requirements> { Requirements.rows().read_only() }
+pub fn assignments() -> sql.Rows<Assignments> { Assignments.rows().read_only() }

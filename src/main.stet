@@ -13,6 +13,7 @@ import server/session_sql
 import ./access { Role }
 import ./accounts
 import ./database
+import ./search
 import ./dispatch
 import ./rules
 import ./units
@@ -24,6 +25,7 @@ fn add_routes(edit router: http.Router<Text>) {
   units.add_routes(edit router)
   rules.add_routes(edit router)
   dispatch.add_routes(edit router)
+  search.add_routes(edit router)
   router.health("/healthz", () => true)
 }
 

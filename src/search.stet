@@ -1,0 +1,115 @@
+// Officers search past incidents, to review how well the rules perform.
+import filters
+import format
+import json { Json }
+import server/db_query { column, relation }
+import server/http
+import server/owned
+import server/verbs { Verbs }
+import ./access { Officer }
+import ./conditions { Facts }
+import ./incidents { Summary }
+
+pub fn add_routes(edit router: http.Router<Text>) {
+  // A search can read every incident, so it gives way to dispatch when the server is busy.
+  router.with(
+    http.Options { time_limit: 30s, priority: :low },
+    group => group.read("GET /incidents", search),
+  )
+}
+
+data Search is http.Query { filter: Text = "", sort: Text = "" }
+
+data Found is Json {
+  id: Int,
+  received_at: Moment,
+  facts: format.Flat<Facts>,
+  unmet: Int,
+  total_travel_seconds: Int,
+}
+
+// `total` counts the matches on all pages.
+data Results is Json { total: Int, items: List<Found>, next: Text? }
+
+fn search(_: Officer, wanted: Search, paging: owned.Wanted<100>) -> Results {
+  filter = if wanted.filter.is_blank() {
+    filters.everything()
+  } else {
+    filters.parse(wanted.filter)
+  }
+
+  sort = filters.parse_sort(if wanted.sort.is_blank() { "-id" } else { wanted.sort })
+  query = db_query.build("incidents", filter, sort, name => table_for(name))
+  page = query.page<Summary>(paging.page())
+  items = page.items.map(row => Found {
+    id: row.id,
+    received_at: row.received_at,
+    facts: format.Flat(row.facts),
+    unmet: row.unmet,
+    total_travel_seconds: row.total_travel_seconds,
+  })
+
+  Results { total: query.count(), items, next: page.next }
+}
+
+// An incident has every field that a rule can test, so a rule's condition also works as a search.
+fn table_for(name: Str) -> db_query.Table {
+  from constants
+
+  match name {
+    "incidents" => db_query.table(
+      incidents.summaries(),
+      fields: [
+        column("id", :int),
+        column("received_at", :time),
+        column("call_type", :text),
+        column("address", :text),
+        column("latitude", :float),
+        column("longitude", :float),
+        column("occupancy", :text),
+        column("floors", :int),
+        column("patients", :int),
+        column("entrapment", :bool),
+        column("hazmat", :bool),
+        column("unmet", :int),
+        column("total_travel_seconds", :int),
+      ],
+      rule: filters.everything(),
+      relations: [
+        relation("rules", "id", "rules", "incident_id"),
+        relation("requirements", "id", "requirements", "incident_id"),
+        relation("assignments", "id", "assignments", "incident_id"),
+      ],
+    )
+    "rules" => db_query.table(
+      incidents.matched_rules(),
+      fields: [column("incident_id", :int), column("rule_id", :int), column("name", :text)],
+      rule: filters.everything(),
+      key: ["incident_id", "rule_id"],
+    )
+    "requirements" => db_query.table(
+      incidents.requirements(),
+      fields: [
+        column("incident_id", :int),
+        column("kind", :text),
+        column("required", :int),
+        column("unmet", :int),
+      ],
+      rule: filters.everything(),
+      key: ["incident_id", "kind"],
+    )
+    "assignments" => db_query.table(
+      incidents.assignments(),
+      fields: [
+        column("incident_id", :int),
+        column("unit_id", :int),
+        column("call_sign", :text),
+        column("kind", :text),
+        column("travel_seconds", :int),
+      ],
+      rule: filters.everything(),
+      key: ["incident_id", "unit_id"],
+    )
+    else => panic("each relation above names one of these tables")
+  }
+}

@@ -1,0 +1,101 @@
+import keys { KeyChecks }
+import server/scenarios { Reply }
+import ./scenes { County, rule_body, set_up_county, with_server }
+
+with scenarios
+with Keys, KeyChecks = scenes.database_keys()
+
+fn ids_in(reply: Reply) -> List<Int> {
+  List.filled_by(reply.int_at("items.size"), i => reply.int_at("items.{i}.id"))
+}
+
+fn find(county: County, filter: Str) -> Reply {
+  county.officer.get("/incidents?filter={filter.percent_encode()}")
+}
+
+fn enter_four_incidents(county: County) {
+  for reply in [
+    county.enter("collision"),
+    county.enter("collision", `,"entrapment":true,"patients":2`),
+    county.enter("structure_fire", `,"floors":3,"occupancy":"school","patients":0`),
+    county.enter("structure_fire", `,"floors":1,"occupancy":"house","hazmat":true`),
+  ] {
+    expect reply.status() == 201
+  }
+}
+
+test "officers search by an incident's facts, its rules and its outcome" {
+  with_server(() => {
+    county = set_up_county()
+    _ = county.add_unit("E1", ["engine"], 1)
+    _ = county.add_unit("E2", ["engine"], 10)
+    enter_four_incidents(county)
+
+    expect ids_in(find(county, "")) == [4, 3, 2, 1]
+    expect ids_in(find(county, `call_type = "collision" and received_at >= 2027-03-01`)) == [2, 1]
+    expect ids_in(find(county, "unmet > 0")) == [3, 2]
+    expect ids_in(find(county, `rules.name = "Entrapment"`)) == [2]
+    expect ids_in(find(county, "not rules.any()")) == [4]
+    expect ids_in(find(county, `requirements.any(kind = "engine" and unmet > 0)`)) == [3]
+    expect ids_in(find(county, `assignments.travel_seconds > 480`)) == [2]
+
+    crash = find(county, "id = 2")
+    expect crash.int_at("items.0.unmet") == 1
+      and crash.int_at("items.0.total_travel_seconds") == 955
+    expect county.dispatcher.get("/incidents").status() == 403
+  })
+}
+
+test "results come in pages, in the order that's asked for" {
+  with_server(() => {
+    county = set_up_county()
+    enter_four_incidents(county)
+    first = county.officer.get("/incidents?sort=-unmet&limit=3")
+    expect ids_in(first) == [3, 2, 1] and first.int_at("total") == 4
+    expect ids_in(
+      county.officer.get("/incidents?sort=-unmet&limit=3&after={first.text_at("next")}")
+    ) == [4]
+  })
+}
+
+test "a search that makes no sense is refused" {
+  with_server(() => {
+    county = set_up_county()
+    for filter in [
+      "floors >",
+      "storeys > 3",
+      `floors = "three"`,
+      "units.any()",
+      "1; drop table unit",
+    ] {
+      expect find(county, filter).status() == 400
+    }
+
+    expect county.officer.get("/incidents?sort=storeys").status() == 400
+  })
+}
+
+test "a rule's condition finds just the incidents that the rule matched" {
+  with_server(() => {
+    county = set_up_county()
+    cases: [(Str, List<Int>)] = [
+      ("floors < 3", [4]),
+      ("not floors < 3", [3, 2, 1]),
+      ("patients != 0", [4, 2, 1]),
+      ("patients = null", [4, 1]),
+      (`occupancy in ("school", "hospital") or hazmat`, [4, 3]),
+      (`call_type starts_with "STRUCT" or entrapment`, [4, 3, 2]),
+      (`address like "_ elm%" and latitude >= 39 and longitude < -76.5`, [4, 3, 2, 1]),
+    ]
+    for n, (condition, _) in cases {
+      expect county.officer.post("/rules", rule_body("R{n}", condition, [("engine", 1)])).status()
+        == 201
+    }
+
+    enter_four_incidents(county)
+    for n, (condition, expected) in cases {
+      expect ids_in(find(county, condition)) == expected
+      expect ids_in(find(county, `rules.name = ` + json.quote("R{n}"))) == expected
+    }
+  })
+}
