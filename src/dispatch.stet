@@ -15,7 +15,8 @@ import ./travel { Position }
 import ./units
 
 pub fn add_routes(edit router: http.Router<Text>) {
-  router.write("POST /incidents", enter)
+  // The largest fleet and rules take longer than the usual limit, as test/largest.py shows.
+  router.with(http.Options { cpu: 10s }, group => group.write("POST /incidents", enter))
   router.query("GET /incidents/:id", show)
   router.change("DELETE /incidents/:id/holds/:unit_id", release)
 }

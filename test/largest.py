@@ -1,0 +1,114 @@
+#!/usr/bin/env python3
+"""Runs the built server with the largest fleet and the largest rules that it allows."""
+import concurrent.futures
+import http.client
+import json
+import os
+import random
+import subprocess
+import threading
+import time
+import urllib.parse
+
+PASSWORD = "a password for this test"
+UNITS, KINDS, RULES = 2000, 100, 1000
+local = threading.local()
+
+
+def call(token, method, path, body=None, status=200):
+    if not hasattr(local, "connection"):
+        local.connection = http.client.HTTPConnection("127.0.0.1", int(os.environ["PORT"]))
+    headers = {"content-type": "application/json"}
+    if token:
+        headers["authorization"] = f"Bearer {token}"
+    local.connection.request(method, path, None if body is None else json.dumps(body), headers)
+    response = local.connection.getresponse()
+    text = response.read()
+    assert response.status == status, (method, path, response.status, text[:300])
+    return json.loads(text) if text else None
+
+
+def in_parallel(work, items):
+    with concurrent.futures.ThreadPoolExecutor(8) as pool:
+        return list(pool.map(work, items))
+
+
+def kind(n):
+    return f"{n:040}"
+
+
+def count_of(k):
+    return 1 if k < 20 else 1000 if k == KINDS - 1 else 11
+
+
+def run():
+    admin = call(None, "POST", "/login", {"name": "admin", "password": PASSWORD})["token"]
+    station = call(admin, "POST", "/stations", {"name": "North"}, 201)["id"]
+    new_key = {"label": "desk", "password": PASSWORD}
+    key = call(admin, "POST", f"/stations/{station}/keys", new_key, 201)["key"]
+
+    # This is the matching's hardest case. The nearer half of the fleet fills every kind but the
+    # last. Each of the others lists that one last, so it searches all the full kinds first.
+    def add_unit(n):
+        capabilities = [kind(k) for k in random.Random(n).sample(range(KINDS - 1), 20)]
+        if n >= UNITS // 2:
+            capabilities[-1] = kind(KINDS - 1)
+        body = {"call_sign": f"U{n}", "station_id": station, "capabilities": capabilities}
+        return call(admin, "POST", "/units", body, 201)["id"]
+
+    def report(n):
+        body = {"status": "available", "latitude": 39 + n / UNITS, "longitude": -77}
+        call(key, "PUT", f"/terminal/units/{units[n]}", body)
+
+    def add_rule(n):
+        # Only a condition's last test passes, so all of them are tried. The first few rules
+        # require nearly the whole fleet, and the rest require kinds that it lacks.
+        last = "hazmat" if n else 'hazmat or call_type = "alarm"'
+        condition = 'address like "%a%b" or ' * 85 + last
+        requires = {kind(k): count_of(k) for k in range(n * 20, n * 20 + 20)}
+        body = {"name": f"R{n}", "condition": condition, "requires": requires}
+        call(admin, "POST", "/rules", body, 201)
+
+    def enter(call_type, hazmat=False):
+        body = {"call_type": call_type, "address": "a" * 300, "hazmat": hazmat}
+        started = time.monotonic()
+        incident = call(admin, "POST", "/incidents", {**body, "latitude": 39, "longitude": -77}, 201)
+        print(f"{call_type}: {len(incident['assignments'])} units in {time.monotonic() - started:.2f} s")
+        return incident
+
+    units = in_parallel(add_unit, range(UNITS))
+    in_parallel(report, range(UNITS))
+    in_parallel(add_rule, range(RULES))
+    assert len(call(admin, "GET", "/units")["items"]) == 500
+    assert len(call(admin, "GET", "/rules")["items"]) == 100
+
+    # Incidents come in together, while the terminal goes on reporting.
+    with concurrent.futures.ThreadPoolExecutor(1) as pool:
+        reports = pool.submit(in_parallel, report, range(UNITS))
+        alarms = in_parallel(enter, ["alarm"] * 4)
+        reports.result()
+    sent = [each["unit_id"] for alarm in alarms for each in alarm["assignments"]]
+    assert len(sent) == len(set(sent)) == 4 * 20
+
+    disaster = enter("disaster", hazmat=True)
+    assert len(disaster["rules"]) == RULES and len(disaster["requirements"]) == RULES * 20
+    filled = sum(each["required"] - each["unmet"] for each in disaster["requirements"])
+    assert filled == len(disaster["assignments"]) == sum(map(count_of, range(KINDS)))
+    assert not set(sent) & {each["unit_id"] for each in disaster["assignments"]}
+    assert call(admin, "GET", f"/incidents/{disaster['id']}") == disaster
+    search = urllib.parse.quote("requirements.unmet > 0")
+    assert call(admin, "GET", f"/incidents?filter={search}")["total"] == 1
+
+
+settings = {**os.environ, "ADMIN_NAME": "admin", "ADMIN_PASSWORD": PASSWORD}
+with open("server.log", "w") as log:
+    server = subprocess.Popen([os.environ["PROGRAM"]], env=settings, stdout=subprocess.PIPE, stderr=log)
+try:
+    assert server.stdout.readline().startswith(b"ready"), "the server didn't start"
+    run()
+except Exception:
+    print(*[line for line in open("server.log") if '"audit' not in line][-10:])
+    raise
+finally:
+    server.terminate()
+    server.wait()
