@@ -1,22 +1,24 @@
 // Officers search past incidents, to review how well the rules perform.
+import error
 import filters
 import format
 import json { Json }
 import server/db_query { column, relation }
 import server/http
 import server/owned
+import server/slots
 import server/verbs { Verbs }
 import ./access { Officer }
 import ./conditions { Facts }
 import ./incidents { Summary }
 
 pub fn add_routes(edit router: http.Router<Text>) {
-  // A search can read every incident, so it gives way to dispatch when the server is busy.
-  router.with(
-    http.Options { time_limit: 30s, priority: :low },
-    group => group.read("GET /incidents", search),
-  )
+  router.with(http.Options { time_limit: 30s }, group => group.read("GET /incidents", search))
 }
+
+// A search can read every incident, so only a few run at once. That leaves most of the database's
+// connections for dispatch.
+const max_searches = 2
 
 data Search is http.Query { filter: Text = "", sort: Text = "" }
 
@@ -40,7 +42,10 @@ fn search(_: Officer, wanted: Search, paging: owned.Wanted<100>) -> Results {
 
   sort = filters.parse_sort(if wanted.sort.is_blank() { "-id" } else { wanted.sort })
   query = db_query.build("incidents", filter, sort, name => table_for(name))
-  page = query.page<Summary>(paging.page())
+  (page, total) = slots.run_when_free("searches", () => max_searches, 10s, () => {
+    (query.page<Summary>(paging.page()), query.count())
+  }) else fail error.unavailable("too many searches are running")
+
   items = page.items.map(row => Found {
     id: row.id,
     received_at: row.received_at,
@@ -49,7 +54,7 @@ fn search(_: Officer, wanted: Search, paging: owned.Wanted<100>) -> Results {
     total_travel_seconds: row.total_travel_seconds,
   })
 
-  Results { total: query.count(), items, next: page.next }
+  Results { total, items, next: page.next }
 }
 
 // An incident has every field that a rule can test, so a rule's condition also works as a search.

@@ -1,5 +1,6 @@
 import keys { KeyChecks }
-import server/scenarios { Reply }
+import tasks
+import server/scenarios { Reply, set_peer, wait }
 import ./scenes { County, rule_body, set_up_county, with_server }
 
 with scenarios
@@ -97,5 +98,21 @@ test "a rule's condition finds just the incidents that the rule matched" {
       expect ids_in(find(county, condition)) == expected
       expect ids_in(find(county, `rules.name = ` + json.quote("R{n}"))) == expected
     }
+  })
+}
+
+test "when searches pile up, the extra ones are refused and an incident still gets through" {
+  with_server(() => {
+    county = set_up_county()
+    set_peer("sql", :slow(1s))
+    (statuses, crash) = tasks.all(
+      () => tasks.map_index(30, _ => find(county, "unmet > 0").status()),
+      () => {
+        wait(5s)
+        county.enter("collision")
+      },
+    )
+    expect crash.status() == 201
+    expect statuses.has(200) and statuses.has(503) and statuses.all(status => status is 200 | 503)
   })
 }
