@@ -28,3 +28,22 @@
    choice of units that fills as many requirements.
 6. Only officers change the rules, and a terminal reports only for its own station's units.
 7. A past incident shows what was recommended at the time, whatever has changed since.
+
+## Other rules
+- Kinds of unit, call types and occupancies are the county's own words, of up to 40 lower-case
+  letters, digits and underscores. There's no list of them, so a rule can require a kind that only
+  mutual aid has, and a misspelled word is simply another word.
+- A rule is refused if its condition names an unknown fact or compares values of different types.
+- An incident that matches no rule is recorded with no units, and logs a warning.
+- A recommendation is made once. A unit that later breaks down or is released isn't replaced.
+- Of units that are equally near, to the second, the one that was added first is preferred.
+- A new unit is out of service until it first reports.
+- A report whose `as_of` is before that of the unit's last one gets 409 `stale_report`. One with no
+  time, or a time in the future, counts as made when it arrives.
+- A station's key works until it's revoked, even if the officer who made it is removed.
+- An admin can't remove an admin. For a forgotten password, remove the account and add it again.
+- The log has no addresses. It can miss a recommendation if the server or the database fails as it's
+  saved, so the database is the record.
+- There can be 2,000 units with 100 kinds among them, and 1,000 rules. A unit or a rule names up to
+  20 kinds, a count is up to 1,000, and a condition has up to 2,000 characters.
+- Each server runs two searches at once. Another waits up to 10 seconds, and then gets 503.
