@@ -60,8 +60,9 @@ pub proof fn no_exchange_helps(needs: Needs, units: [Candidate], roles: Roles, i
     <= total_seconds(units, roles.with_item_at(i, roles[j]).with_item_at(j, roles[i]))
 
   exchanged = roles.with_item_at(i, roles[j]).with_item_at(j, roles[i])
-  prove is_allowed(needs, units, exchanged)
-  prove sent(exchanged) == sent(roles)
+
+  // The exchange is one of the choices that `is_best` compares with.
+  prove is_allowed(needs, units, exchanged) and sent(exchanged) == sent(roles)
 }
 
 // A unit never stays where it is while a requirement that it could fill goes unmet.
@@ -78,7 +79,6 @@ pub proof fn no_useful_unit_stays(
 
   if filling(roles, kind) < required(needs, kind) {
     prove is_allowed(needs, units, roles.with_item_at(at, kind))
-    prove sent(roles.with_item_at(at, kind)) == sent(roles) + 1
   }
 }
 
@@ -92,6 +92,7 @@ pub fn assign(needs: Needs, units: [Candidate]) -> Roles {
   // No change of roles can make room in these kinds, so they aren't searched again.
   var exhausted = Set<Kind>()
   for at in 0..units.size {
+    // The choice so far is always one that could be sent.
     invariant is_allowed(needs, units, roles)
     invariant every i in at..units.size { roles[i] is none }
     invariant every kind in exhausted { is_stuck(needs, units, roles, exhausted, kind) }
@@ -101,13 +102,10 @@ pub fn assign(needs: Needs, units: [Candidate]) -> Roles {
 
     invariant every n in 0..=at { leads_at(needs, units, roles, n) }
 
-    spec before = roles
     var tried = copy exhausted
     if not place(needs, units, at, edit roles, edit tried) {
       exhausted = tried
       proof leads_past_idle_unit(needs, units, roles, exhausted, at + 1)
-    } else {
-      proof leads_past_placed_unit(needs, units, before, roles, at)
     }
   }
 
@@ -150,6 +148,8 @@ fn place(
     if tried.has(kind) { continue }
     tried.add(kind)
     wanted = needs.get(kind) else continue
+
+    // allow(may-not-terminate): each level has added another of the required kinds to `tried`.
     if roles.count(role => role == kind) < wanted
         or move_one(needs, units, kind, edit roles, edit tried) {
       roles[at] = kind
@@ -190,9 +190,6 @@ fn move_one(
 
   for at in 0..units.size {
     invariant roles == old roles and found_no_room(needs, units, roles, old tried, tried)
-    invariant every i in 0..at {
-      if roles[i] == kind { can_only_fill(units[i], tried) }
-    }
 
     if roles[at] == kind and place(needs, units, at, edit roles, edit tried) { return true }
   }

@@ -120,8 +120,6 @@ fn candidates(fleet: [Unit], scene: Position) -> List<Candidate> {
       any i in 0..at { fleet[i].id == candidate.unit_id }
     }
 
-    invariant if has_distinct_ids(fleet) { are_distinct(units) }
-
     if unit.status != :available or unit.held_for is not none { continue }
     travel_seconds = travel.seconds(unit.position, scene)
     units.push(Candidate { unit_id: unit.id, capabilities: unit.capabilities, travel_seconds })

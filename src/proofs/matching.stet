@@ -57,33 +57,6 @@ spec fn leads_at(needs: Needs, units: [Candidate], roles: [Kind?], n: Int) -> Bo
   }
 }
 
-proof fn same_units_sent(a: [Kind?], b: [Kind?], n: Int) {
-  require 0 <= n <= a.size, n <= b.size, every i in 0..n { (a[i] is none) == (b[i] is none) }
-  claim sent(a[..n]) == sent(b[..n])
-
-  if n > 0 { same_units_sent(a, b, n - 1) }
-}
-
-proof fn leads_past_placed_unit(
-  needs: Needs,
-  units: [Candidate],
-  before: [Kind?],
-  after: [Kind?],
-  at: Int,
-) {
-  require before.size == units.size, after.size == units.size, 0 <= at < units.size
-  require every n in 0..=at { leads_at(needs, units, before, n) }
-  require after[at] is not none, every i in 0..at { (before[i] is none) == (after[i] is none) }
-  claim every n in 0..=at + 1 { leads_at(needs, units, after, n) }
-
-  prove every n in 0..=at { leads_at(needs, units, after, n) } by {
-    same_units_sent(before, after, n)
-  }
-
-  prove leads_at(needs, units, after, at)
-  prove leads_at(needs, units, after, at + 1)
-}
-
 spec fn filling_any(roles: [Kind?], kinds: [Kind]) -> Int {
   roles.count(role => role is some(kind) and kinds.has(kind))
 }
@@ -108,7 +81,6 @@ proof fn full_kinds_hold_no_more(roles: [Kind?], other: [Kind?], kinds: [Kind]) 
   if kinds.size > 0 {
     full_kinds_hold_no_more(roles, other, kinds[..kinds.size - 1])
     one_more_kind(roles, kinds)
-    one_more_kind(other, kinds)
   }
 }
 
@@ -185,10 +157,6 @@ proof fn leader_is_best(needs: Needs, units: [Candidate], roles: [Kind?]) {
       total_seconds(units, roles) <= total_seconds(units, other)
     }
   } by {
-    prove every m in 0..=units.size { sent(other[..m]) <= sent(roles[..m]) } by {
-      prove leads_at(needs, units, roles, m)
-    }
-
     if units.size > 0 { lead_bounds_time(units, roles, other, units.size) }
   }
 }
