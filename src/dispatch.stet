@@ -23,8 +23,14 @@ pub fn add_routes(edit router: http.Router<Text>) {
 
 // A retry with the same idempotency-key gets the first incident, and takes no more units.
 fn enter(dispatcher: Dispatcher, request: Request, facts: Facts) -> Created<Incident> {
-  key = request.header("idempotency-key")
-    .map(text => repeats.key(request, whose: dispatcher.id, text, compared: facts))
+  // A blank key counts as none, or a console that always sent one could only enter one incident.
+  sent = request.header("idempotency-key") else ""
+  key = if sent.is_blank() {
+    none
+  } else {
+    repeats.key(request, whose: dispatcher.id, sent, compared: facts)
+  }
+
   (incident, is_new) = db.transaction(
     tx => match tx.once(key, same => respond_to(edit same, facts)) {
       :first(id) => (incidents.load(edit tx, id), true)

@@ -172,3 +172,12 @@ test "a recommendation and its unmet requirements are logged once, without the a
     expect since.places_reached("9 Elm St") == [:peer("sql")]
   })
 }
+
+test "a blank idempotency key isn't shared by every incident" {
+  with_server(() => {
+    dispatcher = scenes.log_in("admin").with_header("idempotency-key", "")
+    for id in 1..=2 {
+      expect dispatcher.post("/incidents", incident_body("alarm")).int_at("id") == id
+    }
+  })
+}
