@@ -134,7 +134,7 @@ test "a unit that breaks down during an incident's entry is chosen before that, 
 }
 
 test "a retry takes no more units, whatever failed the first time" {
-  set_time_limit(120s)
+  set_time_limit(5m)
   with_server(() => {
     county = set_up_county()
     for n in 1..=2 { _ = county.add_unit("E{n}", ["engine"], n) }

@@ -6,24 +6,22 @@ import json
 import os
 import random
 import subprocess
-import threading
 import time
 import urllib.parse
 
 PASSWORD = "a password for this test"
 UNITS, KINDS, RULES = 2000, 100, 1000
-local = threading.local()
 
 
 def call(token, method, path, body=None, status=200):
-    if not hasattr(local, "connection"):
-        local.connection = http.client.HTTPConnection("127.0.0.1", int(os.environ["PORT"]))
+    connection = http.client.HTTPConnection("127.0.0.1", int(os.environ["PORT"]))
     headers = {"content-type": "application/json"}
     if token:
         headers["authorization"] = f"Bearer {token}"
-    local.connection.request(method, path, None if body is None else json.dumps(body), headers)
-    response = local.connection.getresponse()
+    connection.request(method, path, None if body is None else json.dumps(body), headers)
+    response = connection.getresponse()
     text = response.read()
+    connection.close()
     assert response.status == status, (method, path, response.status, text[:300])
     return json.loads(text) if text else None
 
