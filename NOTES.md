@@ -15,8 +15,11 @@
   1.7 minutes a mile, on 1.3 times the great-circle distance, so it knows nothing of rivers.
 - **Is a unit still available when its terminal has gone quiet?** Yes, its last report stands. A
   dispatcher sees when each unit last reported.
-- **What does a rule make of a fact that the caller couldn't give?** A comparison with it is false.
-  With unknown floors, neither `floors >= 3` nor `floors < 3` matches, but `not floors < 3` does.
+- **What does a rule make of a fact that the caller couldn't give?** A comparison with it is false,
+  so its opposite is true. With unknown floors, neither `floors >= 3` nor `floors < 3` matches, but
+  `not floors < 3` does. `!=` and `not in` are the opposites of `=` and `in`, as `not like` is of
+  `like`. So `patients != 4` matches an incident whose patients are unknown, which errs toward
+  sending units.
 
 ## Rules that must always hold
 1. Each unit fills at most one requirement, and is held for at most one incident.
@@ -34,6 +37,8 @@
   letters, digits and underscores. There's no list of them, so a rule can require a kind that only
   mutual aid has, and a misspelled word is simply another word.
 - A rule is refused if its condition names an unknown fact or compares values of different types.
+- In a rule or a search, `contains`, `starts_with` and `like` ignore the case of ASCII letters. The
+  other comparisons don't.
 - An incident that matches no rule is recorded with no units, and logs a warning.
 - A recommendation is made once. A unit that later breaks down or is released isn't replaced.
 - Of units that are equally near, to the second, the one that was added first is preferred.

@@ -20,6 +20,35 @@ test "a comparison with an unknown fact is false" {
   expect parse(each("not floors < 3", "floors = null")).matches(fire(none))
 }
 
+test "a negated comparison is the opposite of the plain one, so it's true of an unknown fact" {
+  (plain, negated) = each(
+    ("patients = 4", "patients != 4"),
+    ("patients in (3, 4)", "patients not in (3, 4)"),
+    ("patients = floors", "patients != floors"),
+    (`occupancy like "%"`, `occupancy not like "%"`),
+    (`occupancy contains "school"`, `occupancy not contains "school"`),
+    (`occupancy starts_with "school"`, `occupancy not starts_with "school"`),
+  )
+  expect not parse(plain).matches(fire(none)) and parse(negated).matches(fire(none))
+}
+
+test "contains, starts_with and like ignore the case of ASCII letters, and nothing else does" {
+  incident =
+    Facts { call_type: "alarm", address: "9 Elm Café", latitude: 0.0, longitude: 0.0 }.record()
+  for comparison in [
+    `contains "eLM"`,
+    `starts_with "9 ELM"`,
+    `like "_ elm CAF%"`,
+    `contains "CAFé"`,
+  ] {
+    expect parse("address {comparison}").matches(incident)
+  }
+
+  for comparison in [`= "9 elm café"`, `in ("9 elm café")`, `contains "CAFÉ"`] {
+    expect not parse("address {comparison}").matches(incident)
+  }
+}
+
 test "a mistake is refused, even where the rest of the condition would hide it" {
   mistake = each(
     "floors >=",

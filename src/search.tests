@@ -83,6 +83,9 @@ test "a rule's condition finds just the incidents that the rule matched" {
       ("floors < 3", [4]),
       ("not floors < 3", [3, 2, 1]),
       ("patients != 0", [4, 2, 1]),
+      ("patients not in (0, 1)", [4, 2, 1]),
+      (`occupancy not like "SCH%"`, [4, 2, 1]),
+      (`occupancy contains "OUS"`, [4]),
       ("patients = null", [4, 1]),
       (`occupancy in ("school", "hospital") or hazmat`, [4, 3]),
       (`call_type starts_with "STRUCT" or entrapment`, [4, 3, 2]),
