@@ -2,7 +2,7 @@ import keys { KeyChecks }
 import tasks
 import server/scenarios { Reply, checkpoint }
 import server/test_db
-import ./scenes { incident_body, rule_body, set_up_county, unit_body, with_server }
+import ./scenes { incident_body, report_body, rule_body, set_up_county, unit_body, with_server }
 
 with scenarios
 with Keys, KeyChecks = scenes.database_keys()
@@ -43,6 +43,63 @@ test "entrapment adds a rescue and no second engine, and what's missing is shown
     expect crash.json_at("needs_mutual_aid") == "true"
     expect crash.json_at("requirements")
       == `[{"kind":"engine","required":1,"unmet":0},{"kind":"rescue","required":1,"unmet":1}]`
+  })
+}
+
+test "rules that require different counts of a kind give the largest, wherever it comes" {
+  counts = each([3, 1, 2], [1, 3, 2], [2, 1, 3])
+  with_server(() => {
+    county = set_up_county()
+    for n in 1..=6 { _ = county.add_unit("E{n}", ["engine"], n) }
+    for count in counts {
+      body = rule_body("Brush {count}", `call_type = "brush_fire"`, [("engine", count)])
+      expect county.officer.post("/rules", body).status() == 201
+    }
+
+    unmatched = rule_body("Spill", "hazmat", [("engine", 5)])
+    expect county.officer.post("/rules", unmatched).status() == 201
+
+    fire = county.enter("brush_fire")
+    expect fire.json_at("requirements") == `[{"kind":"engine","required":3,"unmet":0}]`
+    expect units_in(fire) == ["E1:engine", "E2:engine", "E3:engine"]
+  })
+}
+
+// The clock starts just after 09:00 on this day.
+test "a unit with a quiet terminal still goes, and each shows when it last reported" {
+  with_server(() => {
+    county = set_up_county()
+    for (call_sign, hundredths, times) in [
+      ("Far", 2, ["2027-03-01T07:00:00Z", "2027-03-01T08:59:00Z"]),
+      ("Quiet", 1, ["2027-02-01T06:00:00Z", "2027-02-14T06:30:15Z"]),
+    ] {
+      unit = county.officer.post("/units", unit_body(call_sign, county.station_id, ["engine"]))
+      for as_of in times {
+        report = report_body("available", hundredths, as_of)
+        expect county.terminal.put("/terminal/units/{unit.int_at("id")}", report).status() == 200
+      }
+    }
+
+    fire = county.enter("structure_fire", `,"floors":3`)
+    expect units_in(fire) == ["Quiet:engine", "Far:engine"]
+    expect fire.text_at("assignments.0.reported_at") == "2027-02-14T06:30:15.000Z"
+    expect fire.text_at("assignments.1.reported_at") == "2027-03-01T08:59:00.000Z"
+  })
+}
+
+// Postgres moves a row that's updated, so the table's own order ends up the wrong way round.
+test "of equally near units the first added goes, whichever has been updated since" {
+  with_server(() => {
+    county = set_up_county()
+    ids = List.filled_by(3, n => county.add_unit("E{3 - n}", ["engine"], 1))
+    county.report(ids[1], "available", -1)
+    renamed = unit_body("E9", county.station_id, ["engine"])
+    expect county.officer.put("/units/{ids[0]}", renamed).status() == 200
+    expect test_db.rows("select call_sign from unit order by ctid") == [["E1"], ["E2"], ["E9"]]
+
+    for expected in ["E9:engine", "E2:engine", "E1:engine"] {
+      expect units_in(county.enter("collision")) == [expected]
+    }
   })
 }
 
