@@ -124,6 +124,8 @@ fn place(
 ) -> Bool {
   proved require is_allowed(needs, units, roles), at < units.size
   proved require if roles[at] is some(kind) { tried.has(kind) }
+  decreases (untried(needs, tried), 0)
+  claim terminates
   claim is_allowed(needs, units, roles)
   claim if not result {
     roles == old roles
@@ -149,7 +151,7 @@ fn place(
     tried.add(kind)
     wanted = needs.get(kind) else continue
 
-    // allow(may-not-terminate): each level has added another of the required kinds to `tried`.
+    // allow(deep-input): each level takes another of the fleet's kinds, and those have a quota.
     if roles.count(role => role == kind) < wanted
         or move_one(needs, units, kind, edit roles, edit tried) {
       roles[at] = kind
@@ -169,6 +171,7 @@ fn move_one(
   edit tried: Set<Kind>,
 ) -> Bool {
   proved require is_allowed(needs, units, roles), tried.has(kind)
+  decreases (untried(needs, tried), 1)
   claim is_allowed(needs, units, roles)
   claim if not result {
     roles == old roles

@@ -71,6 +71,10 @@ pub fn recommend(needs: Needs, fleet: [Unit], scene: Position) -> Recommendation
   // No other choice among the available units fills more requirements, or as many in less time.
   claim is_unbeaten(needs, candidates(fleet, scene), result.assignments)
 
+  // There's always an answer.
+  claim terminates
+  claim never panics except [travel.seconds, "deep recursion"]
+
   units = candidates(fleet, scene)
   roles = matching.assign(needs, units)
   assignments = assignments_of(units, roles)

@@ -48,6 +48,11 @@ spec fn only_frees(before: [Kind?], after: [Kind?], kinds: Set<Kind>, freed: Kin
   }
 }
 
+// A search ends, because it has tried another of the required kinds each time that it goes deeper.
+spec fn untried(needs: Needs, tried: Set<Kind>) -> Int {
+  needs.keys().count(kind => not tried.has(kind))
+}
+
 // ## Staying in the lead
 
 // No allowed choice sends more of the first n units.
