@@ -26,9 +26,10 @@ pub data Recommendation { assignments: List<Assignment>, requirements: List<Requ
 
 spec fn is_available(unit: Unit) -> Bool { unit.status == :available and unit.held_for is none }
 
-spec fn has_distinct_ids(fleet: [Unit]) -> Bool {
+// Ids are given out in order, so this also says that no unit is listed twice.
+pub spec fn is_oldest_first(fleet: [Unit]) -> Bool {
   every j in 0..fleet.size {
-    every i in 0..j { fleet[i].id != fleet[j].id }
+    every i in 0..j { fleet[i].id < fleet[j].id }
   }
 }
 
@@ -37,12 +38,12 @@ spec fn assigned(assignments: [Assignment], kind: Kind) -> Int {
 }
 
 pub fn recommend(needs: Needs, fleet: [Unit], scene: Position) -> Recommendation {
+  proved require is_oldest_first(fleet)
+
   // Each unit fills at most one requirement.
-  claim if has_distinct_ids(fleet) {
-    every j in 0..result.assignments.size {
-      every i in 0..j {
-        result.assignments[i].unit_id != result.assignments[j].unit_id
-      }
+  claim every j in 0..result.assignments.size {
+    every i in 0..j {
+      result.assignments[i].unit_id != result.assignments[j].unit_id
     }
   }
 
@@ -116,7 +117,7 @@ fn candidates(fleet: [Unit], scene: Position) -> List<Candidate> {
     any unit in fleet { is_available(unit) and stands_for(candidate, unit, scene) }
   }
 
-  claim if has_distinct_ids(fleet) { are_distinct(result) }
+  claim if is_oldest_first(fleet) { are_distinct(result) }
 
   var units = List<Candidate>()
   for at, unit in fleet {

@@ -152,9 +152,24 @@ pub data Reported is Row { unit: recommendation.Unit, call_sign: Text, reported_
 // Returns every unit that has a position, oldest first. None of them can change until the commit,
 // so incidents take turns, and a unit that's chosen is still available when it's held.
 pub fn lock_fleet(edit tx: Tx) -> List<Reported> {
-  tx.all<Reported>(
+  claim if succeeds {
+    recommendation.is_oldest_first(result.map(each => each.unit))
+  }
+
+  fleet = tx.all<Reported>(
     "select * from {Units.rows()} where reported_at is not null order by id for update"
   )
+
+  // A proof can't see what a query returns, and a unit that was listed twice could be sent twice.
+  for at in 1..fleet.size {
+    invariant every j in 0..at {
+      every i in 0..j { fleet[i].unit.id < fleet[j].unit.id }
+    }
+
+    if fleet[at - 1].unit.id >= fleet[at].unit.id { panic("the query orders units by their key") }
+  }
+
+  fleet
 }
 
 pub fn hold(edit tx: Tx, unit_ids: [Int], incident_id: Int) {
