@@ -44,6 +44,15 @@ pub spec fn is_best(needs: Needs, units: [Candidate], roles: [Kind?]) -> Bool {
   }
 }
 
+// No unit stays where it is while one that's later in the list takes a role that it could fill.
+pub spec fn passes_nobody_over(units: [Candidate], roles: [Kind?]) -> Bool {
+  roles.size == units.size and every j in 0..units.size {
+    every i in 0..j {
+      if roles[i] is none and roles[j] is some(kind) { not units[i].capabilities.has(kind) }
+    }
+  }
+}
+
 pub spec fn is_nearest_first(units: [Candidate]) -> Bool {
   every j in 0..units.size {
     every i in 0..j { units[i].travel_seconds <= units[j].travel_seconds }
@@ -86,6 +95,7 @@ pub fn assign(needs: Needs, units: [Candidate]) -> Roles {
   proved require is_nearest_first(units)
   claim is_allowed(needs, units, result)
   claim is_best(needs, units, result)
+  claim passes_nobody_over(units, result)
 
   var roles: Roles = List.filled(units.size, none)
 
@@ -110,6 +120,7 @@ pub fn assign(needs: Needs, units: [Candidate]) -> Roles {
   }
 
   proof leader_is_best(needs, units, roles)
+  proof leader_passes_nobody_over(needs, units, roles)
   roles
 }
 

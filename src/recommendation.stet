@@ -1,4 +1,6 @@
 // Decides which of the fleet's units go to an incident, and what's left for mutual aid.
+part proofs/recommendation
+
 import json { Json }
 import sql { Row }
 import ./matching { Candidate, Roles, filling, is_allowed, is_best, required, sent, total_seconds }
@@ -72,6 +74,14 @@ pub fn recommend(needs: Needs, fleet: [Unit], scene: Position) -> Recommendation
   // No other choice among the available units fills more requirements, or as many in less time.
   claim is_unbeaten(needs, candidates(fleet, scene), result.assignments)
 
+  // Nobody waits for mutual aid, or for a farther unit, while one that could have gone stays
+  // behind.
+  claim every unit in fleet {
+    if is_available(unit) and not is_sent(result.assignments, unit.id) {
+      is_not_needed(unit.id, unit.capabilities, travel.seconds(unit.position, scene), result)
+    }
+  }
+
   // There's always an answer.
   claim terminates
   claim never panics except [travel.seconds, "deep recursion"]
@@ -79,7 +89,37 @@ pub fn recommend(needs: Needs, fleet: [Unit], scene: Position) -> Recommendation
   units = candidates(fleet, scene)
   roles = matching.assign(needs, units)
   assignments = assignments_of(units, roles)
-  Recommendation { assignments, requirements: requirements_of(needs, assignments) }
+  found = Recommendation { assignments, requirements: requirements_of(needs, assignments) }
+  prove every at in 0..units.size {
+    if roles[at] is none {
+      is_not_needed(units[at].unit_id, units[at].capabilities, units[at].travel_seconds, found)
+    }
+  } by {
+    idle_unit_is_not_needed(needs, units, roles, found, at)
+  }
+
+  found
+}
+
+spec fn is_sent(assignments: [Assignment], unit_id: Int) -> Bool {
+  any each in assignments { each.unit_id == unit_id }
+}
+
+// Each requirement that the unit could fill has been filled, by units that are nearer, or as near
+// and older.
+spec fn is_not_needed(id: Int, capabilities: [Kind], seconds: Int, found: Recommendation) -> Bool {
+  (every each in found.requirements {
+    if capabilities.has(each.kind) { each.unmet == 0 }
+  })
+    and every each in found.assignments {
+      if capabilities.has(each.kind) {
+        is_preferred(each.travel_seconds, each.unit_id, seconds, id)
+      }
+    }
+}
+
+spec fn is_preferred(seconds: Int, id: Int, other_seconds: Int, other_id: Int) -> Bool {
+  seconds < other_seconds or (seconds == other_seconds and id < other_id)
 }
 
 spec fn is_unbeaten(needs: Needs, units: [Candidate], assignments: [Assignment]) -> Bool {
@@ -106,6 +146,7 @@ spec fn stands_for(candidate: Candidate, unit: Unit, scene: Position) -> Bool {
 
 // The available units, nearest first. Those that tie stay in the fleet's order.
 fn candidates(fleet: [Unit], scene: Position) -> List<Candidate> {
+  proved require is_oldest_first(fleet)
   claim matching.is_nearest_first(result)
   claim every unit in fleet {
     if is_available(unit) {
@@ -117,12 +158,16 @@ fn candidates(fleet: [Unit], scene: Position) -> List<Candidate> {
     any unit in fleet { is_available(unit) and stands_for(candidate, unit, scene) }
   }
 
-  claim if is_oldest_first(fleet) { are_distinct(result) }
+  claim are_distinct(result), is_in_order_of_preference(result)
 
   var units = List<Candidate>()
   for at, unit in fleet {
     invariant every candidate in units {
       any i in 0..at { fleet[i].id == candidate.unit_id }
+    }
+
+    invariant every j in 0..units.size {
+      every i in 0..j { units[i].unit_id < units[j].unit_id }
     }
 
     if unit.status != :available or unit.held_for is not none { continue }
@@ -145,6 +190,10 @@ fn assignments_of(units: [Candidate], roles: Roles) -> List<Assignment> {
         and roles[at] == each.kind
         and units[at].travel_seconds == each.travel_seconds
     }
+  }
+
+  claim every at in 0..units.size {
+    if roles[at] is not none { is_sent(result, units[at].unit_id) }
   }
 
   claim if are_distinct(units) {

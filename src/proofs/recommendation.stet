@@ -1,0 +1,49 @@
+// Why a unit that stays behind wasn't needed. The matching passes over nobody in its list, and that
+// list is in the order of preference.
+part of recommendation
+
+spec fn is_in_order_of_preference(units: [Candidate]) -> Bool {
+  every j in 0..units.size {
+    every i in 0..j {
+      is_preferred(
+        units[i].travel_seconds,
+        units[i].unit_id,
+        units[j].travel_seconds,
+        units[j].unit_id,
+      )
+    }
+  }
+}
+
+proof fn idle_unit_is_not_needed(
+  needs: Needs,
+  units: [Candidate],
+  roles: Roles,
+  found: Recommendation,
+  at: Size,
+) {
+  require is_allowed(needs, units, roles),
+    is_best(needs, units, roles),
+    at < units.size,
+    roles[at] is none
+  require is_in_order_of_preference(units), matching.passes_nobody_over(units, roles)
+  require every each in found.requirements {
+    filling(roles, each.kind) + each.unmet == required(needs, each.kind)
+  }
+
+  require every each in found.assignments {
+    any i in 0..units.size {
+      units[i].unit_id == each.unit_id
+        and roles[i] == each.kind
+        and units[i].travel_seconds == each.travel_seconds
+    }
+  }
+
+  claim is_not_needed(units[at].unit_id, units[at].capabilities, units[at].travel_seconds, found)
+
+  prove every each in found.requirements {
+    if units[at].capabilities.has(each.kind) { each.unmet == 0 }
+  } by {
+    matching.no_useful_unit_stays(needs, units, roles, at, each.kind)
+  }
+}
