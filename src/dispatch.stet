@@ -7,11 +7,9 @@ import server/repeats
 import server/verbs { Verbs }
 import ./access { Dispatcher }
 import ./conditions { Facts }
-import ./incidents { Assignment, Incident, MatchedRule, Outcome }
-import ./needs
-import ./recommendation
+import ./decision
+import ./incidents { Incident, Outcome }
 import ./rules
-import ./travel { Position }
 import ./units
 
 pub fn add_routes(edit router: http.Router<Text>) {
@@ -81,37 +79,11 @@ fn log(id: Int, call_type: Str, outcome: Outcome) {
 // Saves the incident with its recommendation, holds the units for it, and returns its id.
 fn respond_to(edit tx: Tx, facts: Facts) -> Int {
   matched = rules.matching(edit tx, facts)
-  required = needs.combine(matched.map(rule => rule.requires.value))
   fleet = units.lock_fleet(edit tx)
-  scene = Position { latitude: facts.latitude, longitude: facts.longitude }
-  found = recommendation.recommend(required, fleet.map(reported => reported.unit), scene)
-
-  id = incidents.save(edit tx, facts, Outcome {
-    rules: matched.map(rule => MatchedRule {
-      rule_id: rule.id.value,
-      name: rule.name,
-      condition: rule.condition,
-      requires: rule.requires,
-    }),
-    requirements: found.requirements,
-    assignments: found.assignments.map(assignment => with_details(assignment, fleet)),
-  })
-
-  units.hold(edit tx, found.assignments.map(assignment => assignment.unit_id), id)
+  outcome = decision.decide(facts, matched, fleet)
+  id = incidents.save(edit tx, facts, outcome)
+  units.hold(edit tx, outcome.assignments.map(assignment => assignment.unit_id), id)
   id
-}
-
-fn with_details(assignment: recommendation.Assignment, fleet: [units.Reported]) -> Assignment {
-  recommendation.Assignment { unit_id, kind, travel_seconds } = assignment
-  reported =
-    fleet.first_where(each => each.unit.id == unit_id) else panic("it was chosen from the fleet")
-  Assignment {
-    unit_id,
-    call_sign: reported.call_sign,
-    kind,
-    travel_seconds,
-    reported_at: reported.reported_at,
-  }
 }
 
 fn show(_: Dispatcher, edit tx: Tx, id: Int) -> Incident { incidents.load(edit tx, id) }

@@ -26,7 +26,7 @@ pub data Requirement is Json, Row { kind: Kind, required: Count, unmet: Size }
 // The assignments are nearest first.
 pub data Recommendation { assignments: List<Assignment>, requirements: List<Requirement> }
 
-spec fn is_available(unit: Unit) -> Bool { unit.status == :available and unit.held_for is none }
+pub spec fn is_available(unit: Unit) -> Bool { unit.status == :available and unit.held_for is none }
 
 // Ids are given out in order, so this also says that no unit is listed twice.
 pub spec fn is_oldest_first(fleet: [Unit]) -> Bool {
