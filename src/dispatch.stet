@@ -78,6 +78,33 @@ fn log(id: Int, call_type: Str, outcome: Outcome) {
 
 // Saves the incident with its recommendation, holds the units for it, and returns its id.
 fn respond_to(edit tx: Tx, facts: Facts) -> Int {
+  // The decision is made from this incident, the rules that it matches, and the whole locked fleet.
+  claim before rules.matching(_, asked) { identical(asked, facts) }
+  claim before decision.decide(given, matched, fleet) {
+    identical(given, facts)
+      and (last rules.matching returned found and identical(found, matched))
+      and (last units.lock_fleet returned locked and identical(locked, fleet))
+  }
+
+  // What's saved is what was decided.
+  claim before incidents.save(_, saved, outcome) {
+    identical(saved, facts)
+      and last decision.decide returned decided
+      and identical(decided, outcome)
+  }
+
+  // The units that are held are just the ones that were assigned, and it's for that incident.
+  claim before units.hold(_, unit_ids, incident_id) {
+    any incidents.save(_, _, outcome) returned id {
+      id == incident_id and unit_ids == outcome.assignments.map(each => each.unit_id)
+    }
+  }
+
+  claim incidents.save.calls.size <= 1
+  claim if succeeds {
+    units.hold called and last incidents.save returned id and id == result
+  }
+
   matched = rules.matching(edit tx, facts)
   fleet = units.lock_fleet(edit tx)
   outcome = decision.decide(facts, matched, fleet)

@@ -15,9 +15,14 @@ import ./accounts
 import ./database
 import ./search
 import ./dispatch
+import ./incidents
 import ./rules
 import ./units
 import ./stations
+
+// Nothing else saves an incident or holds a unit, so the claims of `respond_to` cover every route.
+claim never uses incidents.save except [dispatch.respond_to]
+claim never uses units.hold except [dispatch.respond_to]
 
 fn add_routes(edit router: http.Router<Text>) {
   accounts.add_routes(edit router)
