@@ -1,6 +1,7 @@
 // The tables.
 import server/api_keys_sql
 import server/db
+import server/db_rules
 import server/idempotency_sql
 import server/members_sql
 import server/session_sql
@@ -98,6 +99,27 @@ pub Migrations is db.Schema {
         alter table unit
           add column held_for bigint references incident,
           add constraint held_while_available check (held_for is null or status = 'available')
+        """,
+    ),
+    db.step(
+      "tie_hold_to_assignment",
+      """
+        alter table unit add constraint held_for_its_assignment
+          foreign key (held_for, id) references assignment (incident_id, unit_id)
+        """,
+    ),
+    db_rules.on_update(
+      "hold_is_not_overwritten",
+      "unit",
+      "old.held_for is null or new.held_for is null or new.held_for = old.held_for",
+    ),
+    // A unit can only be held while it's available.
+    db_rules.on_insert(
+      "assigned_unit_is_held_and_capable",
+      "assignment",
+      """
+        exists (select 1 from unit
+          where id = new.unit_id and held_for = new.incident_id and new.kind = any(capabilities))
         """,
     ),
   ]

@@ -1,0 +1,81 @@
+// The database refuses a write that would break a rule, whoever sends it. No route makes such a
+// write, so these tests send plain statements.
+import keys { KeyChecks }
+import sql
+import server/db { Db }
+import server/scenarios
+import server/test_db
+import ./scenes { set_up_county, with_server }
+
+with scenarios
+with Keys, KeyChecks = scenes.database_keys()
+
+// Returns "saved", or else why the statement was refused.
+fn attempt(statement: sql.Statement) -> Text {
+  with db.Pool = db.new_pool(), Db = test_db.of_scene() {
+    _ = db.execute(statement) catch e { return "{e.detail()}" }
+  }
+
+  "saved"
+}
+
+const held_engine = 1
+const free_engine = 2
+const busy_engine = 3
+const free_ladder = 4
+
+// Incident 1 was assigned `held_engine`, and is short of a rescue.
+fn after_a_collision(scene: fn()) {
+  with_server(() => {
+    county = set_up_county()
+    for n in 1..=3 { _ = county.add_unit("E{n}", ["engine"], n) }
+    county.report(busy_engine, "on_scene")
+    expect county.add_unit("L1", ["ladder"], 1) == free_ladder
+    crash = county.enter("collision", `,"entrapment":true`)
+    expect crash.int_at("assignments.0.unit_id") == held_engine
+    scene()
+  })
+}
+
+// Tries to write all of incident 2, which requires engines.
+fn forge(assigned: [Int], held: [Int], required: Int = 1, unmet: Int = 0) -> Text {
+  attempt("""
+    with entered as (
+      insert into incident (id, call_type, address, latitude, longitude, entrapment, hazmat)
+      values (2, 'alarm', '1 Oak St', 39, -77, false, false)
+    ), required as (
+      insert into requirement values (2, 'engine', {required}, {unmet})
+    ), assigned as (
+      insert into assignment
+      select 2, id, call_sign, 'engine', 60, reported_at from unit where id = any({assigned})
+    )
+    update unit set held_for = 2 where id = any({held})
+    """)
+}
+
+test "a unit is held only for an incident that was assigned it" {
+  after_a_collision(() => {
+    expect attempt("update unit set held_for = 1 where id = {free_engine}")
+      .contains("held_for_its_assignment")
+    expect forge([free_engine], [free_engine, free_ladder]).contains("held_for_its_assignment")
+    expect forge([free_engine], [free_engine]) == "saved"
+  })
+}
+
+test "a hold has to end before the unit is held for another incident" {
+  after_a_collision(() => {
+    expect forge([held_engine], [held_engine]).contains("hold_is_not_overwritten")
+    expect attempt("update unit set held_for = null") == "saved"
+    expect forge([held_engine], [held_engine]) == "saved"
+  })
+}
+
+test "a unit is assigned only if it's available and capable, and is then held" {
+  after_a_collision(() => {
+    expect forge([busy_engine], [busy_engine]).contains("held_while_available")
+    expect forge([free_ladder], [free_ladder]).contains("assigned_unit_is_held_and_capable")
+    for unit in [held_engine, free_engine, busy_engine] {
+      expect forge([unit], []).contains("assigned_unit_is_held_and_capable")
+    }
+  })
+}
