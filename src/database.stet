@@ -8,6 +8,9 @@ import server/session_sql
 
 pub type Migrations {}
 
+const is_being_entered: Literal =
+  "(select received_at from incident where id = new.incident_id) = now()"
+
 // At startup the server runs any of these that it hasn't run before. To change a table, add a step
 // at the end, and never edit one that has run.
 pub Migrations is db.Schema {
@@ -122,6 +125,19 @@ pub Migrations is db.Schema {
           where id = new.unit_id and held_for = new.incident_id and new.kind = any(capabilities))
         """,
     ),
+    // An incident is final. Its rows are never changed or removed, and none is added after the
+    // transaction that entered it, which is when `now()` was its `received_at`.
+    db_rules.on_update("incident_is_final", "incident", "false"),
+    db_rules.on_delete("incident_is_kept", "incident", "false"),
+    db_rules.on_update("incident_rule_is_final", "incident_rule", "false"),
+    db_rules.on_delete("incident_rule_is_kept", "incident_rule", "false"),
+    db_rules.on_update("requirement_is_final", "requirement", "false"),
+    db_rules.on_delete("requirement_is_kept", "requirement", "false"),
+    db_rules.on_update("assignment_is_final", "assignment", "false"),
+    db_rules.on_delete("assignment_is_kept", "assignment", "false"),
+    db_rules.on_insert("incident_rule_comes_with_incident", "incident_rule", is_being_entered),
+    db_rules.on_insert("requirement_comes_with_incident", "requirement", is_being_entered),
+    db_rules.on_insert("assignment_comes_with_incident", "assignment", is_being_entered),
   ]
 }
 

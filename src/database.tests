@@ -3,7 +3,7 @@
 import keys { KeyChecks }
 import sql
 import server/db { Db }
-import server/scenarios
+import server/scenarios { wait }
 import server/test_db
 import ./scenes { set_up_county, with_server }
 
@@ -77,5 +77,34 @@ test "a unit is assigned only if it's available and capable, and is then held" {
     for unit in [held_engine, free_engine, busy_engine] {
       expect forge([unit], []).contains("assigned_unit_is_held_and_capable")
     }
+  })
+}
+
+test "a past incident's rows can't be changed, removed or added to" {
+  after_a_collision(() => {
+    // This leaves incident 2 with no other rows, and nothing that refers to incident 1's.
+    expect scenes.log_in("admin").post("/incidents", scenes.incident_body("alarm")).status() == 201
+    expect attempt("update unit set held_for = null") == "saved"
+    wait(1s)
+
+    expect attempt("update incident set floors = 2").contains("incident_is_final")
+    expect attempt("update incident_rule set name = 'Other'").contains("incident_rule_is_final")
+    expect attempt("update requirement set unmet = 0").contains("requirement_is_final")
+    expect attempt("update assignment set travel_seconds = 1").contains("assignment_is_final")
+
+    expect attempt("delete from incident where id = 2").contains("incident_is_kept")
+    expect attempt("delete from incident_rule").contains("incident_rule_is_kept")
+    expect attempt("delete from requirement where kind = 'rescue'").contains("requirement_is_kept")
+    expect attempt("delete from assignment").contains("assignment_is_kept")
+
+    expect attempt("insert into incident_rule values (1, 9, 'Late', 'true', jsonb_build_object())")
+      .contains("incident_rule_comes_with_incident")
+    expect attempt("insert into requirement values (1, 'boat', 1, 1)")
+      .contains("requirement_comes_with_incident")
+    expect attempt("""
+      with held as (update unit set held_for = 1 where id = {free_engine})
+      insert into assignment values (1, {free_engine}, 'E2', 'engine', 60, now())
+      """)
+      .contains("assignment_comes_with_incident")
   })
 }
