@@ -138,6 +138,18 @@ pub Migrations is db.Schema {
     db_rules.on_insert("incident_rule_comes_with_incident", "incident_rule", is_being_entered),
     db_rules.on_insert("requirement_comes_with_incident", "requirement", is_being_entered),
     db_rules.on_insert("assignment_comes_with_incident", "assignment", is_being_entered),
+    // Since an incident is final, one check as it's entered is enough.
+    db_rules.on_insert(
+      "requirements_add_up",
+      "incident",
+      """
+        not exists (select 1 from (
+            select kind, required - unmet as units from requirement where incident_id = new.id
+            union all
+            select kind, -1 from assignment where incident_id = new.id) counted
+          group by counted.kind having sum(counted.units) <> 0)
+        """,
+    ),
   ]
 }
 

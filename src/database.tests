@@ -80,6 +80,34 @@ test "a unit is assigned only if it's available and capable, and is then held" {
   })
 }
 
+test "an incident's assignments and what's unmet add up to its requirement" {
+  after_a_collision(() => {
+    expect forge([], [], required: 1, unmet: 0).contains("requirements_add_up")
+    for (required, unmet) in [(1, 1), (2, 0), (3, 1)] {
+      expect forge([free_engine], [free_engine], required, unmet).contains("requirements_add_up")
+    }
+
+    expect forge([free_engine], [free_engine], required: 3, unmet: 2) == "saved"
+  })
+}
+
+test "a unit that's extra in one kind doesn't make up for one that's missing in another" {
+  after_a_collision(() => {
+    expect attempt("""
+      with entered as (
+        insert into incident (id, call_type, address, latitude, longitude, entrapment, hazmat)
+        values (2, 'alarm', '1 Oak St', 39, -77, false, false)
+      ), required as (
+        insert into requirement values (2, 'engine', 1, 1), (2, 'ladder', 1, 0)
+      ), assigned as (
+        insert into assignment values (2, {free_engine}, 'E2', 'engine', 60, now())
+      )
+      update unit set held_for = 2 where id = {free_engine}
+      """)
+      .contains("requirements_add_up")
+  })
+}
+
 test "a past incident's rows can't be changed, removed or added to" {
   after_a_collision(() => {
     // This leaves incident 2 with no other rows, and nothing that refers to incident 1's.
