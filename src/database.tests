@@ -136,3 +136,22 @@ test "a past incident's rows can't be changed, removed or added to" {
       .contains("assignment_comes_with_incident")
   })
 }
+
+test "a database from before these rules keeps its incidents and holds, and gains the rules" {
+  rows: sql.Sql = """
+    insert into station (name) values ('North');
+    insert into incident (call_type, address, latitude, longitude, entrapment, hazmat)
+      values ('alarm', '1 Oak St', 39, -77, false, false);
+    insert into unit (call_sign, station_id, capabilities, status, latitude, longitude, reported_at, held_for)
+      values ('E1', 1, array['engine'], 'available', 39, -77, now(), 1);
+    insert into requirement values (1, 'engine', 2, 1);
+    insert into assignment values (1, 1, 'E1', 'engine', 39, now())
+    """
+  with_server(inserts: [rows], migrated: Migrations.steps[..11], () => {
+    admin = scenes.log_in("admin")
+    expect admin.get("/incidents/1").text_at("assignments.0.call_sign") == "E1"
+    expect attempt("delete from assignment").contains("held_for_its_assignment")
+    expect admin.delete("/incidents/1/holds/1").status() == 204
+    expect attempt("delete from assignment").contains("assignment_is_kept")
+  })
+}

@@ -13,9 +13,15 @@ import ./main
 // The test database accepts any client, so its password is empty.
 pub fn database_keys() -> FakeKeys { FakeKeys.with_keys([("DATABASE_URL", "".bytes)]) }
 
-pub fn with_server(inserts: [Sql] = [], scene: fn()) {
+// The database starts with the `migrated` steps and then the `inserts`, and the server runs the
+// rest.
+pub fn with_server(
+  inserts: [Sql] = [],
+  migrated: [db.Step] = database.Migrations.steps,
+  scene: fn(),
+) {
   settings = ["ADMIN_NAME=admin", "ADMIN_PASSWORD={password_of("admin")}"]
-  test_db.run(main.main, database.Migrations.steps, settings: settings, inserts: inserts, scene)
+  test_db.run(main.main, migrated, settings: settings, inserts: inserts, scene)
 }
 
 pub fn password_of(name: Str) -> Text { "{name}'s own password" }
