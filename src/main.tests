@@ -1,0 +1,222 @@
+// Runs a shift's worth of random actions on the server and on a plain model, which is written from
+// SPEC.md and NOTES.md and shares no code with the server.
+import json { Json }
+import keys { KeyChecks }
+import random
+import server/scenarios { kill, start }
+import ./scenes { County, report_body, rule_body, unit_body, with_server }
+
+with scenarios
+with Keys, KeyChecks = scenes.database_keys()
+
+const kinds: List<Text> = ["engine", "ladder", "rescue"]
+const statuses: List<Text> = ["responding", "on_scene", "out_of_service"]
+
+// From 0, 1 and 2 hundredths of a degree away. With so few places, units often tie.
+const seconds_from = [39, 131, 222]
+
+data ModelUnit {
+  id: Int,
+  call_sign: Text,
+  capabilities: List<Text>,
+  status: Text = "out_of_service",
+  seconds: Int = 0,
+  reported_at: Text = "",
+  held_for: Int? = none,
+}
+
+data ModelRule { id: Int, least_floors: Int, requires: List<(Text, Int)> }
+
+// `past` has the first reply about each incident.
+data Model {
+  units: List<ModelUnit> = [],
+  rules: List<ModelRule> = [],
+  past: List<Text> = [],
+  names: Int = 0,
+}
+
+data ShownRule { rule_id: Int }
+data ShownRequirement { kind: Text, required: Int, unmet: Int }
+
+data ShownAssignment {
+  unit_id: Int,
+  call_sign: Text,
+  kind: Text,
+  travel_seconds: Int,
+  reported_at: Text,
+}
+
+data ShownIncident is Json {
+  id: Int,
+  needs_mutual_aid: Bool,
+  total_travel_seconds: Int,
+  rules: List<ShownRule>,
+  requirements: List<ShownRequirement>,
+  assignments: List<ShownAssignment>,
+}
+
+data ShownUnit { id: Int, status: Text, held_for: Int? = none }
+data ShownFleet is Json { items: List<ShownUnit> }
+
+fn some_kinds(edit rng: random.Rng) -> List<Text> {
+  var chosen = copy kinds
+  rng.shuffle(edit chosen)
+  chosen.truncate(1 + rng.below(2))
+  chosen
+}
+
+fn Model.new_name(edit self) -> Text {
+  @names += 1
+  "N{@names}"
+}
+
+// Adds a unit, or changes the one at `at`.
+fn Model.save_unit(edit self, county: County, edit rng: random.Rng, at: Int? = none) {
+  (call_sign, capabilities) = (@new_name(), some_kinds(edit rng))
+  body = unit_body(call_sign, county.station_id, capabilities)
+  if at is some(i) {
+    expect county.officer.put("/units/{@units[i].id}", body).status() == 200
+    @units[i] = ModelUnit { ..@units[i], call_sign, capabilities }
+  } else {
+    @units.push(ModelUnit {
+      id: county.officer.post("/units", body).int_at("id"),
+      call_sign,
+      capabilities,
+    })
+  }
+}
+
+// Adds a rule, or changes the one at `at`.
+fn Model.save_rule(edit self, county: County, edit rng: random.Rng, at: Int? = none) {
+  least_floors = 1 + rng.below(3)
+  requires = some_kinds(edit rng).map(kind => (copy kind, 1 + rng.below(3)))
+  body = rule_body(@new_name(), "floors >= {least_floors}", requires)
+  if at is some(i) {
+    expect county.officer.put("/rules/{@rules[i].id}", body).status() == 200
+    @rules[i] = ModelRule { id: @rules[i].id, least_floors, requires }
+  } else {
+    @rules.push(ModelRule {
+      id: county.officer.post("/rules", body).int_at("id"),
+      least_floors,
+      requires,
+    })
+  }
+}
+
+fn Model.report(edit self, county: County, at: Int, status: Str, hundredths: Int) {
+  edit unit = @units[at]
+  reply = county.terminal.put("/terminal/units/{unit.id}", report_body(status, hundredths))
+  unit.status = status
+  unit.seconds = seconds_from[hundredths]
+  unit.reported_at = reply.text_at("reported_at")
+  if status != "available" { unit.held_for = none }
+}
+
+fn Model.release(edit self, county: County, at: Int, incident: Int) {
+  edit unit = @units[at]
+  status = county.dispatcher.delete("/incidents/{incident}/holds/{unit.id}").status()
+  expect status == if unit.held_for == incident { 204 } else { 404 }
+  if unit.held_for == incident { unit.held_for = none }
+}
+
+// Tries every choice, and returns the fewest places left open and then the least time for that.
+fn best_possible(units: [ModelUnit], open: [Text]) -> (Int, Int) {
+  unit = units.first() else return (open.size, 0)
+  var best = best_possible(units[1..], open)
+  for kind in unit.capabilities {
+    var rest = copy open
+    _ = rest.remove(open.find(kind) else continue)
+    (unmet, seconds) = best_possible(units[1..], rest)
+    if (unmet, seconds + unit.seconds) < best { best = (unmet, seconds + unit.seconds) }
+  }
+
+  best
+}
+
+fn Model.enter(edit self, county: County, floors: Int) {
+  reply = county.enter("structure_fire", `,"floors":` + "{floors}")
+  shown = json.decode<ShownIncident>(reply.body)
+  matched = @rules.filter(rule => floors >= rule.least_floors)
+  expect shown.rules.map(rule => rule.rule_id) == matched.map(rule => rule.id)
+
+  var places = List<Text>(), requirements = List<ShownRequirement>()
+  for kind in kinds {
+    counts =
+      matched.flat_map(rule => rule.requires.filter(pair => pair.0 == kind).map(pair => pair.1))
+    required = counts.max() else continue
+    unmet = required - shown.assignments.count(sent => sent.kind == kind)
+    requirements.push(ShownRequirement { kind, required, unmet })
+    places.grow_by(required, kind)
+  }
+
+  expect shown.requirements == requirements
+
+  free = @units.filter(unit => unit.status == "available" and unit.held_for is none)
+  (unmet, seconds) = best_possible(free, places)
+  expect shown.assignments.size == places.size - unmet and shown.needs_mutual_aid == (unmet > 0)
+  expect shown.total_travel_seconds == seconds
+  expect shown.assignments.map(sent => sent.travel_seconds).is_sorted()
+
+  for sent in shown.assignments {
+    edit unit = @units.first_where(each => each.id == sent.unit_id) else panic("it's in the fleet")
+    expect unit.status == "available" and unit.held_for is none and unit.capabilities.has(sent.kind)
+    expect (sent.call_sign, sent.travel_seconds, sent.reported_at)
+      == (unit.call_sign, unit.seconds, unit.reported_at)
+    unit.held_for = shown.id
+  }
+
+  @past.push(reply.body)
+}
+
+fn Model.act(edit self, county: County, edit rng: random.Rng) {
+  (unit, rule) = (rng.below(@units.size), rng.below(@rules.size))
+  match rng.below(20) {
+    0..=4 => @enter(county, 1 + rng.below(3))
+    5..=7 => @report(county, unit, "available", rng.below(3))
+    8 => @report(county, unit, statuses[rng.below(3)], rng.below(3))
+    9..=13 => @release(county, unit, @units[unit].held_for else 1)
+    14 => @release(county, unit, 1 + rng.below(3))
+    15 => @save_unit(county, edit rng, unit)
+    16 => @save_rule(county, edit rng, rule)
+    17 => {
+      expect county.officer.delete("/units/{@units.remove(unit).id}").status() == 204
+      @save_unit(county, edit rng)
+    }
+    18 => {
+      expect county.officer.delete("/rules/{@rules.remove(rule).id}").status() == 204
+      @save_rule(county, edit rng)
+    }
+    else => {
+      kill()
+      start([])
+    }
+  }
+}
+
+test "the server agrees with a plain model through a shift" (seed: u64) {
+  set_time_limit(5m)
+  with_server(() => {
+    county = scenes.set_up_county()
+    for id in 1..=3 { expect county.officer.delete("/rules/{id}").status() == 204 }
+    var rng = random.new(seed), model = Model {}
+    for _ in 0..3 { model.save_rule(county, edit rng) }
+    for at in 0..7 {
+      model.save_unit(county, edit rng)
+      model.report(county, at, "available", rng.below(3))
+    }
+
+    for _ in 0..30 {
+      model.act(county, edit rng)
+      expect json.decode<ShownFleet>(county.dispatcher.get("/units").body).items
+        == model.units.map(unit => ShownUnit {
+          id: unit.id,
+          status: unit.status,
+          held_for: unit.held_for,
+        })
+    }
+
+    for at, body in model.past {
+      expect county.dispatcher.get("/incidents/{at + 1}").body == body
+    }
+  })
+}
