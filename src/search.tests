@@ -1,6 +1,6 @@
 import keys { KeyChecks }
 import tasks
-import server/scenarios { Reply, set_peer, wait }
+import server/scenarios { Reply, checkpoint, set_peer, wait }
 import ./scenes { County, rule_body, set_up_county, with_server }
 
 with scenarios
@@ -117,5 +117,22 @@ test "when searches pile up, the extra ones are refused and an incident still ge
     )
     expect crash.status() == 201
     expect statuses.has(200) and statuses.has(503) and statuses.all(status => status is 200 | 503)
+  })
+}
+
+test "an address isn't logged when it's searched for, or when its request fails" {
+  with_server(() => {
+    county = set_up_county()
+    since = checkpoint()
+    expect county.enter("collision", `,"floors":0`).status() == 400
+    expect county.enter("collision").status() == 201
+    expect ids_in(find(county, `address = "9 Elm St"`)) == [1]
+    expect find(county, `floors = "9 Elm St"`).status() == 400
+    expect find(county, `address = "9 Elm St`).status() == 400
+
+    set_peer("sql", :down)
+    expect county.enter("collision").status() == 503
+    expect find(county, `address = "9 Elm St"`).status() == 503
+    expect since.was_logged("/incidents") and not since.was_logged("Elm")
   })
 }

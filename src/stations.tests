@@ -1,5 +1,5 @@
 import keys { KeyChecks }
-import server/scenarios
+import server/scenarios { checkpoint }
 import ./scenes { add_person, key_body, with_key, with_server }
 
 with scenarios
@@ -36,5 +36,18 @@ test "a key takes an officer's password, is shown once, and can be revoked" {
     expect olga.delete("{path}/{id}").status() == 204
     expect olga.delete("{path}/{id}").status() == 404
     expect olga.get(path).int_at("items.size") == 0
+  })
+}
+
+test "neither a key nor the password that made it is stored or logged" {
+  with_server(() => {
+    olga = add_person("olga", :officer)
+    path = "/stations/{scenes.add_station(olga, "North")}/keys"
+    since = checkpoint()
+    key = olga.with_header("idempotency-key", "desk").post(path, key_body("olga")).text_at("key")
+    expect with_key(key).get("/terminal/units").status() == 200
+    expect since.places_reached("watch desk") == [:peer("sql")]
+    expect since.places_reached(key).is_empty()
+    expect since.places_reached(scenes.password_of("olga")).is_empty()
   })
 }
