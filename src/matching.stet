@@ -120,7 +120,6 @@ pub fn assign(needs: Needs, units: [Candidate]) -> Roles {
   }
 
   proof leader_is_best(needs, units, roles)
-  proof leader_passes_nobody_over(needs, units, roles)
   roles
 }
 

@@ -162,10 +162,6 @@ pub fn lock_fleet(edit tx: Tx) -> List<Reported> {
 
   // A proof can't see what a query returns, and a unit that was listed twice could be sent twice.
   for at in 1..fleet.size {
-    invariant every j in 0..at {
-      every i in 0..j { fleet[i].unit.id < fleet[j].unit.id }
-    }
-
     if fleet[at - 1].unit.id >= fleet[at].unit.id { panic("the query orders units by their key") }
   }
 

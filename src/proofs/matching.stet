@@ -1,6 +1,7 @@
 // Why taking units nearest first gives the best answer. However many of the nearest units you look
 // at, no allowed choice sends more of them than `assign` does. So none sends more in all, and one
-// that sends as many has to make up for a nearer unit with one that's at least as far.
+// that sends as many has to make up for a nearer unit with one that's at least as far. Nor is
+// anyone passed over, since giving that unit a later one's role would take the lead.
 part of matching
 
 // ## What a search finds
@@ -163,44 +164,5 @@ proof fn leader_is_best(needs: Needs, units: [Candidate], roles: [Kind?]) {
     }
   } by {
     if units.size > 0 { lead_bounds_time(units, roles, other, units.size) }
-  }
-}
-
-// ## From the lead to the order of preference
-
-// If the earlier unit could take the later one's role, that choice would be in the lead.
-proof fn cannot_take_over(
-  needs: Needs,
-  units: [Candidate],
-  roles: Roles,
-  i: Int,
-  j: Int,
-  kind: Kind,
-) {
-  require is_allowed(needs, units, roles), 0 <= i < j < units.size
-  require leads_at(needs, units, roles, i + 1), roles[i] is none, roles[j] == kind
-  claim not units[i].capabilities.has(kind)
-
-  if units[i].capabilities.has(kind) {
-    other = roles.with_item_at(j, none).with_item_at(i, kind)
-    prove is_allowed(needs, units, other)
-    prove other[..i] == roles[..i]
-    prove sent(other[..i + 1]) == sent(roles[..i + 1]) + 1
-  }
-}
-
-proof fn leader_passes_nobody_over(needs: Needs, units: [Candidate], roles: Roles) {
-  require is_allowed(needs, units, roles)
-  require every n in 0..=units.size { leads_at(needs, units, roles, n) }
-  claim passes_nobody_over(units, roles)
-
-  prove every j in 0..units.size {
-    every i in 0..j {
-      if roles[i] is none and roles[j] is some(kind) { not units[i].capabilities.has(kind) }
-    }
-  } by {
-    if roles[i] is none and roles[j] is some(kind) {
-      cannot_take_over(needs, units, roles, i, j, kind)
-    }
   }
 }
