@@ -104,18 +104,19 @@ pub Migrations is db.Schema {
           add constraint held_while_available check (held_for is null or status = 'available')
         """,
     ),
+    // Builds from before these rules keep them too, so it's safe to go back to one.
     db.step(
       "tie_hold_to_assignment",
       """
         alter table unit add constraint held_for_its_assignment
           foreign key (held_for, id) references assignment (incident_id, unit_id)
         """,
-    ),
+    ).ignorable(),
     db_rules.on_update(
       "hold_is_not_overwritten",
       "unit",
       "old.held_for is null or new.held_for is null or new.held_for = old.held_for",
-    ),
+    ).ignorable(),
     // A unit can only be held while it's available.
     db_rules.on_insert(
       "assigned_unit_is_held_and_capable",
@@ -124,20 +125,23 @@ pub Migrations is db.Schema {
         exists (select 1 from unit
           where id = new.unit_id and held_for = new.incident_id and new.kind = any(capabilities))
         """,
-    ),
+    ).ignorable(),
     // An incident is final. Its rows are never changed or removed, and none is added after the
     // transaction that entered it, which is when `now()` was its `received_at`.
-    db_rules.on_update("incident_is_final", "incident", "false"),
-    db_rules.on_delete("incident_is_kept", "incident", "false"),
-    db_rules.on_update("incident_rule_is_final", "incident_rule", "false"),
-    db_rules.on_delete("incident_rule_is_kept", "incident_rule", "false"),
-    db_rules.on_update("requirement_is_final", "requirement", "false"),
-    db_rules.on_delete("requirement_is_kept", "requirement", "false"),
-    db_rules.on_update("assignment_is_final", "assignment", "false"),
-    db_rules.on_delete("assignment_is_kept", "assignment", "false"),
-    db_rules.on_insert("incident_rule_comes_with_incident", "incident_rule", is_being_entered),
-    db_rules.on_insert("requirement_comes_with_incident", "requirement", is_being_entered),
-    db_rules.on_insert("assignment_comes_with_incident", "assignment", is_being_entered),
+    db_rules.on_update("incident_is_final", "incident", "false").ignorable(),
+    db_rules.on_delete("incident_is_kept", "incident", "false").ignorable(),
+    db_rules.on_update("incident_rule_is_final", "incident_rule", "false").ignorable(),
+    db_rules.on_delete("incident_rule_is_kept", "incident_rule", "false").ignorable(),
+    db_rules.on_update("requirement_is_final", "requirement", "false").ignorable(),
+    db_rules.on_delete("requirement_is_kept", "requirement", "false").ignorable(),
+    db_rules.on_update("assignment_is_final", "assignment", "false").ignorable(),
+    db_rules.on_delete("assignment_is_kept", "assignment", "false").ignorable(),
+    db_rules.on_insert("incident_rule_comes_with_incident", "incident_rule", is_being_entered)
+      .ignorable(),
+    db_rules.on_insert("requirement_comes_with_incident", "requirement", is_being_entered)
+      .ignorable(),
+    db_rules.on_insert("assignment_comes_with_incident", "assignment", is_being_entered)
+      .ignorable(),
     // Since an incident is final, one check as it's entered is enough.
     db_rules.on_insert(
       "requirements_add_up",
@@ -149,7 +153,7 @@ pub Migrations is db.Schema {
             select kind, -1 from assignment where incident_id = new.id) counted
           group by counted.kind having sum(counted.units) <> 0)
         """,
-    ),
+    ).ignorable(),
   ]
 }
 
