@@ -22,7 +22,8 @@
   sending units.
 
 ## Rules that must always hold
-1. Each unit fills at most one requirement, and is held for at most one incident.
+1. Each unit fills at most one requirement, and is held for at most one incident, which was assigned
+   it. No other incident takes it while it's held.
 2. Every recommended unit is available, and has the capability that its requirement names.
 3. When several matching rules require the same kind of unit, the incident gets the largest count
    that any of them requires.

@@ -76,24 +76,52 @@ incidents come in pages: pass `limit`, and a page's `next` as `after`.
 - `requirements` (`kind`, `required`, `unmet`).
 - `assignments` (`unit_id`, `call_sign`, `kind`, `travel_seconds`), as in `assignments.travel_seconds > 480`.
 
-## What's proved, and what's only tested
+## What's proved, checked and tested
 
-These are proved of the code that makes a recommendation, for any rules and fleet that it's given:
+**Proved** of each recommendation, for whatever matching rules and fleet were loaded
+(src/decision.stet, and src/recommendation.stet below it):
 
-- Each kind gets the largest count that any of the rules requires (src/needs.stet).
-- Each unit fills at most one requirement, given that the units have different ids. Every
-  recommended unit is available, isn't held, and has the capability that its requirement names.
-  The units assigned and the number shown as unmet add up to each requirement (src/recommendation.stet).
+- Each kind gets the largest count that any of those rules requires.
+- Each unit fills at most one requirement. Every recommended unit is available, isn't held, and has
+  the capability that its requirement names. It's recorded with its own call sign, estimated travel
+  time and time of last report.
+- The units assigned and the number recorded as unmet add up to each requirement.
 - No other choice of available units fills more requirements, or fills as many in less estimated
-  time. So no exchange of two units helps, and no unit stays behind while a requirement that it
-  could fill goes unmet (src/matching.stet).
+  time. So no exchange of two units helps.
+- No available unit stays behind while a requirement that it could fill goes unmet, or goes to a
+  unit that's farther, or as near and added later.
+- The matching always ends, recursion included. It can't crash, except in the travel estimate or by
+  running out of stack or memory. How long it takes and how deep it goes are only tested.
 
-These are only tested:
+**Proved** of entering an incident (`respond_to` in src/dispatch.stet): the recommendation is made
+from that incident's facts, all the rules that were found for it and the whole fleet that was
+loaded. That same recommendation is passed on to be saved, and just its units to be held, for that
+incident. No other code calls the functions that save an incident or hold units.
+
+The proofs stop at the SQL. They don't see what a statement reads, locks or writes.
+
+**Checked at run time**, and not proved. Each time that the fleet is loaded, the server checks that
+it lists each unit once, oldest first, which the proofs rely on. And the database refuses a
+transaction that would break one of these, whichever program sends it (src/database.stet):
+
+- A unit is held for at most one incident, which was assigned it, and only while it's available. A
+  hold has to end before another incident can have the unit.
+- An incident is assigned a unit at most once, and only one that has the capability and is then held
+  for it.
+- A new incident's assignments and `unmet` add up to each of its requirements.
+- A past incident's rows are never updated, deleted or added to. That doesn't stop `truncate`, or a
+  change to the tables themselves.
+
+**Only tested:**
 
 - Which rules match an incident, and the estimate of each travel time.
-- Loading the rules and the fleet, and saving, showing, logging and searching the results.
-- That incidents which are entered at once get different units, and that a retry takes no more.
-- Reports and holds, who may use each route, and that a past incident never changes.
+- The statements that load the rules and the fleet, and that save an incident and its holds.
+- Showing, logging and searching the results, including `needs_mutual_aid` and the totals.
+- That incidents which are entered at once each get an answer, and that a retry takes no more units.
+  These simulations try a sample of the possible orders and faults.
+- Reports, when a hold ends, and who may use each route.
+- That the log has no addresses, and that a station's key is neither stored nor logged.
 
-test/largest.py runs the built server with the most units and rules that it allows. Its hardest
-incident takes about a second.
+src/main.tests compares the whole server with a plain model, through random shifts of reports,
+incidents, edits and restarts. test/largest.py runs the built server with the most units and rules
+that it allows. Its hardest incident takes about a second.
