@@ -1,6 +1,6 @@
 import keys { KeyChecks }
 import tasks
-import server/scenarios { Reply, checkpoint }
+import server/scenarios { Reply, checkpoint, wait }
 import server/test_db
 import ./scenes { incident_body, report_body, rule_body, set_up_county, unit_body, with_server }
 
@@ -236,5 +236,21 @@ test "a blank idempotency key isn't shared by every incident" {
     for id in 1..=2 {
       expect dispatcher.post("/incidents", incident_body("alarm")).int_at("id") == id
     }
+  })
+}
+
+// The clock starts just after 09:00 on this day, so the terminal's is about a minute fast.
+test "a unit that has left isn't recommended because its fast terminal's older report came late" {
+  delay = each(0s, 2m)
+  with_server(() => {
+    county = set_up_county()
+    path = "/terminal/units/{county.add_unit("E1", ["engine"], 1)}"
+    left = report_body("responding", 1, "2027-03-01T09:01:05Z")
+    expect county.terminal.put(path, left).status() == 200
+
+    wait(delay)
+    late = county.terminal.put(path, report_body("available", 1, "2027-03-01T09:01:00Z"))
+    expect units_in(county.enter("collision")).is_empty()
+    expect late.status() == 409 and late.text_at("code") == "stale_report"
   })
 }
