@@ -140,3 +140,40 @@ test "a delayed report doesn't undo a newer one, and one from the future blocks 
     expect terminal.put(path, report_body("out_of_service", 0)).status() == 200
   })
 }
+
+// One of five reports, which were made a minute apart, arrives after a pause.
+type ReportNumber = Int where 0 <= it <= 4
+type Pause = Int where 0 <= it <= 200
+data Arrival { report: ReportNumber, pause_seconds: Pause }
+type Arrivals = List<Arrival> where it.size <= 12
+
+test "a unit shows the newest report to have arrived, however fast or slow its terminal's clock is" (
+  arrivals: Arrivals,
+) {
+  set_time_limit(5m)
+  with_server(() => {
+    admin = scenes.log_in("admin")
+    north = add_station(admin, "North")
+    terminal = add_terminal(north)
+    for at, minutes_fast in [-1_440, 0, 2, 4, 10, 60, 1_000_000] {
+      id = admin.post("/units", unit_body("E{at}", north, ["engine"])).int_at("id")
+      first_made = Clock.now() - 4m + 1m * minutes_fast
+      var newest = 0
+      for Arrival { report, pause_seconds } in arrivals {
+        wait(1s * pause_seconds)
+        body = report_body(status_in(report), report * 100, "{first_made + 1m * report}")
+        reply = terminal.put("/terminal/units/{id}", body)
+        newest = max(newest, report)
+
+        listed = terminal.get("/terminal/units")
+        expect listed.text_at("items.{at}.status") == status_in(newest)
+        expect listed.int_at("items.{at}.latitude") == 39 + newest
+        expect reply.status() == if report == newest { 200 } else { 409 }
+      }
+    }
+  })
+}
+
+fn status_in(report: Int) -> Str {
+  ["available", "responding", "on_scene", "available", "out_of_service"][report]
+}
