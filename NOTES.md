@@ -44,8 +44,11 @@
 - A recommendation is made once. A unit that later breaks down or is released isn't replaced.
 - Of units that are equally near, to the second, the one that was added first is preferred.
 - A new unit is out of service until it first reports.
-- A report whose `as_of` is before that of the unit's last one gets 409 `stale_report`. One with no
-  time, or a time in the future, counts as made when it arrives.
+- A report with no `as_of`, or one in the future, counts as made when it arrives. One that was made
+  before the unit's last gets 409 `stale_report`.
+- So does one whose `as_of` is up to 5 minutes before the last that was given, which keeps a fast
+  terminal's reports in order. If its clock is put back, it can be refused for up to that long, but
+  can still report with no `as_of`.
 - A station's key works until it's revoked, even if the officer who made it is removed.
 - An admin can't remove an admin. For a forgotten password, remove the account and add it again.
 - The log has no addresses. It can miss a recommendation if the server or the database fails as it's

@@ -154,6 +154,8 @@ pub Migrations is db.Schema {
           group by counted.kind having sum(counted.units) <> 0)
         """,
     ).ignorable(),
+    db.step("add_unit_last_as_of", "alter table unit add column last_as_of timestamptz")
+      .ignorable(),
   ]
 }
 

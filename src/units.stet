@@ -123,15 +123,28 @@ data Report is Json {
   as_of: ReportTime? = none,
 }
 
+// What a report is checked against. `reported_at` is never in the future, so it can't order the
+// reports of a terminal whose clock is fast. `last_as_of` is the last time given, just as it was.
+data Standing is Row { id: Int, reported_at: Moment?, last_as_of: Moment?, held_for: Int? }
+
+// A time that's further than this before the last one may be from a fast clock that's been put
+// right, which mustn't be shut out until it catches up.
+const longest_delay = 5m
+
+fn Standing.is_newer_than(self, reported_at: Moment, as_of: Moment?) -> Bool {
+  if @reported_at is some(last) and reported_at < last { return true }
+  as_of is some(given) and @last_as_of is some(last) and last - longest_delay <= given < last
+}
+
 fn report(terminal: Terminal, edit tx: Tx, id: Int, new: Report) -> Unit {
   own = units_of(stations.lock_terminal(edit tx, terminal))
-  unit = error.found(tx.find_for_update<Unit>(own, id))
+  unit = error.found(tx.find_for_update<Standing>(own, id))
 
   // A time in the future would shut out every report until then, so it counts as now. That's read
   // once the unit is locked, so that a report with no time always comes after the last one.
   now = row.required(tx.one<Moment>("select clock_timestamp()"))
-  as_of = min(new.as_of else now, now)
-  if unit.reported_at is some(last) and as_of < last {
+  reported_at = min(new.as_of else now, now)
+  if unit.is_newer_than(reported_at, new.as_of) {
     fail error.conflict("the unit has made a newer report", code: "stale_report")
   }
 
@@ -140,7 +153,8 @@ fn report(terminal: Terminal, edit tx: Tx, id: Int, new: Report) -> Unit {
   row.required(tx.execute_one<Unit>("""
     update {own}
     set status = {new.status}, latitude = {new.latitude}, longitude = {new.longitude},
-      reported_at = {as_of}, held_for = {held_for}
+      reported_at = {reported_at}, last_as_of = {new.as_of else unit.last_as_of},
+      held_for = {held_for}
     where id = {id} returning *
     """))
 }

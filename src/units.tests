@@ -177,3 +177,31 @@ test "a unit shows the newest report to have arrived, however fast or slow its t
 fn status_in(report: Int) -> Str {
   ["available", "responding", "on_scene", "available", "out_of_service"][report]
 }
+
+test "a fast clock that's put right is refused for at most five minutes" {
+  (seconds_fast, status) = each((60, 409), (300, 409), (301, 200), (86_400, 200))
+  with_server(() => {
+    (terminal, path) = (lone_unit(scenes.log_in("admin")), "/terminal/units/1")
+    put_right = Clock.now() + 1s
+    fast = report_body("available", 0, "{put_right + 1s * seconds_fast}")
+    expect terminal.put(path, fast).status() == 200
+    wait(2s)
+    expect terminal.put(path, report_body("responding", 0, "{put_right}")).status() == status
+
+    wait(5m)
+    expect terminal.put(path, report_body("on_scene", 0, "{put_right + 5m}")).status() == 200
+  })
+}
+
+test "a report with no time is taken after a fast one, and doesn't let an older one in" {
+  (older, newer) = each(
+    ("2027-03-01T09:01:00Z", "2027-03-01T09:01:05Z"),
+    ("9999-12-31T23:59:00-23:59", "9999-12-31T23:59:59-23:59"),
+  )
+  with_server(() => {
+    (terminal, path) = (lone_unit(scenes.log_in("admin")), "/terminal/units/1")
+    expect terminal.put(path, report_body("responding", 0, newer)).status() == 200
+    expect terminal.put(path, report_body("on_scene", 0)).status() == 200
+    expect terminal.put(path, report_body("available", 0, older)).status() == 409
+  })
+}
