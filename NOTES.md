@@ -4,22 +4,42 @@
 - **Does a recommendation take its units out of the pool?** The spec doesn't say, but otherwise two
   calls in one minute would get the same engine. So it does: each unit is *held* for the incident
   until its terminal reports a status other than `available`, or a dispatcher releases it.
+- **Should a hold end by when a report was made, or by when it arrives?** It's by when it arrives,
+  so that holds don't depend on terminals' clocks. That goes wrong in two ways:
+  - A terminal reconnects and sends an `out_of_service` and an `available` from before the incident.
+    The hold ends, and a second incident can be recommended the same unit.
+  - A `responding` arrives after the next `available`, and is refused as stale. The unit then stays
+    held, and isn't recommended, until a dispatcher releases it. No hold ends with time alone.
 - **Which comes first, filling requirements or saving time?** Sending nobody takes the least time.
   So as many requirements as possible are filled, however far away the units are, and the time is
-  the least among the ways of doing that.
+  the least among the ways of doing that. With no limit on distance, a unit whose GPS says 0, 0 is
+  recommended from 8 days away, and no need for mutual aid is shown.
 - **Which requirement goes unmet when a unit could fill either of two?** The spec ranks no kind above
-  another, so neither does the service. The same units and rules always give the same answer.
+  another, so neither does the service. A lone unit listed as `["ladder", "engine"]` goes as the
+  ladder, and leaves a fire with no engine. The same units and rules always give the same answer.
 - **Is "exchange of two assigned units" all that's meant?** All units drive to one place, so two of
   them trading roles never changes the total. The service keeps the stronger rule 5 below.
 - **How is travel time estimated?** There's no road map. It's the RAND formula of 0.65 minutes plus
   1.7 minutes a mile, on 1.3 times the great-circle distance, so it knows nothing of rivers.
-- **Is a unit still available when its terminal has gone quiet?** Yes, its last report stands. A
-  dispatcher sees when each unit last reported.
+- **Is a unit still available when its terminal has gone quiet?** Yes, its last report stands,
+  even after months. A dispatcher sees when each unit last reported.
+- **Must a report have a time, and may it leave out the position?** The time is optional. Reports
+  with none, or with the same one, count in the order that they arrive, even under one
+  `idempotency-key`. So a retried `available` can undo a `responding`. The position is required, so
+  a terminal with no GPS fix has to make one up to report `out_of_service`.
+- **Should an unknown call type be refused?** It isn't. An incident entered as `structure_fier`
+  misses the rules for `structure_fire`. If it matches none, it gets 201 with no units, and
+  `needs_mutual_aid` is false. Only its empty `rules` and the log show the slip.
 - **What does a rule make of a fact that the caller couldn't give?** A comparison with it is false,
   so its opposite is true. With unknown floors, neither `floors >= 3` nor `floors < 3` matches, but
   `not floors < 3` does. `!=` and `not in` are the opposites of `=` and `in`, as `not like` is of
   `like`. So `patients != 4` matches an incident whose patients are unknown, which errs toward
-  sending units.
+  sending units. But `entrapment` and `hazmat` can't be unknown, and are false if they're left out.
+- **Who removes an admin?** Nobody can, and nobody can reset an admin's password. So one who leaves
+  keeps full access until the account is removed in the database.
+- **Must the log have every recommendation?** It has each at most once. If the server or the
+  database fails as one is saved, it can be missed, even when the dispatcher's retry succeeds. So the
+  database is the record. Logging retries too would trade most of those gaps for duplicates.
 
 ## Rules that must always hold
 1. Each unit fills at most one requirement, and is held for at most one incident, which was assigned
@@ -38,9 +58,12 @@
   letters, digits and underscores. There's no list of them, so a rule can require a kind that only
   mutual aid has, and a misspelled word is simply another word.
 - A rule is refused if its condition names an unknown fact or compares values of different types.
+  So is one that tests a call type or an occupancy for equality with something that isn't such a word.
+- In a search, a date is midnight in UTC, so `received_at <= 2027-03-01` leaves out nearly all that day.
 - In a rule or a search, `contains`, `starts_with` and `like` ignore the case of ASCII letters. The
   other comparisons don't.
 - An incident that matches no rule is recorded with no units, and logs a warning.
+- An incident's `idempotency-key` belongs to its dispatcher, and lasts a day. A blank one is ignored.
 - A recommendation is made once. A unit that later breaks down or is released isn't replaced.
 - Of units that are equally near, to the second, the one that was added first is preferred.
 - A new unit is out of service until it first reports.
@@ -48,11 +71,11 @@
   before the unit's last gets 409 `stale_report`.
 - So does one whose `as_of` is up to 5 minutes before the last that was given, which keeps a fast
   terminal's reports in order. If its clock is put back, it can be refused for up to that long, but
-  can still report with no `as_of`.
+  can still report with no `as_of`. If it's over 5 minutes fast, a report that's delayed by longer
+  than that can still undo a newer one.
 - A station's key works until it's revoked, even if the officer who made it is removed.
-- An admin can't remove an admin. For a forgotten password, remove the account and add it again.
-- The log has no addresses. It can miss a recommendation if the server or the database fails as it's
-  saved, so the database is the record.
+- For a dispatcher's or an officer's forgotten password, remove the account and add it again.
+- The log has no addresses.
 - There can be 2,000 units with 100 kinds among them, and 1,000 rules. A unit or a rule names up to
   20 kinds, a count is up to 1,000, and a condition has up to 2,000 characters.
 - Each server runs two searches at once. Another waits up to 10 seconds, and then gets 503.
