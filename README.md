@@ -59,7 +59,7 @@ An admin may do all that an officer may, and an officer all that a dispatcher ma
 | | `GET /incidents?filter=&sort=` | Searches past incidents, newest first by default |
 | Admin | `POST /accounts`, `GET /accounts`, `DELETE /accounts/:id` | `name`, `password`, `role` |
 | Terminal | `GET /terminal/units` | Its station's units, each with any incident that it's `held_for` |
-| | `PUT /terminal/units/:id` | `status`, `latitude`, `longitude`, and optionally the time `as_of` |
+| | `PUT /terminal/units/:id` | `status`, `latitude`, `longitude`. Send the time `as_of` too, so that a late or repeated report doesn't undo a newer one |
 
 A status is `available`, `responding`, `on_scene` or `out_of_service`. Stations, units, rules and
 incidents come in pages: pass `limit`, and a page's `next` as `after`.
@@ -79,17 +79,18 @@ incidents come in pages: pass `limit`, and a page's `next` as `after`.
 ## What's proved, checked and tested
 
 **Proved** of each recommendation, for whatever matching rules and fleet were loaded
-(src/decision.stet, and src/recommendation.stet below it):
+(src/decision.stet, and src/recommendation.stet below it). Here a unit is *available* if its stored
+status says so and it isn't held. Whether that status is up to date isn't proved.
 
 - Each kind gets the largest count that any of those rules requires.
-- Each unit fills at most one requirement. Every recommended unit is available, isn't held, and has
-  the capability that its requirement names. It's recorded with its own call sign, estimated travel
-  time and time of last report.
+- Each unit fills at most one requirement. Every recommended unit is available, and has the
+  capability that its requirement names. It's recorded with its own call sign, estimated travel time
+  and time of last report.
 - The units assigned and the number recorded as unmet add up to each requirement.
 - No other choice of available units fills more requirements, or fills as many in less estimated
   time. So no exchange of two units helps.
-- No available unit stays behind while a requirement that it could fill goes unmet, or goes to a
-  unit that's farther, or as near and added later.
+- If an available unit stays behind, every requirement that it could fill has been filled, by units
+  that are nearer, or as near and added earlier.
 - The matching always ends, recursion included. It can't crash, except in the travel estimate or by
   running out of stack or memory. How long it takes and how deep it goes are only tested.
 
@@ -119,7 +120,7 @@ transaction that would break one of these, whichever program sends it (src/datab
 - Showing, logging and searching the results, including `needs_mutual_aid` and the totals.
 - That incidents which are entered at once each get an answer, and that a retry takes no more units.
   These simulations try a sample of the possible orders and faults.
-- Reports, when a hold ends, and who may use each route.
+- Which report is a unit's newest, when a hold ends, and who may use each route.
 - That the log has no addresses, and that a station's key is neither stored nor logged.
 
 src/main.tests compares the whole server with a plain model, through random shifts of reports,
