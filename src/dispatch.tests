@@ -2,7 +2,10 @@ import keys { KeyChecks }
 import tasks
 import server/scenarios { Reply, checkpoint, wait }
 import server/test_db
-import ./scenes { incident_body, report_body, rule_body, set_up_county, unit_body, with_server }
+import ./scenes {
+  ago, county_with_one_rule, hold_in, incident_body, report_body, rule_body, set_up_county,
+  unit_body, with_server,
+}
 
 with scenarios
 with Keys, KeyChecks = scenes.database_keys()
@@ -126,6 +129,41 @@ test "a unit is held until its crew reports something other than available" {
     expect units_in(county.enter("collision")).is_empty()
     county.report(engine, "available")
     expect units_in(county.enter("collision")) == ["E1:engine"]
+  })
+}
+
+test "reports from before an incident don't free its unit for another" {
+  with_server(() => {
+    county = county_with_one_rule()
+    engine = county.add_e1()
+    first = county.enter("structure_fire")
+    expect units_in(first) == ["E1:engine"] and first.int_at("assignments.0.travel_seconds") == 131
+
+    broken = county.send(engine, report_body("out_of_service", 1, ago(4m)))
+    mended = county.send(engine, report_body("available", 1, ago(3m)))
+    second = county.enter("structure_fire")
+    expect units_in(second).is_empty() and second.int_at("requirements.0.unmet") == 1
+    expect second.json_at("needs_mutual_aid") == "true"
+    expect broken.text_at("status") == "out_of_service"
+    expect hold_in(broken) == first.int_at("id") and hold_in(mended) == first.int_at("id")
+
+    left = report_body("responding", 1, first.text_at("received_at"))
+    expect hold_in(county.send(engine, left)) is none
+  })
+}
+
+test "a held unit that's busy can be released, and isn't recommended until it's available" {
+  with_server(() => {
+    county = county_with_one_rule()
+    engine = county.add_e1()
+    first = county.enter("structure_fire").int_at("id")
+    expect hold_in(county.send(engine, report_body("on_scene", 1, ago(1m)))) == first
+    expect county.dispatcher.delete("/incidents/{first}/holds/{engine}").status() == 204
+    expect units_in(county.enter("structure_fire")).is_empty()
+
+    expect county.send(engine, report_body("available", 1, ago(0s))).status() == 200
+    expect units_in(county.enter("structure_fire")) == ["E1:engine"]
+    expect hold_in(county.send(engine, report_body("responding", 1))) is none
   })
 }
 

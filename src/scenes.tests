@@ -97,8 +97,7 @@ pub data County {
 
 // The county starts with the two rules that SPEC.md describes, and one for any collision.
 pub fn set_up_county() -> County {
-  officer = add_person("olga", :officer)
-  for body in [
+  county_with([
     rule_body("Tall fire", `call_type = "structure_fire" and floors >= 3`, [
       ("engine", 2),
       ("ladder", 1),
@@ -109,10 +108,17 @@ pub fn set_up_county() -> County {
       ("engine", 1),
       ("rescue", 1),
     ]),
-  ] {
-    expect officer.post("/rules", body).status() == 201
-  }
+  ])
+}
 
+// The county's only rule is that a structure fire requires so many engines.
+pub fn county_with_one_rule(engines: Int = 1) -> County {
+  county_with([rule_body("Fire", `call_type = "structure_fire"`, [("engine", engines)])])
+}
+
+fn county_with(rules: [Text]) -> County {
+  officer = add_person("olga", :officer)
+  for body in rules { expect officer.post("/rules", body).status() == 201 }
   station_id = add_station(officer, "North")
   County {
     station_id,
@@ -122,8 +128,32 @@ pub fn set_up_county() -> County {
   }
 }
 
+pub fn County.send(self, unit_id: Int, report: Str) -> Reply {
+  @terminal.put("/terminal/units/{unit_id}", report)
+}
+
 pub fn County.report(self, unit_id: Int, status: Str, hundredths: Int = 0) {
-  expect @terminal.put("/terminal/units/{unit_id}", report_body(status, hundredths)).status() == 200
+  expect @send(unit_id, report_body(status, hundredths)).status() == 200
+}
+
+// Adds an engine that hasn't reported yet.
+pub fn County.add_engine(self, call_sign: Str) -> Int {
+  @officer.post("/units", unit_body(call_sign, @station_id, ["engine"])).int_at("id")
+}
+
+// Adds E1, which is 131 seconds from the incidents, and available as of five minutes ago.
+pub fn County.add_e1(self) -> Int {
+  id = @add_engine("E1")
+  expect @send(id, report_body("available", 1, ago(5m))).status() == 200
+  id
+}
+
+pub fn ago(span: Duration) -> Text { "{Clock.now() - span}" }
+
+// The incident that the unit in this reply is held for.
+pub fn hold_in(unit: Reply) -> Int? {
+  expect unit.status() == 200
+  json.parse(unit.body).at("held_for").opt_int()
 }
 
 // Adds a unit that's available, so many hundredths of a degree from the incidents.
