@@ -1,10 +1,12 @@
+import json
 import keys { KeyChecks }
+import random
 import tasks
 import server/scenarios { Reply, checkpoint, wait }
 import server/test_db
 import ./scenes {
-  ago, county_with_one_rule, hold_in, incident_body, report_body, rule_body, set_up_county,
-  unit_body, with_server,
+  busy_statuses, ago, county_with_one_rule, hold_in, incident_body, report_body, rule_body,
+  set_up_county, unit_body, with_server,
 }
 
 with scenarios
@@ -164,6 +166,53 @@ test "a held unit that's busy can be released, and isn't recommended until it's 
     expect county.send(engine, report_body("available", 1, ago(0s))).status() == 200
     expect units_in(county.enter("structure_fire")) == ["E1:engine"]
     expect hold_in(county.send(engine, report_body("responding", 1))) is none
+  })
+}
+
+test "a hold lasts until it's released, or its crew is busy as of the incident or later" (
+  seed: u64,
+) {
+  set_time_limit(5m)
+  with_server(() => {
+    county = county_with_one_rule()
+    engine = county.add_e1()
+    var rng = random.new(seed), status = "available"
+    var last_fire = Clock.now(), held_for: Int? = none, held_since = last_fire
+    for _ in 0..80 {
+      match rng.below(8) {
+        0 | 1 => {
+          fire = county.enter("structure_fire")
+          last_fire = json.decode<Moment>(fire.json_at("received_at"))
+          is_free = status == "available" and held_for is none
+          expect units_in(fire).size == if is_free { 1 } else { 0 }
+          if is_free { (held_for, held_since) = (fire.int_at("id"), last_fire) }
+        }
+        2 => if held_for.take() is some(id) {
+          expect county.dispatcher.delete("/incidents/{id}/holds/{engine}").status() == 204
+        }
+        else => {
+          said = if rng.below(2) == 0 { "available" } else { busy_statuses[rng.below(3)] }
+          as_of: Moment? = match rng.below(8) {
+            0 => none
+            1 => Clock.now() + 24h
+            2 | 3 => Clock.now()
+            else => last_fire + 1us * (rng.below(4) - 2)
+          }
+
+          written: Text? = as_of.map(time => "{time}")
+          reply = county.send(engine, report_body(said, 1, written))
+          if reply.status() == 200 {
+            status = said
+            if said != "available" and (as_of else Clock.now()) >= held_since { held_for = none }
+          } else {
+            expect reply.text_at("code") == "stale_report"
+          }
+        }
+      }
+
+      listed = json.parse(county.dispatcher.get("/units").body).at("items").item(0)
+      expect listed.at("status").text() == status and listed.at("held_for").opt_int() == held_for
+    }
   })
 }
 

@@ -4,13 +4,12 @@ import json { Json }
 import keys { KeyChecks }
 import random
 import server/scenarios { kill, start }
-import ./scenes { County, report_body, rule_body, unit_body, with_server }
+import ./scenes { County, busy_statuses, report_body, rule_body, unit_body, with_server }
 
 with scenarios
 with Keys, KeyChecks = scenes.database_keys()
 
 const kinds: List<Text> = ["engine", "ladder", "rescue"]
-const statuses: List<Text> = ["responding", "on_scene", "out_of_service"]
 
 // From 0, 1 and 2 hundredths of a degree away. With so few places, units often tie.
 const seconds_from = [39, 131, 222]
@@ -173,7 +172,7 @@ fn Model.act(edit self, county: County, edit rng: random.Rng) {
   match rng.below(20) {
     0..=4 => @enter(county, 1 + rng.below(3))
     5..=7 => @report(county, unit, "available", rng.below(3))
-    8 => @report(county, unit, statuses[rng.below(3)], rng.below(3))
+    8 => @report(county, unit, busy_statuses[rng.below(3)], rng.below(3))
     9..=13 => @release(county, unit, @units[unit].held_for else 1)
     14 => @release(county, unit, 1 + rng.below(3))
     15 => @save_unit(county, edit rng, unit)

@@ -67,6 +67,8 @@ pub fn unit_body(call_sign: Str, station_id: Int, capabilities: [Text]) -> Text 
     .finish()
 }
 
+pub const busy_statuses: List<Text> = ["responding", "on_scene", "out_of_service"]
+
 // A report from so many hundredths of a degree north of latitude 39, where the tests' incidents
 // are.
 pub fn report_body(status: Str, hundredths: Int, as_of: Str? = none) -> Text {
