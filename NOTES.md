@@ -1,15 +1,6 @@
 # Notes
 
 ## Open questions about the spec
-- **Does a recommendation take its units out of the pool?** The spec doesn't say, but otherwise two
-  calls in one minute would get the same engine. So it does: each unit is *held* for the incident
-  until its terminal reports a status other than `available`, or a dispatcher releases it.
-- **Should a hold end by when a report was made, or by when it arrives?** It's by when it arrives,
-  so that holds don't depend on terminals' clocks. That goes wrong in two ways:
-  - A terminal reconnects and sends an `out_of_service` and an `available` from before the incident.
-    The hold ends, and a second incident can be recommended the same unit.
-  - A `responding` arrives after the next `available`, and is refused as stale. The unit then stays
-    held, and isn't recommended, until a dispatcher releases it. No hold ends with time alone.
 - **Which comes first, filling requirements or saving time?** Sending nobody takes the least time.
   So as many requirements as possible are filled, however far away the units are, and the time is
   the least among the ways of doing that. With no limit on distance, a unit whose GPS says 0, 0 is
@@ -52,6 +43,7 @@
    choice of units that fills as many requirements.
 6. Only officers change the rules, and a terminal reports only for its own station's units.
 7. A past incident shows what was recommended at the time, whatever has changed since.
+8. A report made before an incident never frees a unit that's held for it.
 
 ## Other rules
 - Kinds of unit, call types and occupancies are the county's own words, of up to 40 lower-case
@@ -64,6 +56,10 @@
   other comparisons don't.
 - An incident that matches no rule is recorded with no units, and logs a warning.
 - An incident's `idempotency-key` belongs to its dispatcher, and lasts a day. A blank one is ignored.
+- Each recommended unit is *held* for its incident, whatever its status, until a dispatcher releases
+  it or a report ends the hold, as README.md says. No hold ends with time alone.
+- A refused report changes nothing. So a `responding` that arrives after the next `available` leaves
+  its unit held.
 - A recommendation is made once. A unit that later breaks down or is released isn't replaced.
 - Of units that are equally near, to the second, the one that was added first is preferred.
 - A new unit is out of service until it first reports.

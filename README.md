@@ -64,6 +64,11 @@ An admin may do all that an officer may, and an officer all that a dispatcher ma
 A status is `available`, `responding`, `on_scene` or `out_of_service`. Stations, units, rules and
 incidents come in pages: pass `limit`, and a page's `next` as `after`.
 
+**Holds.** A recommended unit is held for its incident, so that no other gets it. A report other than
+`available` ends the hold if it was made at or after the incident's `received_at`. An earlier one
+sets the status and position, but the unit stays held until a later one comes or a dispatcher releases
+it. This goes by `as_of`, so a terminal's wrong clock can keep a hold too long, or end it early.
+
 **Facts.** An incident needs a `call_type`, `address`, `latitude` and `longitude`. It may have an
 `occupancy`, `floors` and `patients`, which are unknown if they're left out, and `entrapment` and
 `hazmat`, which are false.
@@ -105,8 +110,8 @@ The proofs stop at the SQL. They don't see what a statement reads, locks or writ
 it lists each unit once, oldest first, which the proofs rely on. And the database refuses a
 transaction that would break one of these, whichever program sends it (src/database.stet):
 
-- A unit is held for at most one incident, which was assigned it, and only while it's available. A
-  hold has to end before another incident can have the unit.
+- A unit is held for at most one incident, which was assigned it. A hold only begins while the unit
+  is available, and has to end before another incident can have it.
 - An incident is assigned a unit at most once, and only one that has the capability and is then held
   for it.
 - A new incident's assignments and `unmet` add up to each of its requirements.

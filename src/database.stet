@@ -117,7 +117,7 @@ pub Migrations is db.Schema {
       "unit",
       "old.held_for is null or new.held_for is null or new.held_for = old.held_for",
     ).ignorable(),
-    // A unit can only be held while it's available.
+    // A hold can only begin while the unit is available.
     db_rules.on_insert(
       "assigned_unit_is_held_and_capable",
       "assignment",
@@ -155,6 +155,15 @@ pub Migrations is db.Schema {
         """,
     ).ignorable(),
     db.step("add_unit_last_as_of", "alter table unit add column last_as_of timestamptz")
+      .ignorable(),
+    // A unit has to be available for a hold to begin, but not for it to last.
+    db_rules.on_update(
+      "hold_begins_while_available",
+      "unit",
+      "new.held_for is null or old.held_for is not null or new.status = 'available'",
+    ).ignorable(),
+    db_rules.on_insert("unit_is_added_free", "unit", "new.held_for is null").ignorable(),
+    db.step("let_hold_outlast_status", "alter table unit drop constraint held_while_available")
       .ignorable(),
   ]
 }

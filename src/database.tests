@@ -70,9 +70,25 @@ test "a hold has to end before the unit is held for another incident" {
   })
 }
 
+test "a hold outlasts its unit's availability, but can't begin without it" {
+  after_a_collision(() => {
+    expect attempt("update unit set status = 'on_scene' where id = {held_engine}") == "saved"
+    expect attempt("update unit set held_for = null") == "saved"
+    expect attempt("update unit set held_for = 1 where id = {held_engine}")
+      .contains("hold_begins_while_available")
+
+    expect attempt("delete from unit where id = {held_engine}") == "saved"
+    expect attempt("""
+      insert into unit (id, call_sign, station_id, capabilities, held_for)
+      values ({held_engine}, 'E1', 1, array['engine'], 1)
+      """)
+      .contains("unit_is_added_free")
+  })
+}
+
 test "a unit is assigned only if it's available and capable, and is then held" {
   after_a_collision(() => {
-    expect forge([busy_engine], [busy_engine]).contains("held_while_available")
+    expect forge([busy_engine], [busy_engine]).contains("hold_begins_while_available")
     expect forge([free_ladder], [free_ladder]).contains("assigned_unit_is_held_and_capable")
     for unit in [held_engine, free_engine, busy_engine] {
       expect forge([unit], []).contains("assigned_unit_is_held_and_capable")

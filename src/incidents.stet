@@ -64,6 +64,10 @@ pub fn save(edit tx: Tx, facts: Facts, outcome: Outcome) -> Int {
   incident_id
 }
 
+pub fn received_at(edit tx: Tx, id: Int) -> Moment {
+  row.required(tx.one<Moment>("select received_at from {Incidents.rows()} where id = {id}"))
+}
+
 data Entered is Row { id: Int, received_at: Moment, facts: Facts }
 
 pub data Incident is Json {

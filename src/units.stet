@@ -11,6 +11,7 @@ import server/tables
 import server/verbs { Verbs }
 import ./access { Dispatcher, Officer, Terminal }
 import ./database
+import ./incidents
 import ./needs { Kind }
 import ./recommendation { Status }
 import ./stations
@@ -148,8 +149,12 @@ fn report(terminal: Terminal, edit tx: Tx, id: Int, new: Report) -> Unit {
     fail error.conflict("the unit has made a newer report", code: "stale_report")
   }
 
-  // A crew that hasn't seen the call yet still reports that it's available, so that keeps the hold.
-  held_for = if new.status == :available { unit.held_for } else { none }
+  // A crew that hasn't seen the call yet still reports that it's available, and a report from
+  // before the call is no answer to it. So both keep the hold.
+  ends_hold = new.status != :available
+    and unit.held_for is some(incident_id)
+    and reported_at >= incidents.received_at(edit tx, incident_id)
+  held_for = if ends_hold { none } else { unit.held_for }
   row.required(tx.execute_one<Unit>("""
     update {own}
     set status = {new.status}, latitude = {new.latitude}, longitude = {new.longitude},
