@@ -341,3 +341,38 @@ test "a unit that has left isn't recommended because its fast terminal's older r
     expect late.status() == 409 and late.text_at("code") == "stale_report"
   })
 }
+
+test "a unit that has left isn't recommended because its terminal retried an earlier report" {
+  is_timed = each(false, true)
+  with_server(() => {
+    county = county_with_one_rule()
+    engine = county.add_e1()
+    as_of: Text? = if is_timed { ago(1m) } else { none }
+    for status in ["available", "responding", "available"] {
+      _ = county.send(engine, report_body(status, 1, as_of))
+    }
+
+    expect units_in(county.enter("structure_fire")).is_empty()
+  })
+}
+
+test "a unit becomes available only by a report with a time of its own" {
+  with_server(() => {
+    county = county_with_one_rule()
+    engine = county.add_e1()
+    untimed = county.send(engine, report_body("available", 1))
+    expect untimed.status() == 400 and untimed.text_at("field") == "as_of"
+
+    time = Clock.now() - 1m
+    for status in ["available", "available", "responding"] {
+      expect county.send(engine, report_body(status, 1, "{time}")).status() == 200
+    }
+
+    retried = county.send(engine, report_body("available", 1, "{time}"))
+    expect retried.status() == 409 and retried.text_at("code") == "stale_report"
+    expect units_in(county.enter("structure_fire")).is_empty()
+
+    expect county.send(engine, report_body("available", 1, "{time + 1s}")).status() == 200
+    expect units_in(county.enter("structure_fire")) == ["E1:engine"]
+  })
+}
