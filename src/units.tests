@@ -1,7 +1,10 @@
 import keys { KeyChecks }
+import random
 import tasks
 import server/scenarios { TestClient, wait }
-import ./scenes { add_person, add_station, add_terminal, report_body, unit_body, with_server }
+import ./scenes {
+  add_person, add_station, add_terminal, busy_statuses, report_body, unit_body, with_server,
+}
 
 with scenarios
 with Keys, KeyChecks = scenes.database_keys()
@@ -176,6 +179,31 @@ test "a unit shows the newest report to have arrived, however fast or slow its t
 
 fn status_in(report: Int) -> Str {
   ["available", "responding", "on_scene", "available", "out_of_service"][report]
+}
+
+// The terminal's clock ticks in minutes, so its reports often share a time.
+test "no retry makes a busy unit available, whatever times its terminal gives" (seed: u64) {
+  set_time_limit(5m)
+  with_server(() => {
+    county = scenes.county_with_one_rule()
+    var rng = random.new(seed)
+    for minutes_fast in [-60, 0, 2, 60] {
+      engine = county.add_engine("E{minutes_fast}")
+      var sent = List<Text>(), status = "out_of_service"
+      for _ in 0..8 {
+        wait(1s * rng.below(30))
+        time = "{Clock.now().round_down(1m) + 1m * minutes_fast}"
+        said = if rng.below(2) == 0 { "available" } else { busy_statuses[rng.below(3)] }
+        sent.push(report_body(said, 0, if rng.below(3) == 0 { none } else { time }))
+        if county.send(engine, sent[sent.size - 1]).status() == 200 { status = said }
+
+        retry = county.send(engine, sent[rng.below(sent.size)])
+        if retry.status() != 200 { continue }
+        expect retry.text_at("status") != "available" or status == "available"
+        status = retry.text_at("status")
+      }
+    }
+  })
 }
 
 test "a fast clock that's put right is refused for at most five minutes" {
