@@ -14,10 +14,8 @@
   1.7 minutes a mile, on 1.3 times the great-circle distance, so it knows nothing of rivers.
 - **Is a unit still available when its terminal has gone quiet?** Yes, its last report stands,
   even after months. A dispatcher sees when each unit last reported.
-- **Must a report have a time, and may it leave out the position?** The time is optional. Reports
-  with none, or with the same one, count in the order that they arrive, even under one
-  `idempotency-key`. So a retried `available` can undo a `responding`. The position is required, so
-  a terminal with no GPS fix has to make one up to report `out_of_service`.
+- **May a report leave out the position?** No, so a terminal with no GPS fix has to make one up to
+  report `out_of_service`.
 - **Should an unknown call type be refused?** It isn't. An incident entered as `structure_fier`
   misses the rules for `structure_fire`. If it matches none, it gets 201 with no units, and
   `needs_mutual_aid` is false. Only its empty `rules` and the log show the slip.
@@ -67,8 +65,10 @@
   before the unit's last gets 409 `stale_report`.
 - So does one whose `as_of` is up to 5 minutes before the last that was given, which keeps a fast
   terminal's reports in order. If its clock is put back, it can be refused for up to that long, but
-  can still report with no `as_of`. If it's over 5 minutes fast, a report that's delayed by longer
+  can still report that it's busy, with no `as_of`. If it's over 5 minutes fast, a report that's delayed by longer
   than that can still undo a newer one.
+- So does an `available` whose `as_of` equals the last that was accepted, unless the unit is already
+  available. Other reports with the same time, or with none, count in the order that they arrive.
 - A station's key works until it's revoked, even if the officer who made it is removed.
 - For a dispatcher's or an officer's forgotten password, remove the account and add it again.
 - The log has no addresses.

@@ -29,7 +29,8 @@ In another shell:
       "requires": {"engine": 2, "ladder": 1, "battalion_chief": 1}}'
 
     KEY=$(api $ADMIN /stations/1/keys --json '{"label": "desk", "password": "change this soon"}' | field key)
-    api $KEY /terminal/units/1 -X PUT --json '{"status": "available", "latitude": 39.01, "longitude": -77}'
+    api $KEY /terminal/units/1 -X PUT --json '{"status": "available", "latitude": 39.01, "longitude": -77,
+      "as_of": "'$(date -u +%FT%TZ)'"}'
 
     api $ADMIN /incidents --json '{"call_type": "structure_fire", "floors": 4,
       "address": "9 Elm St", "latitude": 39, "longitude": -77}'
@@ -59,7 +60,7 @@ An admin may do all that an officer may, and an officer all that a dispatcher ma
 | | `GET /incidents?filter=&sort=` | Searches past incidents, newest first by default |
 | Admin | `POST /accounts`, `GET /accounts`, `DELETE /accounts/:id` | `name`, `password`, `role` |
 | Terminal | `GET /terminal/units` | Its station's units, each with any incident that it's `held_for` |
-| | `PUT /terminal/units/:id` | `status`, `latitude`, `longitude`. Send the time `as_of` too, so that a late or repeated report doesn't undo a newer one |
+| | `PUT /terminal/units/:id` | `status`, `latitude`, `longitude`. `available` also needs the time `as_of`. Send it with the others too, so that a late one isn't taken for new |
 
 A status is `available`, `responding`, `on_scene` or `out_of_service`. Stations, units, rules and
 incidents come in pages: pass `limit`, and a page's `next` as `after`.

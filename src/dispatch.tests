@@ -204,6 +204,8 @@ test "a hold lasts until it's released, or its crew is busy as of the incident o
           if reply.status() == 200 {
             status = said
             if said != "available" and (as_of else Clock.now()) >= held_since { held_for = none }
+          } else if said == "available" and as_of is none {
+            expect reply.text_at("field") == "as_of"
           } else {
             expect reply.text_at("code") == "stale_report"
           }

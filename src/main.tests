@@ -4,7 +4,7 @@ import json { Json }
 import keys { KeyChecks }
 import random
 import server/scenarios { kill, start }
-import ./scenes { County, busy_statuses, report_body, rule_body, unit_body, with_server }
+import ./scenes { County, busy_statuses, report_now, rule_body, unit_body, with_server }
 
 with scenarios
 with Keys, KeyChecks = scenes.database_keys()
@@ -104,7 +104,7 @@ fn Model.save_rule(edit self, county: County, edit rng: random.Rng, at: Int? = n
 
 fn Model.report(edit self, county: County, at: Int, status: Str, hundredths: Int) {
   edit unit = @units[at]
-  reply = county.terminal.put("/terminal/units/{unit.id}", report_body(status, hundredths))
+  reply = county.terminal.put("/terminal/units/{unit.id}", report_now(status, hundredths))
   unit.status = status
   unit.seconds = seconds_from[hundredths]
   unit.reported_at = reply.text_at("reported_at")

@@ -81,6 +81,12 @@ pub fn report_body(status: Str, hundredths: Int, as_of: Str? = none) -> Text {
     .finish()
 }
 
+// This gives the time only if the status needs one.
+pub fn report_now(status: Str, hundredths: Int) -> Text {
+  as_of: Text? = if status == "available" { ago(0s) } else { none }
+  report_body(status, hundredths, as_of)
+}
+
 pub fn rule_body(name: Str, condition: Str, requires: [(Text, Int)]) -> Text {
   json.object()
     .put("name", name)
@@ -135,7 +141,7 @@ pub fn County.send(self, unit_id: Int, report: Str) -> Reply {
 }
 
 pub fn County.report(self, unit_id: Int, status: Str, hundredths: Int = 0) {
-  expect @send(unit_id, report_body(status, hundredths)).status() == 200
+  expect @send(unit_id, report_now(status, hundredths)).status() == 200
 }
 
 // Adds an engine that hasn't reported yet.

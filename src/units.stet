@@ -124,20 +124,38 @@ data Report is Json {
   as_of: ReportTime? = none,
 }
 
+// A unit is sent on the strength of an `available`, so that has to say more than the others do.
+fn Report.check(self) {
+  if @status == :available {
+    _ = error.check_field("as_of", @as_of, "is needed for a unit to be available")
+  }
+}
+
 // What a report is checked against. `reported_at` is never in the future, so it can't order the
 // reports of a terminal whose clock is fast. `last_as_of` is the last time given, just as it was.
-data Standing is Row { id: Int, reported_at: Moment?, last_as_of: Moment?, held_for: Int? }
+data Standing is Row {
+  id: Int,
+  status: Status,
+  reported_at: Moment?,
+  last_as_of: Moment?,
+  held_for: Int?,
+}
 
 // A time that's further than this before the last one may be from a fast clock that's been put
 // right, which mustn't be shut out until it catches up.
 const longest_delay = 5m
 
-fn Standing.is_newer_than(self, reported_at: Moment, as_of: Moment?) -> Bool {
+fn Standing.is_newer_than(self, new: Report, reported_at: Moment) -> Bool {
   if @reported_at is some(last) and reported_at < last { return true }
-  as_of is some(given) and @last_as_of is some(last) and last - longest_delay <= given < last
+  (given, last) = (new.as_of else return false, @last_as_of else return false)
+
+  // Either of two reports with one time may be a retry, so the one that keeps the unit busy wins.
+  if given == last { return new.status == :available and @status != :available }
+  last - longest_delay <= given < last
 }
 
 fn report(terminal: Terminal, edit tx: Tx, id: Int, new: Report) -> Unit {
+  new.check()
   own = units_of(stations.lock_terminal(edit tx, terminal))
   unit = error.found(tx.find_for_update<Standing>(own, id))
 
@@ -145,7 +163,7 @@ fn report(terminal: Terminal, edit tx: Tx, id: Int, new: Report) -> Unit {
   // once the unit is locked, so that a report with no time always comes after the last one.
   now = row.required(tx.one<Moment>("select clock_timestamp()"))
   reported_at = min(new.as_of else now, now)
-  if unit.is_newer_than(reported_at, new.as_of) {
+  if unit.is_newer_than(new, reported_at) {
     fail error.conflict("the unit has made a newer report", code: "stale_report")
   }
 

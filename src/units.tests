@@ -3,7 +3,8 @@ import random
 import tasks
 import server/scenarios { TestClient, wait }
 import ./scenes {
-  add_person, add_station, add_terminal, busy_statuses, report_body, unit_body, with_server,
+  add_person, add_station, add_terminal, busy_statuses, report_body, report_now, unit_body,
+  with_server,
 }
 
 with scenarios
@@ -78,7 +79,7 @@ test "a terminal sees and reports its own station's units, and no others" {
     (north, south) = (add_station(admin, "North"), add_station(admin, "South"))
     added = admin.post("/units", unit_body("E1", north, ["engine"]))
     expect added.text_at("status") == "out_of_service"
-    (path, ready) = ("/terminal/units/{added.int_at("id")}", report_body("available", 50))
+    (path, ready) = ("/terminal/units/{added.int_at("id")}", report_now("available", 50))
 
     (ours, theirs) = (add_terminal(north), add_terminal(south))
     expect theirs.put(path, ready).status() == 404 and admin.put(path, ready).status() == 401
@@ -106,9 +107,9 @@ test "a key outlasts the officer who made it, and ends when it's revoked" {
     made = olga.post("/stations/1/keys", scenes.key_body("olga"))
     terminal = scenes.with_key(made.text_at("key"))
     expect admin.delete("/accounts/{made.text_at("creator")}").status() == 204
-    expect terminal.put("/terminal/units/1", report_body("available", 0)).status() == 200
+    expect terminal.put("/terminal/units/1", report_now("available", 0)).status() == 200
     expect admin.delete("/stations/1/keys/{made.text_at("id")}").status() == 204
-    expect terminal.put("/terminal/units/1", report_body("available", 0)).status() == 401
+    expect terminal.put("/terminal/units/1", report_now("available", 0)).status() == 401
   })
 }
 
@@ -117,10 +118,11 @@ test "a report needs a known status and a place on the Earth" {
     terminal = lone_unit(scenes.log_in("admin"))
     for body in [
       report_body("asleep", 0),
-      report_body("available", 5_101),
-      `{"status":"available","latitude":39,"longitude":-180.5}`,
-      `{"status":"available","latitude":"NaN","longitude":0}`,
+      report_now("available", 5_101),
+      `{"status":"available","latitude":39,"longitude":-180.5,"as_of":"2027-03-01T09:00:00Z"}`,
+      `{"status":"available","latitude":"NaN","longitude":0,"as_of":"2027-03-01T09:00:00Z"}`,
       `{"status":"available"}`,
+      `{"status":"available","as_of":"2027-03-01T09:00:00Z"}`,
       report_body("available", 0, "0000-01-01T00:00:00+23:59"),
     ] {
       expect terminal.put("/terminal/units/1", body).status() == 400

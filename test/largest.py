@@ -1,6 +1,7 @@
 #!/usr/bin/env python3
 """Runs the built server with the largest fleet and the largest rules that it allows."""
 import concurrent.futures
+import datetime
 import http.client
 import json
 import os
@@ -55,7 +56,8 @@ def run():
         return call(admin, "POST", "/units", body, 201)["id"]
 
     def report(n):
-        body = {"status": "available", "latitude": 39 + n / UNITS, "longitude": -77}
+        now = datetime.datetime.now(datetime.timezone.utc).isoformat()
+        body = {"status": "available", "latitude": 39 + n / UNITS, "longitude": -77, "as_of": now}
         call(key, "PUT", f"/terminal/units/{units[n]}", body)
 
     def add_rule(n):
