@@ -378,3 +378,24 @@ test "a unit becomes available only by a report with a time of its own" {
     expect units_in(county.enter("structure_fire")) == ["E1:engine"]
   })
 }
+
+test "a unit with no GPS fix can be taken out of service, and keeps its last position" {
+  with_server(() => {
+    county = county_with_one_rule()
+    (engine, unplaced) = (county.add_e1(), county.add_engine("E2"))
+    broken = `{"status":"out_of_service"}`
+    first = county.send(unplaced, broken)
+    expect first.status() == 200 and not first.contains("itude")
+
+    fire = county.enter("structure_fire")
+    expect units_in(fire) == ["E1:engine"] and fire.int_at("assignments.0.travel_seconds") == 131
+    shown = county.send(engine, broken)
+    expect hold_in(shown) is none
+    expect shown.json_at("latitude") == "39.01" and shown.json_at("longitude") == "-77"
+    expect units_in(county.enter("structure_fire")).is_empty()
+
+    expect county.send(engine, `{"status":"responding","latitude":39.01}`).status() == 400
+    nowhere = json.object().put("status", "available").put("as_of", ago(0s)).finish()
+    expect county.send(engine, nowhere).status() == 400
+  })
+}
