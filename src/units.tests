@@ -130,6 +130,40 @@ test "a report needs a known status and a place on the Earth" {
   })
 }
 
+test "a crew can say that it's busy whatever its terminal lacks, and no position is made up" {
+  (status, has_reported) = (each(Status.all), each(false, true))
+  with_server(() => {
+    county = scenes.county_with_one_rule()
+    for given in 0..8 {
+      (has_latitude, has_longitude, has_time) = (given % 2 == 1, given / 2 % 2 == 1, given >= 4)
+      engine = if has_reported { county.add_e1() } else { county.add_engine("E1") }
+      var body = json.object().put("status", status)
+      if has_latitude { body = body.put("latitude", 39.02) }
+      if has_longitude { body = body.put("longitude", -77.02) }
+      if has_time { body = body.put("as_of", Clock.now()) }
+
+      is_taken =
+        has_latitude == has_longitude and (status != :available or (has_latitude and has_time))
+      expect county.send(engine, body.finish()).status() == if is_taken { 200 } else { 400 }
+
+      unit = json.parse(county.dispatcher.get("/units").body).at("items").item(0)
+      position = (unit.at("latitude").opt_float(), unit.at("longitude").opt_float())
+      if is_taken and has_latitude {
+        expect position == (39.02, -77.02)
+      } else if has_reported {
+        expect position == (39.01, -77.0)
+      } else {
+        expect position == (none, none)
+      }
+
+      is_available = if is_taken { status == :available } else { has_reported }
+      expect county.enter("structure_fire").int_at("assignments.size")
+        == if is_available { 1 } else { 0 }
+      expect county.officer.delete("/units/{engine}").status() == 204
+    }
+  })
+}
+
 // The clock starts just after 09:00 on this day.
 test "a delayed report doesn't undo a newer one, and one from the future blocks nothing" {
   with_server(() => {
