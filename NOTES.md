@@ -14,8 +14,6 @@
   1.7 minutes a mile, on 1.3 times the great-circle distance, so it knows nothing of rivers.
 - **Is a unit still available when its terminal has gone quiet?** Yes, its last report stands,
   even after months. A dispatcher sees when each unit last reported.
-- **May a report leave out the position?** No, so a terminal with no GPS fix has to make one up to
-  report `out_of_service`.
 - **Should an unknown call type be refused?** It isn't. An incident entered as `structure_fier`
   misses the rules for `structure_fire`. If it matches none, it gets 201 with no units, and
   `needs_mutual_aid` is false. Only its empty `rules` and the log show the slip.

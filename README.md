@@ -60,10 +60,14 @@ An admin may do all that an officer may, and an officer all that a dispatcher ma
 | | `GET /incidents?filter=&sort=` | Searches past incidents, newest first by default |
 | Admin | `POST /accounts`, `GET /accounts`, `DELETE /accounts/:id` | `name`, `password`, `role` |
 | Terminal | `GET /terminal/units` | Its station's units, each with any incident that it's `held_for` |
-| | `PUT /terminal/units/:id` | `status`, `latitude`, `longitude`. `available` also needs the time `as_of`. Send it with the others too, so that a late one isn't taken for new |
+| | `PUT /terminal/units/:id` | `status`, `latitude`, `longitude`, and the time `as_of` |
 
 A status is `available`, `responding`, `on_scene` or `out_of_service`. Stations, units, rules and
 incidents come in pages: pass `limit`, and a page's `next` as `after`.
+
+**Reports.** `available` needs all four fields. Any other status may leave out both `latitude` and
+`longitude`, and the unit then keeps its last position. It may leave out `as_of` too, but then a late
+report is taken for a new one.
 
 **Holds.** A recommended unit is held for its incident, so that no other gets it. A report other than
 `available` ends the hold if it was made at or after the incident's `received_at`. An earlier one

@@ -165,6 +165,17 @@ pub Migrations is db.Schema {
     db_rules.on_insert("unit_is_added_free", "unit", "new.held_for is null").ignorable(),
     db.step("let_hold_outlast_status", "alter table unit drop constraint held_while_available")
       .ignorable(),
+    // An older build can't load a fleet in which a unit has reported but has no position.
+    db.step(
+      "let_report_lack_position",
+      """
+        alter table unit
+          drop constraint report_is_whole,
+          add constraint position_is_whole check (num_nulls(latitude, longitude) in (0, 2)),
+          add constraint position_was_reported check (latitude is null or reported_at is not null),
+          add constraint available_has_position check (status <> 'available' or latitude is not null)
+        """,
+    ),
   ]
 }
 

@@ -86,6 +86,18 @@ test "a hold outlasts its unit's availability, but can't begin without it" {
   })
 }
 
+test "a position is whole and has a time, and only a busy unit can lack one" {
+  after_a_collision(() => {
+    expect attempt("update unit set longitude = null").contains("position_is_whole")
+    expect attempt("update unit set status = 'out_of_service', reported_at = null")
+      .contains("position_was_reported")
+    expect attempt("update unit set latitude = null, longitude = null where id = {free_engine}")
+      .contains("available_has_position")
+    expect attempt("update unit set latitude = null, longitude = null where id = {busy_engine}")
+      == "saved"
+  })
+}
+
 test "a unit is assigned only if it's available and capable, and is then held" {
   after_a_collision(() => {
     expect forge([busy_engine], [busy_engine]).contains("hold_begins_while_available")

@@ -40,7 +40,7 @@ Units is row_ids.Table {
   fn column() -> row_ids.Column { Units.whole().ids_in("id") }
 }
 
-// A unit that has never reported is out of service, and has no position.
+// A unit is out of service until it reports, and has no position until a report gives one.
 data Unit is Json, Row {
   id: Id<Units>,
   call_sign: Text,
@@ -119,8 +119,8 @@ type ReportTime = Moment where it >= Moment.epoch(), "can't be before 1970"
 // `as_of` is when the terminal made the report, so that a delayed one can't undo a newer one.
 data Report is Json {
   status: Status,
-  latitude: Latitude,
-  longitude: Longitude,
+  latitude: Latitude? = none,
+  longitude: Longitude? = none,
   as_of: ReportTime? = none,
 }
 
@@ -128,6 +128,11 @@ data Report is Json {
 fn Report.check(self) {
   if @status == :available {
     _ = error.check_field("as_of", @as_of, "is needed for a unit to be available")
+  }
+
+  if @status == :available or @latitude is not none or @longitude is not none {
+    _ = error.check_field("latitude", @latitude, "is needed for a position")
+    _ = error.check_field("longitude", @longitude, "is needed for a position")
   }
 }
 
@@ -175,7 +180,8 @@ fn report(terminal: Terminal, edit tx: Tx, id: Int, new: Report) -> Unit {
   held_for = if ends_hold { none } else { unit.held_for }
   row.required(tx.execute_one<Unit>("""
     update {own}
-    set status = {new.status}, latitude = {new.latitude}, longitude = {new.longitude},
+    set status = {new.status},
+      latitude = coalesce({new.latitude}, latitude), longitude = coalesce({new.longitude}, longitude),
       reported_at = {reported_at}, last_as_of = {new.as_of else unit.last_as_of},
       held_for = {held_for}
     where id = {id} returning *
@@ -194,7 +200,7 @@ pub fn lock_fleet(edit tx: Tx) -> List<Reported> {
   }
 
   fleet = tx.all<Reported>(
-    "select * from {Units.rows()} where reported_at is not null order by id for update"
+    "select * from {Units.rows()} where latitude is not null order by id for update"
   )
 
   // A proof can't see what a query returns, and a unit that was listed twice could be sent twice.
