@@ -399,3 +399,26 @@ test "a unit with no GPS fix can be taken out of service, and keeps its last pos
     expect county.send(engine, nowhere).status() == 400
   })
 }
+
+test "a unit that's over two hours away isn't recommended or held, and its place is unmet" {
+  with_server(() => {
+    county = county_with_one_rule(engines: 3)
+    for (call_sign, latitude, longitude) in [
+      ("E1", 39.7816, -77.0),
+      ("E2", 39.7817, -77.0),
+      ("E3", 0.0, 0.0),
+    ] {
+      report = json.object()
+        .put("status", "available")
+        .put("latitude", latitude)
+        .put("longitude", longitude)
+        .put("as_of", ago(5m))
+      expect county.send(county.add_engine(call_sign), report.finish()).status() == 200
+    }
+
+    fire = county.enter("structure_fire")
+    expect units_in(fire) == ["E1:engine"] and fire.int_at("assignments.0.travel_seconds") == 7_200
+    expect fire.int_at("requirements.0.unmet") == 2 and fire.json_at("needs_mutual_aid") == "true"
+    expect test_db.rows("select call_sign from unit where held_for is not null") == [["E1"]]
+  })
+}

@@ -13,6 +13,11 @@ test "a degree of longitude is half as long at latitude 60" {
   expect seconds(at(60.0, 10.0), at(60.0, 10.2)) == 955
 }
 
+test "two hours run out between these two latitudes" {
+  expect seconds(at(39.7816, -77.0), at(39.0, -77.0)) == 7_200
+  expect seconds(at(39.7817, -77.0), at(39.0, -77.0)) == 7_201
+}
+
 test "the date line is no detour" { expect seconds(at(0.0, 179.95), at(0.0, -179.95)) == 955 }
 
 test "opposite places are half the Earth apart" {
