@@ -46,6 +46,9 @@ pub fn decide(facts: Facts, matched: [Rule], fleet: [Reported]) -> Outcome {
     }
   }
 
+  // Nobody is left waiting for a unit that's over two hours away.
+  claim every each in result.assignments { each.travel_seconds <= 7_200 }
+
   // Every requirement is either filled or shown as unmet.
   claim every each in result.requirements {
     result.assignments.count(assignment => assignment.kind == each.kind) + each.unmet
