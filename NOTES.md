@@ -1,10 +1,6 @@
 # Notes
 
 ## Open questions about the spec
-- **Which comes first, filling requirements or saving time?** Sending nobody takes the least time.
-  So as many requirements as possible are filled, however far away the units are, and the time is
-  the least among the ways of doing that. With no limit on distance, a unit whose GPS says 0, 0 is
-  recommended from 8 days away, and no need for mutual aid is shown.
 - **Which requirement goes unmet when a unit could fill either of two?** The spec ranks no kind above
   another, so neither does the service. A lone unit listed as `["ladder", "engine"]` goes as the
   ladder, and leaves a fire with no engine. The same units and rules always give the same answer.
@@ -34,12 +30,15 @@
 2. Every recommended unit is available, and has the capability that its requirement names.
 3. When several matching rules require the same kind of unit, the incident gets the largest count
    that any of them requires.
-4. Every requirement is either filled or shown as unmet, and no other choice of units fills more.
+4. Every requirement is either filled or shown as unmet, and no other choice of units within reach
+   fills more.
 5. No exchange of two assigned units would lower the total travel time, and nor would any other
-   choice of units that fills as many requirements.
+   choice of units within reach that fills as many requirements.
 6. Only officers change the rules, and a terminal reports only for its own station's units.
 7. A past incident shows what was recommended at the time, whatever has changed since.
 8. A report made before an incident never frees a unit that's held for it.
+9. A unit is *within reach* if its estimated travel time is at most 7,200 seconds. No other is
+   recommended.
 
 ## Other rules
 - Kinds of unit, call types and occupancies are the county's own words, of up to 40 lower-case
@@ -57,6 +56,7 @@
 - A refused report changes nothing. So a `responding` that arrives after the next `available` leaves
   its unit held.
 - A recommendation is made once. A unit that later breaks down or is released isn't replaced.
+- Filling requirements comes before saving time, so a far unit goes if it's within reach and needed.
 - Of units that are equally near, to the second, the one that was added first is preferred.
 - A new unit is out of service until it first reports.
 - A report with no `as_of`, or one in the future, counts as made when it arrives. One that was made

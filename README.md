@@ -37,7 +37,8 @@ In another shell:
     api $ADMIN /incidents -G --data-urlencode 'filter=requirements.any(kind = "ladder" and unmet > 0)'
 
 The incident's reply has its `assignments`, nearest first, the `rules` that matched, and its
-`requirements`, each with how many are `unmet`. If any are, `needs_mutual_aid` is true.
+`requirements`, each with how many are `unmet`. If any are, `needs_mutual_aid` is true. Only
+units *within reach* are recommended, which means an estimated travel time of at most 7,200 seconds.
 
 ## Routes
 
@@ -93,14 +94,14 @@ it. This goes by `as_of`, so a terminal's wrong clock can keep a hold too long, 
 status says so and it isn't held. Whether that status is up to date isn't proved.
 
 - Each kind gets the largest count that any of those rules requires.
-- Each unit fills at most one requirement. Every recommended unit is available, and has the
-  capability that its requirement names. It's recorded with its own call sign, estimated travel time
-  and time of last report.
+- Each unit fills at most one requirement. Every recommended unit is available and within reach, and
+  has the capability that its requirement names. It's recorded with its own call sign, estimated
+  travel time and time of last report.
 - The units assigned and the number recorded as unmet add up to each requirement.
-- No other choice of available units fills more requirements, or fills as many in less estimated
-  time. So no exchange of two units helps.
-- If an available unit stays behind, every requirement that it could fill has been filled, by units
-  that are nearer, or as near and added earlier.
+- No other choice of available units within reach fills more requirements, or fills as many in less
+  estimated time. So no exchange of two units helps.
+- If an available unit within reach stays behind, every requirement that it could fill has been
+  filled, by units that are nearer, or as near and added earlier.
 - The matching always ends, recursion included. It can't crash, except in the travel estimate or by
   running out of stack or memory. How long it takes and how deep it goes are only tested.
 

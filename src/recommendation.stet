@@ -7,6 +7,9 @@ import ./matching { Candidate, Roles, filling, is_allowed, is_best, required, se
 import ./needs { Count, Kind, Needs }
 import ./travel { Position, Seconds }
 
+// A unit that's farther away than this is out of reach.
+const max_travel_seconds = 7_200
+
 // What a unit's terminal last said that it's doing.
 pub type Status = available | responding | on_scene | out_of_service
 pub Status is Json, Row
@@ -27,6 +30,10 @@ pub data Requirement is Json, Row { kind: Kind, required: Count, unmet: Size }
 pub data Recommendation { assignments: List<Assignment>, requirements: List<Requirement> }
 
 pub spec fn is_available(unit: Unit) -> Bool { unit.status == :available and unit.held_for is none }
+
+spec fn can_go(unit: Unit, scene: Position) -> Bool {
+  is_available(unit) and travel.seconds(unit.position, scene) <= 7_200
+}
 
 // Ids are given out in order, so this also says that no unit is listed twice.
 pub spec fn is_oldest_first(fleet: [Unit]) -> Bool {
@@ -49,11 +56,12 @@ pub fn recommend(needs: Needs, fleet: [Unit], scene: Position) -> Recommendation
     }
   }
 
-  // Every recommended unit is available, and has the capability that its requirement names.
+  // Every recommended unit is available and within reach, and has the capability that its
+  // requirement names.
   claim every assignment in result.assignments {
     any unit in fleet {
       unit.id == assignment.unit_id
-        and is_available(unit)
+        and can_go(unit, scene)
         and unit.capabilities.has(assignment.kind)
         and assignment.travel_seconds == travel.seconds(unit.position, scene)
     }
@@ -71,13 +79,13 @@ pub fn recommend(needs: Needs, fleet: [Unit], scene: Position) -> Recommendation
 
   claim every assignment in result.assignments { needs.has(assignment.kind) }
 
-  // No other choice among the available units fills more requirements, or as many in less time.
+  // No other choice among the units that can go fills more requirements, or as many in less time.
   claim is_unbeaten(needs, candidates(fleet, scene), result.assignments)
 
   // Nobody waits for mutual aid, or for a farther unit, while one that could have gone stays
   // behind.
   claim every unit in fleet {
-    if is_available(unit) and not is_sent(result.assignments, unit.id) {
+    if can_go(unit, scene) and not is_sent(result.assignments, unit.id) {
       is_not_needed(unit.id, unit.capabilities, travel.seconds(unit.position, scene), result)
     }
   }
@@ -144,18 +152,19 @@ spec fn stands_for(candidate: Candidate, unit: Unit, scene: Position) -> Bool {
     and candidate.travel_seconds == travel.seconds(unit.position, scene)
 }
 
-// The available units, nearest first. Those that tie stay in the fleet's order.
+// The available units that are within reach, nearest first. Those that tie stay in the fleet's
+// order.
 fn candidates(fleet: [Unit], scene: Position) -> List<Candidate> {
   proved require is_oldest_first(fleet)
   claim matching.is_nearest_first(result)
   claim every unit in fleet {
-    if is_available(unit) {
+    if can_go(unit, scene) {
       any candidate in result { stands_for(candidate, unit, scene) }
     }
   }
 
   claim every candidate in result {
-    any unit in fleet { is_available(unit) and stands_for(candidate, unit, scene) }
+    any unit in fleet { can_go(unit, scene) and stands_for(candidate, unit, scene) }
   }
 
   claim are_distinct(result), is_in_order_of_preference(result)
@@ -170,8 +179,15 @@ fn candidates(fleet: [Unit], scene: Position) -> List<Candidate> {
       every i in 0..j { units[i].unit_id < units[j].unit_id }
     }
 
+    invariant every i in 0..at {
+      if can_go(fleet[i], scene) {
+        any candidate in units { stands_for(candidate, fleet[i], scene) }
+      }
+    }
+
     if unit.status != :available or unit.held_for is not none { continue }
     travel_seconds = travel.seconds(unit.position, scene)
+    if travel_seconds > max_travel_seconds { continue }
     units.push(Candidate { unit_id: unit.id, capabilities: unit.capabilities, travel_seconds })
   }
 

@@ -24,9 +24,15 @@ test "of two units that are equally near, the first in the fleet goes" {
 
 test "a unit that's busy or held is passed over, and the shortfall is shown" {
   busy = engine(1, 0, each(Status.responding, Status.on_scene, Status.out_of_service))
-  found = recommend(engines(3), [busy, engine(2, 0, held_for: 7), engine(3, 9)], scene)
+  found = recommend(engines(3), [busy, engine(2, 0, held_for: 7), engine(3, 7)], scene)
   expect found.assignments.map(assignment => assignment.unit_id) == [3]
   expect found.requirements == [Requirement { kind: "engine", required: 3, unmet: 2 }]
+}
+
+test "a unit that's out of reach stays, though a requirement goes unmet" {
+  found = recommend(engines(2), [engine(1, 8), engine(2, 7)], scene)
+  expect found.assignments.map(assignment => assignment.unit_id) == [2]
+  expect found.requirements == [Requirement { kind: "engine", required: 2, unmet: 1 }]
 }
 
 test "with no fleet, everything is unmet" {

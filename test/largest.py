@@ -57,7 +57,8 @@ def run():
 
     def report(n):
         now = datetime.datetime.now(datetime.timezone.utc).isoformat()
-        body = {"status": "available", "latitude": 39 + n / UNITS, "longitude": -77, "as_of": now}
+        latitude = 39 + 0.78 * n / UNITS  # The farthest unit is just within reach.
+        body = {"status": "available", "latitude": latitude, "longitude": -77, "as_of": now}
         call(key, "PUT", f"/terminal/units/{units[n]}", body)
 
     def add_rule(n):
