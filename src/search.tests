@@ -47,6 +47,28 @@ test "officers search by an incident's facts, its rules and its outcome" {
   })
 }
 
+test "an incident that matched no rule says so, even after a rule is added for it" {
+  with_server(() => {
+    county = scenes.county_with_one_rule()
+    _ = county.add_e1()
+    for (call_type, units, no_rule_matched, needs_mutual_aid) in [
+      ("structure_fier", 0, "true", "false"),
+      ("structure_fire", 1, "false", "false"),
+      ("structure_fire", 0, "false", "true"),
+    ] {
+      entered = county.enter(call_type)
+      expect entered.status() == 201 and entered.int_at("assignments.size") == units
+      expect entered.json_at("no_rule_matched") == no_rule_matched
+      expect entered.json_at("needs_mutual_aid") == needs_mutual_aid
+    }
+
+    late_rule = rule_body("Slip", `call_type = "structure_fier"`, [("engine", 1)])
+    expect county.officer.post("/rules", late_rule).status() == 201
+    expect county.dispatcher.get("/incidents/1").json_at("no_rule_matched") == "true"
+    expect find(county, "id = 1").json_at("items.0.no_rule_matched") == "true"
+  })
+}
+
 test "results come in pages, in the order that's asked for" {
   with_server(() => {
     county = set_up_county()
