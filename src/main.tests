@@ -47,12 +47,16 @@ data ShownAssignment {
 
 data ShownIncident is Json {
   id: Int,
+  no_rule_matched: Bool,
   needs_mutual_aid: Bool,
   total_travel_seconds: Int,
   rules: List<ShownRule>,
   requirements: List<ShownRequirement>,
   assignments: List<ShownAssignment>,
 }
+
+data FoundIncident { id: Int, no_rule_matched: Bool }
+data ShownSearch is Json { items: List<FoundIncident> }
 
 data ShownUnit { id: Int, status: Text, held_for: Int? = none }
 data ShownFleet is Json { items: List<ShownUnit> }
@@ -87,7 +91,7 @@ fn Model.save_unit(edit self, county: County, edit rng: random.Rng, at: Int? = n
 
 // Adds a rule, or changes the one at `at`.
 fn Model.save_rule(edit self, county: County, edit rng: random.Rng, at: Int? = none) {
-  least_floors = 1 + rng.below(3)
+  least_floors = 2 + rng.below(3)
   requires = some_kinds(edit rng).map(kind => (copy kind, 1 + rng.below(3)))
   body = rule_body(@new_name(), "floors >= {least_floors}", requires)
   if at is some(i) {
@@ -137,6 +141,10 @@ fn Model.enter(edit self, county: County, floors: Int) {
   shown = json.decode<ShownIncident>(reply.body)
   matched = @rules.filter(rule => floors >= rule.least_floors)
   expect shown.rules.map(rule => rule.rule_id) == matched.map(rule => rule.id)
+  expect shown.no_rule_matched == matched.is_empty()
+
+  // An incident that gets no units never looks taken care of.
+  expect not shown.assignments.is_empty() or shown.needs_mutual_aid or shown.no_rule_matched
 
   var places = List<Text>(), requirements = List<ShownRequirement>()
   for kind in kinds {
@@ -170,7 +178,7 @@ fn Model.enter(edit self, county: County, floors: Int) {
 fn Model.act(edit self, county: County, edit rng: random.Rng) {
   (unit, rule) = (rng.below(@units.size), rng.below(@rules.size))
   match rng.below(20) {
-    0..=4 => @enter(county, 1 + rng.below(3))
+    0..=4 => @enter(county, 1 + rng.below(4))
     5..=7 => @report(county, unit, "available", rng.below(3))
     8 => @report(county, unit, busy_statuses[rng.below(3)], rng.below(3))
     9..=13 => @release(county, unit, @units[unit].held_for else 1)
@@ -214,8 +222,11 @@ test "the server agrees with a plain model through a shift" (seed: u64) {
         })
     }
 
+    found = json.decode<ShownSearch>(county.officer.get("/incidents?sort=id").body).items
     for at, body in model.past {
       expect county.dispatcher.get("/incidents/{at + 1}").body == body
+      ShownIncident { id, no_rule_matched, .. } = json.decode<ShownIncident>(body)
+      expect found[at] == FoundIncident { id, no_rule_matched }
     }
   })
 }
