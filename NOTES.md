@@ -10,9 +10,6 @@
   1.7 minutes a mile, on 1.3 times the great-circle distance, so it knows nothing of rivers.
 - **Is a unit still available when its terminal has gone quiet?** Yes, its last report stands,
   even after months. A dispatcher sees when each unit last reported.
-- **Should an unknown call type be refused?** It isn't. An incident entered as `structure_fier`
-  misses the rules for `structure_fire`. If it matches none, it gets 201 with no units, and
-  `needs_mutual_aid` is false. Only its empty `rules` and the log show the slip.
 - **What does a rule make of a fact that the caller couldn't give?** A comparison with it is false,
   so its opposite is true. With unknown floors, neither `floors >= 3` nor `floors < 3` matches, but
   `not floors < 3` does. `!=` and `not in` are the opposites of `=` and `in`, as `not like` is of
@@ -49,7 +46,8 @@
 - In a search, a date is midnight in UTC, so `received_at <= 2027-03-01` leaves out nearly all that day.
 - In a rule or a search, `contains`, `starts_with` and `like` ignore the case of ASCII letters. The
   other comparisons don't.
-- An incident that matches no rule is recorded with no units, and logs a warning.
+- A call is never refused for a type that no rule names. An incident that matches no rule is recorded
+  with no units, and logs a warning. Its `needs_mutual_aid` is false, since nothing is unmet.
 - An incident's `idempotency-key` belongs to its dispatcher, and lasts a day. A blank one is ignored.
 - Each recommended unit is *held* for its incident, whatever its status, until a dispatcher releases
   it or a report ends the hold, as README.md says. No hold ends with time alone.

@@ -40,6 +40,10 @@ The incident's reply has its `assignments`, nearest first, the `rules` that matc
 `requirements`, each with how many are `unmet`. If any are, `needs_mutual_aid` is true. Only
 units *within reach* are recommended, which means an estimated travel time of at most 7,200 seconds.
 
+**Dispatchers: if `no_rule_matched` is true, check the call type.** The incident got no units, perhaps
+because it was entered as `structure_fier`. A slip that still matches some rule, such as one for any
+`hazmat`, isn't flagged. The field is shown wherever an incident is, including in a search's results.
+
 ## Routes
 
 An admin may do all that an officer may, and an officer all that a dispatcher may.
@@ -82,7 +86,8 @@ it. This goes by `as_of`, so a terminal's wrong clock can keep a hold too long, 
 **Conditions** test those facts with `=`, `!=`, `<`, `<=`, `>`, `>=`, `in (…)`, `contains`,
 `starts_with`, `like` and `= null`, joined by `and`, `or` and `not`. A search can also use these:
 
-- `id`, `received_at`, `total_travel_seconds`, and `unmet`, which is how many units were lacking.
+- `id`, `received_at`, `no_rule_matched`, `total_travel_seconds`, and `unmet`, which is how many
+  units were lacking.
 - `rules` (`rule_id`, `name`), as in `rules.name = "Tall fire"` or `not rules.any()`.
 - `requirements` (`kind`, `required`, `unmet`).
 - `assignments` (`unit_id`, `call_sign`, `kind`, `travel_seconds`), as in `assignments.travel_seconds > 480`.
@@ -128,7 +133,8 @@ transaction that would break one of these, whichever program sends it (src/datab
 
 - Which rules match an incident, and the estimate of each travel time.
 - The statements that load the rules and the fleet, and that save an incident and its holds.
-- Showing, logging and searching the results, including `needs_mutual_aid` and the totals.
+- Showing, logging and searching the results, including `needs_mutual_aid`, `no_rule_matched` and
+  the totals.
 - That incidents which are entered at once each get an answer, and that a retry takes no more units.
   These simulations try a sample of the possible orders and faults.
 - Which report is a unit's newest, when a hold ends, and who may use each route.

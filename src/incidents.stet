@@ -74,6 +74,7 @@ pub data Incident is Json {
   id: Int,
   received_at: Moment,
   facts: format.Flat<Facts>,
+  no_rule_matched: Bool,
   needs_mutual_aid: Bool,
   total_travel_seconds: Int,
   outcome: format.Flat<Outcome>,
@@ -98,6 +99,7 @@ pub fn load(edit tx: Tx, id: Int) -> Incident {
     id,
     received_at: entered.received_at,
     facts: format.Flat(entered.facts),
+    no_rule_matched: outcome.rules.is_empty(),
     needs_mutual_aid: outcome.requirements.any(requirement => requirement.unmet > 0),
     total_travel_seconds: outcome.assignments.sum(assignment => Int(assignment.travel_seconds)),
     outcome: format.Flat(outcome),
@@ -111,6 +113,7 @@ pub data Summary is Row {
   id: Int,
   received_at: Moment,
   facts: Facts,
+  no_rule_matched: Bool,
   unmet: Int,
   total_travel_seconds: Int,
 }
@@ -118,6 +121,8 @@ pub data Summary is Row {
 pub fn summaries() -> sql.Rows<Summary> {
   """
     select incident.*,
+      not exists (select 1 from {MatchedRules.rows()}
+        where incident_rule.incident_id = incident.id) as no_rule_matched,
       (select coalesce(sum(requirement.unmet), 0)::bigint from {Requirements.rows()}
         where requirement.incident_id = incident.id) as unmet,
       (select coalesce(sum(assignment.travel_seconds), 0)::bigint from {Assignments.rows()}

@@ -26,6 +26,7 @@ data Found is Json {
   id: Int,
   received_at: Moment,
   facts: format.Flat<Facts>,
+  no_rule_matched: Bool,
   unmet: Int,
   total_travel_seconds: Int,
 }
@@ -50,6 +51,7 @@ fn search(_: Officer, wanted: Search, paging: owned.Wanted<100>) -> Results {
     id: row.id,
     received_at: row.received_at,
     facts: format.Flat(row.facts),
+    no_rule_matched: row.no_rule_matched,
     unmet: row.unmet,
     total_travel_seconds: row.total_travel_seconds,
   })
@@ -76,6 +78,7 @@ fn table_for(name: Str) -> db_query.Table {
         column("patients", :int),
         column("entrapment", :bool),
         column("hazmat", :bool),
+        column("no_rule_matched", :bool),
         column("unmet", :int),
         column("total_travel_seconds", :int),
       ],

@@ -37,6 +37,7 @@ test "officers search by an incident's facts, its rules and its outcome" {
     expect ids_in(find(county, "unmet > 0")) == [3, 2]
     expect ids_in(find(county, `rules.name = "Entrapment"`)) == [2]
     expect ids_in(find(county, "not rules.any()")) == [4]
+    expect ids_in(find(county, "no_rule_matched")) == [4]
     expect ids_in(find(county, `requirements.any(kind = "engine" and unmet > 0)`)) == [3]
     expect ids_in(find(county, `assignments.travel_seconds > 480`)) == [2]
 
