@@ -1,5 +1,5 @@
 import keys { KeyChecks }
-import server/scenarios { anonymous, as_user }
+import server/scenarios { anonymous, as_user, kill, start }
 import ./scenes { account_body, add_person, password_of, try_login, with_server }
 
 with scenarios
@@ -27,6 +27,35 @@ test "only an admin adds, lists and removes accounts" {
     expect admin.delete(path).status() == 204
     expect olga.post("/logout", "").status() == 401
     expect try_login("olga", password_of("olga")).status() == 401
+  })
+}
+
+fn path_of(name: Str) -> Text {
+  "/accounts/{try_login(name, password_of(name)).text_at("id")}"
+}
+
+test "an admin removes another admin, but not themselves" {
+  with_server(() => {
+    (admin, ada) = (scenes.log_in("admin"), add_person("ada", :admin))
+    expect add_person("olga", :officer).delete(path_of("ada")).status() == 403
+    own = admin.delete(path_of("admin"))
+    expect own.status() == 403 and own.text_at("code") == "outranked"
+    expect admin.delete("/accounts/nobody").status() == 404
+
+    expect admin.delete(path_of("ada")).status() == 204
+    expect ada.get("/accounts").status() == 401
+    expect try_login("ada", password_of("ada")).status() == 401
+  })
+}
+
+test "the first admin stays removed, though the settings still name them" {
+  with_server(() => {
+    ada = add_person("ada", :admin)
+    expect ada.delete(path_of("admin")).status() == 204
+    kill()
+    start([])
+    expect try_login("admin", password_of("admin")).status() == 401
+    expect ada.get("/accounts").int_at("items.size") == 1
   })
 }
 
