@@ -1,4 +1,5 @@
 import keys { KeyChecks }
+import tasks
 import server/scenarios { anonymous, as_user, kill, start }
 import ./scenes { account_body, add_person, password_of, try_login, with_server }
 
@@ -45,6 +46,55 @@ test "an admin removes another admin, but not themselves" {
     expect admin.delete(path_of("ada")).status() == 204
     expect ada.get("/accounts").status() == 401
     expect try_login("ada", password_of("ada")).status() == 401
+  })
+}
+
+// An admin removes another, or themselves. Both are given by number.
+data Removal { sender: Int, target: Int }
+
+// Whether some order of the removals, made one at a time, would give these statuses.
+fn can_take_turns(admins: [Int], replies: [(Removal, Int)]) -> Bool {
+  for at, (Removal { sender, target }, status) in replies {
+    expected = if not admins.has(sender) {
+      401
+    } else if sender == target {
+      403
+    } else if admins.has(target) {
+      204
+    } else {
+      404
+    }
+
+    left = admins.filter(admin => expected != 204 or admin != target)
+    if status == expected and can_take_turns(left, replies[..at] + replies[at + 1..]) {
+      return true
+    }
+  }
+
+  replies.is_empty()
+}
+
+test "admins who remove each other at once take turns, and one is always left" {
+  set_time_limit(5m)
+
+  // Each admin removes the one whose number is in their place.
+  targets = each<List<Int>>([1, 0], [1, 0, 2], [1, 0, 0], [1, 2, 0])
+  with_server(() => {
+    names = ["admin", "ada", "abe"][..targets.size]
+    for name in names[1..] { _ = add_person(name, :admin) }
+    (admins, paths) = (names.map(name => scenes.log_in(name)), names.map(name => path_of(name)))
+    replies = simulate(only: [], () => tasks.map_index(targets.size, sender => {
+      target = targets[sender]
+      (Removal { sender, target }, Int(admins[sender].delete(paths[target]).status()))
+    }))
+
+    expect can_take_turns(List.filled_by(targets.size, n => n), replies)
+    for n, admin in admins {
+      is_removed = replies.any(((removal, status)) => removal.target == n and status == 204)
+      expect admin.get("/accounts").status() == if is_removed { 401 } else { 200 }
+    }
+
+    expect admins.any(admin => admin.get("/accounts").status() == 200)
   })
 }
 
