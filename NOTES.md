@@ -15,8 +15,6 @@
   `not floors < 3` does. `!=` and `not in` are the opposites of `=` and `in`, as `not like` is of
   `like`. So `patients != 4` matches an incident whose patients are unknown, which errs toward
   sending units. But `entrapment` and `hazmat` can't be unknown, and are false if they're left out.
-- **Who removes an admin?** Nobody can, and nobody can reset an admin's password. So one who leaves
-  keeps full access until the account is removed in the database.
 - **Must the log have every recommendation?** It has each at most once. If the server or the
   database fails as one is saved, it can be missed, even when the dispatcher's retry succeeds. So the
   database is the record. Logging retries too would trade most of those gaps for duplicates.
@@ -36,6 +34,7 @@
 8. A report made before an incident never frees a unit that's held for it.
 9. A unit is *within reach* if its estimated travel time is at most 7,200 seconds. No other is
    recommended.
+10. There's always at least one admin, once the first has been added from the settings.
 
 ## Other rules
 - Kinds of unit, call types and occupancies are the county's own words, of up to 40 lower-case
@@ -65,8 +64,10 @@
   than that can still undo a newer one.
 - So does an `available` whose `as_of` equals the last that was accepted, unless the unit is already
   available. Other reports with the same time, or with none, count in the order that they arrive.
-- A station's key works until it's revoked, even if the officer who made it is removed.
-- For a dispatcher's or an officer's forgotten password, remove the account and add it again.
+- A station's key works until it's revoked, even if the officer or admin who made it is removed.
+- If two admins remove each other at once, one succeeds and the other gets 401. An admin who's removed
+  isn't added again at a restart, even if `ADMIN_NAME` still names them.
+- For a forgotten password, an admin removes the account and adds it again.
 - The log has no addresses.
 - There can be 2,000 units with 100 kinds among them, and 1,000 rules. A unit or a rule names up to
   20 kinds, a count is up to 1,000, and a condition has up to 2,000 characters.

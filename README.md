@@ -63,7 +63,8 @@ An admin may do all that an officer may, and an officer all that a dispatcher ma
 | | `POST /units`, `PUT /units/:id`, `DELETE /units/:id` | `call_sign`, `station_id`, `capabilities` |
 | | `POST /rules`, `PUT /rules/:id`, `DELETE /rules/:id` | `name`, `condition`, `requires` |
 | | `GET /incidents?filter=&sort=` | Searches past incidents, newest first by default |
-| Admin | `POST /accounts`, `GET /accounts`, `DELETE /accounts/:id` | `name`, `password`, `role` |
+| Admin | `POST /accounts`, `GET /accounts` | `name`, `password`, `role` |
+| | `DELETE /accounts/:id` | Removes anyone else, even an admin, and ends their sessions at once |
 | Terminal | `GET /terminal/units` | Its station's units, each with any incident that it's `held_for` |
 | | `PUT /terminal/units/:id` | `status`, `latitude`, `longitude`, and the time `as_of` |
 
@@ -128,6 +129,7 @@ transaction that would break one of these, whichever program sends it (src/datab
 - A new incident's assignments and `unmet` add up to each of its requirements.
 - A past incident's rows are never updated, deleted or added to. That doesn't stop `truncate`, or a
   change to the tables themselves.
+- The last admin's account isn't deleted.
 
 **Only tested:**
 
@@ -138,6 +140,7 @@ transaction that would break one of these, whichever program sends it (src/datab
 - That incidents which are entered at once each get an answer, and that a retry takes no more units.
   These simulations try a sample of the possible orders and faults.
 - Which report is a unit's newest, when a hold ends, and who may use each route.
+- That just one succeeds if two admins remove each other at once.
 - That the log has no addresses, and that a station's key is neither stored nor logged.
 
 src/main.tests compares the whole server with a plain model, through random shifts of reports,

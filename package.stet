@@ -6,3 +6,4 @@ limits src/main.stet
   may connect to $DATABASE_URL
 
   nobody may use db.unchecked
+  only src/accounts may use members.allowed_by_app

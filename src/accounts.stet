@@ -1,4 +1,5 @@
 // The accounts of the people who work at the dispatch centre.
+import error
 import json { Json }
 import server/account
 import server/db { Tx }
@@ -69,6 +70,13 @@ fn list_accounts(_: Admin) -> Accounts {
   Accounts { items: members_sql.list().items.map(account_of) }
 }
 
+// `as_staff` wouldn't cover another admin. The sender is always left, since the library locks their
+// account until the commit. So if two remove each other, Postgres breaks the deadlock after a
+// second, and the one that it runs again gets 401.
 fn remove_account(admin: Admin, edit tx: Tx, id: Str) {
-  members.remove_account(edit tx, id, members.as_staff(admin), accounts)
+  if id == admin.id {
+    fail error.forbidden("you can't remove your own account", code: "outranked")
+  }
+
+  members.remove_account(edit tx, id, members.allowed_by_app(), accounts)
 }

@@ -176,6 +176,12 @@ pub Migrations is db.Schema {
           add constraint available_has_position check (status <> 'available' or latitude is not null)
         """,
     ),
+    // Role 2 is `Role.admin`.
+    db_rules.on_delete(
+      "an_admin_is_left",
+      "st_member",
+      "old.role <> 2 or exists (select 1 from st_member where role = 2)",
+    ).ignorable(),
   ]
 }
 

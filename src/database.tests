@@ -165,6 +165,16 @@ test "a past incident's rows can't be changed, removed or added to" {
   })
 }
 
+test "the last admin can't be removed" {
+  with_server(() => {
+    _ = (scenes.add_person("ada", :admin), scenes.add_person("olga", :officer))
+    expect attempt("delete from st_member where name <> 'olga'").contains("an_admin_is_left")
+    expect attempt("delete from st_member where name = 'admin'") == "saved"
+    expect attempt("delete from st_member where name = 'ada'").contains("an_admin_is_left")
+    expect attempt("delete from st_member where name = 'olga'") == "saved"
+  })
+}
+
 test "a database from before these rules keeps its incidents and holds, and gains the rules" {
   rows: sql.Sql = """
     insert into station (name) values ('North');
