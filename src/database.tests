@@ -175,6 +175,35 @@ test "the last admin can't be removed" {
   })
 }
 
+test "an earlier build's incidents keep their far units, and show whether a rule matched" {
+  rows: sql.Sql = """
+    insert into station (name) values ('North');
+    with entered as (
+      insert into incident (call_type, address, latitude, longitude, entrapment, hazmat)
+      values ('alarm', '1 Oak St', 39, -77, false, false), ('alram', '2 Oak St', 39, -77, false, false)
+    ), matched as (
+      insert into incident_rule values (1, 1, 'Alarm', 'true', jsonb_build_object('engine', 1))
+    ), required as (
+      insert into requirement values (1, 'engine', 1, 0)
+    ), assigned as (
+      insert into assignment values (1, 1, 'E1', 'engine', 732000, now())
+    )
+    insert into unit (call_sign, station_id, capabilities, status, latitude, longitude, reported_at, held_for)
+    values ('E1', 1, array['engine'], 'available', 0, 0, now(), 1)
+    """
+  with_server(inserts: [rows], migrated: Migrations.steps[..27], () => {
+    admin = scenes.log_in("admin")
+    far = admin.get("/incidents/1")
+    expect far.int_at("assignments.0.travel_seconds") == 732_000
+    expect far.json_at("no_rule_matched") == "false"
+    expect admin.get("/incidents/2").json_at("no_rule_matched") == "true"
+
+    expect admin.get("/units").int_at("items.0.held_for") == 1
+    left = scenes.add_terminal(1).put("/terminal/units/1", `{"status":"responding"}`)
+    expect scenes.hold_in(left) is none
+  })
+}
+
 test "a database from before these rules keeps its incidents and holds, and gains the rules" {
   rows: sql.Sql = """
     insert into station (name) values ('North');

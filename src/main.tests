@@ -4,15 +4,22 @@ import json { Json }
 import keys { KeyChecks }
 import random
 import server/scenarios { kill, start }
-import ./scenes { County, busy_statuses, report_now, rule_body, unit_body, with_server }
+import ./scenes { County, busy_statuses, rule_body, unit_body, with_server }
 
 with scenarios
 with Keys, KeyChecks = scenes.database_keys()
 
 const kinds: List<Text> = ["engine", "ladder", "rescue"]
 
-// From 0, 1 and 2 hundredths of a degree away. With so few places, units often tie.
-const seconds_from = [39, 131, 222]
+// With so few places, units often tie. The last is out of reach.
+data Place { hundredths: Int, seconds: Int }
+
+const places: List<Place> = [
+  Place { hundredths: 0, seconds: 39 },
+  Place { hundredths: 1, seconds: 131 },
+  Place { hundredths: 2, seconds: 222 },
+  Place { hundredths: 100, seconds: 9_201 },
+]
 
 data ModelUnit {
   id: Int,
@@ -20,8 +27,14 @@ data ModelUnit {
   capabilities: List<Text>,
   status: Text = "out_of_service",
   seconds: Int = 0,
-  reported_at: Text = "",
+  reported_at: Moment = Moment.epoch(),
+  last_as_of: Moment? = none,
   held_for: Int? = none,
+  held_since: Moment = Moment.epoch(),
+}
+
+fn ModelUnit.can_go(self) -> Bool {
+  @status == "available" and @held_for is none and @seconds <= 7_200
 }
 
 data ModelRule { id: Int, least_floors: Int, requires: List<(Text, Int)> }
@@ -42,11 +55,12 @@ data ShownAssignment {
   call_sign: Text,
   kind: Text,
   travel_seconds: Int,
-  reported_at: Text,
+  reported_at: Moment,
 }
 
 data ShownIncident is Json {
   id: Int,
+  received_at: Moment,
   no_rule_matched: Bool,
   needs_mutual_aid: Bool,
   total_travel_seconds: Int,
@@ -106,13 +120,47 @@ fn Model.save_rule(edit self, county: County, edit rng: random.Rng, at: Int? = n
   }
 }
 
-fn Model.report(edit self, county: County, at: Int, status: Str, hundredths: Int) {
+// No `as_of` is in the future. units.tests has the terminals whose clocks are fast.
+fn Model.report(edit self, county: County, at: Int, status: Str, place: Place?, as_of: Moment?) {
   edit unit = @units[at]
-  reply = county.terminal.put("/terminal/units/{unit.id}", report_now(status, hundredths))
+  body = json.object()
+    .put("status", status)
+    .put("latitude", place.map(given => 39.0 + F64(given.hundredths) / 100.0))
+    .put("longitude", place.map(_ => -77.0))
+    .put("as_of", as_of)
+  reply = county.send(unit.id, body.finish())
+
+  is_ready = status == "available"
+  expected = if is_ready and (as_of is none or place is none) {
+    400
+  } else if as_of is some(time) and time < unit.reported_at {
+    409
+  } else if is_ready and as_of == unit.last_as_of and unit.status != "available" {
+    409
+  } else {
+    200
+  }
+
+  expect reply.status() == expected
+  if expected != 200 { return }
+
   unit.status = status
-  unit.seconds = seconds_from[hundredths]
-  unit.reported_at = reply.text_at("reported_at")
-  if status != "available" { unit.held_for = none }
+  unit.seconds = place?.seconds else unit.seconds
+  unit.reported_at = as_of else json.decode<Moment>(reply.json_at("reported_at"))
+  unit.last_as_of = as_of else unit.last_as_of
+  if not is_ready and unit.reported_at >= unit.held_since { unit.held_for = none }
+}
+
+// The report may lack a position or a time, repeat the last time, or be from before the unit's
+// hold.
+fn Model.report_anything(edit self, county: County, edit rng: random.Rng, at: Int, place: Place) {
+  status = if rng.below(3) == 0 { "available" } else { busy_statuses[rng.below(3)] }
+  times: List<Moment?> = [
+    none,
+    @units[at].last_as_of,
+    max(@units[at].held_since - 1ms, Moment.epoch()),
+  ]
+  @report(county, at, status, if rng.below(3) == 0 { none } else { place }, times[rng.below(3)])
 }
 
 fn Model.release(edit self, county: County, at: Int, incident: Int) {
@@ -146,30 +194,31 @@ fn Model.enter(edit self, county: County, floors: Int) {
   // An incident that gets no units never looks taken care of.
   expect not shown.assignments.is_empty() or shown.needs_mutual_aid or shown.no_rule_matched
 
-  var places = List<Text>(), requirements = List<ShownRequirement>()
+  var open = List<Text>(), requirements = List<ShownRequirement>()
   for kind in kinds {
     counts =
       matched.flat_map(rule => rule.requires.filter(pair => pair.0 == kind).map(pair => pair.1))
     required = counts.max() else continue
     unmet = required - shown.assignments.count(sent => sent.kind == kind)
     requirements.push(ShownRequirement { kind, required, unmet })
-    places.grow_by(required, kind)
+    open.grow_by(required, kind)
   }
 
   expect shown.requirements == requirements
 
-  free = @units.filter(unit => unit.status == "available" and unit.held_for is none)
-  (unmet, seconds) = best_possible(free, places)
-  expect shown.assignments.size == places.size - unmet and shown.needs_mutual_aid == (unmet > 0)
+  free = @units.filter(unit => unit.can_go())
+  (unmet, seconds) = best_possible(free, open)
+  expect shown.assignments.size == open.size - unmet and shown.needs_mutual_aid == (unmet > 0)
   expect shown.total_travel_seconds == seconds
   expect shown.assignments.map(sent => sent.travel_seconds).is_sorted()
 
   for sent in shown.assignments {
     edit unit = @units.first_where(each => each.id == sent.unit_id) else panic("it's in the fleet")
-    expect unit.status == "available" and unit.held_for is none and unit.capabilities.has(sent.kind)
+    expect unit.can_go() and unit.capabilities.has(sent.kind)
     expect (sent.call_sign, sent.travel_seconds, sent.reported_at)
       == (unit.call_sign, unit.seconds, unit.reported_at)
     unit.held_for = shown.id
+    unit.held_since = shown.received_at
   }
 
   @past.push(reply.body)
@@ -177,10 +226,11 @@ fn Model.enter(edit self, county: County, floors: Int) {
 
 fn Model.act(edit self, county: County, edit rng: random.Rng) {
   (unit, rule) = (rng.below(@units.size), rng.below(@rules.size))
-  match rng.below(20) {
+  place = places[rng.below(places.size)]
+  match rng.below(24) {
     0..=4 => @enter(county, 1 + rng.below(4))
-    5..=7 => @report(county, unit, "available", rng.below(3))
-    8 => @report(county, unit, busy_statuses[rng.below(3)], rng.below(3))
+    5..=7 => @report(county, unit, "available", place, Clock.now())
+    8 => @report(county, unit, busy_statuses[rng.below(3)], place, none)
     9..=13 => @release(county, unit, @units[unit].held_for else 1)
     14 => @release(county, unit, 1 + rng.below(3))
     15 => @save_unit(county, edit rng, unit)
@@ -193,6 +243,7 @@ fn Model.act(edit self, county: County, edit rng: random.Rng) {
       expect county.officer.delete("/rules/{@rules.remove(rule).id}").status() == 204
       @save_rule(county, edit rng)
     }
+    19..=22 => @report_anything(county, edit rng, unit, place)
     else => {
       kill()
       start([])
@@ -209,10 +260,10 @@ test "the server agrees with a plain model through a shift" (seed: u64) {
     for _ in 0..3 { model.save_rule(county, edit rng) }
     for at in 0..7 {
       model.save_unit(county, edit rng)
-      model.report(county, at, "available", rng.below(3))
+      model.report(county, at, "available", places[rng.below(3)], Clock.now())
     }
 
-    for _ in 0..30 {
+    for _ in 0..36 {
       model.act(county, edit rng)
       expect json.decode<ShownFleet>(county.dispatcher.get("/units").body).items
         == model.units.map(unit => ShownUnit {
