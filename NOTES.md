@@ -1,23 +1,7 @@
 # Notes
 
 ## Open questions about the spec
-- **Which requirement goes unmet when a unit could fill either of two?** The spec ranks no kind above
-  another, so neither does the service. A lone unit listed as `["ladder", "engine"]` goes as the
-  ladder, and leaves a fire with no engine. The same units and rules always give the same answer.
-- **Is "exchange of two assigned units" all that's meant?** All units drive to one place, so two of
-  them trading roles never changes the total. The service keeps the stronger rule 5 below.
-- **How is travel time estimated?** There's no road map. It's the RAND formula of 0.65 minutes plus
-  1.7 minutes a mile, on 1.3 times the great-circle distance, so it knows nothing of rivers.
-- **Is a unit still available when its terminal has gone quiet?** Yes, its last report stands,
-  even after months. A dispatcher sees when each unit last reported.
-- **What does a rule make of a fact that the caller couldn't give?** A comparison with it is false,
-  so its opposite is true. With unknown floors, neither `floors >= 3` nor `floors < 3` matches, but
-  `not floors < 3` does. `!=` and `not in` are the opposites of `=` and `in`, as `not like` is of
-  `like`. So `patients != 4` matches an incident whose patients are unknown, which errs toward
-  sending units. But `entrapment` and `hazmat` can't be unknown, and are false if they're left out.
-- **Must the log have every recommendation?** It has each at most once. If the server or the
-  database fails as one is saved, it can be missed, even when the dispatcher's retry succeeds. So the
-  database is the record. Logging retries too would trade most of those gaps for duplicates.
+None.
 
 ## Rules that must always hold
 1. Each unit fills at most one requirement, and is held for at most one incident, which was assigned
@@ -30,7 +14,8 @@
 5. No exchange of two assigned units would lower the total travel time, and nor would any other
    choice of units within reach that fills as many requirements.
 6. Only officers change the rules, and a terminal reports only for its own station's units.
-7. A past incident shows what was recommended at the time, whatever has changed since.
+7. A past incident shows what was recommended at the time, whatever has changed since. No incident is
+   ever erased.
 8. A report made before an incident never frees a unit that's held for it.
 9. A unit is *within reach* if its estimated travel time is at most 7,200 seconds. No other is
    recommended.
@@ -42,6 +27,9 @@
   mutual aid has, and a misspelled word is simply another word.
 - A rule is refused if its condition names an unknown fact or compares values of different types.
   So is one that tests a call type or an occupancy for equality with something that isn't such a word.
+- A comparison with an unknown fact is false, so its opposite is true. With unknown floors, neither
+  `floors >= 3` nor `floors < 3` matches, but `not floors < 3` does. `!=`, `not in` and `not like` are
+  the opposites of `=`, `in` and `like`, so `patients != 4` matches if the patients are unknown.
 - In a search, a date is midnight in UTC, so `received_at <= 2027-03-01` leaves out nearly all that day.
 - In a rule or a search, `contains`, `starts_with` and `like` ignore the case of ASCII letters. The
   other comparisons don't.
@@ -54,21 +42,29 @@
   its unit held.
 - A recommendation is made once. A unit that later breaks down or is released isn't replaced.
 - Filling requirements comes before saving time, so a far unit goes if it's within reach and needed.
+- No kind ranks above another. A lone unit listed as `["ladder", "engine"]` goes as the ladder, and
+  leaves a fire with no engine. The same units and rules always give the same answer.
+- Travel time is the RAND formula of 0.65 minutes plus 1.7 minutes a mile, on 1.3 times the
+  great-circle distance. There's no road map, so it knows nothing of rivers.
 - Of units that are equally near, to the second, the one that was added first is preferred.
 - A new unit is out of service until it first reports.
+- A quiet terminal's last report stands, even after months. A dispatcher sees when it was made.
 - A report with no `as_of`, or one in the future, counts as made when it arrives. One that was made
-  before the unit's last gets 409 `stale_report`.
-- So does one whose `as_of` is up to 5 minutes before the last that was given, which keeps a fast
-  terminal's reports in order. If its clock is put back, it can be refused for up to that long, but
-  can still report that it's busy, with no `as_of`. If it's over 5 minutes fast, a report that's delayed by longer
-  than that can still undo a newer one.
-- So does an `available` whose `as_of` equals the last that was accepted, unless the unit is already
+  before the unit's last gets 409 `stale_report`. So after a report with no `as_of`, a slow terminal
+  can't report `available` until its clock has passed that moment.
+- A report is also stale if its `as_of` is up to 5 minutes before the last that was given, which keeps
+  a fast terminal's reports in order. If its clock is put back, it can be refused for up to that long,
+  but can still report that it's busy, with no `as_of`. If it's over 5 minutes fast, a report that's
+  delayed by longer than that can still undo a newer one.
+- An `available` is stale if its `as_of` equals the last that was accepted, unless the unit is already
   available. Other reports with the same time, or with none, count in the order that they arrive.
 - A station's key works until it's revoked, even if the officer or admin who made it is removed.
 - If two admins remove each other at once, one succeeds and the other gets 401. An admin who's removed
   isn't added again at a restart, even if `ADMIN_NAME` still names them.
 - For a forgotten password, an admin removes the account and adds it again.
 - The log has no addresses.
+- The database is the record. The log has each recommendation at most once, and can miss one if the
+  server or the database fails as it's saved, even when the dispatcher's retry succeeds.
 - There can be 2,000 units with 100 kinds among them, and 1,000 rules. A unit or a rule names up to
   20 kinds, a count is up to 1,000, and a condition has up to 2,000 characters.
 - Each server runs two searches at once. Another waits up to 10 seconds, and then gets 503.

@@ -16,6 +16,9 @@ For a real database, set `DATABASE_URL` and run the program by itself. It listen
 `PORT`, which default to 127.0.0.1:8080, and `HOSTS` lists the names that it answers to. It logs each
 recommendation and unmet requirement to standard error, as lines of JSON.
 
+A build from before reports could leave out the position can't dispatch once a unit has reported
+without ever giving one. So upgrade all the servers together, and don't go back to such a build.
+
 In another shell:
 
     api() { curl -s "127.0.0.1:8080$2" -H "Authorization: Bearer $1" "${@:3}"; }
