@@ -80,8 +80,9 @@ report is taken for a new one.
 
 **Holds.** A recommended unit is held for its incident, so that no other gets it. A report other than
 `available` ends the hold if it was made at or after the incident's `received_at`. An earlier one
-sets the status and position, but the unit stays held until a later one comes or a dispatcher releases
-it. This goes by `as_of`, so a terminal's wrong clock can keep a hold too long, or end it early.
+sets the status and position, but the unit stays held until a report does end the hold, or a
+dispatcher releases it. This goes by `as_of`, so a terminal's wrong clock can keep a hold too long, or
+end it early.
 
 **Facts.** An incident needs a `call_type`, `address`, `latitude` and `longitude`. It may have an
 `occupancy`, `floors` and `patients`, which are unknown if they're left out, and `entrapment` and
