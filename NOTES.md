@@ -4,19 +4,23 @@
 None.
 
 ## Rules that must always hold
-1. Each unit fills at most one requirement, and is held for at most one incident, which was assigned
-   it. No other incident takes it while it's held.
-2. Every recommended unit is available, and has the capability that its requirement names.
+1. Each unit fills at most one requirement. It's held for or *committed* to at most one incident,
+   which was assigned it and isn't closed. No other incident takes it meanwhile.
+2. Every recommended unit has the capability that its requirement names, and *can go*. That means
+   that it's available and not held, or else already committed to that incident, and that it isn't
+   out of service, out of reach or in that version's `without`.
 3. When several matching rules require the same kind of unit, the incident gets the largest count
    that any of them requires.
-4. Every requirement is either filled or shown as unmet, and no other choice of units within reach
+4. Every requirement is either filled or shown as unmet, and no other choice of units that can go
    fills more.
-5. No exchange of two assigned units would lower the total travel time, and nor would any other
-   choice of units within reach that fills as many requirements.
+5. No other choice that fills as many requirements adds fewer units, or adds as few in less total
+   travel time. So no exchange of two assigned units would lower that time. A first version adds all
+   of its units, so it simply takes the least time.
 6. Only officers change the rules, and a terminal reports only for its own station's units.
-7. A past incident shows what was recommended at the time, whatever has changed since. No incident is
-   ever erased.
-8. A report made before an incident never frees a unit that's held for it.
+7. A version never changes once it's made, so it shows what was recommended at the time, whatever has
+   changed since. No incident is ever erased, and its `received_at` never changes.
+8. A report made before the version that added a unit never frees that unit while it's held. An update
+   frees no unit.
 9. A unit is *within reach* if its estimated travel time is at most 7,200 seconds. No other is
    recommended.
 10. There's always at least one admin, once the first has been added from the settings.
@@ -36,17 +40,29 @@ None.
 - A call is never refused for a type that no rule names. An incident that matches no rule is recorded
   with no units, and logs a warning. Its `needs_mutual_aid` is false, since nothing is unmet.
 - An incident's `idempotency-key` belongs to its dispatcher, and lasts a day. A blank one is ignored.
-- Each recommended unit is *held* for its incident, whatever its status, until a dispatcher releases
-  it or a report ends the hold, as README.md says. No hold ends with time alone.
+  A retry shows the incident as it now is. Updating and closing ignore the key.
+- Each unit that a version adds is *held* for its incident, whatever its status, until a dispatcher
+  releases it, the incident closes or a report ends the hold, as README.md says. It stays committed
+  after such a report for as long as it's `responding` or `on_scene`. No hold or commitment ends with
+  time alone, and no incident closes by itself.
 - A refused report changes nothing. So a `responding` that arrives after the next `available` leaves
   its unit held.
-- A recommendation is made once. A unit that later breaks down or is released isn't replaced.
+- Only an update makes a new recommendation. A unit that breaks down or is released isn't replaced
+  until then. If a released unit is available, the update may add it again, unless it's in `without`.
+- An update replaces all the facts, so one that's left out becomes unknown or false. If the incident
+  is closed, it gets `incident_closed` whichever version it gives.
+- `without` is kept as it was sent. An id in it that isn't a unit's does nothing.
+- While the incident is exactly where it was when a committed unit was added, that unit keeps the
+  travel time that it was added with. That time also says whether it's within reach, wherever it has
+  reported from since. A unit that leaves and is added again starts afresh.
+- Incidents from before there were versions are at version 1, made at `received_at`. Those that held
+  units at the upgrade are open, with just those committed. The others were closed at `received_at`.
 - Filling requirements comes before saving time, so a far unit goes if it's within reach and needed.
 - No kind ranks above another. A lone unit listed as `["ladder", "engine"]` goes as the ladder, and
   leaves a fire with no engine. The same units and rules always give the same answer.
 - Travel time is the RAND formula of 0.65 minutes plus 1.7 minutes a mile, on 1.3 times the
   great-circle distance. There's no road map, so it knows nothing of rivers.
-- Of units that are equally near, to the second, the one that was added first is preferred.
+- Of units that are equally near, to the second, the one that joined the fleet first is preferred.
 - A new unit is out of service until it first reports.
 - A quiet terminal's last report stands, even after months. A dispatcher sees when it was made.
 - A report with no `as_of`, or one in the future, counts as made when it arrives. One that was made
