@@ -182,6 +182,35 @@ pub Migrations is db.Schema {
       "st_member",
       "old.role <> 2 or exists (select 1 from st_member where role = 2)",
     ).ignorable(),
+    // An older build would neither begin nor end a commitment, so it mustn't start.
+    db.step(
+      "add_unit_commitment",
+      """
+        alter table unit add column committed_to bigint;
+        update unit set committed_to = held_for where held_for is not null
+        """,
+    ).block_rollback(),
+    db.step(
+      "tie_commitment_to_hold",
+      """
+        alter table unit
+          add constraint held_unit_is_committed
+            check (held_for is null or held_for is not distinct from committed_to),
+          add constraint committed_while_held_or_working
+            check (committed_to is null or held_for is not null or status in ('responding', 'on_scene'))
+        """,
+    ),
+    db_rules.on_update(
+      "commitment_is_not_overwritten",
+      "unit",
+      "old.committed_to is null or new.committed_to is null or new.committed_to = old.committed_to",
+    ),
+    db_rules.on_update(
+      "commitment_begins_with_hold",
+      "unit",
+      "new.committed_to is null or old.committed_to is not null or new.held_for is not null",
+    ),
+    db_rules.on_insert("unit_is_added_uncommitted", "unit", "new.committed_to is null"),
   ]
 }
 

@@ -19,6 +19,10 @@ fn attempt(statement: sql.Statement) -> Text {
   "saved"
 }
 
+fn free_all() -> Text {
+  attempt("update unit set held_for = null, committed_to = null")
+}
+
 const held_engine = 1
 const free_engine = 2
 const busy_engine = 3
@@ -37,8 +41,14 @@ fn after_a_collision(scene: fn()) {
   })
 }
 
-// Tries to write all of incident 2, which requires engines.
-fn forge(assigned: [Int], held: [Int], required: Int = 1, unmet: Int = 0) -> Text {
+// Tries to write all of incident 2, which requires engines. The held units may get a new `status`.
+fn forge(
+  assigned: [Int],
+  held: [Int],
+  required: Int = 1,
+  unmet: Int = 0,
+  status: Str? = none,
+) -> Text {
   attempt("""
     with entered as (
       insert into incident (id, call_type, address, latitude, longitude, entrapment, hazmat)
@@ -49,13 +59,14 @@ fn forge(assigned: [Int], held: [Int], required: Int = 1, unmet: Int = 0) -> Tex
       insert into assignment
       select 2, id, call_sign, 'engine', 60, reported_at from unit where id = any({assigned})
     )
-    update unit set held_for = 2 where id = any({held})
+    update unit set held_for = 2, committed_to = 2, status = coalesce({status}, status)
+    where id = any({held})
     """)
 }
 
 test "a unit is held only for an incident that was assigned it" {
   after_a_collision(() => {
-    expect attempt("update unit set held_for = 1 where id = {free_engine}")
+    expect attempt("update unit set held_for = 1, committed_to = 1 where id = {free_engine}")
       .contains("held_for_its_assignment")
     expect forge([free_engine], [free_engine, free_ladder]).contains("held_for_its_assignment")
     expect forge([free_engine], [free_engine]) == "saved"
@@ -65,7 +76,7 @@ test "a unit is held only for an incident that was assigned it" {
 test "a hold has to end before the unit is held for another incident" {
   after_a_collision(() => {
     expect forge([held_engine], [held_engine]).contains("hold_is_not_overwritten")
-    expect attempt("update unit set held_for = null") == "saved"
+    expect free_all() == "saved"
     expect forge([held_engine], [held_engine]) == "saved"
   })
 }
@@ -73,16 +84,39 @@ test "a hold has to end before the unit is held for another incident" {
 test "a hold outlasts its unit's availability, but can't begin without it" {
   after_a_collision(() => {
     expect attempt("update unit set status = 'on_scene' where id = {held_engine}") == "saved"
-    expect attempt("update unit set held_for = null") == "saved"
-    expect attempt("update unit set held_for = 1 where id = {held_engine}")
+    expect free_all() == "saved"
+    expect attempt("update unit set held_for = 1, committed_to = 1 where id = {held_engine}")
       .contains("hold_begins_while_available")
 
     expect attempt("delete from unit where id = {held_engine}") == "saved"
     expect attempt("""
-      insert into unit (id, call_sign, station_id, capabilities, held_for)
-      values ({held_engine}, 'E1', 1, array['engine'], 1)
+      insert into unit (id, call_sign, station_id, capabilities, held_for, committed_to)
+      values ({held_engine}, 'E1', 1, array['engine'], 1, 1)
       """)
       .contains("unit_is_added_free")
+  })
+}
+
+test "a commitment begins with a hold, and outlasts it only while the unit is working" {
+  after_a_collision(() => {
+    expect attempt("update unit set committed_to = null").contains("held_unit_is_committed")
+    expect attempt("update unit set held_for = null").contains("committed_while_held_or_working")
+    expect attempt("update unit set held_for = null, status = 'on_scene'") == "saved"
+    expect attempt("update unit set status = 'available'")
+      .contains("committed_while_held_or_working")
+    expect forge([held_engine], [held_engine], status: "available")
+      .contains("commitment_is_not_overwritten")
+
+    expect free_all() == "saved"
+    expect attempt("update unit set committed_to = 1 where id = {held_engine}")
+      .contains("commitment_begins_with_hold")
+
+    expect attempt("delete from unit where id = {held_engine}") == "saved"
+    expect attempt("""
+      insert into unit (id, call_sign, station_id, capabilities, status, reported_at, committed_to)
+      values ({held_engine}, 'E1', 1, array['engine'], 'on_scene', now(), 1)
+      """)
+      .contains("unit_is_added_uncommitted")
   })
 }
 
@@ -130,7 +164,7 @@ test "a unit that's extra in one kind doesn't make up for one that's missing in 
       ), assigned as (
         insert into assignment values (2, {free_engine}, 'E2', 'engine', 60, now())
       )
-      update unit set held_for = 2 where id = {free_engine}
+      update unit set held_for = 2, committed_to = 2 where id = {free_engine}
       """)
       .contains("requirements_add_up")
   })
@@ -140,7 +174,7 @@ test "a past incident's rows can't be changed, removed or added to" {
   after_a_collision(() => {
     // This leaves incident 2 with no other rows, and nothing that refers to incident 1's.
     expect scenes.log_in("admin").post("/incidents", scenes.incident_body("alarm")).status() == 201
-    expect attempt("update unit set held_for = null") == "saved"
+    expect free_all() == "saved"
     wait(1s)
 
     expect attempt("update incident set floors = 2").contains("incident_is_final")
@@ -158,7 +192,7 @@ test "a past incident's rows can't be changed, removed or added to" {
     expect attempt("insert into requirement values (1, 'boat', 1, 1)")
       .contains("requirement_comes_with_incident")
     expect attempt("""
-      with held as (update unit set held_for = 1 where id = {free_engine})
+      with held as (update unit set held_for = 1, committed_to = 1 where id = {free_engine})
       insert into assignment values (1, {free_engine}, 'E2', 'engine', 60, now())
       """)
       .contains("assignment_comes_with_incident")
@@ -200,7 +234,7 @@ test "an earlier build's incidents keep their far units, and show whether a rule
 
     expect admin.get("/units").int_at("items.0.held_for") == 1
     left = scenes.add_terminal(1).put("/terminal/units/1", `{"status":"responding"}`)
-    expect scenes.hold_in(left) is none
+    expect scenes.hold_in(left) is none and left.int_at("committed_to") == 1
   })
 }
 

@@ -115,8 +115,8 @@ fn respond_to(edit tx: Tx, facts: Facts) -> Int {
 
 fn show(_: Dispatcher, edit tx: Tx, id: Int) -> Incident { incidents.load(edit tx, id) }
 
-// For a unit that won't be sent after all. The path names the incident, so that a late retry can't
-// free a unit that has since been held for another.
+// For a unit that the incident doesn't need after all. The path names the incident, so that a late
+// retry can't free a unit that has since been committed to another.
 fn release(_: Dispatcher, edit tx: Tx, id: Int, unit_id: Int) {
   units.release(edit tx, unit_id, id)
 }

@@ -231,6 +231,44 @@ test "a dispatcher releases a unit, but only from the incident that holds it" {
   })
 }
 
+test "a unit is committed while it's held, and then until it stops responding or being on scene" {
+  last = each("available", "out_of_service")
+  with_server(() => {
+    county = county_with_one_rule()
+    engine = county.add_e1()
+    fire = county.enter("structure_fire").int_at("id")
+    for status in ["out_of_service", "available"] {
+      early = if status == "available" { ago(3m) } else { ago(4m) }
+      expect county.send(engine, report_body(status, 1, early)).int_at("committed_to") == fire
+      expect county.ties_of(engine) == (fire, fire)
+    }
+
+    for status in ["responding", "on_scene", "responding"] {
+      county.report(engine, status)
+      expect county.ties_of(engine) == (none, fire)
+    }
+
+    for status in [last, "responding"] {
+      county.report(engine, status)
+      expect county.ties_of(engine) == (none, none)
+    }
+  })
+}
+
+test "a unit that's on its way can be released, but only from its own incident" {
+  with_server(() => {
+    county = county_with_one_rule()
+    engine = county.add_e1()
+    for _ in 1..=2 { _ = county.enter("structure_fire") }
+    county.report(engine, "responding")
+    expect county.dispatcher.delete("/incidents/2/holds/{engine}").status() == 404
+    expect county.dispatcher.delete("/incidents/1/holds/{engine}").status() == 204
+    expect county.ties_of(engine) == (none, none)
+    expect county.dispatcher.get("/units").text_at("items.0.status") == "responding"
+    expect county.dispatcher.delete("/incidents/1/holds/{engine}").status() == 404
+  })
+}
+
 test "a past incident stays as it was when its rules and units change" {
   with_server(() => {
     county = set_up_county()

@@ -31,6 +31,7 @@ data ModelUnit {
   last_as_of: Moment? = none,
   held_for: Int? = none,
   held_since: Moment = Moment.epoch(),
+  committed_to: Int? = none,
 }
 
 fn ModelUnit.can_go(self) -> Bool {
@@ -72,7 +73,7 @@ data ShownIncident is Json {
 data FoundIncident { id: Int, no_rule_matched: Bool }
 data ShownSearch is Json { items: List<FoundIncident> }
 
-data ShownUnit { id: Int, status: Text, held_for: Int? = none }
+data ShownUnit { id: Int, status: Text, held_for: Int? = none, committed_to: Int? = none }
 data ShownFleet is Json { items: List<ShownUnit> }
 
 fn some_kinds(edit rng: random.Rng) -> List<Text> {
@@ -149,6 +150,7 @@ fn Model.report(edit self, county: County, at: Int, status: Str, place: Place?, 
   unit.reported_at = as_of else json.decode<Moment>(reply.json_at("reported_at"))
   unit.last_as_of = as_of else unit.last_as_of
   if not is_ready and unit.reported_at >= unit.held_since { unit.held_for = none }
+  if unit.held_for is none and (is_ready or status == "out_of_service") { unit.committed_to = none }
 }
 
 // The report may lack a position or a time, repeat the last time, or be from before the unit's
@@ -166,8 +168,8 @@ fn Model.report_anything(edit self, county: County, edit rng: random.Rng, at: In
 fn Model.release(edit self, county: County, at: Int, incident: Int) {
   edit unit = @units[at]
   status = county.dispatcher.delete("/incidents/{incident}/holds/{unit.id}").status()
-  expect status == if unit.held_for == incident { 204 } else { 404 }
-  if unit.held_for == incident { unit.held_for = none }
+  expect status == if unit.committed_to == incident { 204 } else { 404 }
+  if unit.committed_to == incident { (unit.held_for, unit.committed_to) = (none, none) }
 }
 
 // Tries every choice, and returns the fewest places left open and then the least time for that.
@@ -218,6 +220,7 @@ fn Model.enter(edit self, county: County, floors: Int) {
     expect (sent.call_sign, sent.travel_seconds, sent.reported_at)
       == (unit.call_sign, unit.seconds, unit.reported_at)
     unit.held_for = shown.id
+    unit.committed_to = shown.id
     unit.held_since = shown.received_at
   }
 
@@ -231,7 +234,7 @@ fn Model.act(edit self, county: County, edit rng: random.Rng) {
     0..=4 => @enter(county, 1 + rng.below(4))
     5..=7 => @report(county, unit, "available", place, Clock.now())
     8 => @report(county, unit, busy_statuses[rng.below(3)], place, none)
-    9..=13 => @release(county, unit, @units[unit].held_for else 1)
+    9..=13 => @release(county, unit, @units[unit].committed_to else 1)
     14 => @release(county, unit, 1 + rng.below(3))
     15 => @save_unit(county, edit rng, unit)
     16 => @save_rule(county, edit rng, rule)
@@ -270,6 +273,7 @@ test "the server agrees with a plain model through a shift" (seed: u64) {
           id: unit.id,
           status: unit.status,
           held_for: unit.held_for,
+          committed_to: unit.committed_to,
         })
     }
 

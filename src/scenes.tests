@@ -164,6 +164,18 @@ pub fn hold_in(unit: Reply) -> Int? {
   json.parse(unit.body).at("held_for").opt_int()
 }
 
+// The incidents that the unit is held for and committed to.
+pub fn County.ties_of(self, unit_id: Int) -> (Int?, Int?) {
+  fleet = json.parse(@dispatcher.get("/units").body)
+  for unit in fleet.at("items").items() {
+    if unit.at("id").int() == unit_id {
+      return (unit.at("held_for").opt_int(), unit.at("committed_to").opt_int())
+    }
+  }
+
+  panic("there's no such unit")
+}
+
 // Adds a unit that's available, so many hundredths of a degree from the incidents.
 pub fn County.add_unit(self, call_sign: Str, capabilities: [Text], hundredths: Int) -> Int {
   id = @officer.post("/units", unit_body(call_sign, @station_id, capabilities)).int_at("id")

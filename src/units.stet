@@ -51,6 +51,7 @@ data Unit is Json, Row {
   longitude: Longitude?,
   reported_at: Moment?,
   held_for: Int?,
+  committed_to: Int?,
 }
 
 // ## For officers
@@ -144,6 +145,7 @@ data Standing is Row {
   reported_at: Moment?,
   last_as_of: Moment?,
   held_for: Int?,
+  committed_to: Int?,
 }
 
 // A time that's further than this before the last one may be from a fast clock that's been put
@@ -178,12 +180,14 @@ fn report(terminal: Terminal, edit tx: Tx, id: Int, new: Report) -> Unit {
     and unit.held_for is some(incident_id)
     and reported_at >= incidents.received_at(edit tx, incident_id)
   held_for = if ends_hold { none } else { unit.held_for }
+  stays_committed = held_for is not none or new.status is :responding | :on_scene
+  committed_to = if stays_committed { unit.committed_to } else { none }
   row.required(tx.execute_one<Unit>("""
     update {own}
     set status = {new.status},
       latitude = coalesce({new.latitude}, latitude), longitude = coalesce({new.longitude}, longitude),
       reported_at = {reported_at}, last_as_of = {new.as_of else unit.last_as_of},
-      held_for = {held_for}
+      held_for = {held_for}, committed_to = {committed_to}
     where id = {id} returning *
     """))
 }
@@ -211,13 +215,18 @@ pub fn lock_fleet(edit tx: Tx) -> List<Reported> {
   fleet
 }
 
+// Commits the units to the incident, and holds them for it.
 pub fn hold(edit tx: Tx, unit_ids: [Int], incident_id: Int) {
-  tx.execute("update {Units.rows()} set held_for = {incident_id} where id = any({unit_ids})")
+  tx.execute("""
+    update {Units.rows()} set held_for = {incident_id}, committed_to = {incident_id}
+    where id = any({unit_ids})
+    """)
 }
 
-// The transaction fails with 404 unless the unit is held for that incident.
+// The transaction fails with 404 unless the unit is committed to that incident.
 pub fn release(edit tx: Tx, unit_id: Int, incident_id: Int) {
-  tx.must_change(
-    "update {Units.rows()} set held_for = null where id = {unit_id} and held_for = {incident_id}"
-  )
+  tx.must_change("""
+    update {Units.rows()} set held_for = null, committed_to = null
+    where id = {unit_id} and committed_to = {incident_id}
+    """)
 }
