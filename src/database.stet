@@ -11,6 +11,11 @@ pub type Migrations {}
 const is_being_entered: Literal =
   "(select received_at from incident where id = new.incident_id) = now()"
 
+const is_being_made: Literal = """
+  (select made_at from incident_version
+    where incident_id = new.incident_id and version = new.version) = now()
+  """
+
 // At startup the server runs any of these that it hasn't run before. To change a table, add a step
 // at the end, and never edit one that has run.
 pub Migrations is db.Schema {
@@ -211,6 +216,125 @@ pub Migrations is db.Schema {
       "new.committed_to is null or old.committed_to is not null or new.held_for is not null",
     ),
     db_rules.on_insert("unit_is_added_uncommitted", "unit", "new.committed_to is null"),
+    // From here an incident has versions, which are final as the incident itself was. These rules
+    // come back below in terms of them.
+    db_rules.drop("incident_is_final"),
+    db_rules.drop("incident_rule_comes_with_incident"),
+    db_rules.drop("requirement_comes_with_incident"),
+    db_rules.drop("assignment_comes_with_incident"),
+    db_rules.drop("assigned_unit_is_held_and_capable"),
+    db_rules.drop("requirements_add_up"),
+    // An incident's `version` is its latest.
+    db.step(
+      "move_facts_to_versions",
+      """
+        create table incident_version (
+          incident_id bigint not null,
+          version bigint not null check (version >= 1),
+          made_at timestamptz not null default now(),
+          call_type text not null,
+          address text not null,
+          latitude float8 not null,
+          longitude float8 not null,
+          occupancy text,
+          floors bigint,
+          patients bigint,
+          entrapment boolean not null,
+          hazmat boolean not null,
+          without_units bigint[] not null default array[]::bigint[]);
+        insert into incident_version
+          select id, 1, received_at, call_type, address, latitude, longitude, occupancy, floors,
+            patients, entrapment, hazmat
+          from incident order by id;
+        alter table incident_version
+          add primary key (incident_id, version),
+          add foreign key (incident_id) references incident;
+        alter table incident
+          drop column call_type, drop column address, drop column latitude, drop column longitude,
+          drop column occupancy, drop column floors, drop column patients, drop column entrapment,
+          drop column hazmat,
+          add column version bigint not null default 1,
+          add constraint latest_version_exists
+            foreign key (id, version) references incident_version deferrable initially deferred
+        """,
+    ),
+    // A committed unit's `added_in` is the version that committed it.
+    db.step(
+      "move_recommendations_to_versions",
+      """
+        alter table unit drop constraint held_for_its_assignment, add column added_in bigint;
+        alter table assignment
+          add column version bigint not null default 1,
+          add column added boolean not null default true,
+          drop constraint assignment_incident_id_kind_fkey,
+          drop constraint assignment_pkey,
+          add constraint assignment_pkey primary key (incident_id, version, unit_id);
+        alter table requirement
+          add column version bigint not null default 1,
+          drop constraint requirement_pkey,
+          add constraint requirement_pkey primary key (incident_id, version, kind),
+          drop constraint requirement_incident_id_fkey,
+          add constraint requirement_incident_id_fkey
+            foreign key (incident_id, version) references incident_version;
+        alter table incident_rule
+          add column version bigint not null default 1,
+          drop constraint incident_rule_pkey,
+          add constraint incident_rule_pkey primary key (incident_id, version, rule_id),
+          drop constraint incident_rule_incident_id_fkey,
+          add constraint incident_rule_incident_id_fkey
+            foreign key (incident_id, version) references incident_version;
+        alter table assignment add constraint assignment_incident_id_kind_fkey
+          foreign key (incident_id, version, kind) references requirement;
+        update unit set added_in = 1 where committed_to is not null
+        """,
+    ),
+    db.step(
+      "tie_commitment_to_assignment",
+      """
+        alter table unit add constraint committed_by_its_assignment
+          foreign key (committed_to, added_in, id) references assignment (incident_id, version, unit_id),
+          add constraint commitment_is_whole check (num_nulls(committed_to, added_in) in (0, 2))
+        """,
+    ),
+    db_rules.on_update(
+      "incident_only_moves_on",
+      "incident",
+      "new.id = old.id and new.received_at = old.received_at and new.version - old.version in (0, 1)",
+    ),
+    db_rules.on_insert(
+      "version_is_the_latest",
+      "incident_version",
+      "new.version = (select version from incident where id = new.incident_id)",
+    ),
+    db_rules.on_update("version_is_final", "incident_version", "false"),
+    db_rules.on_delete("version_is_kept", "incident_version", "false"),
+    db_rules.on_insert("incident_rule_comes_with_version", "incident_rule", is_being_made),
+    db_rules.on_insert("requirement_comes_with_version", "requirement", is_being_made),
+    db_rules.on_insert("assignment_comes_with_version", "assignment", is_being_made),
+    // A commitment begins with a hold, so a unit that this version adds is available and held.
+    db_rules.on_insert(
+      "assigned_unit_is_committed_and_capable",
+      "assignment",
+      """
+        exists (select 1 from unit
+          where id = new.unit_id and committed_to = new.incident_id and new.kind = any(capabilities)
+            and status <> 'out_of_service' and new.added = (added_in = new.version)
+            and (held_for is not null or not new.added))
+        """,
+    ),
+    db_rules.on_insert(
+      "version_adds_up",
+      "incident_version",
+      """
+        not exists (select 1 from (
+            select kind, required - unmet as units from requirement
+              where incident_id = new.incident_id and version = new.version
+            union all
+            select kind, -1 from assignment
+              where incident_id = new.incident_id and version = new.version) counted
+          group by counted.kind having sum(counted.units) <> 0)
+        """,
+    ),
   ]
 }
 

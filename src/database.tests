@@ -20,7 +20,7 @@ fn attempt(statement: sql.Statement) -> Text {
 }
 
 fn free_all() -> Text {
-  attempt("update unit set held_for = null, committed_to = null")
+  attempt("update unit set held_for = null, committed_to = null, added_in = null")
 }
 
 const held_engine = 1
@@ -51,24 +51,28 @@ fn forge(
 ) -> Text {
   attempt("""
     with entered as (
-      insert into incident (id, call_type, address, latitude, longitude, entrapment, hazmat)
-      values (2, 'alarm', '1 Oak St', 39, -77, false, false)
+      insert into incident (id) values (2)
+    ), made as (
+      insert into incident_version
+        (incident_id, version, call_type, address, latitude, longitude, entrapment, hazmat)
+      values (2, 1, 'alarm', '1 Oak St', 39, -77, false, false)
     ), required as (
       insert into requirement values (2, 'engine', {required}, {unmet})
     ), assigned as (
       insert into assignment
       select 2, id, call_sign, 'engine', 60, reported_at from unit where id = any({assigned})
     )
-    update unit set held_for = 2, committed_to = 2, status = coalesce({status}, status)
+    update unit set held_for = 2, committed_to = 2, added_in = 1, status = coalesce({status}, status)
     where id = any({held})
     """)
 }
 
 test "a unit is held only for an incident that was assigned it" {
   after_a_collision(() => {
-    expect attempt("update unit set held_for = 1, committed_to = 1 where id = {free_engine}")
-      .contains("held_for_its_assignment")
-    expect forge([free_engine], [free_engine, free_ladder]).contains("held_for_its_assignment")
+    expect attempt(
+      "update unit set held_for = 1, committed_to = 1, added_in = 1 where id = {free_engine}"
+    ).contains("committed_by_its_assignment")
+    expect forge([free_engine], [free_engine, free_ladder]).contains("committed_by_its_assignment")
     expect forge([free_engine], [free_engine]) == "saved"
   })
 }
@@ -85,13 +89,14 @@ test "a hold outlasts its unit's availability, but can't begin without it" {
   after_a_collision(() => {
     expect attempt("update unit set status = 'on_scene' where id = {held_engine}") == "saved"
     expect free_all() == "saved"
-    expect attempt("update unit set held_for = 1, committed_to = 1 where id = {held_engine}")
-      .contains("hold_begins_while_available")
+    expect attempt(
+      "update unit set held_for = 1, committed_to = 1, added_in = 1 where id = {held_engine}"
+    ).contains("hold_begins_while_available")
 
     expect attempt("delete from unit where id = {held_engine}") == "saved"
     expect attempt("""
-      insert into unit (id, call_sign, station_id, capabilities, held_for, committed_to)
-      values ({held_engine}, 'E1', 1, array['engine'], 1, 1)
+      insert into unit (id, call_sign, station_id, capabilities, held_for, committed_to, added_in)
+      values ({held_engine}, 'E1', 1, array['engine'], 1, 1, 1)
       """)
       .contains("unit_is_added_free")
   })
@@ -99,7 +104,8 @@ test "a hold outlasts its unit's availability, but can't begin without it" {
 
 test "a commitment begins with a hold, and outlasts it only while the unit is working" {
   after_a_collision(() => {
-    expect attempt("update unit set committed_to = null").contains("held_unit_is_committed")
+    expect attempt("update unit set committed_to = null, added_in = null")
+      .contains("held_unit_is_committed")
     expect attempt("update unit set held_for = null").contains("committed_while_held_or_working")
     expect attempt("update unit set held_for = null, status = 'on_scene'") == "saved"
     expect attempt("update unit set status = 'available'")
@@ -108,13 +114,13 @@ test "a commitment begins with a hold, and outlasts it only while the unit is wo
       .contains("commitment_is_not_overwritten")
 
     expect free_all() == "saved"
-    expect attempt("update unit set committed_to = 1 where id = {held_engine}")
+    expect attempt("update unit set committed_to = 1, added_in = 1 where id = {held_engine}")
       .contains("commitment_begins_with_hold")
 
     expect attempt("delete from unit where id = {held_engine}") == "saved"
     expect attempt("""
-      insert into unit (id, call_sign, station_id, capabilities, status, reported_at, committed_to)
-      values ({held_engine}, 'E1', 1, array['engine'], 'on_scene', now(), 1)
+      insert into unit (id, call_sign, station_id, capabilities, status, reported_at, committed_to, added_in)
+      values ({held_engine}, 'E1', 1, array['engine'], 'on_scene', now(), 1, 1)
       """)
       .contains("unit_is_added_uncommitted")
   })
@@ -135,18 +141,18 @@ test "a position is whole and has a time, and only a busy unit can lack one" {
 test "a unit is assigned only if it's available and capable, and is then held" {
   after_a_collision(() => {
     expect forge([busy_engine], [busy_engine]).contains("hold_begins_while_available")
-    expect forge([free_ladder], [free_ladder]).contains("assigned_unit_is_held_and_capable")
+    expect forge([free_ladder], [free_ladder]).contains("assigned_unit_is_committed_and_capable")
     for unit in [held_engine, free_engine, busy_engine] {
-      expect forge([unit], []).contains("assigned_unit_is_held_and_capable")
+      expect forge([unit], []).contains("assigned_unit_is_committed_and_capable")
     }
   })
 }
 
 test "an incident's assignments and what's unmet add up to its requirement" {
   after_a_collision(() => {
-    expect forge([], [], required: 1, unmet: 0).contains("requirements_add_up")
+    expect forge([], [], required: 1, unmet: 0).contains("version_adds_up")
     for (required, unmet) in [(1, 1), (2, 0), (3, 1)] {
-      expect forge([free_engine], [free_engine], required, unmet).contains("requirements_add_up")
+      expect forge([free_engine], [free_engine], required, unmet).contains("version_adds_up")
     }
 
     expect forge([free_engine], [free_engine], required: 3, unmet: 2) == "saved"
@@ -157,16 +163,19 @@ test "a unit that's extra in one kind doesn't make up for one that's missing in 
   after_a_collision(() => {
     expect attempt("""
       with entered as (
-        insert into incident (id, call_type, address, latitude, longitude, entrapment, hazmat)
-        values (2, 'alarm', '1 Oak St', 39, -77, false, false)
+        insert into incident (id) values (2)
+      ), made as (
+        insert into incident_version
+          (incident_id, version, call_type, address, latitude, longitude, entrapment, hazmat)
+        values (2, 1, 'alarm', '1 Oak St', 39, -77, false, false)
       ), required as (
         insert into requirement values (2, 'engine', 1, 1), (2, 'ladder', 1, 0)
       ), assigned as (
         insert into assignment values (2, {free_engine}, 'E2', 'engine', 60, now())
       )
-      update unit set held_for = 2, committed_to = 2 where id = {free_engine}
+      update unit set held_for = 2, committed_to = 2, added_in = 1 where id = {free_engine}
       """)
-      .contains("requirements_add_up")
+      .contains("version_adds_up")
   })
 }
 
@@ -177,25 +186,33 @@ test "a past incident's rows can't be changed, removed or added to" {
     expect free_all() == "saved"
     wait(1s)
 
-    expect attempt("update incident set floors = 2").contains("incident_is_final")
+    expect attempt("update incident set received_at = now()").contains("incident_only_moves_on")
+    expect attempt("update incident set version = 2").contains("latest_version_exists")
+    expect attempt("update incident_version set floors = 2").contains("version_is_final")
     expect attempt("update incident_rule set name = 'Other'").contains("incident_rule_is_final")
     expect attempt("update requirement set unmet = 0").contains("requirement_is_final")
     expect attempt("update assignment set travel_seconds = 1").contains("assignment_is_final")
 
-    expect attempt("delete from incident where id = 2").contains("incident_is_kept")
+    expect attempt("""
+      with gone as (delete from incident_version where incident_id = 2)
+      delete from incident where id = 2
+      """)
+      .contains("incident_is_kept")
+    expect attempt("delete from incident_version where incident_id = 2")
+      .contains("latest_version_exists")
     expect attempt("delete from incident_rule").contains("incident_rule_is_kept")
     expect attempt("delete from requirement where kind = 'rescue'").contains("requirement_is_kept")
     expect attempt("delete from assignment").contains("assignment_is_kept")
 
     expect attempt("insert into incident_rule values (1, 9, 'Late', 'true', jsonb_build_object())")
-      .contains("incident_rule_comes_with_incident")
+      .contains("incident_rule_comes_with_version")
     expect attempt("insert into requirement values (1, 'boat', 1, 1)")
-      .contains("requirement_comes_with_incident")
+      .contains("requirement_comes_with_version")
     expect attempt("""
-      with held as (update unit set held_for = 1, committed_to = 1 where id = {free_engine})
+      with held as (update unit set held_for = 1, committed_to = 1, added_in = 1 where id = {free_engine})
       insert into assignment values (1, {free_engine}, 'E2', 'engine', 60, now())
       """)
-      .contains("assignment_comes_with_incident")
+      .contains("assignment_comes_with_version")
   })
 }
 
@@ -230,6 +247,8 @@ test "an earlier build's incidents keep their far units, and show whether a rule
     far = admin.get("/incidents/1")
     expect far.int_at("assignments.0.travel_seconds") == 732_000
     expect far.json_at("no_rule_matched") == "false"
+    expect far.int_at("version") == 1 and far.text_at("made_at") == far.text_at("received_at")
+    expect far.json_at("assignments.0.added") == "true" and far.text_at("address") == "1 Oak St"
     expect admin.get("/incidents/2").json_at("no_rule_matched") == "true"
 
     expect admin.get("/units").int_at("items.0.held_for") == 1
@@ -251,7 +270,7 @@ test "a database from before these rules keeps its incidents and holds, and gain
   with_server(inserts: [rows], migrated: Migrations.steps[..11], () => {
     admin = scenes.log_in("admin")
     expect admin.get("/incidents/1").text_at("assignments.0.call_sign") == "E1"
-    expect attempt("delete from assignment").contains("held_for_its_assignment")
+    expect attempt("delete from assignment").contains("committed_by_its_assignment")
     expect admin.delete("/incidents/1/holds/1").status() == 204
     expect attempt("delete from assignment").contains("assignment_is_kept")
   })

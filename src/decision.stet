@@ -114,5 +114,6 @@ fn with_details(assignment: recommendation.Assignment, fleet: [Reported]) -> Ass
     kind,
     travel_seconds,
     reported_at: reported.reported_at,
+    added: true,
   }
 }

@@ -8,7 +8,7 @@ import server/verbs { Verbs }
 import ./access { Dispatcher }
 import ./conditions { Facts }
 import ./decision
-import ./incidents { Incident, Outcome }
+import ./incidents { Incident, Version }
 import ./rules
 import ./units
 
@@ -16,6 +16,7 @@ pub fn add_routes(edit router: http.Router<Text>) {
   // The largest fleet and rules take longer than the usual limit, as test/largest.py shows.
   router.with(http.Options { cpu: 10s }, group => group.write("POST /incidents", enter))
   router.query("GET /incidents/:id", show)
+  router.query("GET /incidents/:id/versions/:n", show_version)
   router.change("DELETE /incidents/:id/holds/:unit_id", release)
 }
 
@@ -39,17 +40,18 @@ fn enter(dispatcher: Dispatcher, request: Request, facts: Facts) -> Created<Inci
   )
 
   // This comes after the commit, since a transaction may be run again or rolled back.
-  if is_new { log(incident.id, facts.call_type, incident.outcome.value) }
+  if is_new { log(incident.id, incident.latest.value) }
   Created(incident)
 }
 
 // Each unit and each unmet kind has a line of its own, since the log cuts a long value short. The
 // address is left out, as it may be someone's home.
-fn log(id: Int, call_type: Str, outcome: Outcome) {
+fn log(id: Int, made: Version) {
+  outcome = made.outcome.value
   logging.log(
     :info,
     "recommendation",
-    [("call_type", "{call_type}")],
+    [("call_type", "{made.facts.value.call_type}")],
     [("incident", id), ("rules", outcome.rules.size), ("units", outcome.assignments.size)],
   )
   if outcome.rules.is_empty() {
@@ -94,15 +96,15 @@ fn respond_to(edit tx: Tx, facts: Facts) -> Int {
   }
 
   // The units that are held are just the ones that were assigned, and it's for that incident.
-  claim before units.hold(_, unit_ids, incident_id) {
+  claim before units.hold(_, unit_ids, version) {
     any incidents.save(_, _, outcome) returned id {
-      id == incident_id and unit_ids == outcome.assignments.map(each => each.unit_id)
+      id == version and unit_ids == outcome.assignments.map(each => each.unit_id)
     }
   }
 
   claim incidents.save.calls.size <= 1
   claim if succeeds {
-    units.hold called and last incidents.save returned id and id == result
+    units.hold called and last incidents.save returned id and id.incident_id == result
   }
 
   matched = rules.matching(edit tx, facts)
@@ -110,10 +112,14 @@ fn respond_to(edit tx: Tx, facts: Facts) -> Int {
   outcome = decision.decide(facts, matched, fleet)
   id = incidents.save(edit tx, facts, outcome)
   units.hold(edit tx, outcome.assignments.map(assignment => assignment.unit_id), id)
-  id
+  id.incident_id
 }
 
 fn show(_: Dispatcher, edit tx: Tx, id: Int) -> Incident { incidents.load(edit tx, id) }
+
+fn show_version(_: Dispatcher, edit tx: Tx, id: Int, n: Int) -> Version {
+  incidents.load_version(edit tx, id, n)
+}
 
 // For a unit that the incident doesn't need after all. The path names the incident, so that a late
 // retry can't free a unit that has since been committed to another.

@@ -286,6 +286,25 @@ test "a past incident stays as it was when its rules and units change" {
   })
 }
 
+test "a new incident is at version 1, which was made as it was received" {
+  with_server(() => {
+    county = county_with_one_rule()
+    _ = county.add_e1()
+    fire = county.enter("structure_fire")
+    expect fire.int_at("version") == 1 and fire.text_at("made_at") == fire.text_at("received_at")
+    expect fire.json_at("assignments.0.added") == "true" and fire.json_at("without") == "[]"
+
+    first = county.dispatcher.get("/incidents/1/versions/1")
+    for field in ["version", "made_at", "address", "without", "requirements", "assignments"] {
+      expect first.json_at(field) == fire.json_at(field)
+    }
+
+    for path in ["1/versions/0", "1/versions/2", "1/versions/last", "2/versions/1"] {
+      expect county.dispatcher.get("/incidents/{path}").status() == 404
+    }
+  })
+}
+
 test "incidents that are entered at once get different units" {
   with_server(() => {
     county = set_up_county()

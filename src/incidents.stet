@@ -1,5 +1,5 @@
-// The record of each incident, and of what was recommended for it. It's written once, and never
-// changed.
+// The record of each incident, and of its versions. A version has the facts as they were then known
+// and what was recommended for them. It's written once, and never changed.
 import error
 import format
 import json { Json }
@@ -14,6 +14,9 @@ import ./travel { Seconds }
 
 type Incidents {}
 Incidents is tables.Shared { name = "incident" }
+
+type Versions {}
+Versions is tables.Shared { name = "incident_version" }
 
 pub type MatchedRules {}
 MatchedRules is tables.Shared { name = "incident_rule" }
@@ -31,13 +34,15 @@ pub data MatchedRule is Json, Row {
   requires: json.AsText<Needs>,
 }
 
-// `reported_at` is the time of the report that the travel time was estimated from.
+// `reported_at` is the time of the report that the travel time was estimated from. `added` is true
+// if this version committed the unit.
 pub data Assignment is Json, Row {
   unit_id: Int,
   call_sign: Text,
   kind: Kind,
   travel_seconds: Seconds,
   reported_at: Moment,
+  added: Bool,
 }
 
 pub data Outcome {
@@ -46,59 +51,77 @@ pub data Outcome {
   assignments: List<Assignment>,
 }
 
-data Of<T> { incident_id: Int, part: T }
+pub data VersionId is Row { incident_id: Int, version: Int }
+
+data Of<T> { id: VersionId, part: T }
 Of<T: Row> is Row
 
-// Returns the new incident's id.
-pub fn save(edit tx: Tx, facts: Facts, outcome: Outcome) -> Int {
-  incident_id = row.required(tx.execute_one<Int>("""
-    insert into {Incidents.rows()}
-      (call_type, address, latitude, longitude, occupancy, floors, patients, entrapment, hazmat)
-    values ({facts.call_type}, {facts.address}, {facts.latitude}, {facts.longitude}, {facts.occupancy},
+// Saves the first version of a new incident.
+pub fn save(edit tx: Tx, facts: Facts, outcome: Outcome) -> VersionId {
+  id = row.required(
+    tx.execute_one<VersionId>(
+      "insert into {Incidents.rows()} (version) values (1) returning id as incident_id, version"
+    )
+  )
+  tx.execute("""
+    insert into {Versions.rows()} (incident_id, version,
+      call_type, address, latitude, longitude, occupancy, floors, patients, entrapment, hazmat)
+    values ({id.incident_id}, {id.version},
+      {facts.call_type}, {facts.address}, {facts.latitude}, {facts.longitude}, {facts.occupancy},
       {facts.floors}, {facts.patients}, {facts.entrapment}, {facts.hazmat})
-    returning id
-    """))
-  _ = tx.insert_all(MatchedRules.rows(), outcome.rules.map(part => Of { incident_id, part }))
-  _ = tx.insert_all(Requirements.rows(), outcome.requirements.map(part => Of { incident_id, part }))
-  _ = tx.insert_all(Assignments.rows(), outcome.assignments.map(part => Of { incident_id, part }))
-  incident_id
+    """)
+  _ = tx.insert_all(MatchedRules.rows(), outcome.rules.map(part => Of { id, part }))
+  _ = tx.insert_all(Requirements.rows(), outcome.requirements.map(part => Of { id, part }))
+  _ = tx.insert_all(Assignments.rows(), outcome.assignments.map(part => Of { id, part }))
+  id
 }
 
-pub fn received_at(edit tx: Tx, id: Int) -> Moment {
-  row.required(tx.one<Moment>("select received_at from {Incidents.rows()} where id = {id}"))
+pub fn made_at(edit tx: Tx, incident_id: Int, version: Int) -> Moment {
+  row.required(
+    tx.one<Moment>(
+      "select made_at from {Versions.rows()} where incident_id = {incident_id} and version = {version}"
+    )
+  )
 }
 
-data Entered is Row { id: Int, received_at: Moment, facts: Facts }
+data Made is Row { made_at: Moment, facts: Facts, without_units: List<Int> }
 
-pub data Incident is Json {
-  id: Int,
-  received_at: Moment,
+pub data Version is Json {
+  version: Int,
+  made_at: Moment,
   facts: format.Flat<Facts>,
+  without: List<Int>,
   no_rule_matched: Bool,
   needs_mutual_aid: Bool,
   total_travel_seconds: Int,
   outcome: format.Flat<Outcome>,
 }
 
-// Fails with 404 if there's no such incident.
-pub fn load(edit tx: Tx, id: Int) -> Incident {
-  entered = error.found(tx.find<Entered>(Incidents.rows(), id))
+// Fails with 404 if there's no such version.
+pub fn load_version(edit tx: Tx, id: Int, version: Int) -> Version {
+  made = error.found(
+    tx.one<Made>("select * from {Versions.rows()} where incident_id = {id} and version = {version}")
+  )
   outcome = Outcome {
-    rules: tx.all<MatchedRule>(
-      "select * from {MatchedRules.rows()} where incident_id = {id} order by rule_id"
-    ),
-    requirements: tx.all<Requirement>(
-      "select * from {Requirements.rows()} where incident_id = {id} order by kind"
-    ),
-    assignments: tx.all<Assignment>(
-      "select * from {Assignments.rows()} where incident_id = {id} order by travel_seconds, unit_id"
-    ),
+    rules: tx.all<MatchedRule>("""
+      select * from {MatchedRules.rows()} where incident_id = {id} and version = {version}
+      order by rule_id
+      """),
+    requirements: tx.all<Requirement>("""
+      select * from {Requirements.rows()} where incident_id = {id} and version = {version}
+      order by kind
+      """),
+    assignments: tx.all<Assignment>("""
+      select * from {Assignments.rows()} where incident_id = {id} and version = {version}
+      order by travel_seconds, unit_id
+      """),
   }
 
-  Incident {
-    id,
-    received_at: entered.received_at,
-    facts: format.Flat(entered.facts),
+  Version {
+    version,
+    made_at: made.made_at,
+    facts: format.Flat(made.facts),
+    without: made.without_units,
     no_rule_matched: outcome.rules.is_empty(),
     needs_mutual_aid: outcome.requirements.any(requirement => requirement.unmet > 0),
     total_travel_seconds: outcome.assignments.sum(assignment => Int(assignment.travel_seconds)),
@@ -106,9 +129,22 @@ pub fn load(edit tx: Tx, id: Int) -> Incident {
   }
 }
 
+// `version` is the incident's latest.
+data Entry is Row { id: Int, received_at: Moment, version: Int }
+
+pub data Incident is Json { id: Int, received_at: Moment, latest: format.Flat<Version> }
+
+// Fails with 404 if there's no such incident.
+pub fn load(edit tx: Tx, id: Int) -> Incident {
+  entry = error.found(tx.find<Entry>(Incidents.rows(), id))
+  latest = load_version(edit tx, id, entry.version)
+  Incident { id, received_at: entry.received_at, latest: format.Flat(latest) }
+}
+
 // ## For searches
 
-// An incident, with totals in place of its lists. `unmet` is how many units it was short of.
+// An incident's latest version, with totals in place of its lists. `unmet` is how many units it was
+// short of.
 pub data Summary is Row {
   id: Int,
   received_at: Moment,
@@ -120,17 +156,43 @@ pub data Summary is Row {
 
 pub fn summaries() -> sql.Rows<Summary> {
   """
-    select incident.*,
+    select incident.*, call_type, address, latitude, longitude, occupancy, floors, patients,
+      entrapment, hazmat,
       not exists (select 1 from {MatchedRules.rows()}
-        where incident_rule.incident_id = incident.id) as no_rule_matched,
+        where incident_rule.incident_id = incident.id and incident_rule.version = incident.version
+      ) as no_rule_matched,
       (select coalesce(sum(requirement.unmet), 0)::bigint from {Requirements.rows()}
-        where requirement.incident_id = incident.id) as unmet,
+        where requirement.incident_id = incident.id and requirement.version = incident.version
+      ) as unmet,
       (select coalesce(sum(assignment.travel_seconds), 0)::bigint from {Assignments.rows()}
-        where assignment.incident_id = incident.id) as total_travel_seconds
-    from {Incidents.rows()}
+        where assignment.incident_id = incident.id and assignment.version = incident.version
+      ) as total_travel_seconds
+    from {Incidents.rows()} join {Versions.rows()}
+      on incident_version.incident_id = incident.id and incident_version.version = incident.version
     """
 }
 
-pub fn matched_rules() -> sql.Rows<MatchedRules> { MatchedRules.rows().read_only() }
-pub fn requirements() -> sql.Rows<Requirements> { Requirements.rows().read_only() }
-pub fn assignments() -> sql.Rows<Assignments> { Assignments.rows().read_only() }
+// These three have just the rows of each incident's latest version.
+pub fn matched_rules() -> sql.Rows<MatchedRules> {
+  MatchedRules.rows()
+    .read_only()
+    .where(
+      "(incident_id, version) in (select incident.id, incident.version from {Incidents.rows()})"
+    )
+}
+
+pub fn requirements() -> sql.Rows<Requirements> {
+  Requirements.rows()
+    .read_only()
+    .where(
+      "(incident_id, version) in (select incident.id, incident.version from {Incidents.rows()})"
+    )
+}
+
+pub fn assignments() -> sql.Rows<Assignments> {
+  Assignments.rows()
+    .read_only()
+    .where(
+      "(incident_id, version) in (select incident.id, incident.version from {Incidents.rows()})"
+    )
+}

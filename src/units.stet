@@ -11,7 +11,7 @@ import server/tables
 import server/verbs { Verbs }
 import ./access { Dispatcher, Officer, Terminal }
 import ./database
-import ./incidents
+import ./incidents { VersionId }
 import ./needs { Kind }
 import ./recommendation { Status }
 import ./stations
@@ -146,6 +146,7 @@ data Standing is Row {
   last_as_of: Moment?,
   held_for: Int?,
   committed_to: Int?,
+  added_in: Int?,
 }
 
 // A time that's further than this before the last one may be from a fast clock that's been put
@@ -175,19 +176,21 @@ fn report(terminal: Terminal, edit tx: Tx, id: Int, new: Report) -> Unit {
   }
 
   // A crew that hasn't seen the call yet still reports that it's available, and a report from
-  // before the call is no answer to it. So both keep the hold.
+  // before the version that added the unit is no answer to it. So both keep the hold.
   ends_hold = new.status != :available
     and unit.held_for is some(incident_id)
-    and reported_at >= incidents.received_at(edit tx, incident_id)
+    and unit.added_in is some(version)
+    and reported_at >= incidents.made_at(edit tx, incident_id, version)
   held_for = if ends_hold { none } else { unit.held_for }
   stays_committed = held_for is not none or new.status is :responding | :on_scene
   committed_to = if stays_committed { unit.committed_to } else { none }
+  added_in = if stays_committed { unit.added_in } else { none }
   row.required(tx.execute_one<Unit>("""
     update {own}
     set status = {new.status},
       latitude = coalesce({new.latitude}, latitude), longitude = coalesce({new.longitude}, longitude),
       reported_at = {reported_at}, last_as_of = {new.as_of else unit.last_as_of},
-      held_for = {held_for}, committed_to = {committed_to}
+      held_for = {held_for}, committed_to = {committed_to}, added_in = {added_in}
     where id = {id} returning *
     """))
 }
@@ -215,10 +218,11 @@ pub fn lock_fleet(edit tx: Tx) -> List<Reported> {
   fleet
 }
 
-// Commits the units to the incident, and holds them for it.
-pub fn hold(edit tx: Tx, unit_ids: [Int], incident_id: Int) {
+// Commits the units to the version's incident, and holds them for it.
+pub fn hold(edit tx: Tx, unit_ids: [Int], by: VersionId) {
   tx.execute("""
-    update {Units.rows()} set held_for = {incident_id}, committed_to = {incident_id}
+    update {Units.rows()}
+    set held_for = {by.incident_id}, committed_to = {by.incident_id}, added_in = {by.version}
     where id = any({unit_ids})
     """)
 }
@@ -226,7 +230,7 @@ pub fn hold(edit tx: Tx, unit_ids: [Int], incident_id: Int) {
 // The transaction fails with 404 unless the unit is committed to that incident.
 pub fn release(edit tx: Tx, unit_id: Int, incident_id: Int) {
   tx.must_change("""
-    update {Units.rows()} set held_for = null, committed_to = null
+    update {Units.rows()} set held_for = null, committed_to = null, added_in = null
     where id = {unit_id} and committed_to = {incident_id}
     """)
 }
