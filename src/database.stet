@@ -335,6 +335,11 @@ pub Migrations is db.Schema {
           group by counted.kind having sum(counted.units) <> 0)
         """,
     ),
+    // Adding a column doesn't prompt Postgres to gather its statistics, and searches need them.
+    db.step(
+      "analyze_versions",
+      "analyze incident, incident_version, incident_rule, requirement, assignment",
+    ),
   ]
 }
 
