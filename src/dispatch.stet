@@ -8,15 +8,14 @@ import server/verbs { Verbs }
 import ./access { Dispatcher }
 import ./conditions { Facts }
 import ./decision
-import ./incidents { Incident, Version }
+import ./incidents { Version }
+import ./overview { Incident }
 import ./rules
 import ./units
 
 pub fn add_routes(edit router: http.Router<Text>) {
   // The largest fleet and rules take longer than the usual limit, as test/largest.py shows.
   router.with(http.Options { cpu: 10s }, group => group.write("POST /incidents", enter))
-  router.query("GET /incidents/:id", show)
-  router.query("GET /incidents/:id/versions/:n", show_version)
   router.change("DELETE /incidents/:id/holds/:unit_id", release)
 }
 
@@ -32,8 +31,8 @@ fn enter(dispatcher: Dispatcher, request: Request, facts: Facts) -> Created<Inci
 
   (incident, is_new) = db.transaction(
     tx => match tx.once(key, same => respond_to(edit same, facts)) {
-      :first(id) => (incidents.load(edit tx, id), true)
-      :repeat(id) => (incidents.load(edit tx, id), false)
+      :first(id) => (as_it_stands(edit tx, id), true)
+      :repeat(id) => (as_it_stands(edit tx, id), false)
       :different => fail error.conflict("that key was for another request", code: "key_reused")
       :running => fail repeats.still_running()
     }
@@ -42,6 +41,11 @@ fn enter(dispatcher: Dispatcher, request: Request, facts: Facts) -> Created<Inci
   // This comes after the commit, since a transaction may be run again or rolled back.
   if is_new { log(incident.id, incident.latest.value) }
   Created(incident)
+}
+
+fn as_it_stands(edit tx: Tx, id: Int) -> Incident {
+  entry = incidents.lock(edit tx, id)
+  overview.load(edit tx, entry)
 }
 
 // Each unit and each unmet kind has a line of its own, since the log cuts a long value short. The
@@ -113,12 +117,6 @@ fn respond_to(edit tx: Tx, facts: Facts) -> Int {
   id = incidents.save(edit tx, facts, outcome)
   units.hold(edit tx, outcome.assignments.map(assignment => assignment.unit_id), id)
   id.incident_id
-}
-
-fn show(_: Dispatcher, edit tx: Tx, id: Int) -> Incident { incidents.load(edit tx, id) }
-
-fn show_version(_: Dispatcher, edit tx: Tx, id: Int, n: Int) -> Version {
-  incidents.load_version(edit tx, id, n)
 }
 
 // For a unit that the incident doesn't need after all. The path names the incident, so that a late

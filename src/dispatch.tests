@@ -277,12 +277,15 @@ test "a past incident stays as it was when its rules and units change" {
       county.enter("collision", `,"entrapment":true,"patients":2,"floors":4,"occupancy":"garage"`)
     expect crash.int_at("patients") == 2 and crash.int_at("floors") == 4
     expect crash.text_at("occupancy") == "garage" and crash.json_at("hazmat") == "false"
+    first = county.dispatcher.get("/incidents/1/versions/1")
 
     county.report(engine, "responding", 7)
     expect county.officer.put("/rules/2", rule_body("Other", "true", [("boat", 9)])).status() == 200
     expect county.officer.delete("/rules/3").status() == 204
     expect county.officer.delete("/units/{engine}").status() == 204
-    expect county.dispatcher.get("/incidents/1").body == crash.body
+    expect county.dispatcher.get("/incidents/1/versions/1").body == first.body
+    expect scenes.version_in(county.dispatcher.get("/incidents/1").body) == first.body
+    expect scenes.version_in(crash.body) == first.body
   })
 }
 

@@ -130,15 +130,15 @@ pub fn load_version(edit tx: Tx, id: Int, version: Int) -> Version {
 }
 
 // `version` is the incident's latest.
-data Entry is Row { id: Int, received_at: Moment, version: Int }
-
-pub data Incident is Json { id: Int, received_at: Moment, latest: format.Flat<Version> }
+pub data Entry is Row { id: Int, received_at: Moment, version: Int }
 
 // Fails with 404 if there's no such incident.
-pub fn load(edit tx: Tx, id: Int) -> Incident {
-  entry = error.found(tx.find<Entry>(Incidents.rows(), id))
-  latest = load_version(edit tx, id, entry.version)
-  Incident { id, received_at: entry.received_at, latest: format.Flat(latest) }
+pub fn find(edit tx: Tx, id: Int) -> Entry { error.found(tx.find<Entry>(Incidents.rows(), id)) }
+
+// Like `find`, but the incident then stays as it is until the commit. Take this lock before any
+// unit's.
+pub fn lock(edit tx: Tx, id: Int) -> Entry {
+  error.found(tx.find_for_update<Entry>(Incidents.rows(), id))
 }
 
 // ## For searches

@@ -16,6 +16,7 @@ import ./database
 import ./search
 import ./dispatch
 import ./incidents
+import ./overview
 import ./rules
 import ./units
 import ./stations
@@ -30,6 +31,7 @@ fn add_routes(edit router: http.Router<Text>) {
   units.add_routes(edit router)
   rules.add_routes(edit router)
   dispatch.add_routes(edit router)
+  overview.add_routes(edit router)
   search.add_routes(edit router)
   router.health("/healthz", () => true)
 }

@@ -4,7 +4,7 @@ import json { Json }
 import keys { KeyChecks }
 import random
 import server/scenarios { kill, start }
-import ./scenes { County, busy_statuses, rule_body, unit_body, with_server }
+import ./scenes { County, busy_statuses, rule_body, unit_body, version_in, with_server }
 
 with scenarios
 with Keys, KeyChecks = scenes.database_keys()
@@ -279,7 +279,7 @@ test "the server agrees with a plain model through a shift" (seed: u64) {
 
     found = json.decode<ShownSearch>(county.officer.get("/incidents?sort=id").body).items
     for at, body in model.past {
-      expect county.dispatcher.get("/incidents/{at + 1}").body == body
+      expect version_in(county.dispatcher.get("/incidents/{at + 1}").body) == version_in(body)
       ShownIncident { id, no_rule_matched, .. } = json.decode<ShownIncident>(body)
       expect found[at] == FoundIncident { id, no_rule_matched }
     }

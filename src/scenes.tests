@@ -194,3 +194,9 @@ pub fn incident_body(call_type: Str, more: Str = "") -> Text {
 pub fn County.enter(self, call_type: Str, more: Str = "") -> Reply {
   @dispatcher.post("/incidents", incident_body(call_type, more))
 }
+
+// The part of an incident's JSON that's its latest version, as that version's own route shows it.
+pub fn version_in(incident: Str) -> Text {
+  rest = incident.cut_text(`"version":`).1 else panic("an incident has a version")
+  `{"version":` + rest.cut_text(`,"committed":`).0 + `}`
+}

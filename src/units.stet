@@ -227,6 +227,12 @@ pub fn hold(edit tx: Tx, unit_ids: [Int], by: VersionId) {
     """)
 }
 
+pub data Crew is Row { id: Int, call_sign: Text, status: Status }
+
+pub fn crews_of(edit tx: Tx, incident_id: Int) -> List<Crew> {
+  tx.all<Crew>("select * from {Units.rows()} where committed_to = {incident_id} order by id")
+}
+
 // The transaction fails with 404 unless the unit is committed to that incident.
 pub fn release(edit tx: Tx, unit_id: Int, incident_id: Int) {
   tx.must_change("""

@@ -1,0 +1,57 @@
+// An incident as it now stands, which is its latest version and the units that it still has.
+import format
+import json { Json }
+import server/db { Tx }
+import server/http
+import server/verbs { Verbs }
+import ./access { Dispatcher }
+import ./incidents { Entry, Version }
+import ./recommendation { Status }
+import ./units
+
+pub fn add_routes(edit router: http.Router<Text>) {
+  router.query("GET /incidents/:id", show)
+  router.query("GET /incidents/:id/versions/:n", show_version)
+}
+
+// A unit is `spare` if the latest version doesn't assign it.
+pub data Committed is Json { unit_id: Int, call_sign: Text, status: Status, spare: Bool }
+
+// `departed` has the units that the latest version assigns, but that are no longer committed.
+pub data Incident is Json {
+  id: Int,
+  received_at: Moment,
+  latest: format.Flat<Version>,
+  committed: List<Committed>,
+  departed: List<Int>,
+}
+
+// The entry has to be locked, or come from the same snapshot, for the lists to fit its version.
+pub fn load(edit tx: Tx, entry: Entry) -> Incident {
+  latest = incidents.load_version(edit tx, entry.id, entry.version)
+  assigned = Set.of(latest.outcome.value.assignments.map(each => each.unit_id))
+  committed = units.crews_of(edit tx, entry.id).map(unit => Committed {
+    unit_id: unit.id,
+    call_sign: unit.call_sign,
+    status: unit.status,
+    spare: not assigned.has(unit.id),
+  })
+
+  departed = assigned.difference(Set.of(committed.map(unit => unit.unit_id))).keys().sorted()
+  Incident {
+    id: entry.id,
+    received_at: entry.received_at,
+    latest: format.Flat(latest),
+    committed,
+    departed,
+  }
+}
+
+fn show(_: Dispatcher, edit tx: Tx, id: Int) -> Incident {
+  entry = incidents.find(edit tx, id)
+  load(edit tx, entry)
+}
+
+fn show_version(_: Dispatcher, edit tx: Tx, id: Int, n: Int) -> Version {
+  incidents.load_version(edit tx, id, n)
+}
