@@ -340,6 +340,22 @@ pub Migrations is db.Schema {
       "analyze_versions",
       "analyze incident, incident_version, incident_rule, requirement, assignment",
     ),
+    // The incidents that have no units count as closed since they were received.
+    db.step(
+      "add_incident_closed_at",
+      """
+        alter table incident add column closed_at timestamptz;
+        update incident set closed_at = received_at
+          where not exists (select 1 from unit where committed_to = incident.id);
+        analyze incident
+        """,
+    ),
+    db_rules.on_update("closed_incident_is_final", "incident", "old.closed_at is null"),
+    db_rules.always(
+      "committed_only_while_open",
+      "unit",
+      "not exists (select 1 from incident where id = unit.committed_to and closed_at is not null)",
+    ),
   ]
 }
 

@@ -216,6 +216,18 @@ test "a past incident's rows can't be changed, removed or added to" {
   })
 }
 
+test "no unit is committed to a closed incident, which then stays as it is" {
+  after_a_collision(() => {
+    expect attempt("update incident set closed_at = now()").contains("committed_only_while_open")
+    expect free_all() == "saved"
+    expect attempt("update incident set closed_at = now()") == "saved"
+    expect attempt(
+      "update unit set held_for = 1, committed_to = 1, added_in = 1 where id = {held_engine}"
+    ).contains("committed_only_while_open")
+    expect attempt("update incident set closed_at = null").contains("closed_incident_is_final")
+  })
+}
+
 test "the last admin can't be removed" {
   with_server(() => {
     _ = (scenes.add_person("ada", :admin), scenes.add_person("olga", :officer))
@@ -254,6 +266,40 @@ test "an earlier build's incidents keep their far units, and show whether a rule
     expect admin.get("/units").int_at("items.0.held_for") == 1
     left = scenes.add_terminal(1).put("/terminal/units/1", `{"status":"responding"}`)
     expect scenes.hold_in(left) is none and left.int_at("committed_to") == 1
+  })
+}
+
+// E1 is held for incident 1. E2 has left for it, E3 has left for incident 2, and 3 got no units.
+test "an earlier build's incidents are open if they hold units, with just those committed" {
+  rows: sql.Sql = """
+    insert into station (name) values ('North');
+    with entered as (
+      insert into incident (call_type, address, latitude, longitude, entrapment, hazmat)
+      select 'alarm', n || ' Oak St', 39, -77, false, false from generate_series(1, 3) n
+    ), required as (
+      insert into requirement values (1, 'engine', 2, 0), (2, 'engine', 1, 0), (3, 'engine', 1, 1)
+    ), assigned as (
+      insert into assignment
+      values (1, 1, 'E1', 'engine', 60, now()), (1, 2, 'E2', 'engine', 70, now()),
+        (2, 3, 'E3', 'engine', 80, now())
+    )
+    insert into unit (call_sign, station_id, capabilities, status, latitude, longitude, reported_at, held_for)
+    select 'E' || n, 1, array['engine'], 'available', 39, -77, now(), (n + 1) / 2
+    from generate_series(1, 3) n
+    """
+  left: sql.Sql = "update unit set status = 'responding', held_for = null where id > 1"
+  with_server(inserts: [rows, left], migrated: Migrations.steps[..27], () => {
+    admin = scenes.log_in("admin")
+    open = admin.get("/incidents/1")
+    expect not open.contains("closed_at") and open.json_at("departed") == "[2]"
+    expect open.json_at("committed")
+      == `[{"unit_id":1,"call_sign":"E1","status":"available","spare":false}]`
+
+    for id in 2..=3 {
+      closed = admin.get("/incidents/{id}")
+      expect closed.text_at("closed_at") == closed.text_at("received_at")
+      expect closed.json_at("committed") == "[]" and closed.json_at("departed") == "[]"
+    }
   })
 }
 

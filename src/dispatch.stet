@@ -15,7 +15,11 @@ import ./units
 
 pub fn add_routes(edit router: http.Router<Text>) {
   // The largest fleet and rules take longer than the usual limit, as test/largest.py shows.
-  router.with(http.Options { cpu: 10s }, group => group.write("POST /incidents", enter))
+  router.with(http.Options { cpu: 10s }, group => {
+    group.write("POST /incidents", enter)
+    group.write("POST /incidents/:id/close", close)
+  })
+
   router.change("DELETE /incidents/:id/holds/:unit_id", release)
 }
 
@@ -117,6 +121,17 @@ fn respond_to(edit tx: Tx, facts: Facts) -> Int {
   id = incidents.save(edit tx, facts, outcome)
   units.hold(edit tx, outcome.assignments.map(assignment => assignment.unit_id), id)
   id.incident_id
+}
+
+fn close(_: Dispatcher, id: Int) -> Incident {
+  db.transaction(tx => {
+    if incidents.lock(edit tx, id).closed_at is none {
+      units.release_all(edit tx, id)
+      incidents.close(edit tx, id)
+    }
+
+    as_it_stands(edit tx, id)
+  })
 }
 
 // For a unit that the incident doesn't need after all. The path names the incident, so that a late

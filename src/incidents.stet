@@ -130,7 +130,7 @@ pub fn load_version(edit tx: Tx, id: Int, version: Int) -> Version {
 }
 
 // `version` is the incident's latest.
-pub data Entry is Row { id: Int, received_at: Moment, version: Int }
+pub data Entry is Row { id: Int, received_at: Moment, closed_at: Moment?, version: Int }
 
 // Fails with 404 if there's no such incident.
 pub fn find(edit tx: Tx, id: Int) -> Entry { error.found(tx.find<Entry>(Incidents.rows(), id)) }
@@ -139,6 +139,11 @@ pub fn find(edit tx: Tx, id: Int) -> Entry { error.found(tx.find<Entry>(Incident
 // unit's.
 pub fn lock(edit tx: Tx, id: Int) -> Entry {
   error.found(tx.find_for_update<Entry>(Incidents.rows(), id))
+}
+
+// The incident has to be open. The time is read once it's locked, so that's after its last version.
+pub fn close(edit tx: Tx, id: Int) {
+  tx.must_change("update {Incidents.rows()} set closed_at = clock_timestamp() where id = {id}")
 }
 
 // ## For searches

@@ -17,10 +17,12 @@ pub fn add_routes(edit router: http.Router<Text>) {
 // A unit is `spare` if the latest version doesn't assign it.
 pub data Committed is Json { unit_id: Int, call_sign: Text, status: Status, spare: Bool }
 
-// `departed` has the units that the latest version assigns, but that are no longer committed.
+// `departed` has the units that the latest version assigns, but that are no longer committed. Both
+// lists are empty once the incident is closed.
 pub data Incident is Json {
   id: Int,
   received_at: Moment,
+  closed_at: Moment?,
   latest: format.Flat<Version>,
   committed: List<Committed>,
   departed: List<Int>,
@@ -37,13 +39,14 @@ pub fn load(edit tx: Tx, entry: Entry) -> Incident {
     spare: not assigned.has(unit.id),
   })
 
-  departed = assigned.difference(Set.of(committed.map(unit => unit.unit_id))).keys().sorted()
+  gone = assigned.difference(Set.of(committed.map(unit => unit.unit_id))).keys().sorted()
   Incident {
     id: entry.id,
     received_at: entry.received_at,
+    closed_at: entry.closed_at,
     latest: format.Flat(latest),
     committed,
-    departed,
+    departed: if entry.closed_at is none { gone } else { [] },
   }
 }
 

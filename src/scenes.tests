@@ -195,6 +195,8 @@ pub fn County.enter(self, call_type: Str, more: Str = "") -> Reply {
   @dispatcher.post("/incidents", incident_body(call_type, more))
 }
 
+pub fn County.close(self, id: Int) -> Reply { @dispatcher.post("/incidents/{id}/close", "") }
+
 // The part of an incident's JSON that's its latest version, as that version's own route shows it.
 pub fn version_in(incident: Str) -> Text {
   rest = incident.cut_text(`"version":`).1 else panic("an incident has a version")

@@ -240,3 +240,14 @@ pub fn release(edit tx: Tx, unit_id: Int, incident_id: Int) {
     where id = {unit_id} and committed_to = {incident_id}
     """)
 }
+
+// This locks the units in the order that `lock_fleet` does, so that the two can't deadlock.
+pub fn release_all(edit tx: Tx, incident_id: Int) {
+  ids = tx.all<Int>(
+    "select id from {Units.rows()} where committed_to = {incident_id} order by id for update"
+  )
+  tx.execute("""
+    update {Units.rows()} set held_for = null, committed_to = null, added_in = null
+    where id = any({ids})
+    """)
+}
