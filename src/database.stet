@@ -356,6 +356,10 @@ pub Migrations is db.Schema {
       "unit",
       "not exists (select 1 from incident where id = unit.committed_to and closed_at is not null)",
     ),
+    db.step(
+      "index_open_incidents",
+      "create index open_incident on incident (id) where closed_at is null",
+    ),
   ]
 }
 

@@ -4,7 +4,7 @@ import error
 import format
 import json { Json }
 import sql { Row }
-import server/db { Tx }
+import server/db { Page, Tx }
 import server/row
 import server/tables
 import ./conditions { Facts }
@@ -139,6 +139,10 @@ pub fn find(edit tx: Tx, id: Int) -> Entry { error.found(tx.find<Entry>(Incident
 // unit's.
 pub fn lock(edit tx: Tx, id: Int) -> Entry {
   error.found(tx.find_for_update<Entry>(Incidents.rows(), id))
+}
+
+pub fn open_ones(edit tx: Tx, wanted: db.PageRequest) -> Page<Entry> {
+  tx.page<Entry>(Incidents.rows().where("closed_at is null"), "id", wanted)
 }
 
 // The incident has to be open. The time is read once it's locked, so that's after its last version.

@@ -1,8 +1,9 @@
 // An incident as it now stands, which is its latest version and the units that it still has.
 import format
 import json { Json }
-import server/db { Tx }
+import server/db { Page, Tx }
 import server/http
+import server/owned
 import server/verbs { Verbs }
 import ./access { Dispatcher }
 import ./incidents { Entry, Version }
@@ -12,6 +13,7 @@ import ./units
 pub fn add_routes(edit router: http.Router<Text>) {
   router.query("GET /incidents/:id", show)
   router.query("GET /incidents/:id/versions/:n", show_version)
+  router.query("GET /open-incidents", list_open)
 }
 
 // A unit is `spare` if the latest version doesn't assign it.
@@ -57,4 +59,9 @@ fn show(_: Dispatcher, edit tx: Tx, id: Int) -> Incident {
 
 fn show_version(_: Dispatcher, edit tx: Tx, id: Int, n: Int) -> Version {
   incidents.load_version(edit tx, id, n)
+}
+
+fn list_open(_: Dispatcher, edit tx: Tx, paging: owned.Wanted<100>) -> Page<Incident> {
+  page = incidents.open_ones(edit tx, paging.page())
+  Page { items: page.items.map(entry => load(edit tx, entry)), next: page.next }
 }

@@ -27,3 +27,18 @@ test "an incident lists the units that it still has, and those that have gone, i
     expect now.int_at("version") == 1 and now.json_at("assignments") == fire.json_at("assignments")
   })
 }
+
+test "the open incidents come in full, oldest first, in pages" {
+  with_server(() => {
+    county = county_with_one_rule()
+    _ = county.add_e1()
+    expect county.dispatcher.get("/open-incidents").json_at("items") == "[]"
+    fires = List.filled_by(4, _ => county.enter("structure_fire").body)
+    expect county.close(2).status() == 200
+
+    first = county.dispatcher.get("/open-incidents?limit=2")
+    expect first.json_at("items") == "[{fires[0]},{fires[2]}]"
+    last = county.dispatcher.get("/open-incidents?limit=2&after={first.text_at("next")}")
+    expect last.json_at("items") == "[{fires[3]}]" and not last.contains("next")
+  })
+}
