@@ -1,14 +1,20 @@
-// Matches units to requirements, so that as many as possible are filled in the least total time.
+// Matches units to requirements, so that as many as possible are filled, by adding the fewest units
+// to those that are already committed, and then in the least total time.
 //
-// A unit takes as long to arrive whichever role it fills. So it's enough to go through the units
-// nearest first, and take each one that can be fitted in, if need be by giving other roles to those
-// already taken.
+// A unit costs the same whichever role it fills. So it's enough to go through the committed units
+// and then the others, each nearest first, and take every one that can be fitted in, if need be by
+// giving other roles to those already taken.
 part proofs/matching
 
 import ./needs { Kind, Needs }
 import ./travel { Seconds }
 
-pub data Candidate { unit_id: Int, capabilities: List<Kind>, travel_seconds: Seconds }
+pub data Candidate {
+  unit_id: Int,
+  capabilities: List<Kind>,
+  travel_seconds: Seconds,
+  is_committed: Bool = false,
+}
 
 // The kind of requirement that each candidate fills, or none if it stays where it is.
 pub type Roles = List<Kind?>
@@ -24,6 +30,13 @@ pub spec fn total_seconds(units: [Candidate], roles: [Kind?]) -> Int {
     + if roles[last] is none { 0 } else { units[last].travel_seconds }
 }
 
+// How many of the units that are sent weren't already committed.
+pub spec fn added(units: [Candidate], roles: [Kind?]) -> Int {
+  if roles.is_empty() or roles.size > units.size { return 0 }
+  last = roles.size - 1
+  added(units, roles[..last]) + if roles[last] is none or units[last].is_committed { 0 } else { 1 }
+}
+
 // Each unit has at most one role, which it's capable of, and no kind has more than it requires.
 pub spec fn is_allowed(needs: Needs, units: [Candidate], roles: [Kind?]) -> Bool {
   roles.size == units.size
@@ -33,12 +46,15 @@ pub spec fn is_allowed(needs: Needs, units: [Candidate], roles: [Kind?]) -> Bool
     and (every kind: Kind { filling(roles, kind) <= required(needs, kind) })
 }
 
-// No other allowed choice fills more requirements, or fills as many in less time.
+// No other allowed choice fills more requirements, or as many by adding fewer units, or as many
+// with as few in less time.
 pub spec fn is_best(needs: Needs, units: [Candidate], roles: [Kind?]) -> Bool {
   every other: Roles {
     if is_allowed(needs, units, other) {
       sent(other) < sent(roles)
+        or (sent(other) == sent(roles) and added(units, roles) < added(units, other))
         or (sent(other) == sent(roles)
+          and added(units, roles) == added(units, other)
           and total_seconds(units, roles) <= total_seconds(units, other))
     }
   }
@@ -53,16 +69,25 @@ pub spec fn passes_nobody_over(units: [Candidate], roles: [Kind?]) -> Bool {
   }
 }
 
-pub spec fn is_nearest_first(units: [Candidate]) -> Bool {
+// The committed units come first, and each group is nearest first.
+pub spec fn is_cheapest_first(units: [Candidate]) -> Bool {
   every j in 0..units.size {
-    every i in 0..j { units[i].travel_seconds <= units[j].travel_seconds }
+    every i in 0..j {
+      if units[i].is_committed == units[j].is_committed {
+        units[i].travel_seconds <= units[j].travel_seconds
+      } else {
+        units[i].is_committed
+      }
+    }
   }
 }
 
-// Two units that trade places would take no less time. One of them may be staying where it is.
+// Two units that trade places would take no less time. One of them may be staying where it is,
+// unless just one is committed.
 pub proof fn no_exchange_helps(needs: Needs, units: [Candidate], roles: Roles, i: Size, j: Size) {
   require is_allowed(needs, units, roles), is_best(needs, units, roles)
   require i < units.size, j < units.size
+  require units[i].is_committed == units[j].is_committed or (roles[i] is none) == (roles[j] is none)
   require if roles[i] is some(kind) { units[j].capabilities.has(kind) }
   require if roles[j] is some(kind) { units[i].capabilities.has(kind) }
   claim total_seconds(units, roles)
@@ -92,7 +117,7 @@ pub proof fn no_useful_unit_stays(
 }
 
 pub fn assign(needs: Needs, units: [Candidate]) -> Roles {
-  proved require is_nearest_first(units)
+  proved require is_cheapest_first(units)
   claim is_allowed(needs, units, result)
   claim is_best(needs, units, result)
   claim passes_nobody_over(units, result)

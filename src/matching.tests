@@ -37,7 +37,12 @@ test "nobody goes if there are no units, or no requirements" {
   expect roles_for([], ["engine"]) == ["-"]
 }
 
-// The most requirements that can be filled and the least time for that many, by the library's
+// Adding a unit costs more than all the travel in these tests.
+fn price(unit: Candidate) -> u32 {
+  unit.travel_seconds + if unit.is_committed { 0 } else { 1_000 }
+}
+
+// The most requirements that can be filled and the least price for that many, by the library's
 // general solver. Each requirement also gets a stand-in that costs more than all the real units.
 fn best_possible(needs: Needs, units: [Candidate]) -> (Int, Int) {
   unmet: u32 = 1_000_000
@@ -45,7 +50,7 @@ fn best_possible(needs: Needs, units: [Candidate]) -> (Int, Int) {
   for kind, count in needs { slots.grow_by(count, kind) }
   for kind in slots {
     for unit in units {
-      costs.push(if unit.capabilities.has(kind) { unit.travel_seconds } else { unmet })
+      costs.push(if unit.capabilities.has(kind) { price(unit) } else { unmet })
     }
 
     costs.grow_by(slots.size, unmet)
@@ -65,6 +70,7 @@ fn best_possible(needs: Needs, units: [Candidate]) -> (Int, Int) {
 }
 
 test "it does as well as a general solver of the assignment problem" (seed: u64) {
+  thirds_committed = each(0..=2)
   var rng = random.new(seed), needs = Needs(), units = List<Candidate>()
   kinds: List<Kind> = ["a", "b", "c", "d", "e", "f"]
   for kind in kinds {
@@ -74,17 +80,23 @@ test "it does as well as a general solver of the assignment problem" (seed: u64)
   for unit_id in 0..rng.below(25) {
     var capabilities = List<Kind>()
     for _ in 0..rng.below(4) { capabilities.push(kinds[rng.below(kinds.size)]) }
-    units.push(Candidate { unit_id, capabilities, travel_seconds: Seconds(rng.below(30)) })
+    is_committed = rng.below(3) < thirds_committed
+    units.push(Candidate {
+      unit_id,
+      capabilities,
+      travel_seconds: Seconds(rng.below(30)),
+      is_committed,
+    })
   }
 
-  units.sort_by(unit => unit.travel_seconds)
+  units.sort_by(unit => price(unit))
   roles = assign(needs, units)
   var filled = 0, total = 0
   for at, role in roles {
     kind = role else continue
     expect units[at].capabilities.has(kind) and roles.count(other => other == kind) <= needs[kind]
     filled += 1
-    total += units[at].travel_seconds
+    total += price(units[at])
   }
 
   expect (filled, total) == best_possible(needs, units)

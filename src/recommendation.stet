@@ -156,7 +156,7 @@ spec fn stands_for(candidate: Candidate, unit: Unit, scene: Position) -> Bool {
 // order.
 fn candidates(fleet: [Unit], scene: Position) -> List<Candidate> {
   proved require is_oldest_first(fleet)
-  claim matching.is_nearest_first(result)
+  claim matching.is_cheapest_first(result)
   claim every unit in fleet {
     if can_go(unit, scene) {
       any candidate in result { stands_for(candidate, unit, scene) }

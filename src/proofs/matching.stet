@@ -1,7 +1,7 @@
-// Why taking units nearest first gives the best answer. However many of the nearest units you look
+// Why taking units cheapest first gives the best answer. However many of the first units you look
 // at, no allowed choice sends more of them than `assign` does. So none sends more in all, and one
-// that sends as many has to make up for a nearer unit with one that's at least as far. Nor is
-// anyone passed over, since giving that unit a later one's role would take the lead.
+// that sends as many has to make up for an earlier unit with one that costs at least as much. Nor
+// is anyone passed over, since giving that unit a later one's role would take the lead.
 part of matching
 
 // ## What a search finds
@@ -133,36 +133,51 @@ proof fn leads_past_idle_unit(
   }
 }
 
-// ## From the lead to the least time
+// ## From the lead to the least cost
 
-// Each unit of the lead has cost no more than the farthest unit so far.
-proof fn lead_bounds_time(units: [Candidate], roles: [Kind?], other: [Kind?], n: Int) {
-  require is_nearest_first(units),
+// This is longer than any one unit's travel time, so that the units' costs are in their order.
+const cost_of_adding = 1 << 32
+
+spec fn cost_of(unit: Candidate) -> Int {
+  unit.travel_seconds + if unit.is_committed { 0 } else { cost_of_adding }
+}
+
+spec fn total_cost(units: [Candidate], roles: [Kind?]) -> Int {
+  total_seconds(units, roles) + cost_of_adding * added(units, roles)
+}
+
+// Each unit of the lead has cost no more than the last unit so far, and has only been added if that
+// one would be.
+proof fn lead_bounds_cost(units: [Candidate], roles: [Kind?], other: [Kind?], n: Int) {
+  require is_cheapest_first(units),
     roles.size == units.size,
     other.size == units.size,
     1 <= n <= units.size
   require every m in 0..=n { sent(other[..m]) <= sent(roles[..m]) }
-  claim total_seconds(units, roles[..n]) - total_seconds(units, other[..n])
-    <= (sent(roles[..n]) - sent(other[..n])) * units[n - 1].travel_seconds
+  claim added(units, roles[..n]) - added(units, other[..n])
+    <= if units[n - 1].is_committed { 0 } else { sent(roles[..n]) - sent(other[..n]) }
+  claim total_cost(units, roles[..n]) - total_cost(units, other[..n])
+    <= (sent(roles[..n]) - sent(other[..n])) * cost_of(units[n - 1])
 
   if n > 1 {
-    lead_bounds_time(units, roles, other, n - 1)
+    lead_bounds_cost(units, roles, other, n - 1)
     lead = sent(roles[..n - 1]) - sent(other[..n - 1])
-    prove lead * units[n - 2].travel_seconds <= lead * units[n - 1].travel_seconds
+    prove lead * cost_of(units[n - 2]) <= lead * cost_of(units[n - 1])
   }
 }
 
 proof fn leader_is_best(needs: Needs, units: [Candidate], roles: [Kind?]) {
-  require is_nearest_first(units), roles.size == units.size
+  require is_cheapest_first(units), roles.size == units.size
   require every n in 0..=units.size { leads_at(needs, units, roles, n) }
   claim is_best(needs, units, roles)
 
   prove leads_at(needs, units, roles, units.size)
   prove every other: Roles {
     if is_allowed(needs, units, other) and sent(other) == sent(roles) {
-      total_seconds(units, roles) <= total_seconds(units, other)
+      added(units, roles) <= added(units, other)
+        and total_cost(units, roles) <= total_cost(units, other)
     }
   } by {
-    if units.size > 0 { lead_bounds_time(units, roles, other, units.size) }
+    if units.size > 0 { lead_bounds_cost(units, roles, other, units.size) }
   }
 }
