@@ -1,14 +1,21 @@
-// Works out all that's recorded of an incident's recommendation, from the rules that it matched and
-// the fleet. The claims are about the very values that are saved.
+// Works out all that's recorded of a version's recommendation, from the rules that it matched, the
+// fleet and the units that its incident already has. The claims are about the very values that are
+// saved.
 import ./conditions { Facts }
 import ./incidents { Assignment, MatchedRule, Outcome }
 import ./needs
-import ./recommendation { is_available, is_oldest_first }
+import ./recommendation { Call, Commitments, is_available, is_oldest_first }
 import ./rules { Rule }
 import ./travel { Position }
 import ./units { Reported }
 
-pub fn decide(facts: Facts, matched: [Rule], fleet: [Reported]) -> Outcome {
+pub fn decide(
+  facts: Facts,
+  matched: [Rule],
+  fleet: [Reported],
+  committed: Commitments,
+  without: [Int],
+) -> Outcome {
   proved require is_oldest_first(fleet.map(reported => reported.unit))
 
   // The record has a copy of each rule.
@@ -33,18 +40,27 @@ pub fn decide(facts: Facts, matched: [Rule], fleet: [Reported]) -> Outcome {
     }
   }
 
-  // Each is available and capable, and is shown with its own call sign, travel time and last
-  // report.
+  // Each is capable and in service. It's already committed to this incident, or else it's available
+  // and is added. It's shown with its own call sign, travel time and report.
   claim every each in result.assignments {
     any reported in fleet {
       reported.unit.id == each.unit_id
-        and is_available(reported.unit)
         and reported.unit.capabilities.has(each.kind)
+        and reported.unit.status != :out_of_service
+        and each.added == not committed.has(each.unit_id)
+        and (is_available(reported.unit) or not each.added)
         and each.call_sign == reported.call_sign
-        and each.reported_at == reported.reported_at
-        and each.travel_seconds == travel.seconds(reported.unit.position, scene_of(facts))
+        and if committed.get(each.unit_id) is some(then) and then.scene == scene_of(facts) {
+          each.reported_at == then.reported_at and each.travel_seconds == then.travel_seconds
+        } else {
+          each.reported_at == reported.reported_at
+            and each.travel_seconds == travel.seconds(reported.unit.position, scene_of(facts))
+        }
     }
   }
+
+  // No unit is counted on when the dispatcher has said to do without it.
+  claim every each in result.assignments { not without.has(each.unit_id) }
 
   // Nobody is left waiting for a unit that's over two hours away.
   claim every each in result.assignments { each.travel_seconds <= 7_200 }
@@ -61,7 +77,7 @@ pub fn decide(facts: Facts, matched: [Rule], fleet: [Reported]) -> Outcome {
     recommendation.recommend(
       needs.combine(matched.map(rule => rule.requires.value)),
       fleet.map(reported => reported.unit),
-      scene_of(facts),
+      Call { scene: scene_of(facts), committed, without },
     ),
   )
 
@@ -70,7 +86,8 @@ pub fn decide(facts: Facts, matched: [Rule], fleet: [Reported]) -> Outcome {
 
   required = needs.combine(matched.map(rule => rule.requires.value))
   scene = Position { latitude: facts.latitude, longitude: facts.longitude }
-  found = recommendation.recommend(required, fleet.map(reported => reported.unit), scene)
+  call = Call { scene, committed, without }
+  found = recommendation.recommend(required, fleet.map(reported => reported.unit), call)
   Outcome {
     rules: matched.map(rule => MatchedRule {
       rule_id: rule.id.value,
@@ -79,7 +96,7 @@ pub fn decide(facts: Facts, matched: [Rule], fleet: [Reported]) -> Outcome {
       requires: rule.requires,
     }),
     requirements: found.requirements,
-    assignments: found.assignments.map(assignment => with_details(assignment, fleet)),
+    assignments: found.assignments.map(assignment => with_details(assignment, fleet, call)),
   }
 }
 
@@ -101,11 +118,16 @@ spec fn is_record_of(outcome: Outcome, found: recommendation.Recommendation) -> 
       outcome.assignments[at].unit_id == each.unit_id
         and outcome.assignments[at].kind == each.kind
         and outcome.assignments[at].travel_seconds == each.travel_seconds
+        and outcome.assignments[at].added == each.added
     }
 }
 
-fn with_details(assignment: recommendation.Assignment, fleet: [Reported]) -> Assignment {
-  recommendation.Assignment { unit_id, kind, travel_seconds } = assignment
+fn with_details(
+  assignment: recommendation.Assignment,
+  fleet: [Reported],
+  call: Call,
+) -> Assignment {
+  recommendation.Assignment { unit_id, kind, travel_seconds, added } = assignment
   reported =
     fleet.first_where(each => each.unit.id == unit_id) else panic("it was chosen from the fleet")
   Assignment {
@@ -113,7 +135,7 @@ fn with_details(assignment: recommendation.Assignment, fleet: [Reported]) -> Ass
     call_sign: reported.call_sign,
     kind,
     travel_seconds,
-    reported_at: reported.reported_at,
-    added: true,
+    reported_at: call.standing(unit_id)?.reported_at else reported.reported_at,
+    added,
   }
 }

@@ -90,7 +90,7 @@ fn log(id: Int, made: Version) {
 fn respond_to(edit tx: Tx, facts: Facts) -> Int {
   // The decision is made from this incident, the rules that it matches, and the whole locked fleet.
   claim before rules.matching(_, asked) { identical(asked, facts) }
-  claim before decision.decide(given, matched, fleet) {
+  claim before decision.decide(given, matched, fleet, _, _) {
     identical(given, facts)
       and (last rules.matching returned found and identical(found, matched))
       and (last units.lock_fleet returned locked and identical(locked, fleet))
@@ -117,7 +117,7 @@ fn respond_to(edit tx: Tx, facts: Facts) -> Int {
 
   matched = rules.matching(edit tx, facts)
   fleet = units.lock_fleet(edit tx)
-  outcome = decision.decide(facts, matched, fleet)
+  outcome = decision.decide(facts, matched, fleet, Map(), [])
   id = incidents.save(edit tx, facts, outcome)
   units.hold(edit tx, outcome.assignments.map(assignment => assignment.unit_id), id)
   id.incident_id

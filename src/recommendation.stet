@@ -3,7 +3,9 @@ part proofs/recommendation
 
 import json { Json }
 import sql { Row }
-import ./matching { Candidate, Roles, filling, is_allowed, is_best, required, sent, total_seconds }
+import ./matching {
+  Candidate, Roles, added, filling, is_allowed, is_best, required, sent, total_seconds,
+}
 import ./needs { Count, Kind, Needs }
 import ./travel { Position, Seconds }
 
@@ -23,16 +25,42 @@ pub data Unit is Row {
   position: Position,
 }
 
-pub data Assignment { unit_id: Int, kind: Kind, travel_seconds: Seconds }
+// What a committed unit was added with. `scene` is where the incident was then.
+pub data Commitment is Row { scene: Position, travel_seconds: Seconds, reported_at: Moment }
+
+// The incident's committed units, by id.
+pub type Commitments = Map<Int, Commitment>
+
+// Where the incident is, the units that it already has, and the ids of any that it's to do without.
+pub data Call { scene: Position, committed: Commitments = Map(), without: List<Int> = [] }
+
+// The commitment whose time and report still stand, because the incident is where it was.
+pub fn Call.standing(self, unit_id: Int) -> Commitment? {
+  commitment = try @committed.get(unit_id)
+  if commitment.scene == @scene { commitment } else { none }
+}
+
+pub data Assignment { unit_id: Int, kind: Kind, travel_seconds: Seconds, added: Bool = true }
 pub data Requirement is Json, Row { kind: Kind, required: Count, unmet: Size }
 
-// The assignments are nearest first.
+// The committed units' assignments come first, and each group is nearest first.
 pub data Recommendation { assignments: List<Assignment>, requirements: List<Requirement> }
 
 pub spec fn is_available(unit: Unit) -> Bool { unit.status == :available and unit.held_for is none }
 
-spec fn can_go(unit: Unit, scene: Position) -> Bool {
-  is_available(unit) and travel.seconds(unit.position, scene) <= 7_200
+spec fn seconds_for(unit: Unit, call: Call) -> Int {
+  if call.committed.get(unit.id) is some(then) and then.scene == call.scene {
+    then.travel_seconds
+  } else {
+    travel.seconds(unit.position, call.scene)
+  }
+}
+
+spec fn can_go(unit: Unit, call: Call) -> Bool {
+  (is_available(unit) or call.committed.has(unit.id))
+    and unit.status != :out_of_service
+    and not call.without.has(unit.id)
+    and seconds_for(unit, call) <= 7_200
 }
 
 // Ids are given out in order, so this also says that no unit is listed twice.
@@ -46,7 +74,7 @@ spec fn assigned(assignments: [Assignment], kind: Kind) -> Int {
   assignments.count(assignment => assignment.kind == kind)
 }
 
-pub fn recommend(needs: Needs, fleet: [Unit], scene: Position) -> Recommendation {
+pub fn recommend(needs: Needs, fleet: [Unit], call: Call) -> Recommendation {
   proved require is_oldest_first(fleet)
 
   // Each unit fills at most one requirement.
@@ -56,14 +84,14 @@ pub fn recommend(needs: Needs, fleet: [Unit], scene: Position) -> Recommendation
     }
   }
 
-  // Every recommended unit is available and within reach, and has the capability that its
-  // requirement names.
+  // Every recommended unit can go, and has the capability that its requirement names.
   claim every assignment in result.assignments {
     any unit in fleet {
       unit.id == assignment.unit_id
-        and can_go(unit, scene)
+        and can_go(unit, call)
         and unit.capabilities.has(assignment.kind)
-        and assignment.travel_seconds == travel.seconds(unit.position, scene)
+        and assignment.travel_seconds == seconds_for(unit, call)
+        and assignment.added == not call.committed.has(unit.id)
     }
   }
 
@@ -79,14 +107,21 @@ pub fn recommend(needs: Needs, fleet: [Unit], scene: Position) -> Recommendation
 
   claim every assignment in result.assignments { needs.has(assignment.kind) }
 
-  // No other choice among the units that can go fills more requirements, or as many in less time.
-  claim is_unbeaten(needs, candidates(fleet, scene), result.assignments)
+  // No other choice among the units that can go fills more requirements, or as many by adding fewer
+  // units, or as many with as few in less time.
+  claim is_unbeaten(needs, candidates(fleet, call), result.assignments)
 
   // Nobody waits for mutual aid, or for a farther unit, while one that could have gone stays
-  // behind.
+  // behind, unless that saves adding it. And no unit is added for a job that a spare one could do.
   claim every unit in fleet {
-    if can_go(unit, scene) and not is_sent(result.assignments, unit.id) {
-      is_not_needed(unit.id, unit.capabilities, travel.seconds(unit.position, scene), result)
+    if can_go(unit, call) and not is_sent(result.assignments, unit.id) {
+      is_not_needed(
+        unit.id,
+        unit.capabilities,
+        seconds_for(unit, call),
+        not call.committed.has(unit.id),
+        result,
+      )
     }
   }
 
@@ -94,13 +129,19 @@ pub fn recommend(needs: Needs, fleet: [Unit], scene: Position) -> Recommendation
   claim terminates
   claim never panics except [travel.seconds, "deep recursion"]
 
-  units = candidates(fleet, scene)
+  units = candidates(fleet, call)
   roles = matching.assign(needs, units)
   assignments = assignments_of(units, roles)
   found = Recommendation { assignments, requirements: requirements_of(needs, assignments) }
   prove every at in 0..units.size {
     if roles[at] is none {
-      is_not_needed(units[at].unit_id, units[at].capabilities, units[at].travel_seconds, found)
+      is_not_needed(
+        units[at].unit_id,
+        units[at].capabilities,
+        units[at].travel_seconds,
+        not units[at].is_committed,
+        found,
+      )
     }
   } by {
     idle_unit_is_not_needed(needs, units, roles, found, at)
@@ -113,20 +154,29 @@ spec fn is_sent(assignments: [Assignment], unit_id: Int) -> Bool {
   any each in assignments { each.unit_id == unit_id }
 }
 
-// Each requirement that the unit could fill has been filled, by units that are nearer, or as near
-// and older.
-spec fn is_not_needed(id: Int, capabilities: [Kind], seconds: Int, found: Recommendation) -> Bool {
+// Each requirement that the unit could fill has been filled, by units that are preferred to it.
+spec fn is_not_needed(
+  id: Int,
+  capabilities: [Kind],
+  seconds: Int,
+  is_new: Bool,
+  found: Recommendation,
+) -> Bool {
   (every each in found.requirements {
     if capabilities.has(each.kind) { each.unmet == 0 }
   })
     and every each in found.assignments {
       if capabilities.has(each.kind) {
-        is_preferred(each.travel_seconds, each.unit_id, seconds, id)
+        is_preferred((each.added, each.travel_seconds, each.unit_id), (is_new, seconds, id))
       }
     }
 }
 
-spec fn is_preferred(seconds: Int, id: Int, other_seconds: Int, other_id: Int) -> Bool {
+// A committed unit comes before one that would be added. Then the nearer does, and then the older.
+spec fn is_preferred(unit: (Bool, Int, Int), other: (Bool, Int, Int)) -> Bool {
+  (is_new, seconds, id) = unit
+  (other_is_new, other_seconds, other_id) = other
+  if is_new != other_is_new { return other_is_new }
   seconds < other_seconds or (seconds == other_seconds and id < other_id)
 }
 
@@ -135,6 +185,9 @@ spec fn is_unbeaten(needs: Needs, units: [Candidate], assignments: [Assignment])
     if is_allowed(needs, units, other) {
       sent(other) < assignments.size
         or (sent(other) == assignments.size
+          and assignments.count(each => each.added) < added(units, other))
+        or (sent(other) == assignments.size
+          and assignments.count(each => each.added) == added(units, other)
           and assignments.sum(each => each.travel_seconds) <= total_seconds(units, other))
     }
   }
@@ -146,25 +199,26 @@ spec fn are_distinct(units: [Candidate]) -> Bool {
   }
 }
 
-spec fn stands_for(candidate: Candidate, unit: Unit, scene: Position) -> Bool {
+spec fn stands_for(candidate: Candidate, unit: Unit, call: Call) -> Bool {
   candidate.unit_id == unit.id
     and candidate.capabilities == unit.capabilities
-    and candidate.travel_seconds == travel.seconds(unit.position, scene)
+    and candidate.travel_seconds == seconds_for(unit, call)
+    and candidate.is_committed == call.committed.has(unit.id)
 }
 
-// The available units that are within reach, nearest first. Those that tie stay in the fleet's
-// order.
-fn candidates(fleet: [Unit], scene: Position) -> List<Candidate> {
+// The units that can go, with the committed ones first and then the nearest. Those that tie stay in
+// the fleet's order.
+fn candidates(fleet: [Unit], call: Call) -> List<Candidate> {
   proved require is_oldest_first(fleet)
   claim matching.is_cheapest_first(result)
   claim every unit in fleet {
-    if can_go(unit, scene) {
-      any candidate in result { stands_for(candidate, unit, scene) }
+    if can_go(unit, call) {
+      any candidate in result { stands_for(candidate, unit, call) }
     }
   }
 
   claim every candidate in result {
-    any unit in fleet { can_go(unit, scene) and stands_for(candidate, unit, scene) }
+    any unit in fleet { can_go(unit, call) and stands_for(candidate, unit, call) }
   }
 
   claim are_distinct(result), is_in_order_of_preference(result)
@@ -180,31 +234,42 @@ fn candidates(fleet: [Unit], scene: Position) -> List<Candidate> {
     }
 
     invariant every i in 0..at {
-      if can_go(fleet[i], scene) {
-        any candidate in units { stands_for(candidate, fleet[i], scene) }
+      if can_go(fleet[i], call) {
+        any candidate in units { stands_for(candidate, fleet[i], call) }
       }
     }
 
-    if unit.status != :available or unit.held_for is not none { continue }
-    travel_seconds = travel.seconds(unit.position, scene)
+    is_committed = call.committed.has(unit.id)
+    is_free = unit.status == :available and unit.held_for is none
+    if not (is_committed or is_free) { continue }
+    if unit.status == :out_of_service or call.without.has(unit.id) { continue }
+    travel_seconds =
+      call.standing(unit.id)?.travel_seconds else travel.seconds(unit.position, call.scene)
     if travel_seconds > max_travel_seconds { continue }
-    units.push(Candidate { unit_id: unit.id, capabilities: unit.capabilities, travel_seconds })
+    units.push(Candidate {
+      unit_id: unit.id,
+      capabilities: unit.capabilities,
+      travel_seconds,
+      is_committed,
+    })
   }
 
-  units.sort_by(unit => unit.travel_seconds)
+  units.sort_by(unit => (not unit.is_committed, unit.travel_seconds))
   units
 }
 
 fn assignments_of(units: [Candidate], roles: Roles) -> List<Assignment> {
   proved require roles.size == units.size
   claim result.size == sent(roles),
-    result.sum(each => each.travel_seconds) == total_seconds(units, roles)
+    result.sum(each => each.travel_seconds) == total_seconds(units, roles),
+    result.count(each => each.added) == added(units, roles)
   claim every kind: Kind { assigned(result, kind) == filling(roles, kind) }
   claim every each in result {
     any at in 0..units.size {
       units[at].unit_id == each.unit_id
         and roles[at] == each.kind
         and units[at].travel_seconds == each.travel_seconds
+        and units[at].is_committed != each.added
     }
   }
 
@@ -225,6 +290,7 @@ fn assignments_of(units: [Candidate], roles: Roles) -> List<Assignment> {
       unit_id: units[at].unit_id,
       kind,
       travel_seconds: units[at].travel_seconds,
+      added: not units[at].is_committed,
     })
   }
 
