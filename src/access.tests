@@ -20,7 +20,8 @@ fn set_up(name: Str) -> Customer {
     _ = terminal.put("/terminal/units/{unit_id}", report_now(status, 1))
   }
 
-  _ = dispatcher.post("/incidents", incident_body("alarm"))
+  incident_id = dispatcher.post("/incidents", incident_body("alarm")).int_at("id")
+  _ = dispatcher.put("/incidents/{incident_id}", incident_body("alarm", `,"version":1`))
   _ = officer.get("/incidents?filter=not%20hazmat&sort=id")
   Customer {
     people: [scenes.log_in("admin"), officer, dispatcher, terminal],

@@ -1,5 +1,8 @@
-// A dispatcher enters an incident, and gets the units to send.
+// A dispatcher enters an incident, updates it as more is learned, and closes it. Each version says
+// which units to send.
 import error
+import format
+import json { Json }
 import logging
 import server/db { Tx }
 import server/http { Created, Request }
@@ -17,6 +20,7 @@ pub fn add_routes(edit router: http.Router<Text>) {
   // The largest fleet and rules take longer than the usual limit, as test/largest.py shows.
   router.with(http.Options { cpu: 10s }, group => {
     group.write("POST /incidents", enter)
+    group.write("PUT /incidents/:id", update)
     group.write("POST /incidents/:id/close", close)
   })
 
@@ -34,7 +38,7 @@ fn enter(dispatcher: Dispatcher, request: Request, facts: Facts) -> Created<Inci
   }
 
   (incident, is_new) = db.transaction(
-    tx => match tx.once(key, same => respond_to(edit same, facts)) {
+    tx => match tx.once(key, same => respond_to(edit same, none, facts, [])) {
       :first(id) => (as_it_stands(edit tx, id), true)
       :repeat(id) => (as_it_stands(edit tx, id), false)
       :different => fail error.conflict("that key was for another request", code: "key_reused")
@@ -45,6 +49,42 @@ fn enter(dispatcher: Dispatcher, request: Request, facts: Facts) -> Created<Inci
   // This comes after the commit, since a transaction may be run again or rolled back.
   if is_new { log(incident.id, incident.latest.value) }
   Created(incident)
+}
+
+// `version` is the one that the dispatcher last saw.
+data Update is Json { facts: format.Flat<Facts>, version: Int, without: List<Int>? = none }
+
+fn update(_: Dispatcher, id: Int, wanted: Update) -> Incident {
+  incident = db.transaction(tx => {
+    make_next_version(edit tx, id, wanted)
+    as_it_stands(edit tx, id)
+  })
+
+  log(id, incident.latest.value)
+  incident
+}
+
+fn make_next_version(edit tx: Tx, id: Int, wanted: Update) {
+  // Nobody updates a closed incident, or overwrites a version that they haven't seen.
+  claim before respond_to(_, updated, facts, without) {
+    updated == id
+      and identical(facts, wanted.facts.value)
+      and without == (wanted.without else [])
+      and any incidents.lock(_, locked) returned entry {
+        locked == id and entry.closed_at is none and entry.version == wanted.version
+      }
+  }
+
+  entry = incidents.lock(edit tx, id)
+  if entry.closed_at is not none {
+    fail error.conflict("the incident is closed", code: "incident_closed")
+  }
+
+  if entry.version != wanted.version {
+    fail error.conflict("that isn't the incident's latest version", code: "stale_version")
+  }
+
+  _ = respond_to(edit tx, id, wanted.facts.value, wanted.without else [])
 }
 
 fn as_it_stands(edit tx: Tx, id: Int) -> Incident {
@@ -60,10 +100,15 @@ fn log(id: Int, made: Version) {
     :info,
     "recommendation",
     [("call_type", "{made.facts.value.call_type}")],
-    [("incident", id), ("rules", outcome.rules.size), ("units", outcome.assignments.size)],
+    [
+      ("incident", id),
+      ("version", made.version),
+      ("rules", outcome.rules.size),
+      ("units", outcome.assignments.size),
+    ],
   )
   if outcome.rules.is_empty() {
-    logging.log(:warn, "no rule matched", [], [("incident", id)])
+    logging.log(:warn, "no rule matched", [], [("incident", id), ("version", made.version)])
   }
 
   for each in outcome.assignments {
@@ -71,7 +116,7 @@ fn log(id: Int, made: Version) {
       :info,
       "unit recommended",
       [("unit", "{each.call_sign}"), ("kind", "{each.kind}")],
-      [("incident", id), ("travel_seconds", each.travel_seconds)],
+      [("incident", id), ("version", made.version), ("travel_seconds", each.travel_seconds)],
     )
   }
 
@@ -81,32 +126,45 @@ fn log(id: Int, made: Version) {
       :warn,
       "requirement unmet",
       [("kind", "{each.kind}")],
-      [("incident", id), ("required", each.required), ("unmet", each.unmet)],
+      [
+        ("incident", id),
+        ("version", made.version),
+        ("required", each.required),
+        ("unmet", each.unmet),
+      ],
     )
   }
 }
 
-// Saves the incident with its recommendation, holds the units for it, and returns its id.
-fn respond_to(edit tx: Tx, facts: Facts) -> Int {
-  // The decision is made from this incident, the rules that it matches, and the whole locked fleet.
+// Saves the next version of the `updated` incident, or else the first of a new one, and holds the
+// units that it adds. Returns the incident's id.
+fn respond_to(edit tx: Tx, updated: Int?, facts: Facts, without: [Int]) -> Int {
+  // The decision is made from these facts, the rules that they match, the whole locked fleet, and
+  // the units that this incident has once that's locked.
   claim before rules.matching(_, asked) { identical(asked, facts) }
-  claim before decision.decide(given, matched, fleet, _, _) {
+  claim before units.commitments(_, asked) { asked == updated and units.lock_fleet returned _ }
+  claim before decision.decide(given, matched, fleet, committed, left_out) {
     identical(given, facts)
+      and left_out == without
       and (last rules.matching returned found and identical(found, matched))
       and (last units.lock_fleet returned locked and identical(locked, fleet))
+      and (last units.commitments returned loaded and identical(loaded, committed))
   }
 
   // What's saved is what was decided.
-  claim before incidents.save(_, saved, outcome) {
-    identical(saved, facts)
+  claim before incidents.save(_, incident, saved, left_out, outcome) {
+    incident == updated
+      and identical(saved, facts)
+      and left_out == without
       and last decision.decide returned decided
       and identical(decided, outcome)
   }
 
-  // The units that are held are just the ones that were assigned, and it's for that incident.
+  // The units that are held are just the ones that were added, and it's for that version.
   claim before units.hold(_, unit_ids, version) {
-    any incidents.save(_, _, outcome) returned id {
-      id == version and unit_ids == outcome.assignments.map(each => each.unit_id)
+    any incidents.save(_, _, _, _, outcome) returned id {
+      id == version
+        and unit_ids == outcome.assignments.filter(each => each.added).map(each => each.unit_id)
     }
   }
 
@@ -117,9 +175,11 @@ fn respond_to(edit tx: Tx, facts: Facts) -> Int {
 
   matched = rules.matching(edit tx, facts)
   fleet = units.lock_fleet(edit tx)
-  outcome = decision.decide(facts, matched, fleet, Map(), [])
-  id = incidents.save(edit tx, facts, outcome)
-  units.hold(edit tx, outcome.assignments.map(assignment => assignment.unit_id), id)
+  committed = units.commitments(edit tx, updated)
+  outcome = decision.decide(facts, matched, fleet, committed, without)
+  id = incidents.save(edit tx, updated, facts, without, outcome)
+  added = outcome.assignments.filter(assignment => assignment.added)
+  units.hold(edit tx, added.map(assignment => assignment.unit_id), id)
   id.incident_id
 }
 

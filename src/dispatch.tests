@@ -395,11 +395,11 @@ test "a recommendation and its unmet requirements are logged once, without the a
 
     lines = since.log_lines().filter(line => line.contains(`"incident":`))
     expect lines.map(line => Text(line.cut_text(`Z",`).1 else line)) == [
-      `"level":"info","msg":"recommendation","call_type":"collision","incident":1,"rules":2,"units":1}`,
-      `"level":"info","msg":"unit recommended","unit":"E1","kind":"engine","incident":1,"travel_seconds":131}`,
-      `"level":"warn","msg":"requirement unmet","kind":"rescue","incident":1,"required":1,"unmet":1}`,
-      `"level":"info","msg":"recommendation","call_type":"cat_in_tree","incident":2,"rules":0,"units":0}`,
-      `"level":"warn","msg":"no rule matched","incident":2}`,
+      `"level":"info","msg":"recommendation","call_type":"collision","incident":1,"version":1,"rules":2,"units":1}`,
+      `"level":"info","msg":"unit recommended","unit":"E1","kind":"engine","incident":1,"version":1,"travel_seconds":131}`,
+      `"level":"warn","msg":"requirement unmet","kind":"rescue","incident":1,"version":1,"required":1,"unmet":1}`,
+      `"level":"info","msg":"recommendation","call_type":"cat_in_tree","incident":2,"version":1,"rules":0,"units":0}`,
+      `"level":"warn","msg":"no rule matched","incident":2,"version":1}`,
     ]
 
     expect since.places_reached("9 Elm St") == [:peer("sql")]

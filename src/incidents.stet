@@ -9,7 +9,7 @@ import server/row
 import server/tables
 import ./conditions { Facts }
 import ./needs { Kind, Needs }
-import ./recommendation { Requirement }
+import ./recommendation { Commitment, Requirement }
 import ./travel { Seconds }
 
 type Incidents {}
@@ -56,17 +56,31 @@ pub data VersionId is Row { incident_id: Int, version: Int }
 data Of<T> { id: VersionId, part: T }
 Of<T: Row> is Row
 
-// Saves the first version of a new incident.
-pub fn save(edit tx: Tx, facts: Facts, outcome: Outcome) -> VersionId {
+// Saves the next version of the `updated` incident, or else the first version of a new one.
+pub fn save(
+  edit tx: Tx,
+  updated: Int?,
+  facts: Facts,
+  without: [Int],
+  outcome: Outcome,
+) -> VersionId {
   id = row.required(
-    tx.execute_one<VersionId>(
-      "insert into {Incidents.rows()} (version) values (1) returning id as incident_id, version"
-    )
+    if updated is some(incident_id) {
+      tx.execute_one<VersionId>("""
+        update {Incidents.rows()} set version = version + 1 where id = {incident_id}
+        returning id as incident_id, version
+        """)
+    } else {
+      tx.execute_one<VersionId>(
+        "insert into {Incidents.rows()} (version) values (1) returning id as incident_id, version"
+      )
+    }
   )
+
   tx.execute("""
-    insert into {Versions.rows()} (incident_id, version,
+    insert into {Versions.rows()} (incident_id, version, without_units,
       call_type, address, latitude, longitude, occupancy, floors, patients, entrapment, hazmat)
-    values ({id.incident_id}, {id.version},
+    values ({id.incident_id}, {id.version}, {without}::bigint[],
       {facts.call_type}, {facts.address}, {facts.latitude}, {facts.longitude}, {facts.occupancy},
       {facts.floors}, {facts.patients}, {facts.entrapment}, {facts.hazmat})
     """)
@@ -82,6 +96,16 @@ pub fn made_at(edit tx: Tx, incident_id: Int, version: Int) -> Moment {
       "select made_at from {Versions.rows()} where incident_id = {incident_id} and version = {version}"
     )
   )
+}
+
+// What each version recorded of each unit that it assigned.
+pub data Estimate is Row { id: VersionId, unit_id: Int, commitment: Commitment }
+
+pub fn estimates() -> sql.Rows<Estimate> {
+  """
+    select incident_id, version, unit_id, latitude, longitude, travel_seconds, reported_at
+    from {Assignments.rows()} join {Versions.rows()} using (incident_id, version)
+    """
 }
 
 data Made is Row { made_at: Moment, facts: Facts, without_units: List<Int> }

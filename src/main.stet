@@ -21,7 +21,7 @@ import ./rules
 import ./units
 import ./stations
 
-// Nothing else saves an incident or holds a unit, so the claims of `respond_to` cover every route.
+// Nothing else saves a version or holds a unit, so the claims of `respond_to` cover every route.
 claim never uses incidents.save except [dispatch.respond_to]
 claim never uses units.hold except [dispatch.respond_to]
 

@@ -124,7 +124,7 @@ pub fn county_with_one_rule(engines: Int = 1) -> County {
   county_with([rule_body("Fire", `call_type = "structure_fire"`, [("engine", engines)])])
 }
 
-fn county_with(rules: [Text]) -> County {
+pub fn county_with(rules: [Text]) -> County {
   officer = add_person("olga", :officer)
   for body in rules { expect officer.post("/rules", body).status() == 201 }
   station_id = add_station(officer, "North")

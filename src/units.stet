@@ -11,9 +11,9 @@ import server/tables
 import server/verbs { Verbs }
 import ./access { Dispatcher, Officer, Terminal }
 import ./database
-import ./incidents { VersionId }
+import ./incidents { Estimate, VersionId }
 import ./needs { Kind }
-import ./recommendation { Status }
+import ./recommendation { Commitments, Status }
 import ./stations
 import ./travel { Latitude, Longitude }
 
@@ -216,6 +216,17 @@ pub fn lock_fleet(edit tx: Tx) -> List<Reported> {
   }
 
   fleet
+}
+
+// What each of the incident's units was added with. A new incident, which has no id yet, has none.
+pub fn commitments(edit tx: Tx, incident_id: Int?) -> Commitments {
+  id = incident_id else return Map()
+  estimates = tx.all<Estimate>("""
+    select * from {incidents.estimates()}
+    where incident_id = {id}
+      and (version, unit_id) in (select added_in, id from {Units.rows()} where committed_to = {id})
+    """)
+  Map.of(estimates, each => (each.unit_id, each.commitment))
 }
 
 // Commits the units to the version's incident, and holds them for it.

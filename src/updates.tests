@@ -1,0 +1,281 @@
+// A dispatcher works an incident until it's over.
+import json
+import keys { KeyChecks }
+import server/scenarios { Reply, checkpoint, wait }
+import ./scenes { County, ago, hold_in, report_body, rule_body, unit_body, with_server }
+
+with scenarios
+with Keys, KeyChecks = scenes.database_keys()
+
+// The units' ids. Each is as many hundredths of a degree from the fires as its id, so they're 131,
+// 222, 314, 405 and 497 seconds away.
+const q1 = 1
+const e2 = 2
+const e3 = 3
+const l4 = 4
+const b5 = 5
+
+// The incidents' ids.
+const a = 1
+const b = 2
+
+fn with_five_units(scene: fn(County)) {
+  with_server(() => {
+    county = scenes.county_with([
+      rule_body("Fire", `call_type = "structure_fire"`, [("engine", 2)]),
+      rule_body("Tall fire", `call_type = "structure_fire" and floors >= 3`, [
+        ("engine", 2),
+        ("ladder", 1),
+        ("battalion_chief", 1),
+      ]),
+    ])
+
+    fleet: [(Str, List<Text>)] = [
+      ("Q1", ["engine", "ladder"]),
+      ("E2", ["engine"]),
+      ("E3", ["engine"]),
+      ("L4", ["ladder"]),
+      ("B5", ["battalion_chief"]),
+    ]
+    for (call_sign, kinds) in fleet {
+      id = county.officer.post("/units", unit_body(call_sign, county.station_id, kinds))
+        .int_at("id")
+      expect county.send(id, report_body("available", id, ago(5m))).status() == 200
+    }
+
+    scene(county)
+  })
+}
+
+// A report as of now. With no `latitude`, it's from where the unit began.
+fn County.say(self, unit_id: Int, status: Str, latitude: F64? = none) {
+  report = json.object()
+    .put("status", status)
+    .put("latitude", latitude else (39.0 + F64(unit_id) / 100.0))
+    .put("longitude", -77.0)
+    .put("as_of", Clock.now())
+  expect @send(unit_id, report.finish()).status() == 200
+}
+
+fn County.fire(self) -> Reply { @enter("structure_fire") }
+fn County.show(self, id: Int) -> Reply { @dispatcher.get("/incidents/{id}") }
+
+fn fire_body(
+  version: Int?,
+  floors: Int? = none,
+  latitude: F64 = 39.0,
+  without: List<Int>? = none,
+) -> Text {
+  json.object()
+    .put("call_type", "structure_fire")
+    .put("address", "9 Elm St")
+    .put("latitude", latitude)
+    .put("longitude", -77.0)
+    .put("floors", floors)
+    .put("version", version)
+    .put("without", without)
+    .finish()
+}
+
+// Updates the incident from its latest version.
+fn County.update(
+  self,
+  id: Int,
+  floors: Int? = none,
+  latitude: F64 = 39.0,
+  without: List<Int>? = none,
+) -> Reply {
+  version = @show(id).int_at("version")
+  reply = @dispatcher.put("/incidents/{id}", fire_body(version, floors, latitude, without))
+  expect reply.status() == 200 and reply.int_at("version") == version + 1
+  reply
+}
+
+// The assigned units, nearest first, each as "Q1:ladder:131", with a + in front if it was added.
+fn plan(reply: Reply) -> List<Text> {
+  List.filled_by(reply.int_at("assignments.size"), i => {
+    at = "assignments.{i}"
+    mark = if reply.json_at("{at}.added") == "true" { "+" } else { "" }
+    unit = "{reply.text_at("{at}.call_sign")}:{reply.text_at("{at}.kind")}"
+    "{mark}{unit}:{reply.int_at("{at}.travel_seconds")}"
+  })
+}
+
+fn spares(reply: Reply) -> List<Int> {
+  List
+    .filled_by(reply.int_at("committed.size"), i => i)
+    .filter(i => reply.json_at("committed.{i}.spare") == "true")
+    .map(i => reply.int_at("committed.{i}.unit_id"))
+}
+
+fn is_refused(reply: Reply, code: Str) -> Bool {
+  reply.status() == 409 and reply.text_at("code") == code
+}
+
+fn County.search(self, filter: Str) -> List<Int> {
+  found = @officer.get("/incidents?filter={filter.percent_encode()}")
+  expect found.int_at("total") == found.int_at("items.size")
+  List.filled_by(found.int_at("items.size"), i => found.int_at("items.{i}.id"))
+}
+
+test "a fire that turns out to be tall keeps its two units, and adds two" {
+  with_five_units(county => {
+    first = county.fire()
+    expect plan(first) == ["+Q1:engine:131", "+E2:engine:222"]
+    expect first.int_at("total_travel_seconds") == 353
+    county.say(q1, "responding", 39.005)
+    county.say(e2, "responding")
+    expect county.ties_of(q1) == (none, a) and county.ties_of(e2) == (none, a)
+
+    tall = county.update(a, floors: 4)
+    expect tall.int_at("version") == 2 and tall.int_at("total_travel_seconds") == 1_164
+    expect plan(tall)
+      == ["Q1:ladder:131", "E2:engine:222", "+E3:engine:314", "+B5:battalion_chief:497"]
+    expect tall.text_at("assignments.0.reported_at") == first.text_at("assignments.0.reported_at")
+    expect tall.text_at("received_at") == first.text_at("received_at")
+    expect [q1, e2].all(id => county.ties_of(id) == (none, a))
+    expect [e3, b5].all(id => county.ties_of(id) == (a, a)) and county.ties_of(l4) == (none, none)
+    expect is_refused(
+      county.dispatcher.put("/incidents/1", fire_body(1, floors: 4)),
+      "stale_version",
+    )
+
+    was = county.dispatcher.get("/incidents/1/versions/1")
+    expect was.body == scenes.version_in(first.body)
+    expect county.dispatcher.get("/incidents/1/versions/2").body == scenes.version_in(tall.body)
+    expect county.dispatcher.get("/incidents/1/versions/3").status() == 404
+    expect county.search("floors = 4") == [a] and county.search("floors = null").is_empty()
+  })
+}
+
+test "an update replaces an engine that broke down, and holds the new one from that moment" {
+  with_five_units(county => {
+    _ = county.fire()
+    county.say(e2, "responding")
+    county.say(e2, "out_of_service")
+    expect county.show(a).int_at("version") == 1 and county.show(a).json_at("departed") == "[2]"
+
+    wait(1m)
+    topped_up = county.update(a)
+    expect plan(topped_up) == ["Q1:engine:131", "+E3:engine:314"]
+    expect topped_up.int_at("total_travel_seconds") == 445 and topped_up.json_at("departed") == "[]"
+
+    early = report_body("responding", 3, ago(30s))
+    expect hold_in(county.send(e3, early)) == a
+    _ = county.send(e3, report_body("responding", 3, topped_up.text_at("made_at")))
+    expect county.ties_of(e3) == (none, a)
+
+    // Q1's hold still goes by the version that added it.
+    expect hold_in(county.send(q1, early)) is none
+  })
+}
+
+test "a fire that turns out to be small keeps its spare units until they're released" {
+  with_five_units(county => {
+    expect plan(county.enter("structure_fire", `,"floors":4`))
+      == ["+Q1:ladder:131", "+E2:engine:222", "+E3:engine:314", "+B5:battalion_chief:497"]
+    small = county.update(a, floors: 1)
+    expect plan(small) == ["Q1:engine:131", "E2:engine:222"] and spares(small) == [e3, b5]
+    expect [e3, b5].all(id => county.ties_of(id) == (a, a))
+    expect plan(county.fire()).is_empty()
+
+    county.say(e3, "responding")
+    expect county.dispatcher.delete("/incidents/{a}/holds/{e3}").status() == 204
+    expect county.ties_of(e3) == (none, none)
+    county.say(e3, "available")
+    other = county.update(b)
+    expect plan(other) == ["+E3:engine:314"] and other.int_at("requirements.0.unmet") == 1
+  })
+}
+
+test "a nearer engine is only added if the dispatcher does without a committed one" {
+  with_five_units(county => {
+    _ = county.fire()
+    county.say(e3, "available", 39.005)
+    expect plan(county.update(a)) == ["Q1:engine:131", "E2:engine:222"]
+
+    swapped = county.update(a, without: [e2])
+    expect plan(swapped) == ["+E3:engine:85", "Q1:engine:131"]
+    expect swapped.int_at("total_travel_seconds") == 216
+    expect spares(swapped) == [e2] and county.ties_of(e2) == (a, a)
+
+    expect plan(county.update(a)) == ["E3:engine:85", "Q1:engine:131"]
+    expect county.dispatcher.get("/incidents/1/versions/3").json_at("without") == "[2]"
+    expect county.dispatcher.get("/incidents/1/versions/4").json_at("without") == "[]"
+  })
+}
+
+test "a fire that moves has its units' times worked out again" {
+  with_five_units(county => {
+    _ = county.fire()
+    expect plan(county.update(a, latitude: 39.03)) == ["E2:engine:131", "Q1:engine:222"]
+
+    far = county.update(a, latitude: 41.0)
+    expect plan(far).is_empty() and far.int_at("requirements.0.unmet") == 2
+    expect far.json_at("needs_mutual_aid") == "true" and spares(far) == [q1, e2]
+
+    expect plan(county.update(a)) == ["Q1:engine:131", "E2:engine:222"]
+    expect county.search("unmet > 0").is_empty()
+  })
+}
+
+test "a unit that has gone on to another fire is no longer the first one's" {
+  with_five_units(county => {
+    _ = county.fire()
+    county.say(q1, "responding")
+    county.say(q1, "available")
+    expect county.ties_of(q1) == (none, none) and county.show(a).json_at("departed") == "[1]"
+
+    expect plan(county.fire()) == ["+Q1:engine:131", "+E3:engine:314"]
+    county.say(q1, "responding")
+    expect county.ties_of(q1) == (none, b)
+    expect county.dispatcher.delete("/incidents/{a}/holds/{q1}").status() == 404
+
+    short = county.update(a)
+    expect plan(short) == ["E2:engine:222"] and short.int_at("requirements.0.unmet") == 1
+  })
+}
+
+test "a closed fire leaves the open list, gives up its units and can't be updated" {
+  with_five_units(county => {
+    _ = county.fire()
+    county.say(q1, "responding")
+    expect county.dispatcher.get("/open-incidents").json_at("items") == "[{county.show(a).body}]"
+
+    closed = county.close(a)
+    expect closed.status() == 200
+    expect closed.json_at("committed") == "[]" and closed.json_at("departed") == "[]"
+    expect county.dispatcher.get("/units").text_at("items.0.status") == "responding"
+    expect county.ties_of(q1) == (none, none) and county.ties_of(e2) == (none, none)
+    expect county.close(a).text_at("closed_at") == closed.text_at("closed_at")
+    for version in 0..=2 {
+      expect is_refused(
+        county.dispatcher.put("/incidents/1", fire_body(version)),
+        "incident_closed",
+      )
+    }
+
+    next = county.fire()
+    expect plan(next) == ["+E2:engine:222", "+E3:engine:314"]
+    expect county.dispatcher.get("/open-incidents").json_at("items") == "[{next.body}]"
+  })
+}
+
+test "each version is logged once, without the address" {
+  with_five_units(county => {
+    _ = county.fire()
+    since = checkpoint()
+    for _ in 0..2 {
+      _ = county.dispatcher.put("/incidents/1", fire_body(1, without: [e2, e3]))
+    }
+
+    lines = since.log_lines().filter(line => line.contains(`"incident":`))
+    expect lines.map(line => Text(line.cut_text(`Z",`).1 else line)) == [
+      `"level":"info","msg":"recommendation","call_type":"structure_fire","incident":1,"version":2,"rules":1,"units":1}`,
+      `"level":"info","msg":"unit recommended","unit":"Q1","kind":"engine","incident":1,"version":2,"travel_seconds":131}`,
+      `"level":"warn","msg":"requirement unmet","kind":"engine","incident":1,"version":2,"required":2,"unmet":1}`,
+    ]
+
+    expect since.places_reached("9 Elm St") == [:peer("sql")]
+  })
+}
