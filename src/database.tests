@@ -200,6 +200,10 @@ test "a past incident's rows can't be changed, removed or added to" {
       .contains("incident_is_kept")
     expect attempt("delete from incident_version where incident_id = 2")
       .contains("latest_version_exists")
+    again = scenes.incident_body("alarm", `,"version":1`)
+    expect scenes.log_in("admin").put("/incidents/2", again).status() == 200
+    expect attempt("delete from incident_version where incident_id = 2 and version = 1")
+      .contains("version_is_kept")
     expect attempt("delete from incident_rule").contains("incident_rule_is_kept")
     expect attempt("delete from requirement where kind = 'rescue'").contains("requirement_is_kept")
     expect attempt("delete from assignment").contains("assignment_is_kept")
@@ -225,6 +229,40 @@ test "no unit is committed to a closed incident, which then stays as it is" {
       "update unit set held_for = 1, committed_to = 1, added_in = 1 where id = {held_engine}"
     ).contains("committed_only_while_open")
     expect attempt("update incident set closed_at = null").contains("closed_incident_is_final")
+  })
+}
+
+// Tries to write version 2 of incident 1, which assigns one engine and holds no more.
+fn forge_update(unit_id: Int, added: Bool = false, latest: Int = 2) -> Text {
+  attempt("""
+    with moved as (
+      update incident set version = {latest} where id = 1
+    ), made as (
+      insert into incident_version
+        (incident_id, version, call_type, address, latitude, longitude, entrapment, hazmat)
+      values (1, 2, 'alarm', '1 Oak St', 39, -77, false, false)
+    ), required as (
+      insert into requirement (incident_id, version, kind, required, unmet) values (1, 2, 'engine', 1, 0)
+    )
+    insert into assignment values (1, {unit_id}, 'E', 'engine', 60, now(), 2, {added})
+    """)
+}
+
+test "a later version only counts on a unit that's in service and committed to its incident" {
+  after_a_collision(() => {
+    wait(1s)
+    expect forge([free_engine], [free_engine]) == "saved"
+    for (unit, added) in [(free_engine, false), (busy_engine, false), (held_engine, true)] {
+      expect forge_update(unit, added).contains("assigned_unit_is_committed_and_capable")
+    }
+
+    expect attempt("update unit set status = 'out_of_service'") == "saved"
+    expect forge_update(held_engine).contains("assigned_unit_is_committed_and_capable")
+    expect attempt("update unit set status = 'on_scene', held_for = null") == "saved"
+    expect forge_update(held_engine, latest: 1).contains("version_is_the_latest")
+    expect forge_update(held_engine) == "saved"
+
+    expect attempt("update incident set version = 1").contains("incident_only_moves_on")
   })
 }
 

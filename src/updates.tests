@@ -1,7 +1,9 @@
 // A dispatcher works an incident until it's over.
 import json
 import keys { KeyChecks }
+import tasks
 import server/scenarios { Reply, checkpoint, wait }
+import server/test_db
 import ./scenes { County, ago, hold_in, report_body, rule_body, unit_body, with_server }
 
 with scenarios
@@ -258,6 +260,139 @@ test "a closed fire leaves the open list, gives up its units and can't be update
     next = county.fire()
     expect plan(next) == ["+E2:engine:222", "+E3:engine:314"]
     expect county.dispatcher.get("/open-incidents").json_at("items") == "[{next.body}]"
+  })
+}
+
+test "of two dispatchers who correct a call type at once, one makes the next version" {
+  with_five_units(county => {
+    expect plan(county.enter("structure_fier")).is_empty()
+    expect county.dispatcher.put("/incidents/1", fire_body(none)).status() == 400
+    expect county.terminal.put("/incidents/1", fire_body(1)).status() == 401
+
+    people = [county.dispatcher, scenes.add_person("dave", :dispatcher)]
+    replies = simulate(only: [], () => {
+      tasks.map_index(2, i => people[i].put("/incidents/1", fire_body(1)))
+    })
+
+    expect replies.count(reply => reply.status() == 200) == 1
+    expect replies.count(reply => is_refused(reply, "stale_version")) == 1
+    now = county.show(a)
+    expect now.int_at("version") == 2 and plan(now) == ["+Q1:engine:131", "+E2:engine:222"]
+    expect now.json_at("no_rule_matched") == "false"
+    expect [e3, l4, b5].all(id => county.ties_of(id) == (none, none))
+    expect county.dispatcher.get("/incidents/1/versions/1").json_at("no_rule_matched") == "true"
+  })
+}
+
+test "updates and a new fire that all want the last engine don't share it" {
+  with_five_units(county => {
+    _ = (county.fire(), county.enter("structure_fier"))
+    (first, second, third) = simulate(
+      only: [],
+      () => tasks.all(
+        () => county.update(a, without: [e2]),
+        () => county.update(b),
+        () => county.fire(),
+      ),
+    )
+
+    expect (plan(first) + plan(second) + plan(third)).sorted()
+      == ["+E3:engine:314", "Q1:engine:131"]
+    winner = if plan(first).size == 2 { a } else if plan(second).size == 1 { b } else { 3 }
+    expect county.ties_of(e3) == (winner, winner) and county.ties_of(e2) == (a, a)
+  })
+}
+
+test "a fire that's closed during its update, and during another's entry, keeps no unit" {
+  with_five_units(county => {
+    _ = county.fire()
+    (updated, closed, other) = simulate(
+      only: [],
+      () => tasks.all(
+        () => county.dispatcher.put("/incidents/1", fire_body(1, floors: 4)),
+        () => county.close(a),
+        () => county.fire(),
+      ),
+    )
+
+    expect closed.status() == 200 and other.status() == 201
+    expect updated.status() == 200 or is_refused(updated, "incident_closed")
+    expect closed.int_at("version") == if updated.status() == 200 { 2 } else { 1 }
+    expect county.show(a).body == closed.body and county.show(b).body == other.body
+    expect test_db.rows("select 1 from unit where 1 in (committed_to, held_for)").is_empty()
+  })
+}
+
+test "a unit that leaves during an update is counted on before that, or is replaced" {
+  is_released = each(false, true)
+  with_five_units(county => {
+    _ = county.fire()
+    county.say(e2, "on_scene")
+    (updated, _) = simulate(
+      only: [],
+      () => tasks.all(
+        () => county.update(a),
+        () => if is_released {
+          expect county.dispatcher.delete("/incidents/{a}/holds/{e2}").status() == 204
+        } else {
+          county.say(e2, "out_of_service")
+        },
+      ),
+    )
+
+    departed = county.show(a).json_at("departed")
+    expect (plan(updated) == ["Q1:engine:131", "E2:engine:222"] and departed == "[2]")
+      or (plan(updated) == ["Q1:engine:131", "+E3:engine:314"] and departed == "[]")
+    expect county.ties_of(e2) == (none, none)
+  })
+}
+
+test "a retried update makes one version, whatever failed the first time" {
+  set_time_limit(5m)
+  with_five_units(county => {
+    _ = county.fire()
+    _ = simulate(() => county.dispatcher.put("/incidents/1", fire_body(1, floors: 4)))
+    retry = county.dispatcher.put("/incidents/1", fire_body(1, floors: 4))
+    expect retry.status() == 200 or is_refused(retry, "stale_version")
+    expect county.show(a).int_at("version") == 2
+    expect test_db.rows("select call_sign, added_in from unit where held_for = 1 order by id")
+      == [["Q1", "1"], ["E2", "1"], ["E3", "2"], ["B5", "2"]]
+  })
+}
+
+test "an update that makes no sense changes nothing" {
+  with_five_units(county => {
+    fire = county.fire()
+    for more in [
+      `,"version":"1"`,
+      `,"version":null`,
+      `,"version":1,"floors":0`,
+      `,"version":1,"storeys":4`,
+      `,"version":1,"without":["E2"]`,
+    ] {
+      body = scenes.incident_body("structure_fire", more)
+      expect county.dispatcher.put("/incidents/1", body).status() == 400
+    }
+
+    expect county.dispatcher.put("/incidents/1", `{"version":1,"floors":4}`).status() == 400
+    for version in [-1, 0, 2] {
+      expect is_refused(county.dispatcher.put("/incidents/1", fire_body(version)), "stale_version")
+    }
+
+    expect county.dispatcher.put("/incidents/2", fire_body(1)).status() == 404
+    expect county.show(a).body == fire.body
+  })
+}
+
+test "a retried entry shows the incident as it now is, and adds nothing" {
+  with_five_units(county => {
+    dispatcher = county.dispatcher.with_header("idempotency-key", "call 17")
+    body = scenes.incident_body("structure_fire")
+    _ = dispatcher.post("/incidents", body)
+    tall = county.update(a, floors: 4)
+    expect dispatcher.post("/incidents", body).body == tall.body
+    closed = dispatcher.post("/incidents/1/close", "")
+    expect dispatcher.post("/incidents", body).body == closed.body
   })
 }
 
