@@ -21,7 +21,7 @@ fn set_up(name: Str) -> Customer {
   }
 
   incident_id = dispatcher.post("/incidents", incident_body("alarm")).int_at("id")
-  more = `,"version":1,"floors":2,"entrapment":false,"hazmat":false,"without":[8,9]`
+  more = `,"version":1,"floors":2,"patients":1,"entrapment":false,"hazmat":false,"without":[8,9]`
   _ = dispatcher.put("/incidents/{incident_id}", incident_body("alarm", more))
   _ = officer.get("/incidents?filter=not%20hazmat&sort=id")
   Customer {

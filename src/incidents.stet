@@ -177,7 +177,7 @@ pub fn close(edit tx: Tx, id: Int) {
 // ## For searches
 
 // An incident's latest version, with totals in place of its lists. `unmet` is how many units it was
-// short of.
+// short of, and `was_short` is true if any version was short of one.
 pub data Summary is Row {
   id: Int,
   received_at: Moment,
@@ -185,6 +185,9 @@ pub data Summary is Row {
   no_rule_matched: Bool,
   unmet: Int,
   total_travel_seconds: Int,
+  version: Int,
+  closed_at: Moment?,
+  was_short: Bool,
 }
 
 pub fn summaries() -> sql.Rows<Summary> {
@@ -199,7 +202,10 @@ pub fn summaries() -> sql.Rows<Summary> {
       ) as unmet,
       (select coalesce(sum(assignment.travel_seconds), 0)::bigint from {Assignments.rows()}
         where assignment.incident_id = incident.id and assignment.version = incident.version
-      ) as total_travel_seconds
+      ) as total_travel_seconds,
+      exists (select 1 from {Requirements.rows()}
+        where requirement.incident_id = incident.id and requirement.unmet > 0
+      ) as was_short
     from {Incidents.rows()} join {Versions.rows()}
       on incident_version.incident_id = incident.id and incident_version.version = incident.version
     """

@@ -29,6 +29,9 @@ data Found is Json {
   no_rule_matched: Bool,
   unmet: Int,
   total_travel_seconds: Int,
+  version: Int,
+  closed_at: Moment?,
+  was_short: Bool,
 }
 
 // `total` counts the matches on all pages.
@@ -54,6 +57,9 @@ fn search(_: Officer, wanted: Search, paging: owned.Wanted<100>) -> Results {
     no_rule_matched: row.no_rule_matched,
     unmet: row.unmet,
     total_travel_seconds: row.total_travel_seconds,
+    version: row.version,
+    closed_at: row.closed_at,
+    was_short: row.was_short,
   })
 
   Results { total, items, next: page.next }
@@ -81,6 +87,9 @@ fn table_for(name: Str) -> db_query.Table {
         column("no_rule_matched", :bool),
         column("unmet", :int),
         column("total_travel_seconds", :int),
+        column("version", :int),
+        column("closed_at", :time),
+        column("was_short", :bool),
       ],
       rule: filters.everything(),
       relations: [

@@ -1,7 +1,7 @@
 import keys { KeyChecks }
 import tasks
 import server/scenarios { Reply, checkpoint, set_peer, wait }
-import ./scenes { County, rule_body, set_up_county, with_server }
+import ./scenes { County, incident_body, rule_body, set_up_county, with_server }
 
 with scenarios
 with Keys, KeyChecks = scenes.database_keys()
@@ -79,6 +79,64 @@ test "results come in pages, in the order that's asked for" {
     expect ids_in(
       county.officer.get("/incidents?sort=-unmet&limit=3&after={first.text_at("next")}")
     ) == [4]
+  })
+}
+
+test "a search goes by each incident's latest version, and by whether any version was short" {
+  with_server(() => {
+    county = set_up_county()
+    _ = (county.add_unit("E1", ["engine"], 1), county.add_unit("E2", ["engine"], 10))
+    _ = county.enter("collision", `,"entrapment":true`)
+    _ = (county.enter("collision"), county.enter("alarm"))
+    for (id, body) in [
+      (1, incident_body("alarm", `,"version":1`)),
+      (1, incident_body("collision", `,"version":2`)),
+      (2, incident_body("alarm", `,"version":1`)),
+    ] {
+      expect county.dispatcher.put("/incidents/{id}", body).status() == 200
+    }
+
+    closed = county.close(2)
+    cases: [(Str, List<Int>)] = [
+      ("", [3, 2, 1]),
+      (`call_type = "collision"`, [1]),
+      ("entrapment or unmet > 0", []),
+      ("no_rule_matched", [3, 2]),
+      ("total_travel_seconds = 131", [1]),
+      ("total_travel_seconds = 0", [3, 2]),
+      (`rules.name = "Collision"`, [1]),
+      (`rules.name = "Entrapment" or requirements.kind = "rescue"`, []),
+      ("assignments.any()", [1]),
+      ("was_short", [1]),
+      ("version > 1", [2, 1]),
+      ("closed_at = null", [3, 1]),
+      ("closed_at >= 2027-03-01", [2]),
+    ]
+    for (filter, expected) in cases {
+      found = find(county, filter)
+      expect ids_in(found) == expected and found.int_at("total") == expected.size
+    }
+
+    second = find(county, "id = 2")
+    expect second.int_at("items.0.version") == 2 and second.json_at("items.0.was_short") == "false"
+    expect second.text_at("items.0.closed_at") == closed.text_at("closed_at")
+
+    sorts: [(Str, List<Int>)] = [
+      ("version", [3, 2, 1]),
+      ("was_short", [2, 3, 1]),
+      ("closed_at", [2, 1, 3]),
+      ("-closed_at,id", [1, 3, 2]),
+    ]
+    for (sort, expected) in sorts {
+      var page = county.officer.get("/incidents?sort={sort}&limit=1")
+      for at, id in expected {
+        if at > 0 {
+          page = county.officer.get("/incidents?sort={sort}&limit=1&after={page.text_at("next")}")
+        }
+
+        expect ids_in(page) == [id]
+      }
+    }
   })
 }
 

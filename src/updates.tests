@@ -217,7 +217,7 @@ test "a fire that moves has its units' times worked out again" {
     expect far.json_at("needs_mutual_aid") == "true" and spares(far) == [q1, e2]
 
     expect plan(county.update(a)) == ["Q1:engine:131", "E2:engine:222"]
-    expect county.search("unmet > 0").is_empty()
+    expect county.search("unmet > 0").is_empty() and county.search("was_short") == [a]
   })
 }
 
