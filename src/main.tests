@@ -3,7 +3,7 @@
 import json { Json }
 import keys { KeyChecks }
 import random
-import server/scenarios { kill, start }
+import server/scenarios { Reply, kill, start }
 import ./scenes { County, busy_statuses, rule_body, unit_body, version_in, with_server }
 
 with scenarios
@@ -11,40 +11,76 @@ with Keys, KeyChecks = scenes.database_keys()
 
 const kinds: List<Text> = ["engine", "ladder", "rescue"]
 
-// With so few places, units often tie. The last is out of reach.
-data Place { hundredths: Int, seconds: Int }
+// A place is so many hundredths of a degree north of latitude 39. With so few, units often tie. The
+// last is out of reach of the others.
+type Place = Int
+const places: List<Place> = [0, 1, 2, 100]
 
-const places: List<Place> = [
-  Place { hundredths: 0, seconds: 39 },
-  Place { hundredths: 1, seconds: 131 },
-  Place { hundredths: 2, seconds: 222 },
-  Place { hundredths: 100, seconds: 9_201 },
-]
+table seconds_to_cover(hundredths: Int) -> Int {
+  0    => 39
+  1    => 131
+  2    => 222
+  else => 9_201
+}
+
+data Trip { to: Place = 0, seconds: Int = 0, reported_at: Moment = Moment.epoch() }
 
 data ModelUnit {
   id: Int,
   call_sign: Text,
   capabilities: List<Text>,
   status: Text = "out_of_service",
-  seconds: Int = 0,
+  place: Place = 0,
   reported_at: Moment = Moment.epoch(),
   last_as_of: Moment? = none,
   held_for: Int? = none,
   held_since: Moment = Moment.epoch(),
   committed_to: Int? = none,
+  added_with: Trip = Trip {},
 }
 
-fn ModelUnit.can_go(self) -> Bool {
-  @status == "available" and @held_for is none and @seconds <= 7_200
+fn ModelUnit.trip(self, to: Place) -> Trip {
+  if @committed_to is not none and @added_with.to == to { return @added_with }
+  Trip { to, seconds: seconds_to_cover((@place - to).abs()), reported_at: @reported_at }
+}
+
+// What a dispatcher enters.
+data Asked { floors: Int, place: Place, without: List<Int> = [] }
+
+fn Asked.body(self, version: Int?) -> Text {
+  var body = json.object()
+    .put("call_type", "structure_fire")
+    .put("address", "9 Elm St")
+    .put("latitude", 39.0 + F64(@place) / 100.0)
+    .put("longitude", -77.0)
+    .put("floors", @floors)
+  if version is some(seen) { body = body.put("version", seen).put("without", @without) }
+  body.finish()
+}
+
+fn ModelUnit.can_go(self, incident: Int, asked: Asked) -> Bool {
+  (@committed_to == incident or (@status == "available" and @held_for is none))
+    and @status != "out_of_service"
+    and not asked.without.has(@id)
+    and @trip(asked.place).seconds <= 7_200
 }
 
 data ModelRule { id: Int, least_floors: Int, requires: List<(Text, Int)> }
 
-// `past` has the first reply about each incident.
+// `versions` has each one as it was first shown.
+data ModelIncident {
+  versions: List<Text> = [],
+  assigned: List<Int> = [],
+  no_rule_matched: Bool = false,
+  was_short: Bool = false,
+  is_closed: Bool = false,
+}
+
+// An incident's id is one more than its place in the list.
 data Model {
   units: List<ModelUnit> = [],
   rules: List<ModelRule> = [],
-  past: List<Text> = [],
+  incidents: List<ModelIncident> = [],
   names: Int = 0,
 }
 
@@ -57,11 +93,13 @@ data ShownAssignment {
   kind: Text,
   travel_seconds: Int,
   reported_at: Moment,
+  added: Bool,
 }
 
 data ShownIncident is Json {
   id: Int,
-  received_at: Moment,
+  version: Int,
+  made_at: Moment,
   no_rule_matched: Bool,
   needs_mutual_aid: Bool,
   total_travel_seconds: Int,
@@ -70,8 +108,12 @@ data ShownIncident is Json {
   assignments: List<ShownAssignment>,
 }
 
-data FoundIncident { id: Int, no_rule_matched: Bool }
+data FoundIncident { id: Int, version: Int, no_rule_matched: Bool, was_short: Bool }
 data ShownSearch is Json { items: List<FoundIncident> }
+
+data ShownCrew { unit_id: Int, call_sign: Text, status: Text, spare: Bool }
+data OpenIncident { id: Int, version: Int, committed: List<ShownCrew>, departed: List<Int> }
+data ShownOpen is Json { items: List<OpenIncident> }
 
 data ShownUnit { id: Int, status: Text, held_for: Int? = none, committed_to: Int? = none }
 data ShownFleet is Json { items: List<ShownUnit> }
@@ -126,7 +168,7 @@ fn Model.report(edit self, county: County, at: Int, status: Str, place: Place?, 
   edit unit = @units[at]
   body = json.object()
     .put("status", status)
-    .put("latitude", place.map(given => 39.0 + F64(given.hundredths) / 100.0))
+    .put("latitude", place.map(given => 39.0 + F64(given) / 100.0))
     .put("longitude", place.map(_ => -77.0))
     .put("as_of", as_of)
   reply = county.send(unit.id, body.finish())
@@ -146,7 +188,7 @@ fn Model.report(edit self, county: County, at: Int, status: Str, place: Place?, 
   if expected != 200 { return }
 
   unit.status = status
-  unit.seconds = place?.seconds else unit.seconds
+  unit.place = place else unit.place
   unit.reported_at = as_of else json.decode<Moment>(reply.json_at("reported_at"))
   unit.last_as_of = as_of else unit.last_as_of
   if not is_ready and unit.reported_at >= unit.held_since { unit.held_for = none }
@@ -172,24 +214,58 @@ fn Model.release(edit self, county: County, at: Int, incident: Int) {
   if unit.committed_to == incident { (unit.held_for, unit.committed_to) = (none, none) }
 }
 
-// Tries every choice, and returns the fewest places left open and then the least time for that.
-fn best_possible(units: [ModelUnit], open: [Text]) -> (Int, Int) {
-  unit = units.first() else return (open.size, 0)
-  var best = best_possible(units[1..], open)
+// Tries every choice, and returns the fewest places left open. Then come the fewest units added for
+// that, the least time, and for ties the least sum of ids.
+fn best_possible(units: [ModelUnit], open: [Text], to: Place) -> (Int, Int, Int, Int) {
+  unit = units.first() else return (open.size, 0, 0, 0)
+  var best = best_possible(units[1..], open, to)
   for kind in unit.capabilities {
     var rest = copy open
     _ = rest.remove(open.find(kind) else continue)
-    (unmet, seconds) = best_possible(units[1..], rest)
-    if (unmet, seconds + unit.seconds) < best { best = (unmet, seconds + unit.seconds) }
+    (unmet, added, seconds, ids) = best_possible(units[1..], rest, to)
+    with_it = (
+      unmet,
+      added + Int(unit.committed_to is none),
+      seconds + unit.trip(to).seconds,
+      ids + unit.id,
+    )
+    if with_it < best { best = with_it }
   }
 
   best
 }
 
-fn Model.enter(edit self, county: County, floors: Int) {
-  reply = county.enter("structure_fire", `,"floors":` + "{floors}")
+fn Model.enter(edit self, county: County, asked: Asked) {
+  @incidents.push(ModelIncident {})
+  @recommend(@incidents.size, asked, county.dispatcher.post("/incidents", asked.body(none)))
+}
+
+// The dispatcher has missed the last `behind` versions.
+fn Model.update(edit self, county: County, id: Int, asked: Asked, behind: Int) {
+  reply =
+    county.dispatcher.put("/incidents/{id}", asked.body(@incidents[id - 1].versions.size - behind))
+  if @incidents[id - 1].is_closed {
+    expect reply.text_at("code") == "incident_closed"
+  } else if behind > 0 {
+    expect reply.text_at("code") == "stale_version"
+  } else {
+    @recommend(id, asked, reply)
+  }
+}
+
+fn Model.close(edit self, county: County, id: Int) {
+  expect county.close(id).status() == 200
+  @incidents[id - 1].is_closed = true
+  for edit unit in @units {
+    if unit.committed_to == id { (unit.held_for, unit.committed_to) = (none, none) }
+  }
+}
+
+// Checks the incident's next version, which is in the reply, and commits the units that it adds.
+fn Model.recommend(edit self, id: Int, asked: Asked, reply: Reply) {
   shown = json.decode<ShownIncident>(reply.body)
-  matched = @rules.filter(rule => floors >= rule.least_floors)
+  expect shown.id == id and shown.version == @incidents[id - 1].versions.size + 1
+  matched = @rules.filter(rule => asked.floors >= rule.least_floors)
   expect shown.rules.map(rule => rule.rule_id) == matched.map(rule => rule.id)
   expect shown.no_rule_matched == matched.is_empty()
 
@@ -208,30 +284,61 @@ fn Model.enter(edit self, county: County, floors: Int) {
 
   expect shown.requirements == requirements
 
-  free = @units.filter(unit => unit.can_go())
-  (unmet, seconds) = best_possible(free, open)
+  usable = @units.filter(unit => unit.can_go(id, asked))
+  (unmet, added, seconds, ids) = best_possible(usable, open, asked.place)
   expect shown.assignments.size == open.size - unmet and shown.needs_mutual_aid == (unmet > 0)
+  expect shown.assignments.count(sent => sent.added) == added
   expect shown.total_travel_seconds == seconds
+  expect shown.assignments.sum(sent => sent.unit_id) == ids
   expect shown.assignments.map(sent => sent.travel_seconds).is_sorted()
 
   for sent in shown.assignments {
     edit unit = @units.first_where(each => each.id == sent.unit_id) else panic("it's in the fleet")
-    expect unit.can_go() and unit.capabilities.has(sent.kind)
-    expect (sent.call_sign, sent.travel_seconds, sent.reported_at)
-      == (unit.call_sign, unit.seconds, unit.reported_at)
-    unit.held_for = shown.id
-    unit.committed_to = shown.id
-    unit.held_since = shown.received_at
+    expect unit.can_go(id, asked) and unit.capabilities.has(sent.kind)
+    trip = unit.trip(asked.place)
+    expect (sent.call_sign, sent.travel_seconds, sent.reported_at, sent.added)
+      == (unit.call_sign, trip.seconds, trip.reported_at, unit.committed_to is none)
+    if sent.added {
+      (unit.held_for, unit.committed_to) = (id, id)
+      (unit.held_since, unit.added_with) = (shown.made_at, trip)
+    }
   }
 
-  @past.push(reply.body)
+  edit incident = @incidents[id - 1]
+  incident.versions.push(version_in(reply.body))
+  incident.assigned = shown.assignments.map(sent => sent.unit_id).sorted()
+  incident.no_rule_matched = matched.is_empty()
+  if unmet > 0 { incident.was_short = true }
+}
+
+fn Model.open_incidents(self) -> List<OpenIncident> {
+  var open = List<OpenIncident>()
+  for at, incident in @incidents {
+    if incident.is_closed { continue }
+    ours = @units.filter(unit => unit.committed_to == at + 1)
+    open.push(OpenIncident {
+      id: at + 1,
+      version: incident.versions.size,
+      committed: ours.map(unit => ShownCrew {
+        unit_id: unit.id,
+        call_sign: unit.call_sign,
+        status: unit.status,
+        spare: not incident.assigned.has(unit.id),
+      }),
+      departed: incident.assigned.filter(id => not ours.any(unit => unit.id == id)),
+    })
+  }
+
+  open
 }
 
 fn Model.act(edit self, county: County, edit rng: random.Rng) {
   (unit, rule) = (rng.below(@units.size), rng.below(@rules.size))
   place = places[rng.below(places.size)]
-  match rng.below(24) {
-    0..=4 => @enter(county, 1 + rng.below(4))
+  incident = @units[rng.below(@units.size)].committed_to else (1 + rng.below(@incidents.size))
+  asked = Asked { floors: 1 + rng.below(4), place: if rng.below(2) == 0 { 0 } else { place } }
+  match rng.below(36) {
+    0..=4 => @enter(county, asked)
     5..=7 => @report(county, unit, "available", place, Clock.now())
     8 => @report(county, unit, busy_statuses[rng.below(3)], place, none)
     9..=13 => @release(county, unit, @units[unit].committed_to else 1)
@@ -247,6 +354,11 @@ fn Model.act(edit self, county: County, edit rng: random.Rng) {
       @save_rule(county, edit rng)
     }
     19..=22 => @report_anything(county, edit rng, unit, place)
+    23..=28 => @update(county, incident, asked, 0)
+    29 | 30 => @update(county, incident, Asked { ..asked, without: [@units[unit].id] }, 0)
+    31 => @update(county, incident, asked, 1)
+    32 => @close(county, incident)
+    33 | 34 => @report(county, unit, busy_statuses[rng.below(2)], place, Clock.now())
     else => {
       kill()
       start([])
@@ -266,7 +378,8 @@ test "the server agrees with a plain model through a shift" (seed: u64) {
       model.report(county, at, "available", places[rng.below(3)], Clock.now())
     }
 
-    for _ in 0..36 {
+    model.enter(county, Asked { floors: 3, place: 0 })
+    for _ in 0..54 {
       model.act(county, edit rng)
       expect json.decode<ShownFleet>(county.dispatcher.get("/units").body).items
         == model.units.map(unit => ShownUnit {
@@ -275,13 +388,21 @@ test "the server agrees with a plain model through a shift" (seed: u64) {
           held_for: unit.held_for,
           committed_to: unit.committed_to,
         })
+
+      expect json.decode<ShownOpen>(county.dispatcher.get("/open-incidents").body).items
+        == model.open_incidents()
     }
 
     found = json.decode<ShownSearch>(county.officer.get("/incidents?sort=id").body).items
-    for at, body in model.past {
-      expect version_in(county.dispatcher.get("/incidents/{at + 1}").body) == version_in(body)
-      ShownIncident { id, no_rule_matched, .. } = json.decode<ShownIncident>(body)
-      expect found[at] == FoundIncident { id, no_rule_matched }
+    expect found.size == model.incidents.size
+    for at, ModelIncident { versions, no_rule_matched, was_short, .. } in model.incidents {
+      id = at + 1
+      expect found[at] == FoundIncident { id, version: versions.size, no_rule_matched, was_short }
+      expect version_in(county.dispatcher.get("/incidents/{id}").body)
+        == versions[versions.size - 1]
+      for n, body in versions {
+        expect county.dispatcher.get("/incidents/{id}/versions/{n + 1}").body == body
+      }
     }
   })
 }
