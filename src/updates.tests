@@ -221,6 +221,44 @@ test "a fire that moves has its units' times worked out again" {
   })
 }
 
+test "each unit keeps the time from the version that last added it, and from no other" {
+  with_five_units(county => {
+    _ = county.fire()
+    expect plan(county.update(a, latitude: 39.03, without: [e2]))
+      == ["+E3:engine:39", "Q1:engine:222"]
+    county.say(q1, "responding", 39.02)
+    county.say(e3, "responding", 39.04)
+    expect plan(county.update(a, latitude: 39.03, without: [e2]))
+      == ["E3:engine:39", "Q1:engine:131"]
+    expect plan(county.update(a, without: [e2])) == ["Q1:engine:131", "E3:engine:405"]
+
+    county.say(q1, "available", 39.0)
+    again = county.update(a, without: [e3])
+    expect plan(again) == ["+Q1:engine:39", "E2:engine:222"]
+    county.say(q1, "responding", 39.05)
+    kept = county.update(a)
+    expect plan(kept) == ["Q1:engine:39", "E2:engine:222"]
+    expect kept.text_at("assignments.0.reported_at") == again.text_at("assignments.0.reported_at")
+  })
+}
+
+test "an update goes by the rules and the units as they now are" {
+  with_five_units(county => {
+    _ = county.fire()
+    new_rule = rule_body("Fire", `call_type = "structure_fire"`, [("engine", 1), ("ladder", 1)])
+    expect county.officer.put("/rules/1", new_rule).status() == 200
+    expect county.officer.put("/units/{e2}", unit_body("L2", county.station_id, ["ladder"]))
+        .status()
+      == 200
+
+    // This report is from before the fire, so Q1 is out of service but still held.
+    expect hold_in(county.send(q1, report_body("out_of_service", 1, ago(1m)))) == a
+    changed = county.update(a)
+    expect plan(changed) == ["L2:ladder:222", "+E3:engine:314"] and spares(changed) == [q1]
+    expect county.ties_of(q1) == (a, a)
+  })
+}
+
 test "a unit that has gone on to another fire is no longer the first one's" {
   with_five_units(county => {
     _ = county.fire()
