@@ -10,15 +10,18 @@ import server/repeats
 import server/verbs { Verbs }
 import ./access { Dispatcher }
 import ./conditions { Facts }
+import ./database
 import ./decision
 import ./incidents { Version }
 import ./overview { Incident }
 import ./rules
 import ./units
 
+// The largest fleet and rules take longer than the usual limit, as test/largest.py shows.
+const cpu_limit = 10s
+
 pub fn add_routes(edit router: http.Router<Text>) {
-  // The largest fleet and rules take longer than the usual limit, as test/largest.py shows.
-  router.with(http.Options { cpu: 10s }, group => {
+  router.with(http.Options { cpu: cpu_limit }, group => {
     group.write("POST /incidents", enter)
     group.write("PUT /incidents/:id", update)
     group.write("POST /incidents/:id/close", close)
@@ -84,6 +87,8 @@ fn make_next_version(edit tx: Tx, id: Int, wanted: Update) {
     fail error.conflict("that isn't the incident's latest version", code: "stale_version")
   }
 
+  // Committed units all tend to fit, so the matching is slow to find out which kinds are full.
+  database.allow_pause(edit tx, cpu_limit)
   _ = respond_to(edit tx, id, wanted.facts.value, wanted.without else [])
 }
 

@@ -61,7 +61,24 @@ fn show_version(_: Dispatcher, edit tx: Tx, id: Int, n: Int) -> Version {
   incidents.load_version(edit tx, id, n)
 }
 
+// One incident can run to megabytes, and a full page of those wouldn't fit in a request's memory.
+// So a page ends early once it's this large.
+const page_bytes = 4_000_000
+
 fn list_open(_: Dispatcher, edit tx: Tx, paging: owned.Wanted<100>) -> Page<Incident> {
-  page = incidents.open_ones(edit tx, paging.page())
-  Page { items: page.items.map(entry => load(edit tx, entry)), next: page.next }
+  wanted = paging.page()
+  page = incidents.open_ones(edit tx, wanted)
+  var items = List<Incident>(), bytes = 0
+  for entry in page.items {
+    if bytes >= page_bytes {
+      shorter = incidents.open_ones(edit tx, db.PageRequest { ..wanted, limit: items.size })
+      return Page { items, next: shorter.next }
+    }
+
+    incident = load(edit tx, entry)
+    bytes += json.encode(incident).size
+    items.push(incident)
+  }
+
+  Page { items, next: page.next }
 }

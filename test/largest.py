@@ -70,12 +70,21 @@ def run():
         body = {"name": f"R{n}", "condition": condition, "requires": requires}
         call(admin, "POST", "/rules", body, 201)
 
-    def enter(call_type, hazmat=False):
-        body = {"call_type": call_type, "address": "a" * 300, "hazmat": hazmat}
+    def timed(method, path, body=None, status=200):
         started = time.monotonic()
-        incident = call(admin, "POST", "/incidents", {**body, "latitude": 39, "longitude": -77}, 201)
-        print(f"{call_type}: {len(incident['assignments'])} units in {time.monotonic() - started:.2f} s")
-        return incident
+        reply = call(admin, method, path, body, status)
+        print(f"{method} {path}: {time.monotonic() - started:.2f} s")
+        return reply
+
+    def facts(call_type, hazmat=False):
+        return {"call_type": call_type, "address": "a" * 300, "hazmat": hazmat, "latitude": 39, "longitude": -77}
+
+    def enter(call_type, hazmat=False):
+        return timed("POST", "/incidents", facts(call_type, hazmat), 201)
+
+    def update(incident, **changes):
+        body = {**facts(incident["call_type"], incident["hazmat"]), "version": incident["version"], **changes}
+        return timed("PUT", f"/incidents/{incident['id']}", body)
 
     units = in_parallel(add_unit, range(UNITS))
     in_parallel(report, range(UNITS))
@@ -99,6 +108,35 @@ def run():
     assert call(admin, "GET", f"/incidents/{disaster['id']}") == disaster
     search = urllib.parse.quote("requirements.unmet > 0")
     assert call(admin, "GET", f"/incidents?filter={search}")["total"] == 1
+
+    # With the same facts, nothing is added. The longest list that fits in a body names no unit.
+    same = update(disaster, without=[0] * 21000)
+    assert same["total_travel_seconds"] == disaster["total_travel_seconds"]
+    assert len(same["assignments"]) == filled and not any(each["added"] for each in same["assignments"])
+    first = timed("GET", f"/incidents/{disaster['id']}/versions/1")
+    assert first["assignments"] == disaster["assignments"]
+
+    # Incidents close and move together, while the terminal goes on reporting.
+    with concurrent.futures.ThreadPoolExecutor(2) as pool:
+        reports = pool.submit(in_parallel, report, range(UNITS))
+        moving = pool.submit(update, same, latitude=39.4)
+        in_parallel(lambda alarm: timed("POST", f"/incidents/{alarm['id']}/close"), alarms)
+        reports.result()
+    assert len(moving.result()["assignments"]) == filled
+    emptied = update(moving.result(), without=units)
+    assert not emptied["assignments"] and sum(each["spare"] for each in emptied["committed"]) >= filled
+
+    # Each of these is so large that it has a page of the open list to itself.
+    expected = [emptied["id"]] + [enter("disaster", hazmat=True)["id"] for _ in range(2)]
+    page = timed("GET", "/open-incidents")
+    assert page["items"] == [emptied]
+    listed = [each["id"] for each in page["items"]]
+    while "next" in page:
+        page = timed("GET", f"/open-incidents?after={page['next']}")
+        listed += [each["id"] for each in page["items"]]
+    assert listed == expected
+
+    assert not timed("POST", f"/incidents/{disaster['id']}/close")["committed"]
 
 
 settings = {**os.environ, "ADMIN_NAME": "admin", "ADMIN_PASSWORD": PASSWORD}
