@@ -95,7 +95,10 @@ pub proof fn no_exchange_helps(needs: Needs, units: [Candidate], roles: Roles, i
 
   exchanged = roles.with_item_at(i, roles[j]).with_item_at(j, roles[i])
 
-  // The exchange is one of the choices that `is_best` compares with.
+  // The exchange adds as many units, and is one of the choices that `is_best` compares with.
+  added_with_role(units, roles, i, roles[j])
+  added_with_role(units, roles.with_item_at(i, roles[j]), j, roles[i])
+  prove added(units, exchanged) == added(units, roles)
   prove is_allowed(needs, units, exchanged) and sent(exchanged) == sent(roles)
 }
 

@@ -181,3 +181,14 @@ proof fn leader_is_best(needs: Needs, units: [Candidate], roles: [Kind?]) {
     if units.size > 0 { lead_bounds_cost(units, roles, other, units.size) }
   }
 }
+
+// ## Changing one role
+
+proof fn added_with_role(units: [Candidate], roles: [Kind?], at: Int, role: Kind?) {
+  require 0 <= at < roles.size <= units.size
+  claim added(units, roles.with_item_at(at, role))
+    == added(units, roles)
+      + if units[at].is_committed { 0 } else { Int(role is not none) - Int(roles[at] is not none) }
+
+  if at < roles.size - 1 { added_with_role(units, roles[..roles.size - 1], at, role) }
+}
