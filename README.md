@@ -3,7 +3,8 @@
 An HTTP service on Postgres for a county fire dispatch centre. Officers keep response rules, and
 station terminals report each unit's status and position. When a dispatcher enters an incident, the
 service combines the rules that match, picks the available units that fill them in the least total
-travel time, and shows what's left for mutual aid. Officers can search past incidents afterward.
+travel time, and shows what's left for mutual aid. The dispatcher can then update the incident,
+which tops up its units, until it's closed. Officers can search past incidents afterward.
 
 ## Running it
 
@@ -14,10 +15,11 @@ own tables. This starts it on a development database:
 
 For a real database, set `DATABASE_URL` and run the program by itself. It listens on `HOST` and
 `PORT`, which default to 127.0.0.1:8080, and `HOSTS` lists the names that it answers to. It logs each
-recommendation and unmet requirement to standard error, as lines of JSON.
+version's recommendation and unmet requirements to standard error, as lines of JSON.
 
-A build from before reports could leave out the position can't dispatch once a unit has reported
-without ever giving one. So upgrade all the servers together, and don't go back to such a build.
+**To upgrade from a build whose incidents had no versions, stop all of its servers first.** The new
+build moves the incidents' facts to another table as it starts, which took 8 seconds for 500,000. The
+old one can't work with the database after that, and refuses to start on it.
 
 In another shell:
 
@@ -37,6 +39,9 @@ In another shell:
 
     api $ADMIN /incidents --json '{"call_type": "structure_fire", "floors": 4,
       "address": "9 Elm St", "latitude": 39, "longitude": -77}'
+    api $ADMIN /incidents/1 -X PUT --json '{"version": 1, "call_type": "structure_fire", "floors": 5,
+      "address": "9 Elm St", "latitude": 39, "longitude": -77}'
+    api $ADMIN /incidents/1/close -X POST
     api $ADMIN /incidents -G --data-urlencode 'filter=requirements.any(kind = "ladder" and unmet > 0)'
 
 The incident's reply has its `assignments`, nearest first, the `rules` that matched, and its
@@ -46,6 +51,7 @@ units *within reach* are recommended, which means an estimated travel time of at
 **Dispatchers: if `no_rule_matched` is true, check the call type.** The incident got no units, perhaps
 because it was entered as `structure_fier`. A slip that still matches some rule, such as one for any
 `hazmat`, isn't flagged. The field is shown wherever an incident is, including in a search's results.
+To correct the call type, update the incident.
 
 ## Routes
 
@@ -57,8 +63,12 @@ An admin may do all that an officer may, and an officer all that a dispatcher ma
 | | `GET /healthz` | |
 | Dispatcher | `POST /logout`, `PUT /password` | The second takes `old_password` and `password` |
 | | `POST /incidents` | The facts below. Send an `idempotency-key` header, so that a retry takes no more units |
-| | `GET /incidents/:id` | The incident and its recommendation |
-| | `DELETE /incidents/:id/holds/:unit_id` | Frees a recommended unit that won't be sent |
+| | `GET /incidents/:id` | The incident, with its latest version and the units that it has |
+| | `PUT /incidents/:id` | All the facts, the `version` last seen, and optionally `without`. Makes the next version |
+| | `GET /incidents/:id/versions/:n` | A version's `made_at`, facts, `without` and recommendation, as they were made |
+| | `DELETE /incidents/:id/holds/:unit_id` | Releases a unit that's committed to the incident |
+| | `POST /incidents/:id/close` | Sets `closed_at`, and frees its units without changing their statuses |
+| | `GET /open-incidents` | The open incidents in full, oldest first |
 | | `GET /stations`, `GET /units`, `GET /rules` | |
 | Officer | `POST /stations` | `name` |
 | | `POST /stations/:id/keys` | `label`, and the officer's `password`. Shows the `key` once |
@@ -68,57 +78,84 @@ An admin may do all that an officer may, and an officer all that a dispatcher ma
 | | `GET /incidents?filter=&sort=` | Searches past incidents, newest first by default |
 | Admin | `POST /accounts`, `GET /accounts` | `name`, `password`, `role` |
 | | `DELETE /accounts/:id` | Removes anyone else, even an admin, and ends their sessions at once |
-| Terminal | `GET /terminal/units` | Its station's units, each with any incident that it's `held_for` |
+| Terminal | `GET /terminal/units` | Its station's units, each with any incident that it's `held_for` or `committed_to` |
 | | `PUT /terminal/units/:id` | `status`, `latitude`, `longitude`, and the time `as_of` |
 
 A status is `available`, `responding`, `on_scene` or `out_of_service`. Stations, units, rules and
-incidents come in pages: pass `limit`, and a page's `next` as `after`.
+incidents come in pages: pass `limit`, and a page's `next` as `after`. A page of open incidents ends
+early once it's 4 MB long, so go on until there's no `next`.
 
 **Reports.** `available` needs all four fields. Any other status may leave out both `latitude` and
 `longitude`, and the unit then keeps its last position. It may leave out `as_of` too, but then a late
 report is taken for a new one.
 
-**Holds.** A recommended unit is held for its incident, so that no other gets it. A report other than
-`available` ends the hold if it was made at or after the incident's `received_at`. An earlier one
-sets the status and position, but the unit stays held until a report does end the hold, or a
-dispatcher releases it. This goes by `as_of`, so a terminal's wrong clock can keep a hold too long, or
-end it early.
+**Holds.** A unit that a version adds is held for its incident, so that no other gets it. A report
+other than `available` ends the hold if it was made at or after that version's `made_at`, which for
+version 1 is the incident's `received_at`. An earlier one sets the status and position, but the unit
+stays held until a report does end the hold, a dispatcher releases it or the incident closes. This
+goes by `as_of`, so a terminal's wrong clock can keep a hold too long, or end it early.
+
+**Committed units.** A unit is `committed_to` its incident while it's held, and then while it's
+`responding` or `on_scene`, unless it's released or removed, or the incident closes. An open incident
+lists those units as `committed`, where one is `spare` if the latest version doesn't assign it. It
+lists the ids of any that it does assign, but that are no longer committed, as `departed`.
+
+**Updates.** An update matches the current rules against the new facts, and fills the requirements
+from the incident's committed units and the available ones that aren't held. It fills as many as it
+can, then adds the fewest units, and then takes the least travel time.
+
+- An assignment's `added` is true if that version committed the unit.
+- A unit fills nothing if it's out of service, out of reach, or has its id in `without`, which applies
+  to that version alone.
+- A committed unit keeps the `travel_seconds` and `reported_at` that it was added with, if the incident
+  is where it was then. Otherwise both come from its last report.
+- An update frees no unit, so release a spare one that isn't needed.
+- Any `version` but the latest gets 409 `stale_version`, and a closed incident gets 409
+  `incident_closed`. If a retry gets `stale_version`, the first try may have worked.
 
 **Facts.** An incident needs a `call_type`, `address`, `latitude` and `longitude`. It may have an
 `occupancy`, `floors` and `patients`, which are unknown if they're left out, and `entrapment` and
 `hazmat`, which are false.
 
 **Conditions** test those facts with `=`, `!=`, `<`, `<=`, `>`, `>=`, `in (…)`, `contains`,
-`starts_with`, `like` and `= null`, joined by `and`, `or` and `not`. A search can also use these:
+`starts_with`, `like` and `= null`, joined by `and`, `or` and `not`. A search goes by each incident's
+latest version, and can also use these:
 
 - `id`, `received_at`, `no_rule_matched`, `total_travel_seconds`, and `unmet`, which is how many
   units were lacking.
+- `version`, `closed_at`, and `was_short`, which is true if any version had something unmet.
 - `rules` (`rule_id`, `name`), as in `rules.name = "Tall fire"` or `not rules.any()`.
 - `requirements` (`kind`, `required`, `unmet`).
 - `assignments` (`unit_id`, `call_sign`, `kind`, `travel_seconds`), as in `assignments.travel_seconds > 480`.
 
 ## What's proved, checked and tested
 
-**Proved** of each recommendation, for whatever matching rules and fleet were loaded
-(src/decision.stet, and src/recommendation.stet below it). Here a unit is *available* if its stored
-status says so and it isn't held. Whether that status is up to date isn't proved.
+**Proved** of each version's recommendation, for whatever matching rules, fleet and committed units
+were loaded (src/decision.stet, and src/recommendation.stet below it). Here a unit is *available* if
+its stored status says so and it isn't held. Whether that status is up to date isn't proved. A unit
+*can go* if it's available or committed to this incident, and isn't out of service, out of reach or
+in `without`.
 
 - Each kind gets the largest count that any of those rules requires.
-- Each unit fills at most one requirement. Every recommended unit is available and within reach, and
-  has the capability that its requirement names. It's recorded with its own call sign, estimated
-  travel time and time of last report.
+- Each unit fills at most one requirement. Every recommended unit can go, has the capability that its
+  requirement names, and is `added` just if it wasn't committed. It's recorded with its own call sign,
+  and with the travel time and time of report that "Updates" describes.
 - The units assigned and the number recorded as unmet add up to each requirement.
-- No other choice of available units within reach fills more requirements, or fills as many in less
-  estimated time. So no exchange of two units helps.
-- If an available unit within reach stays behind, every requirement that it could fill has been
-  filled, by units that are nearer, or as near and added earlier.
+- No other choice of units that can go fills more requirements, or fills as many by adding fewer
+  units, or fills as many and adds as few in less estimated time. So no exchange of two assigned
+  units helps.
+- If a unit that can go stays behind, every requirement that it could fill has been filled, by units
+  that come before it. Committed units come first, then nearer ones, then those that joined the fleet
+  earlier. So no unit is added for a job that a spare one could have taken.
 - The matching always ends, recursion included. It can't crash, except in the travel estimate or by
   running out of stack or memory. How long it takes and how deep it goes are only tested.
 
-**Proved** of entering an incident (`respond_to` in src/dispatch.stet): the recommendation is made
-from that incident's facts, all the rules that were found for it and the whole fleet that was
-loaded. That same recommendation is passed on to be saved, and just its units to be held, for that
-incident. No other code calls the functions that save an incident or hold units.
+**Proved** of entering or updating an incident (src/dispatch.stet): the recommendation is made from
+the facts and `without` that `respond_to` is given, all the rules that were found for them, the whole fleet that was
+loaded, and the committed units that were then loaded for that incident. That same recommendation is
+passed on to be saved, and just its added units to be held, for that version. No other code calls the
+functions that save a version or hold units. An update only gets that far if the incident was read as
+open and at the version given.
 
 The proofs stop at the SQL. They don't see what a statement reads, locks or writes.
 
@@ -126,27 +163,33 @@ The proofs stop at the SQL. They don't see what a statement reads, locks or writ
 it lists each unit once, oldest first, which the proofs rely on. And the database refuses a
 transaction that would break one of these, whichever program sends it (src/database.stet):
 
-- A unit is held for at most one incident, which was assigned it. A hold only begins while the unit
-  is available, and has to end before another incident can have it.
-- An incident is assigned a unit at most once, and only one that has the capability and is then held
-  for it.
-- A new incident's assignments and `unmet` add up to each of its requirements.
-- A past incident's rows are never updated, deleted or added to. That doesn't stop `truncate`, or a
-  change to the tables themselves.
+- A unit is committed to at most one incident, which was assigned it and isn't closed, and is held for
+  no other. A commitment begins with a hold, while the unit is available, and has to end before
+  another incident can have it. It only outlasts the hold while the unit is responding or on scene.
+- A version is assigned a unit at most once, and only one that has the capability, is in service and
+  is committed to that incident. If the version adds the unit, it's then held.
+- A new version's assignments and `unmet` add up to each of its requirements.
+- A version's rows are never updated, deleted or added to. An incident is never deleted, keeps its
+  `received_at`, never goes back a version, and doesn't change once it's closed. That doesn't stop
+  `truncate`, or a change to the tables themselves.
 - The last admin's account isn't deleted.
 
 **Only tested:**
 
 - Which rules match an incident, and the estimate of each travel time.
-- The statements that load the rules and the fleet, and that save an incident and its holds.
-- Showing, logging and searching the results, including `needs_mutual_aid`, `no_rule_matched` and
-  the totals.
-- That incidents which are entered at once each get an answer, and that a retry takes no more units.
-  These simulations try a sample of the possible orders and faults.
-- Which report is a unit's newest, when a hold ends, and who may use each route.
+- The statements that load the rules, the fleet and what committed units were added with, and that
+  save a version and its holds. So it's only tested that an update frees no unit.
+- Showing, logging and searching the results, including `needs_mutual_aid`, `no_rule_matched`,
+  `committed`, `departed`, `was_short` and the totals.
+- That incidents which are entered, updated or closed at once each get an answer, that just one of two
+  updates from the same version succeeds, and that a retry takes no more units. These simulations try
+  a sample of the possible orders and faults.
+- That earlier builds' incidents come through the upgrade.
+- Which report is a unit's newest, when a hold or a commitment ends, and who may use each route.
 - That just one succeeds if two admins remove each other at once.
 - That the log has no addresses, and that a station's key is neither stored nor logged.
 
 src/main.tests compares the whole server with a plain model, through random shifts of reports,
-incidents, edits and restarts. test/largest.py runs the built server with the most units and rules
-that it allows. Its hardest incident takes about a second.
+incidents, updates, closings, edits and restarts. test/largest.py runs the built server with the most
+units and rules that it allows. Its hardest incident takes a second or two to enter, and three or
+four to update, during which reports and other incidents wait.
