@@ -32,6 +32,8 @@ pub fn add_routes(edit router: http.Router<Text>) {
 
 // A retry with the same idempotency-key gets the first incident, and takes no more units.
 fn enter(dispatcher: Dispatcher, request: Request, facts: Facts) -> Created<Incident> {
+  claim before respond_to(_, updated, _, without) { updated is none and without.is_empty() }
+
   // A blank key counts as none, or a console that always sent one could only enter one incident.
   sent = request.header("idempotency-key") else ""
   key = if sent.is_blank() {

@@ -25,6 +25,9 @@ import ./stations
 claim never uses incidents.save except [dispatch.respond_to]
 claim never uses units.hold except [dispatch.respond_to]
 
+// Nor does any route update an incident without the checks in `make_next_version`.
+claim never uses dispatch.respond_to except [dispatch.enter, dispatch.make_next_version]
+
 fn add_routes(edit router: http.Router<Text>) {
   accounts.add_routes(edit router)
   stations.add_routes(edit router)
