@@ -1,7 +1,10 @@
 # Notes
 
 ## Open questions about the spec
-None.
+- **Should reopening take a unit back from another incident?** The ticket on reopening gives back every
+  freed unit that hasn't been removed or reported its way out. But another incident may have taken one
+  since the closing, and rule 1 lets a unit have only one. So a unit that's committed to another
+  incident at the reopening stays there. To move it, release it from that incident *before* reopening.
 
 ## Rules that must always hold
 1. Each unit fills at most one requirement. It's held for or *committed* to at most one incident,
@@ -24,6 +27,9 @@ None.
 9. A unit is *within reach* if its estimated travel time is at most 7,200 seconds. No other is
    recommended.
 10. There's always at least one admin, once the first has been added from the settings.
+11. Closing an incident and reopening it, with nothing in between, leaves it and its units exactly as
+    they were.
+12. Reopening makes no version, and changes no unit's status.
 
 ## Other rules
 - Kinds of unit, call types and occupancies are the county's own words, of up to 40 lower-case
@@ -40,11 +46,16 @@ None.
 - A call is never refused for a type that no rule names. An incident that matches no rule is recorded
   with no units, and logs a warning. Its `needs_mutual_aid` is false, since nothing is unmet.
 - An incident's `idempotency-key` belongs to its dispatcher, and lasts a day. A blank one is ignored.
-  A retry shows the incident as it now is. Updating and closing ignore the key.
+  A retry shows the incident as it now is. Updating, closing and reopening ignore the key, so a late
+  retry of a closing undoes a reopening, and the other way round.
 - Each unit that a version adds is *held* for its incident, whatever its status, until a dispatcher
   releases it, the incident closes or a report ends the hold, as README.md says. It stays committed
   after such a report for as long as it's `responding` or `on_scene`. No hold or commitment ends with
   time alone, and no incident closes by itself.
+- Reopening gives an incident back the units that its latest closing freed, as they'd be if it had
+  stayed open through their reports since. That includes one that another incident took meanwhile, if
+  that one no longer has it. A unit that doesn't come back then has no further tie to the incident.
+- An incident that was closed by a build without reopening reopens with no units.
 - A refused report changes nothing. So a `responding` that arrives after the next `available` leaves
   its unit held.
 - Only an update makes a new recommendation. A unit that breaks down or is released isn't replaced
