@@ -360,6 +360,13 @@ pub Migrations is db.Schema {
       "index_open_incidents",
       "create index open_incident on incident (id) where closed_at is null",
     ),
+    // Reopening is the one change that a closed incident allows.
+    db_rules.drop("closed_incident_is_final"),
+    db_rules.on_update(
+      "closed_incident_only_reopens",
+      "incident",
+      "old.closed_at is null or (new.closed_at is null and new.version = old.version)",
+    ),
   ]
 }
 

@@ -220,7 +220,7 @@ test "a past incident's rows can't be changed, removed or added to" {
   })
 }
 
-test "no unit is committed to a closed incident, which then stays as it is" {
+test "no unit is committed to a closed incident, which then stays as it is until it's reopened" {
   after_a_collision(() => {
     expect attempt("update incident set closed_at = now()").contains("committed_only_while_open")
     expect free_all() == "saved"
@@ -228,7 +228,17 @@ test "no unit is committed to a closed incident, which then stays as it is" {
     expect attempt(
       "update unit set held_for = 1, committed_to = 1, added_in = 1 where id = {held_engine}"
     ).contains("committed_only_while_open")
-    expect attempt("update incident set closed_at = null").contains("closed_incident_is_final")
+    expect attempt("update incident set closed_at = now()").contains("closed_incident_only_reopens")
+    expect attempt("""
+      with made as (
+        insert into incident_version
+          (incident_id, version, call_type, address, latitude, longitude, entrapment, hazmat)
+        values (1, 2, 'alarm', '1 Oak St', 39, -77, false, false)
+      )
+      update incident set closed_at = null, version = 2
+      """)
+      .contains("closed_incident_only_reopens")
+    expect attempt("update incident set closed_at = null") == "saved"
   })
 }
 

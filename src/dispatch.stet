@@ -1,5 +1,5 @@
-// A dispatcher enters an incident, updates it as more is learned, and closes it. Each version says
-// which units to send.
+// A dispatcher enters an incident, updates it as more is learned, and closes or reopens it. Each
+// version says which units to send.
 import error
 import format
 import json { Json }
@@ -25,6 +25,7 @@ pub fn add_routes(edit router: http.Router<Text>) {
     group.write("POST /incidents", enter)
     group.write("PUT /incidents/:id", update)
     group.write("POST /incidents/:id/close", close)
+    group.write("POST /incidents/:id/reopen", reopen)
   })
 
   router.change("DELETE /incidents/:id/holds/:unit_id", release)
@@ -197,6 +198,14 @@ fn close(_: Dispatcher, id: Int) -> Incident {
       incidents.close(edit tx, id)
     }
 
+    as_it_stands(edit tx, id)
+  })
+}
+
+// For an incident that was closed by mistake.
+fn reopen(_: Dispatcher, id: Int) -> Incident {
+  db.transaction(tx => {
+    if incidents.lock(edit tx, id).closed_at is not none { incidents.reopen(edit tx, id) }
     as_it_stands(edit tx, id)
   })
 }

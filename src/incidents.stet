@@ -174,6 +174,11 @@ pub fn close(edit tx: Tx, id: Int) {
   tx.must_change("update {Incidents.rows()} set closed_at = clock_timestamp() where id = {id}")
 }
 
+// The incident has to be closed.
+pub fn reopen(edit tx: Tx, id: Int) {
+  tx.must_change("update {Incidents.rows()} set closed_at = null where id = {id}")
+}
+
 // ## For searches
 
 // An incident's latest version, with totals in place of its lists. `unmet` is how many units it was

@@ -196,6 +196,7 @@ pub fn County.enter(self, call_type: Str, more: Str = "") -> Reply {
 }
 
 pub fn County.close(self, id: Int) -> Reply { @dispatcher.post("/incidents/{id}/close", "") }
+pub fn County.reopen(self, id: Int) -> Reply { @dispatcher.post("/incidents/{id}/reopen", "") }
 
 // The part of an incident's JSON that's its latest version, as that version's own route shows it.
 pub fn version_in(incident: Str) -> Text {

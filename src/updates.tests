@@ -1,9 +1,11 @@
 // A dispatcher works an incident until it's over.
 import json
 import keys { KeyChecks }
+import sql
 import tasks
-import server/scenarios { Reply, checkpoint, wait }
+import server/scenarios { Reply, checkpoint, move_clock, wait }
 import server/test_db
+import ./database { Migrations }
 import ./scenes { County, ago, hold_in, report_body, rule_body, unit_body, with_server }
 
 with scenarios
@@ -450,5 +452,61 @@ test "each version is logged once, without the address" {
     ]
 
     expect since.places_reached("9 Elm St") == [:peer("sql")]
+  })
+}
+
+// ## Reopening
+
+test "a reopened incident is in the open list, and can be updated and closed, however late" {
+  with_five_units(county => {
+    first = county.enter("structure_fier")
+    closed = county.close(a)
+    move_clock(24h * 400)
+    dispatcher = scenes.log_in("dana")
+    expect dispatcher.post("/incidents/1/reopen", "").body == first.body
+    expect dispatcher.get("/open-incidents").json_at("items") == "[{first.body}]"
+
+    expect plan(dispatcher.put("/incidents/1", fire_body(1)))
+      == ["+Q1:engine:131", "+E2:engine:222"]
+    expect dispatcher.post("/incidents/1/close", "").text_at("closed_at")
+      > closed.text_at("closed_at")
+  })
+}
+
+test "a fire that an earlier build closed reopens with no units" {
+  entered: sql.Sql = """
+    insert into station (name) values ('North');
+    insert into rule (name, condition, requires) values ('Fire', 'true', jsonb_build_object('engine', 2));
+    insert into unit (call_sign, station_id, capabilities, status, latitude, longitude, reported_at)
+    values ('Q1', 1, array['engine', 'ladder'], 'available', 39.01, -77, now()),
+      ('E2', 1, array['engine'], 'available', 39.02, -77, now());
+    with entered as (
+      insert into incident (version) values (1)
+    ), made as (
+      insert into incident_version
+        (incident_id, version, call_type, address, latitude, longitude, entrapment, hazmat)
+      values (1, 1, 'structure_fire', '9 Elm St', 39, -77, false, false)
+    ), required as (
+      insert into requirement values (1, 'engine', 2, 0)
+    ), assigned as (
+      insert into assignment values (1, 1, 'Q1', 'engine', 131, now()), (1, 2, 'E2', 'engine', 222, now())
+    )
+    update unit set held_for = 1, committed_to = 1, added_in = 1
+    """
+  closed: sql.Sql = """
+    update unit set held_for = null, committed_to = null, added_in = null;
+    update incident set closed_at = now()
+    """
+  with_server(inserts: [entered, closed], migrated: Migrations.steps[..60], () => {
+    dispatcher = scenes.add_person("dana", :dispatcher)
+    expect scenes.add_terminal(1).post("/incidents/1/reopen", "").status() == 401
+    expect dispatcher.post("/incidents/999/reopen", "").status() == 404
+    expect dispatcher.get("/incidents/1").contains("closed_at")
+
+    reopened = dispatcher.post("/incidents/1/reopen", "")
+    expect reopened.status() == 200 and not reopened.contains("closed_at")
+    expect reopened.json_at("committed") == "[]" and reopened.json_at("departed") == "[1,2]"
+    expect plan(dispatcher.put("/incidents/1", fire_body(1)))
+      == ["+Q1:engine:131", "+E2:engine:222"]
   })
 }
