@@ -367,6 +367,48 @@ pub Migrations is db.Schema {
       "incident",
       "old.closed_at is null or (new.closed_at is null and new.version = old.version)",
     ),
+    // What a closed incident gets back if it's reopened. `held_since` is null unless the unit would
+    // be held. An older build wouldn't keep these up with the units' reports, so it mustn't start.
+    db.step(
+      "create_freed_unit",
+      """
+        create table freed_unit (
+          incident_id bigint not null,
+          unit_id bigint not null references unit on delete cascade,
+          added_in bigint not null,
+          held_since timestamptz,
+          primary key (incident_id, unit_id),
+          foreign key (incident_id, added_in, unit_id) references assignment (incident_id, version, unit_id));
+        create index freed_unit_by_unit on freed_unit (unit_id, held_since)
+        """,
+    ).block_rollback(),
+    // A unit may be busy when it comes back. That's only allowed in the transaction that reopens
+    // its incident, which is when `now()` is the incident's `reopened_at`.
+    db.step("add_incident_reopened_at", "alter table incident add column reopened_at timestamptz"),
+    db_rules.on_insert("new_incident_is_not_reopened", "incident", "new.reopened_at is null"),
+    db_rules.on_update(
+      "open_incident_is_not_reopened",
+      "incident",
+      "old.closed_at is not null or new.reopened_at is not distinct from old.reopened_at",
+    ),
+    db_rules.drop("hold_begins_while_available"),
+    db_rules.on_update(
+      "hold_begins_while_available_or_reopened",
+      "unit",
+      """
+        new.held_for is null or old.held_for is not null or new.status = 'available'
+          or exists (select 1 from incident where id = new.held_for and reopened_at = now())
+        """,
+    ),
+    db_rules.drop("commitment_begins_with_hold"),
+    db_rules.on_update(
+      "commitment_begins_with_hold_or_reopened",
+      "unit",
+      """
+        new.committed_to is null or old.committed_to is not null or new.held_for is not null
+          or exists (select 1 from incident where id = new.committed_to and reopened_at = now())
+        """,
+    ),
   ]
 }
 

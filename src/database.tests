@@ -242,6 +242,41 @@ test "no unit is committed to a closed incident, which then stays as it is until
   })
 }
 
+// Tries to give `held_engine` back to incident 1, while setting that incident's `reopened_at`.
+fn forge_reopening(held_for: Int?) -> Text {
+  attempt("""
+    with reopened as (update incident set closed_at = null, reopened_at = now())
+    update unit set held_for = {held_for}, committed_to = 1, added_in = 1 where id = {held_engine}
+    """)
+}
+
+test "a busy unit is only committed to an incident as that's reopened" {
+  held_for: Int? = each(none, 1)
+  after_a_collision(() => {
+    expect attempt("update unit set status = 'on_scene'") == "saved"
+    expect free_all() == "saved"
+    expect forge_reopening(held_for).contains("open_incident_is_not_reopened")
+    expect attempt("""
+      with entered as (insert into incident (id, reopened_at) values (2, now()))
+      insert into incident_version
+        (incident_id, version, call_type, address, latitude, longitude, entrapment, hazmat)
+      values (2, 1, 'alarm', '1 Oak St', 39, -77, false, false)
+      """)
+      .contains("new_incident_is_not_reopened")
+    expect attempt("update incident set closed_at = now()") == "saved"
+    expect forge_reopening(held_for) == "saved"
+
+    expect free_all() == "saved"
+    wait(1s)
+    expect attempt(
+      "update unit set held_for = {held_for}, committed_to = 1, added_in = 1 where id = {held_engine}"
+    )
+      .contains(
+        if held_for is none { "commitment_begins_with_hold" } else { "hold_begins_while_available" }
+      )
+  })
+}
+
 // Tries to write version 2 of incident 1, which assigns one engine and holds no more.
 fn forge_update(unit_id: Int, added: Bool = false, latest: Int = 2) -> Text {
   attempt("""

@@ -205,7 +205,11 @@ fn close(_: Dispatcher, id: Int) -> Incident {
 // For an incident that was closed by mistake.
 fn reopen(_: Dispatcher, id: Int) -> Incident {
   db.transaction(tx => {
-    if incidents.lock(edit tx, id).closed_at is not none { incidents.reopen(edit tx, id) }
+    if incidents.lock(edit tx, id).closed_at is not none {
+      incidents.reopen(edit tx, id)
+      units.give_back(edit tx, id)
+    }
+
     as_it_stands(edit tx, id)
   })
 }

@@ -98,6 +98,12 @@ pub fn made_at(edit tx: Tx, incident_id: Int, version: Int) -> Moment {
   )
 }
 
+pub data VersionTime is Row { id: VersionId, made_at: Moment }
+
+pub fn version_times() -> sql.Rows<VersionTime> {
+  "select incident_id, version, made_at from {Versions.rows()}"
+}
+
 // What each version recorded of each unit that it assigned.
 pub data Estimate is Row { id: VersionId, unit_id: Int, commitment: Commitment }
 
@@ -176,7 +182,9 @@ pub fn close(edit tx: Tx, id: Int) {
 
 // The incident has to be closed.
 pub fn reopen(edit tx: Tx, id: Int) {
-  tx.must_change("update {Incidents.rows()} set closed_at = null where id = {id}")
+  tx.must_change(
+    "update {Incidents.rows()} set closed_at = null, reopened_at = now() where id = {id}"
+  )
 }
 
 // ## For searches

@@ -40,6 +40,11 @@ Units is row_ids.Table {
   fn column() -> row_ids.Column { Units.whole().ids_in("id") }
 }
 
+// The units that each closed incident would still have if it had stayed open. A unit may be listed
+// for several, and its rows are only written while it's locked.
+type FreedUnits {}
+FreedUnits is tables.Shared { name = "freed_unit" }
+
 // A unit is out of service until it reports, and has no position until a report gives one.
 data Unit is Json, Row {
   id: Id<Units>,
@@ -137,6 +142,9 @@ fn Report.check(self) {
   }
 }
 
+fn Report.is_busy(self) -> Bool { @status != :available }
+fn Report.is_working(self) -> Bool { @status is :responding | :on_scene }
+
 // What a report is checked against. `reported_at` is never in the future, so it can't order the
 // reports of a terminal whose clock is fast. `last_as_of` is the last time given, just as it was.
 data Standing is Row {
@@ -177,14 +185,15 @@ fn report(terminal: Terminal, edit tx: Tx, id: Int, new: Report) -> Unit {
 
   // A crew that hasn't seen the call yet still reports that it's available, and a report from
   // before the version that added the unit is no answer to it. So both keep the hold.
-  ends_hold = new.status != :available
+  ends_hold = new.is_busy()
     and unit.held_for is some(incident_id)
     and unit.added_in is some(version)
     and reported_at >= incidents.made_at(edit tx, incident_id, version)
   held_for = if ends_hold { none } else { unit.held_for }
-  stays_committed = held_for is not none or new.status is :responding | :on_scene
+  stays_committed = held_for is not none or new.is_working()
   committed_to = if stays_committed { unit.committed_to } else { none }
   added_in = if stays_committed { unit.added_in } else { none }
+  apply_to_closed_incidents(edit tx, id, new, reported_at)
   row.required(tx.execute_one<Unit>("""
     update {own}
     set status = {new.status},
@@ -193,6 +202,20 @@ fn report(terminal: Terminal, edit tx: Tx, id: Int, new: Report) -> Unit {
       held_for = {held_for}, committed_to = {committed_to}, added_in = {added_in}
     where id = {id} returning *
     """))
+}
+
+// Ends the holds and commitments that the report would have ended, if their incidents were open.
+fn apply_to_closed_incidents(edit tx: Tx, unit_id: Int, new: Report, reported_at: Moment) {
+  if new.is_busy() {
+    tx.execute("""
+      update {FreedUnits.rows()} set held_since = null
+      where unit_id = {unit_id} and held_since <= {reported_at}
+      """)
+  }
+
+  if not new.is_working() {
+    tx.execute("delete from {FreedUnits.rows()} where unit_id = {unit_id} and held_since is null")
+  }
 }
 
 // ## For dispatch
@@ -252,13 +275,39 @@ pub fn release(edit tx: Tx, unit_id: Int, incident_id: Int) {
     """)
 }
 
-// This locks the units in the order that `lock_fleet` does, so that the two can't deadlock.
+// Frees the incident's units, and records them for `give_back`. Both lock the units in the order
+// that `lock_fleet` does, so that they can't deadlock.
 pub fn release_all(edit tx: Tx, incident_id: Int) {
   ids = tx.all<Int>(
     "select id from {Units.rows()} where committed_to = {incident_id} order by id for update"
   )
   tx.execute("""
+    insert into {FreedUnits.rows()} (incident_id, unit_id, added_in, held_since)
+    select unit.committed_to, unit.id, unit.added_in,
+      (select made_at from {incidents.version_times()}
+        where incident_id = unit.held_for and version = unit.added_in)
+    from {Units.rows()} where unit.id = any({ids})
+    """)
+  tx.execute("""
     update {Units.rows()} set held_for = null, committed_to = null, added_in = null
     where id = any({ids})
     """)
+}
+
+// Gives a reopened incident the units that it would still have, except any that another now has.
+pub fn give_back(edit tx: Tx, incident_id: Int) {
+  freed = FreedUnits.rows().where("incident_id = {incident_id}")
+
+  // A report may change these rows until its unit is locked, so the update reads them again.
+  _ = tx.all<Int>(
+    "select id from {Units.rows()} where id in (select unit_id from {freed}) order by id for update"
+  )
+  tx.execute("""
+    update {Units.rows()}
+    set committed_to = {incident_id},
+      added_in = (select freed_unit.added_in from {freed} where unit_id = unit.id),
+      held_for = (select incident_id from {freed} where unit_id = unit.id and held_since is not null)
+    where id in (select unit_id from {freed}) and committed_to is null
+    """)
+  tx.execute("delete from {freed}")
 }

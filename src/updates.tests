@@ -3,7 +3,7 @@ import json
 import keys { KeyChecks }
 import sql
 import tasks
-import server/scenarios { Reply, checkpoint, move_clock, wait }
+import server/scenarios { Reply, checkpoint, kill, move_clock, start, wait }
 import server/test_db
 import ./database { Migrations }
 import ./scenes { County, ago, hold_in, report_body, rule_body, unit_body, with_server }
@@ -470,6 +470,143 @@ test "a reopened incident is in the open list, and can be updated and closed, ho
       == ["+Q1:engine:131", "+E2:engine:222"]
     expect dispatcher.post("/incidents/1/close", "").text_at("closed_at")
       > closed.text_at("closed_at")
+  })
+}
+
+fn committed(reply: Reply) -> List<Int> {
+  List.filled_by(reply.int_at("committed.size"), i => reply.int_at("committed.{i}.unit_id"))
+}
+
+test "a fire that's closed by mistake gets its four units back just as they were" {
+  with_five_units(county => {
+    _ = county.enter("structure_fire", `,"floors":4`)
+    county.say(q1, "on_scene")
+    county.say(e2, "responding")
+    (fire, fleet) = (county.show(a), county.dispatcher.get("/units"))
+    expect county.close(a).status() == 200
+
+    reopened = county.reopen(a)
+    expect reopened.status() == 200 and reopened.int_at("version") == 1
+    expect not reopened.contains("closed_at") and reopened.json_at("departed") == "[]"
+    expect committed(reopened) == [q1, e2, e3, b5]
+    expect [q1, e2].all(id => county.ties_of(id) == (none, a))
+    expect [e3, b5].all(id => county.ties_of(id) == (a, a))
+    expect reopened.body == fire.body and county.dispatcher.get("/units").body == fleet.body
+    expect county.dispatcher.get("/open-incidents").json_at("items") == "[{fire.body}]"
+    expect county.search("closed_at = null") == [a]
+  })
+}
+
+test "a unit that comes back after a restart keeps the time that it was added with" {
+  with_five_units(county => {
+    first = county.fire()
+    county.say(q1, "responding", 39.005)
+    _ = county.close(a)
+    kill()
+    start([])
+    _ = county.reopen(a)
+
+    tall = county.update(a, floors: 4)
+    expect tall.int_at("version") == 2 and tall.int_at("total_travel_seconds") == 1_164
+    expect plan(tall)
+      == ["Q1:ladder:131", "E2:engine:222", "+E3:engine:314", "+B5:battalion_chief:497"]
+    expect tall.text_at("assignments.0.reported_at") == first.text_at("assignments.0.reported_at")
+  })
+}
+
+test "reports count while a fire is closed, and not only the last one" {
+  with_five_units(county => {
+    _ = county.fire()
+    county.say(q1, "on_scene")
+    _ = county.close(a)
+    county.say(q1, "available")
+    county.say(q1, "responding")
+    county.say(e2, "responding")
+
+    expect county.reopen(a).json_at("departed") == "[1]"
+    expect county.ties_of(e2) == (none, a) and county.ties_of(q1) == (none, none)
+  })
+}
+
+test "a spare unit comes back, but not one that was released or removed" {
+  with_five_units(county => {
+    _ = county.enter("structure_fire", `,"floors":4`)
+    expect spares(county.update(a, floors: 1)) == [e3, b5]
+    expect county.dispatcher.delete("/incidents/{a}/holds/{e2}").status() == 204
+    _ = county.close(a)
+    county.say(q1, "available")
+    expect county.officer.delete("/units/{b5}").status() == 204
+
+    reopened = county.reopen(a)
+    expect reopened.int_at("version") == 2 and committed(reopened) == [q1, e3]
+    expect [q1, e3].all(id => county.ties_of(id) == (a, a))
+    expect spares(reopened) == [e3] and reopened.json_at("departed") == "[2]"
+  })
+}
+
+test "a unit that broke down comes back only if it said so as of before the fire" {
+  with_five_units(county => {
+    received_at = json.decode<Moment>(county.fire().json_at("received_at"))
+    _ = county.close(a)
+    expect county.send(q1, report_body("out_of_service", 1, "{received_at - 1m}")).status() == 200
+    county.say(e2, "out_of_service")
+
+    reopened = county.reopen(a)
+    expect county.ties_of(q1) == (a, a)
+      and reopened.text_at("committed.0.status") == "out_of_service"
+    expect reopened.json_at("departed") == "[2]" and county.ties_of(e3) == (none, none)
+
+    short = county.update(a)
+    expect plan(short) == ["+E3:engine:314"] and short.int_at("requirements.0.unmet") == 1
+  })
+}
+
+test "reopening an open fire changes nothing, and only the latest closing counts" {
+  with_five_units(county => {
+    _ = county.fire()
+    first = county.close(a)
+    _ = county.reopen(a)
+    expect county.dispatcher.delete("/incidents/{a}/holds/{e2}").status() == 204
+    (fire, fleet) = (county.show(a), county.dispatcher.get("/units"))
+    again = county.reopen(a)
+    expect again.status() == 200 and again.body == fire.body
+    expect county.dispatcher.get("/units").body == fleet.body
+
+    expect county.close(a).text_at("closed_at") > first.text_at("closed_at")
+    reopened = county.reopen(a)
+    expect committed(reopened) == [q1] and reopened.json_at("departed") == "[2]"
+  })
+}
+
+test "a unit that another fire has taken stays there, even once the first is closed again" {
+  with_five_units(county => {
+    _ = county.fire()
+    _ = county.close(a)
+    expect plan(county.fire()) == ["+Q1:engine:131", "+E2:engine:222"]
+    county.say(q1, "responding")
+    other = county.show(b)
+
+    reopened = county.reopen(a)
+    expect reopened.status() == 200 and reopened.json_at("departed") == "[1,2]"
+    expect county.ties_of(q1) == (none, b) and county.ties_of(e2) == (b, b)
+    expect county.show(b).body == other.body
+
+    _ = (county.close(b), county.close(a))
+    expect committed(county.reopen(a)).is_empty()
+    expect county.reopen(b).body == other.body
+  })
+}
+
+test "a unit that two closed fires freed goes back to whichever is reopened first" {
+  (first, second) = each((a, b), (b, a))
+  with_five_units(county => {
+    _ = (county.fire(), county.close(a), county.fire())
+    county.say(q1, "responding")
+    _ = county.close(b)
+
+    expect committed(county.reopen(first)) == [q1, e2]
+    expect county.reopen(second).json_at("departed") == "[1,2]"
+    expect county.ties_of(q1) == (none, first) and county.ties_of(e2) == (first, first)
   })
 }
 
