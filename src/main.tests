@@ -37,6 +37,13 @@ data ModelUnit {
   held_since: Moment = Moment.epoch(),
   committed_to: Int? = none,
   added_with: Trip = Trip {},
+  reports: List<(Text, Moment)> = [],
+}
+
+// Ends the unit's hold or commitment, if a report with this status and time does.
+fn ModelUnit.hear(edit self, status: Str, reported_at: Moment) {
+  if status != "available" and reported_at >= @held_since { @held_for = none }
+  if @held_for is none and status is "available" | "out_of_service" { @committed_to = none }
 }
 
 fn ModelUnit.trip(self, to: Place) -> Trip {
@@ -67,13 +74,15 @@ fn ModelUnit.can_go(self, incident: Int, asked: Asked) -> Bool {
 
 data ModelRule { id: Int, least_floors: Int, requires: List<(Text, Int)> }
 
-// `versions` has each one as it was first shown.
+// `versions` has each one as it was first shown, and `freed` has its units as they were just before
+// its latest closing.
 data ModelIncident {
   versions: List<Text> = [],
   assigned: List<Int> = [],
   no_rule_matched: Bool = false,
   was_short: Bool = false,
   is_closed: Bool = false,
+  freed: List<ModelUnit> = [],
 }
 
 // An incident's id is one more than its place in the list.
@@ -191,8 +200,8 @@ fn Model.report(edit self, county: County, at: Int, status: Str, place: Place?, 
   unit.place = place else unit.place
   unit.reported_at = as_of else json.decode<Moment>(reply.json_at("reported_at"))
   unit.last_as_of = as_of else unit.last_as_of
-  if not is_ready and unit.reported_at >= unit.held_since { unit.held_for = none }
-  if unit.held_for is none and (is_ready or status == "out_of_service") { unit.committed_to = none }
+  unit.reports.push((status, unit.reported_at))
+  unit.hear(status, unit.reported_at)
 }
 
 // The report may lack a position or a time, repeat the last time, or be from before the unit's
@@ -255,10 +264,45 @@ fn Model.update(edit self, county: County, id: Int, asked: Asked, behind: Int) {
 
 fn Model.close(edit self, county: County, id: Int) {
   expect county.close(id).status() == 200
+  if @incidents[id - 1].is_closed { return }
   @incidents[id - 1].is_closed = true
+  @incidents[id - 1].freed = @units.filter(unit => unit.committed_to == id)
   for edit unit in @units {
     if unit.committed_to == id { (unit.held_for, unit.committed_to) = (none, none) }
   }
+}
+
+// Replays each freed unit's later reports, as if the incident had stayed open.
+fn Model.reopen(edit self, county: County, id: Int) {
+  expect county.reopen(id).status() == 200
+  if not @incidents[id - 1].is_closed { return }
+  @incidents[id - 1].is_closed = false
+  for then in @incidents[id - 1].freed {
+    edit unit = @units.first_where(each => each.id == then.id) else continue
+    var stayed = copy then
+    for (status, time) in unit.reports[then.reports.size..] { stayed.hear(status, time) }
+    if unit.committed_to is none {
+      (unit.held_for, unit.committed_to) = (stayed.held_for, stayed.committed_to)
+      (unit.held_since, unit.added_with) = (then.held_since, then.added_with)
+    }
+  }
+}
+
+// This has to leave no trace, so the model isn't told of it.
+fn Model.close_by_mistake(self, county: County, id: Int) {
+  if @incidents[id - 1].is_closed { return }
+  (incident, fleet) = (county.dispatcher.get("/incidents/{id}"), county.dispatcher.get("/units"))
+  expect county.close(id).contains("closed_at") and county.reopen(id).body == incident.body
+  expect county.dispatcher.get("/units").body == fleet.body
+}
+
+// Mostly an incident that's closed and freed some units, if there is one.
+fn Model.pick_to_reopen(self, edit rng: random.Rng) -> Int {
+  ids = List.filled_by(@incidents.size, at => at + 1)
+  closed =
+    ids.filter(id => @incidents[id - 1].is_closed and not @incidents[id - 1].freed.is_empty())
+  if closed.is_empty() or rng.below(4) == 0 { return ids[rng.below(ids.size)] }
+  closed[rng.below(closed.size)]
 }
 
 // Checks the incident's next version, which is in the reply, and commits the units that it adds.
@@ -337,7 +381,7 @@ fn Model.act(edit self, county: County, edit rng: random.Rng) {
   place = places[rng.below(places.size)]
   incident = @units[rng.below(@units.size)].committed_to else (1 + rng.below(@incidents.size))
   asked = Asked { floors: 1 + rng.below(4), place: if rng.below(2) == 0 { 0 } else { place } }
-  match rng.below(36) {
+  match rng.below(42) {
     0..=4 => @enter(county, asked)
     5..=7 => @report(county, unit, "available", place, Clock.now())
     8 => @report(county, unit, busy_statuses[rng.below(3)], place, none)
@@ -357,8 +401,10 @@ fn Model.act(edit self, county: County, edit rng: random.Rng) {
     23..=28 => @update(county, incident, asked, 0)
     29 | 30 => @update(county, incident, Asked { ..asked, without: [@units[unit].id] }, 0)
     31 => @update(county, incident, asked, 1)
-    32 => @close(county, incident)
+    32 | 35 | 36 => @close(county, incident)
     33 | 34 => @report(county, unit, busy_statuses[rng.below(2)], place, Clock.now())
+    37..=39 => @reopen(county, @pick_to_reopen(edit rng))
+    40 => @close_by_mistake(county, incident)
     else => {
       kill()
       start([])
@@ -379,7 +425,7 @@ test "the server agrees with a plain model through a shift" (seed: u64) {
     }
 
     model.enter(county, Asked { floors: 3, place: 0 })
-    for _ in 0..54 {
+    for _ in 0..63 {
       model.act(county, edit rng)
       expect json.decode<ShownFleet>(county.dispatcher.get("/units").body).items
         == model.units.map(unit => ShownUnit {
