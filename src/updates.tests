@@ -1,6 +1,7 @@
 // A dispatcher works an incident until it's over.
 import json
 import keys { KeyChecks }
+import random
 import sql
 import tasks
 import server/scenarios { Reply, checkpoint, kill, move_clock, start, wait }
@@ -645,5 +646,105 @@ test "a fire that an earlier build closed reopens with no units" {
     expect reopened.json_at("committed") == "[]" and reopened.json_at("departed") == "[1,2]"
     expect plan(dispatcher.put("/incidents/1", fire_body(1)))
       == ["+Q1:engine:131", "+E2:engine:222"]
+  })
+}
+
+// Q1's fire is closed and E2's stays open. Each was added by a second version, and both then send
+// the same reports, timed from when that was made. Some are refused as stale.
+test "a unit comes back just as it would have been if its fire had stayed open" (seed: u64) {
+  set_time_limit(5m)
+  with_five_units(county => {
+    var rng = random.new(seed)
+    statuses = ["available", "responding", "on_scene", "out_of_service"]
+    for _ in 0..8 {
+      ids = List.filled_by(2, _ => county.enter("alarm").int_at("id"))
+      made = [county.update(ids[0], without: [e2, e3]), county.update(ids[1], without: [e3])].map(
+        reply => json.decode<Moment>(reply.json_at("made_at"))
+      )
+      reports_before_closing = rng.below(2)
+      for n in 0..4 {
+        if n == reports_before_closing { _ = county.close(ids[0]) }
+        (status, offset) = (statuses[rng.below(4)], 1us * (n + rng.below(3) - 3))
+        expect county.send(q1, report_body(status, q1, "{made[0] + offset}")).status()
+          == county.send(e2, report_body(status, e2, "{made[1] + offset}")).status()
+      }
+
+      _ = county.reopen(ids[0])
+      (held_for, committed_to) = county.ties_of(e2)
+      expect county.ties_of(q1) == (held_for.map(_ => ids[0]), committed_to.map(_ => ids[0]))
+
+      for id in ids { _ = county.close(id) }
+      for unit in [q1, e2] { county.say(unit, "available") }
+    }
+  })
+}
+
+test "one report can end a hold for an earlier closed fire, and not for a later one" {
+  with_five_units(county => {
+    _ = (county.fire(), county.close(a))
+    wait(1m)
+    _ = (county.fire(), county.close(b))
+    expect county.send(q1, report_body("out_of_service", 1, ago(30s))).status() == 200
+
+    expect committed(county.reopen(a)) == [e2] and committed(county.reopen(b)) == [q1]
+    expect county.ties_of(q1) == (b, b)
+  })
+}
+
+test "two reopenings and a new fire that all want the same units don't share them" {
+  with_five_units(county => {
+    _ = (county.fire(), county.close(a), county.fire(), county.close(b))
+    (first, second, third) = simulate(
+      only: [],
+      () => tasks.all(() => county.reopen(a), () => county.reopen(b), () => county.fire()),
+    )
+
+    got = [first, second, third].map(committed)
+    expect got.count(ids => ids == [q1, e2]) == 1
+    expect got.flat_map(ids => copy ids).sorted()
+      == if got[2] == [q1, e2] { [q1, e2] } else { [q1, e2, e3] }
+    for at, ids in got { expect ids.all(id => county.ties_of(id) == (at + 1, at + 1)) }
+  })
+}
+
+test "no report or removal is lost while a fire is closed and reopened" {
+  with_five_units(county => {
+    _ = county.enter("structure_fire", `,"floors":4`)
+    county.say(q1, "on_scene")
+    _ = simulate(
+      only: [],
+      () => tasks.all(
+        () => expect county.close(a).status() == 200 and county.reopen(a).status() == 200,
+        () => for status in ["available", "responding"] { county.say(q1, status) },
+        () => for status in ["available", "responding"] { county.say(e2, status) },
+        () => expect county.officer.delete("/units/{b5}").status() == 204,
+      ),
+    )
+
+    expect county.show(a).json_at("departed") == "[1,5]"
+    expect [q1, e2, e3].map(id => county.ties_of(id)) == [(none, none), (none, a), (a, a)]
+  })
+}
+
+test "a fire that two dispatchers close at once, and then reopen at once, has its units back" {
+  with_five_units(county => {
+    fire = county.fire()
+    replies = simulate(only: [], () => {
+      expect tasks.map_index(2, _ => county.close(a)).all(reply => reply.status() == 200)
+      tasks.map_index(2, _ => county.reopen(a))
+    })
+
+    expect replies.all(reply => reply.body == fire.body)
+  })
+}
+
+test "a retried reopening gets the units back, whatever failed the first time" {
+  set_time_limit(5m)
+  with_five_units(county => {
+    fire = county.fire()
+    _ = county.close(a)
+    _ = simulate(() => county.reopen(a))
+    expect county.reopen(a).body == fire.body
+    expect [q1, e2].all(id => county.ties_of(id) == (a, a))
   })
 }
