@@ -55,10 +55,10 @@ def run():
         body = {"call_sign": f"U{n}", "station_id": station, "capabilities": capabilities}
         return call(admin, "POST", "/units", body, 201)["id"]
 
-    def report(n):
+    def report(n, status="available"):
         now = datetime.datetime.now(datetime.timezone.utc).isoformat()
         latitude = 39 + 0.78 * n / UNITS  # The farthest unit is just within reach.
-        body = {"status": "available", "latitude": latitude, "longitude": -77, "as_of": now}
+        body = {"status": status, "latitude": latitude, "longitude": -77, "as_of": now}
         call(key, "PUT", f"/terminal/units/{units[n]}", body)
 
     def add_rule(n):
@@ -136,7 +136,24 @@ def run():
         listed += [each["id"] for each in page["items"]]
     assert listed == expected
 
-    assert not timed("POST", f"/incidents/{disaster['id']}/close")["committed"]
+    def close():
+        assert not timed("POST", f"/incidents/{disaster['id']}/close")["committed"]
+
+    def reopen():
+        return timed("POST", f"/incidents/{disaster['id']}/reopen")
+
+    close()
+    assert reopen() == emptied
+
+    # A tenth of the fleet breaks down while the incident is closed and reopened again.
+    broken = range(0, UNITS, 10)
+    with concurrent.futures.ThreadPoolExecutor(1) as pool:
+        reports = pool.submit(in_parallel, lambda n: report(n, "out_of_service"), broken)
+        close()
+        reopen()
+        reports.result()
+    gone = {units[n] for n in broken}
+    assert reopen()["committed"] == [each for each in emptied["committed"] if each["unit_id"] not in gone]
 
 
 settings = {**os.environ, "ADMIN_NAME": "admin", "ADMIN_PASSWORD": PASSWORD}
