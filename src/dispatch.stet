@@ -205,13 +205,27 @@ fn close(_: Dispatcher, id: Int) -> Incident {
 // For an incident that was closed by mistake.
 fn reopen(_: Dispatcher, id: Int) -> Incident {
   db.transaction(tx => {
-    if incidents.lock(edit tx, id).closed_at is not none {
-      incidents.reopen(edit tx, id)
-      units.give_back(edit tx, id)
-    }
-
+    undo_closing(edit tx, id)
     as_it_stands(edit tx, id)
   })
+}
+
+fn undo_closing(edit tx: Tx, id: Int) {
+  // An incident that's open is left alone, and so are its units.
+  claim before incidents.reopen(_, reopened) {
+    reopened == id and any incidents.lock(_, locked) returned entry {
+      locked == id and entry.closed_at is not none
+    }
+  }
+
+  claim before units.give_back(_, to) { to == id and incidents.reopen called }
+
+  // One that's closed is always reopened, and given its units.
+  claim after incidents.lock returned entry { entry.closed_at is none or units.give_back called }
+
+  if incidents.lock(edit tx, id).closed_at is none { return }
+  incidents.reopen(edit tx, id)
+  units.give_back(edit tx, id)
 }
 
 // For a unit that the incident doesn't need after all. The path names the incident, so that a late

@@ -21,9 +21,12 @@ import ./rules
 import ./units
 import ./stations
 
-// Nothing else saves a version or holds a unit, so the claims of `respond_to` cover every route.
+// Nothing else saves a version or holds a unit, so the claims of `respond_to` and `undo_closing`
+// cover every route.
 claim never uses incidents.save except [dispatch.respond_to]
 claim never uses units.hold except [dispatch.respond_to]
+claim never uses units.give_back except [dispatch.undo_closing]
+claim never uses incidents.reopen except [dispatch.undo_closing]
 
 // Nor does any route update an incident without the checks in `make_next_version`.
 claim never uses dispatch.respond_to except [dispatch.enter, dispatch.make_next_version]

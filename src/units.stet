@@ -298,7 +298,7 @@ pub fn release_all(edit tx: Tx, incident_id: Int) {
 pub fn give_back(edit tx: Tx, incident_id: Int) {
   freed = FreedUnits.rows().where("incident_id = {incident_id}")
 
-  // A report may change these rows until its unit is locked, so the update reads them again.
+  // A report may change these rows until its unit is locked, even if that unit won't come back.
   _ = tx.all<Int>(
     "select id from {Units.rows()} where id in (select unit_id from {freed}) order by id for update"
   )
