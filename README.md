@@ -4,7 +4,8 @@ An HTTP service on Postgres for a county fire dispatch centre. Officers keep res
 station terminals report each unit's status and position. When a dispatcher enters an incident, the
 service combines the rules that match, picks the available units that fill them in the least total
 travel time, and shows what's left for mutual aid. The dispatcher can then update the incident,
-which tops up its units, until it's closed. Officers can search past incidents afterward.
+which tops up its units, until it's closed. One that was closed by mistake can be reopened. Officers
+can search past incidents afterward.
 
 ## Running it
 
@@ -17,9 +18,10 @@ For a real database, set `DATABASE_URL` and run the program by itself. It listen
 `PORT`, which default to 127.0.0.1:8080, and `HOSTS` lists the names that it answers to. It logs each
 version's recommendation and unmet requirements to standard error, as lines of JSON.
 
-**To upgrade from a build whose incidents had no versions, stop all of its servers first.** The new
-build moves the incidents' facts to another table as it starts, which took 8 seconds for 500,000. The
-old one can't work with the database after that, and refuses to start on it.
+**To upgrade from a build that couldn't reopen incidents, stop all of its servers first.** They
+wouldn't record what a closing frees, or apply reports to that, and they refuse to start on the
+upgraded database. If the old build's incidents had no versions, the new one also moves their facts to
+another table as it starts, which took 8 seconds for 500,000.
 
 In another shell:
 
@@ -68,6 +70,7 @@ An admin may do all that an officer may, and an officer all that a dispatcher ma
 | | `GET /incidents/:id/versions/:n` | A version's `made_at`, facts, `without` and recommendation, as they were made |
 | | `DELETE /incidents/:id/holds/:unit_id` | Releases a unit that's committed to the incident |
 | | `POST /incidents/:id/close` | Sets `closed_at`, and frees its units without changing their statuses |
+| | `POST /incidents/:id/reopen` | Clears `closed_at`, and gives back the units that the closing freed. Does nothing if it's open |
 | | `GET /open-incidents` | The open incidents in full, oldest first |
 | | `GET /stations`, `GET /units`, `GET /rules` | |
 | Officer | `POST /stations` | `name` |
@@ -113,6 +116,14 @@ can, then adds the fewest units, and then takes the least travel time.
 - Any `version` but the latest gets 409 `stale_version`, and a closed incident gets 409
   `incident_closed`. If a retry gets `stale_version`, the first try may have worked.
 
+**Reopening.** There's no time limit, and it makes no version. The incident gets back the units that
+its latest closing freed, spare ones too, each as added by the same version and with the same times.
+
+- Reports since the closing count as if the incident had stayed open, so a unit may come back held,
+  come back committed but no longer held, or not come back.
+- A unit that has been removed doesn't come back. Nor does one that another incident now has.
+- Check `departed` in the reply, since nothing replaces those units until an update.
+
 **Facts.** An incident needs a `call_type`, `address`, `latitude` and `longitude`. It may have an
 `occupancy`, `floors` and `patients`, which are unknown if they're left out, and `entrapment` and
 `hazmat`, which are false.
@@ -157,6 +168,10 @@ passed on to be saved, and just its added units to be held, for that version. No
 functions that save a version or hold units. An update only gets that far if the incident was read as
 open and at the version given.
 
+**Proved** of reopening (src/dispatch.stet): the functions that clear `closed_at` and give units back
+are called only for an incident that was read as closed, and the function that saves a version isn't
+called. Which units come back is only tested.
+
 The proofs stop at the SQL. They don't see what a statement reads, locks or writes.
 
 **Checked at run time**, and not proved. Each time that the fleet is loaded, the server checks that
@@ -166,12 +181,13 @@ transaction that would break one of these, whichever program sends it (src/datab
 - A unit is committed to at most one incident, which was assigned it and isn't closed, and is held for
   no other. A commitment begins with a hold, while the unit is available, and has to end before
   another incident can have it. It only outlasts the hold while the unit is responding or on scene.
+  Only the transaction that reopens an incident can commit a busy unit to it, held or not.
 - A version is assigned a unit at most once, and only one that has the capability, is in service and
   is committed to that incident. If the version adds the unit, it's then held.
 - A new version's assignments and `unmet` add up to each of its requirements.
 - A version's rows are never updated, deleted or added to. An incident is never deleted, keeps its
-  `received_at`, never goes back a version, and doesn't change once it's closed. That doesn't stop
-  `truncate`, or a change to the tables themselves.
+  `received_at`, never goes back a version, and doesn't change once it's closed, except to be
+  reopened at the same version. That doesn't stop `truncate`, or a change to the tables themselves.
 - The last admin's account isn't deleted.
 
 **Only tested:**
@@ -181,15 +197,17 @@ transaction that would break one of these, whichever program sends it (src/datab
   save a version and its holds. So it's only tested that an update frees no unit.
 - Showing, logging and searching the results, including `needs_mutual_aid`, `no_rule_matched`,
   `committed`, `departed`, `was_short` and the totals.
-- That incidents which are entered, updated or closed at once each get an answer, that just one of two
-  updates from the same version succeeds, and that a retry takes no more units. These simulations try
-  a sample of the possible orders and faults.
+- Which units a reopening gives back, that it changes no unit's status, and that closing and then
+  reopening, with nothing in between, leaves the incident and its units as they were.
+- That incidents which are entered, updated, closed or reopened at once each get an answer, that just
+  one of two updates from the same version succeeds, and that a retry takes no more units. These
+  simulations try a sample of the possible orders and faults.
 - That earlier builds' incidents come through the upgrade.
 - Which report is a unit's newest, when a hold or a commitment ends, and who may use each route.
 - That just one succeeds if two admins remove each other at once.
 - That the log has no addresses, and that a station's key is neither stored nor logged.
 
 src/main.tests compares the whole server with a plain model, through random shifts of reports,
-incidents, updates, closings, edits and restarts. test/largest.py runs the built server with the most
-units and rules that it allows. Its hardest incident takes a second or two to enter, and three or
-four to update, during which reports and other incidents wait.
+incidents, updates, closings, reopenings, edits and restarts. test/largest.py runs the built server
+with the most units and rules that it allows. Its hardest incident takes a second or two to enter,
+three or four to update and half a second to reopen, during which reports and other incidents wait.
