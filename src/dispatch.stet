@@ -204,6 +204,8 @@ fn close(_: Dispatcher, id: Int) -> Incident {
 
 // For an incident that was closed by mistake.
 fn reopen(_: Dispatcher, id: Int) -> Incident {
+  claim incidents.save never called
+
   db.transaction(tx => {
     undo_closing(edit tx, id)
     as_it_stands(edit tx, id)
