@@ -141,38 +141,37 @@ latest version, and can also use these:
 
 ## What's proved, checked and tested
 
-**Proved** of each version's recommendation, for whatever matching rules, fleet and committed units
-were loaded (src/decision.stet, and src/recommendation.stet below it). Here a unit is *available* if
-its stored status says so and it isn't held. Whether that status is up to date isn't proved. A unit
-*can go* if it's available or committed to this incident, and isn't out of service, out of reach or
-in `without`.
+The proofs stop at the SQL. They take the rules, units and incidents as they were loaded, and don't
+see what a statement reads, locks or writes. Nor do they say that a unit's status is up to date.
 
-- Each kind gets the largest count that any of those rules requires.
-- Each unit fills at most one requirement. Every recommended unit can go, has the capability that its
-  requirement names, and is `added` just if it wasn't committed. It's recorded with its own call sign,
-  and with the travel time and time of report that "Updates" describes.
+**Proved** of each version's recommendation (src/decision.stet and src/recommendation.stet). A unit
+*can go* if it's available and not held, or is already committed to this incident. It also has to be
+in service, within reach and not in `without`.
+
+- Each kind gets the largest count that any of the matching rules requires.
+- Each unit fills at most one requirement. Every recommended unit can go, and has the capability that
+  its requirement names.
+- Each is recorded with its own call sign, and with the `added`, `travel_seconds` and `reported_at`
+  that "Updates" describes.
 - The units assigned and the number recorded as unmet add up to each requirement.
-- No other choice of units that can go fills more requirements, or fills as many by adding fewer
-  units, or fills as many and adds as few in less estimated time. So no exchange of two assigned
-  units helps.
+- Of all choices of units that can go, it fills the most requirements, then adds the fewest units, and
+  then takes the least estimated time. So no exchange of two assigned units helps.
 - If a unit that can go stays behind, every requirement that it could fill has been filled, by units
   that come before it. Committed units come first, then nearer ones, then those that joined the fleet
-  earlier. So no unit is added for a job that a spare one could have taken.
-- The matching always ends, recursion included. It can't crash, except in the travel estimate or by
-  running out of stack or memory. How long it takes and how deep it goes are only tested.
+  earlier. So no unit is added for a job that a spare one could have taken, if the spare can go.
+- The matching always ends. It can't crash, except in the travel estimate or by running out of stack
+  or memory. How long it takes and how much of those it uses are only tested.
 
-**Proved** of entering or updating an incident (src/dispatch.stet): the recommendation is made from
-the facts and `without` that `respond_to` is given, all the rules that were found for them, the whole fleet that was
-loaded, and the committed units that were then loaded for that incident. That same recommendation is
-passed on to be saved, and just its added units to be held, for that version. No other code calls the
-functions that save a version or hold units. An update only gets that far if the incident was read as
-open and at the version given.
+**Proved** of entering, updating and reopening an incident (src/dispatch.stet):
 
-**Proved** of reopening (src/dispatch.stet): the functions that clear `closed_at` and give units back
-are called only for an incident that was read as closed, and the function that saves a version isn't
-called. Which units come back is only tested.
-
-The proofs stop at the SQL. They don't see what a statement reads, locks or writes.
+- A recommendation is made from the version's facts and `without`, all the rules that were found to
+  match, the whole fleet, and that incident's committed units. For an update, those are the facts and
+  `without` that the dispatcher sent. For a new incident, that's only tested.
+- That same recommendation is passed on to be saved, and just its added units to be held.
+- Only entering or updating an incident calls the code that saves a version, so reopening doesn't.
+- An update makes a version only if the incident is open, and at the version that the dispatcher gave.
+- Only a closed incident is reopened and given units back. Reopening can hold units too, and which
+  ones it holds or commits is only tested.
 
 **Checked at run time**, and not proved. Each time that the fleet is loaded, the server checks that
 it lists each unit once, oldest first, which the proofs rely on. And the database refuses a
