@@ -64,3 +64,68 @@ Each of these was seen, and is as README.md or NOTES.md says. The worst come fir
 10. **Should a reopened incident be able to get a unit back from another?** This is the open question
     in NOTES.md. If the other incident releases it only after the reopening, reopening again does
     nothing. An update can add it while it's available, but not once it's responding.
+
+## 2027-01-07, of 0ae160f
+
+A second look at the same code, in places that the review above didn't try. One small bug, which takes
+a fleet and a call far larger than any county's. The first question below matters more.
+
+### What was tried
+All of it was against the built server, on Postgres.
+
+- Upgrading from four older builds (cf2fd82, 33a369a, a90e0e7 and 7404918), from each directly and
+  through all in turn, with random work before and after, and two new servers starting at once.
+  Incidents, units, sessions, stations' keys and retries all came through. Older builds then refused
+  to start, as README.md says.
+- Two servers on one database: racing for units, a retry sent to the other, and one frozen while busy,
+  which held up a new incident on the other for 9 seconds. No unit was sent twice.
+- Removing an account or revoking a key while its request was half sent. Each request was refused.
+- A backup and a restore, which kept the open incidents, units, rules and the database's checks.
+- 100 odd conditions, with nulls, huge numbers, deep nesting and other languages' syntax. Times in
+  nanoseconds, repeated JSON fields, odd account names and odd idempotency keys.
+- Fleets and sets of 1,000 rules that were built to be slow. The log kept all 20,000 lines of one call.
+- Every route that changes an incident, after 300,000 past ones, at 40 ms or less. Searches of those
+  that go through `rules` or `assignments` many times.
+- Correcting an incident's place, and updating it after a `without` or a release.
+
+### Bug: the hardest incident that the limits allow is sometimes refused with 503
+- **Input.** Kinds 0 to 99 are each written as 40 digits. Unit `n`, from 0 to 1,999, has the 20 kinds
+  that Python's `random.Random(n).sample(range(98), 20)` gives, and is available at latitude
+  `39 + 0.7 * n / 2000` and longitude -77. From unit 196 on, its last kind is `98 + n % 2` instead, and
+  it's 0.01 farther north. Five rules, each `hazmat`, between them require 2 each of kinds 0 to 97, and
+  1,000 each of 98 and 99. Enter a `hazmat` incident at 39, -77. Close it, and repeat.
+- **Right answer.** 201 with all 2,000 units, every time. This is all within the limits in NOTES.md,
+  and an update to the same facts got 200 each time. README.md says that the hardest incident "takes a
+  second or two to enter".
+- **What it did.** Each try took about 3 seconds or more, with no other caller. Four of 20 got 503
+  `it can't be done now`, and the call wasn't recorded. It depends on the machine's speed, since all
+  four were in one run of eight, and every failure took over 3 seconds. Three similar fleets failed
+  too, and the log of one says that the transaction was idle for too long. With short names for the
+  kinds, or with 1,000 units, none failed.
+
+### For the owner to decide
+Each of these was seen, and none goes against README.md or NOTES.md. The worst come first.
+
+1. **Should correcting an incident's place keep a far unit that hasn't left?** A fire is entered at
+   latitude 39.7, and gets an engine there. It's at once updated to 39, the right place. That engine
+   is still `available` and now 6,452 seconds away, and it stays assigned, though another is free 48
+   seconds away. Nothing is unmet, and only the travel time shows it. `without` gets the near one.
+2. **Should `without` last beyond one version?** An update does without E1, and adds E2. The next
+   update only changes `patients`, and doesn't repeat `without`. E1, which wasn't released, is assigned
+   again, and E2 is shown as `spare`. A dispatcher who releases the spare is left with just E1.
+3. **Should a search still find a slow response after the incident is updated?** An engine is sent
+   from 1,871 seconds away, and reports `on_scene` there. An update moves the incident by a metre, so
+   its time becomes 39 seconds, and `assignments.travel_seconds > 480` no longer finds the incident.
+   Likewise, once 4 floors are corrected to 1, no search by rule or call sign finds that a ladder was
+   sent. Only `was_short` looks at earlier versions, so rules can seem to do better than they did.
+4. **Should an update call back a crew that has finished?** An engine reports `on_scene`, and then
+   `available`. An update that only corrects `patients` adds it again, and holds it from other calls.
+5. **Should a rule that can never match be refused with `like` or `contains` too?**
+   `call_type = "structure fire"` gets 400. `call_type like "structure fire"` and
+   `call_type contains "structure fire"` are saved, and match no `structure_fire`.
+6. **Should a position of 0, 0 be believed?** A terminal with no GPS fix may send that. An engine
+   reports `on_scene` at 0, 0, and an update moves the incident by a metre. That engine becomes `spare`,
+   and another is sent from 1,871 seconds away.
+7. **Should README.md tell officers to use `in`?** With 300,000 past incidents, 50 tests of
+   `assignments.call_sign` joined by `or` took 26 seconds, or got 504 when two ran at once. The same
+   search with `in` took 0.2. Dispatch wasn't held up.
