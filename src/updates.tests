@@ -456,6 +456,63 @@ test "each version is logged once, without the address" {
   })
 }
 
+// ## Correcting a fire's place
+
+// This engine is 6,452 seconds from the fires.
+const f6 = 6
+
+fn with_six_units(scene: fn(County)) {
+  with_five_units(county => {
+    expect county.send(county.add_engine("F6"), report_body("available", 70, ago(5m))).status()
+      == 200
+    scene(county)
+  })
+}
+
+fn County.fire_at(self, latitude: F64) -> Reply {
+  body =
+    scenes.incident_body("structure_fire").replace(`"latitude":39`, `"latitude":` + "{latitude}")
+  @dispatcher.post("/incidents", body)
+}
+
+test "an engine that a correction leaves far away gives way to a nearer one, and stays committed" {
+  has_left = each(false, true)
+  with_six_units(county => {
+    expect plan(county.fire_at(39.7)) == ["+F6:engine:39", "+E3:engine:6177"]
+    if has_left { county.say(f6, "responding", 39.7) }
+
+    corrected = county.update(a)
+    expect plan(corrected) == ["+Q1:engine:131", "E3:engine:314"]
+    expect corrected.int_at("total_travel_seconds") == 445 and spares(corrected) == [f6]
+    expect county.ties_of(f6) == (if has_left { none } else { a }, a)
+    expect county.ties_of(e2) == (none, none)
+  })
+}
+
+test "an engine that a correction leaves far away is kept until a nearer one is free" {
+  with_six_units(county => {
+    for id in [q1, e2] { county.say(id, "out_of_service") }
+    _ = county.fire_at(39.7)
+    corrected = county.update(a)
+    expect plan(corrected) == ["E3:engine:314", "F6:engine:6452"]
+    expect corrected.json_at("needs_mutual_aid") == "false"
+
+    county.say(e2, "available")
+    again = county.update(a)
+    expect plan(again) == ["+E2:engine:222", "E3:engine:314"]
+    expect again.int_at("total_travel_seconds") == 536 and spares(again) == [f6]
+  })
+}
+
+test "a unit keeps its preference at 300 seconds more than it was added with, and not at 301" {
+  with_six_units(county => {
+    expect plan(county.fire()) == ["+Q1:engine:131", "+E2:engine:222"]
+    expect plan(county.update(a, latitude: 39.0528)) == ["E2:engine:340", "Q1:engine:431"]
+    farther = county.update(a, latitude: 39.0529)
+    expect plan(farther) == ["+E3:engine:249", "E2:engine:340"] and spares(farther) == [q1]
+  })
+}
+
 // ## Reopening
 
 test "a reopened incident is in the open list, and can be updated and closed, however late" {
