@@ -65,6 +65,22 @@ pub fn decide(
   // Nobody is left waiting for a unit that's over two hours away.
   claim every each in result.assignments { each.travel_seconds <= 7_200 }
 
+  // Nor for one that's over five minutes farther away than it was when it was added, while a nearer
+  // free one that could do its job stays behind.
+  claim every each in result.assignments {
+    if committed.get(each.unit_id) is some(then) and each.travel_seconds > then.travel_seconds + 300 {
+      every free in fleet {
+        if is_available(free.unit)
+            and not committed.has(free.unit.id)
+            and not without.has(free.unit.id)
+            and free.unit.capabilities.has(each.kind)
+            and travel.seconds(free.unit.position, scene_of(facts)) < each.travel_seconds {
+          any sent in result.assignments { sent.unit_id == free.unit.id }
+        }
+      }
+    }
+  }
+
   // Every requirement is either filled or shown as unmet.
   claim every each in result.requirements {
     result.assignments.count(assignment => assignment.kind == each.kind) + each.unmet

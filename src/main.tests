@@ -12,14 +12,17 @@ with Keys, KeyChecks = scenes.database_keys()
 const kinds: List<Text> = ["engine", "ladder", "rescue"]
 
 // A place is so many hundredths of a degree north of latitude 39. With so few, units often tie. The
-// last is out of reach of the others.
+// last is out of reach of the others, and a move to or from the one before can add five minutes.
 type Place = Int
-const places: List<Place> = [0, 1, 2, 100]
+const places: List<Place> = [0, 1, 2, 6, 100]
 
 table seconds_to_cover(hundredths: Int) -> Int {
   0    => 39
   1    => 131
   2    => 222
+  4    => 405
+  5    => 497
+  6    => 588
   else => 9_201
 }
 
@@ -49,6 +52,11 @@ fn ModelUnit.hear(edit self, status: Str, reported_at: Moment) {
 fn ModelUnit.trip(self, to: Place) -> Trip {
   if @committed_to is not none and @added_with.to == to { return @added_with }
   Trip { to, seconds: seconds_to_cover((@place - to).abs()), reported_at: @reported_at }
+}
+
+// A free unit does, and so does a committed one that has lost its preference.
+fn ModelUnit.counts_as_added(self, to: Place) -> Bool {
+  @committed_to is none or @trip(to).seconds - @added_with.seconds > 300
 }
 
 // What a dispatcher enters.
@@ -232,12 +240,8 @@ fn best_possible(units: [ModelUnit], open: [Text], to: Place) -> (Int, Int, Int,
     var rest = copy open
     _ = rest.remove(open.find(kind) else continue)
     (unmet, added, seconds, ids) = best_possible(units[1..], rest, to)
-    with_it = (
-      unmet,
-      added + Int(unit.committed_to is none),
-      seconds + unit.trip(to).seconds,
-      ids + unit.id,
-    )
+    with_it =
+      (unmet, added + Int(unit.counts_as_added(to)), seconds + unit.trip(to).seconds, ids + unit.id)
     if with_it < best { best = with_it }
   }
 
@@ -331,7 +335,8 @@ fn Model.recommend(edit self, id: Int, asked: Asked, reply: Reply) {
   usable = @units.filter(unit => unit.can_go(id, asked))
   (unmet, added, seconds, ids) = best_possible(usable, open, asked.place)
   expect shown.assignments.size == open.size - unmet and shown.needs_mutual_aid == (unmet > 0)
-  expect shown.assignments.count(sent => sent.added) == added
+  chosen = usable.filter(unit => shown.assignments.any(sent => sent.unit_id == unit.id))
+  expect chosen.count(unit => unit.counts_as_added(asked.place)) == added
   expect shown.total_travel_seconds == seconds
   expect shown.assignments.sum(sent => sent.unit_id) == ids
   expect shown.assignments.map(sent => sent.travel_seconds).is_sorted()
