@@ -18,7 +18,8 @@
    fills more.
 5. No other choice that fills as many requirements adds fewer units, or adds as few in less total
    travel time. So no exchange of two assigned units would lower that time. A first version adds all
-   of its units, so it simply takes the least time.
+   of its units, so it simply takes the least time. A committed unit counts as one to add if its
+   travel time is now more than 300 seconds longer than the time that it was added with.
 6. Only officers change the rules, and a terminal reports only for its own station's units.
 7. A version never changes once it's made, so it shows what was recommended at the time, whatever has
    changed since. No incident is ever erased, and its `received_at` never changes.
@@ -30,6 +31,8 @@
 11. Closing an incident and reopening it, with nothing in between, leaves it and its units exactly as
     they were.
 12. Reopening makes no version, and changes no unit's status.
+13. A unit that a correction has left over five minutes farther away is never preferred to a nearer
+    free one that could do its job.
 
 ## Other rules
 - Kinds of unit, call types and occupancies are the county's own words, of up to 40 lower-case
@@ -65,7 +68,8 @@
 - `without` is kept as it was sent. An id in it that isn't a unit's does nothing.
 - While the incident is exactly where it was when a committed unit was added, that unit keeps the
   travel time that it was added with. That time also says whether it's within reach, wherever it has
-  reported from since. A unit that leaves and is added again starts afresh.
+  reported from since. So it has its preference again if the incident is moved back. A unit that
+  leaves and is added again starts afresh.
 - Incidents from before there were versions are at version 1, made at `received_at`. Those that held
   units at the upgrade are open, with just those committed. The others were closed at `received_at`.
 - Filling requirements comes before saving time, so a far unit goes if it's within reach and needed.

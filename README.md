@@ -107,6 +107,10 @@ lists the ids of any that it does assign, but that are no longer committed, as `
 from the incident's committed units and the available ones that aren't held. It fills as many as it
 can, then adds the fewest units, and then takes the least travel time.
 
+- A committed unit has *preference*, so keeping it doesn't count as adding one. It loses that if its
+  travel time is now more than 300 seconds longer than the time that it was added with. In choosing,
+  it then counts as one more unit to add, exactly as a free one does, ties included. If it's still
+  assigned, `added` is false. Otherwise it's spare, and stays committed.
 - An assignment's `added` is true if that version committed the unit.
 - A unit fills nothing if it's out of service, out of reach, or has its id in `without`, which applies
   to that version alone.
@@ -155,10 +159,14 @@ in service, within reach and not in `without`.
   that "Updates" describes.
 - The units assigned and the number recorded as unmet add up to each requirement.
 - Of all choices of units that can go, it fills the most requirements, then adds the fewest units, and
-  then takes the least estimated time. So no exchange of two assigned units helps.
+  then takes the least estimated time. So no exchange of two assigned units helps. A committed unit
+  that has lost its preference counts as one to add.
 - If a unit that can go stays behind, every requirement that it could fill has been filled, by units
-  that come before it. Committed units come first, then nearer ones, then those that joined the fleet
-  earlier. So no unit is added for a job that a spare one could have taken, if the spare can go.
+  that come before it. Units with preference come first, then nearer ones, then those that joined the
+  fleet earlier. So no unit is added for a job that a spare one could have taken, if the spare can go
+  and has preference.
+- A unit that's over 300 seconds farther away than when it was added is never assigned while a nearer
+  free one that could do its job stays behind, unless that one is in `without`.
 - The matching always ends. It can't crash, except in the travel estimate or by running out of stack
   or memory. How long it takes and how much of those it uses are only tested.
 

@@ -68,7 +68,8 @@ pub fn decide(
   // Nor for one that's over five minutes farther away than it was when it was added, while a nearer
   // free one that could do its job stays behind.
   claim every each in result.assignments {
-    if committed.get(each.unit_id) is some(then) and each.travel_seconds > then.travel_seconds + 300 {
+    if committed.get(each.unit_id) is some(then)
+        and each.travel_seconds > then.travel_seconds + 300 {
       every free in fleet {
         if is_available(free.unit)
             and not committed.has(free.unit.id)
@@ -134,7 +135,6 @@ spec fn is_record_of(outcome: Outcome, found: recommendation.Recommendation) -> 
       outcome.assignments[at].unit_id == each.unit_id
         and outcome.assignments[at].kind == each.kind
         and outcome.assignments[at].travel_seconds == each.travel_seconds
-        and outcome.assignments[at].added == each.added
     }
 }
 
@@ -143,7 +143,7 @@ fn with_details(
   fleet: [Reported],
   call: Call,
 ) -> Assignment {
-  recommendation.Assignment { unit_id, kind, travel_seconds, added } = assignment
+  recommendation.Assignment { unit_id, kind, travel_seconds, .. } = assignment
   reported =
     fleet.first_where(each => each.unit.id == unit_id) else panic("it was chosen from the fleet")
   Assignment {
@@ -152,6 +152,6 @@ fn with_details(
     kind,
     travel_seconds,
     reported_at: call.standing(unit_id)?.reported_at else reported.reported_at,
-    added,
+    added: not call.committed.has(unit_id),
   }
 }

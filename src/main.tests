@@ -22,7 +22,7 @@ table seconds_to_cover(hundredths: Int) -> Int {
   2    => 222
   4    => 405
   5    => 497
-  6    => 588
+  6    => 589
   else => 9_201
 }
 

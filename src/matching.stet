@@ -1,7 +1,7 @@
 // Matches units to requirements, so that as many as possible are filled, by adding the fewest units
-// to those that are already committed, and then in the least total time.
+// to those that have preference, and then in the least total time.
 //
-// A unit costs the same whichever role it fills. So it's enough to go through the committed units
+// A unit costs the same whichever role it fills. So it's enough to go through those with preference
 // and then the others, each nearest first, and take every one that can be fitted in, if need be by
 // giving other roles to those already taken.
 part proofs/matching
@@ -13,7 +13,7 @@ pub data Candidate {
   unit_id: Int,
   capabilities: List<Kind>,
   travel_seconds: Seconds,
-  is_committed: Bool = false,
+  has_preference: Bool = false,
 }
 
 // The kind of requirement that each candidate fills, or none if it stays where it is.
@@ -30,11 +30,12 @@ pub spec fn total_seconds(units: [Candidate], roles: [Kind?]) -> Int {
     + if roles[last] is none { 0 } else { units[last].travel_seconds }
 }
 
-// How many of the units that are sent weren't already committed.
+// How many of the units that are sent count as added, since they have no preference.
 pub spec fn added(units: [Candidate], roles: [Kind?]) -> Int {
   if roles.is_empty() or roles.size > units.size { return 0 }
   last = roles.size - 1
-  added(units, roles[..last]) + if roles[last] is none or units[last].is_committed { 0 } else { 1 }
+  added(units, roles[..last])
+    + if roles[last] is none or units[last].has_preference { 0 } else { 1 }
 }
 
 // Each unit has at most one role, which it's capable of, and no kind has more than it requires.
@@ -69,25 +70,26 @@ pub spec fn passes_nobody_over(units: [Candidate], roles: [Kind?]) -> Bool {
   }
 }
 
-// The committed units come first, and each group is nearest first.
+// The units with preference come first, and each group is nearest first.
 pub spec fn is_cheapest_first(units: [Candidate]) -> Bool {
   every j in 0..units.size {
     every i in 0..j {
-      if units[i].is_committed == units[j].is_committed {
+      if units[i].has_preference == units[j].has_preference {
         units[i].travel_seconds <= units[j].travel_seconds
       } else {
-        units[i].is_committed
+        units[i].has_preference
       }
     }
   }
 }
 
 // Two units that trade places would take no less time. One of them may be staying where it is,
-// unless just one is committed.
+// unless just one has preference.
 pub proof fn no_exchange_helps(needs: Needs, units: [Candidate], roles: Roles, i: Size, j: Size) {
   require is_allowed(needs, units, roles), is_best(needs, units, roles)
   require i < units.size, j < units.size
-  require units[i].is_committed == units[j].is_committed or (roles[i] is none) == (roles[j] is none)
+  require units[i].has_preference == units[j].has_preference
+    or (roles[i] is none) == (roles[j] is none)
   require if roles[i] is some(kind) { units[j].capabilities.has(kind) }
   require if roles[j] is some(kind) { units[i].capabilities.has(kind) }
   claim total_seconds(units, roles)

@@ -39,7 +39,7 @@ test "nobody goes if there are no units, or no requirements" {
 
 // Adding a unit costs more than all the travel in these tests.
 fn price(unit: Candidate) -> u32 {
-  unit.travel_seconds + if unit.is_committed { 0 } else { 1_000 }
+  unit.travel_seconds + if unit.has_preference { 0 } else { 1_000 }
 }
 
 // The most requirements that can be filled and the least price for that many, by the library's
@@ -70,7 +70,7 @@ fn best_possible(needs: Needs, units: [Candidate]) -> (Int, Int) {
 }
 
 test "it does as well as a general solver of the assignment problem" (seed: u64) {
-  thirds_committed = each(0..=2)
+  thirds_preferred = each(0..=2)
   var rng = random.new(seed), needs = Needs(), units = List<Candidate>()
   kinds: List<Kind> = ["a", "b", "c", "d", "e", "f"]
   for kind in kinds {
@@ -80,12 +80,12 @@ test "it does as well as a general solver of the assignment problem" (seed: u64)
   for unit_id in 0..rng.below(25) {
     var capabilities = List<Kind>()
     for _ in 0..rng.below(4) { capabilities.push(kinds[rng.below(kinds.size)]) }
-    is_committed = rng.below(3) < thirds_committed
+    has_preference = rng.below(3) < thirds_preferred
     units.push(Candidate {
       unit_id,
       capabilities,
       travel_seconds: Seconds(rng.below(30)),
-      is_committed,
+      has_preference,
     })
   }
 

@@ -12,6 +12,9 @@ import ./travel { Position, Seconds }
 // A unit that's farther away than this is out of reach.
 const max_travel_seconds = 7_200
 
+// A committed unit has preference unless its time has grown by more than this since it was added.
+const max_extra_seconds = 300
+
 // What a unit's terminal last said that it's doing.
 pub type Status = available | responding | on_scene | out_of_service
 pub Status is Json, Row
@@ -40,10 +43,17 @@ pub fn Call.standing(self, unit_id: Int) -> Commitment? {
   if commitment.scene == @scene { commitment } else { none }
 }
 
-pub data Assignment { unit_id: Int, kind: Kind, travel_seconds: Seconds, added: Bool = true }
+// A unit counts as added unless it has preference, even if it's already committed.
+pub data Assignment {
+  unit_id: Int,
+  kind: Kind,
+  travel_seconds: Seconds,
+  counts_as_added: Bool = true,
+}
+
 pub data Requirement is Json, Row { kind: Kind, required: Count, unmet: Size }
 
-// The committed units' assignments come first, and each group is nearest first.
+// The assignments of the units with preference come first, and each group is nearest first.
 pub data Recommendation { assignments: List<Assignment>, requirements: List<Requirement> }
 
 pub spec fn is_available(unit: Unit) -> Bool { unit.status == :available and unit.held_for is none }
@@ -54,6 +64,11 @@ spec fn seconds_for(unit: Unit, call: Call) -> Int {
   } else {
     travel.seconds(unit.position, call.scene)
   }
+}
+
+spec fn counts_as_added(unit: Unit, call: Call) -> Bool {
+  then = call.committed.get(unit.id) else return true
+  seconds_for(unit, call) > then.travel_seconds + 300
 }
 
 spec fn can_go(unit: Unit, call: Call) -> Bool {
@@ -91,7 +106,7 @@ pub fn recommend(needs: Needs, fleet: [Unit], call: Call) -> Recommendation {
         and can_go(unit, call)
         and unit.capabilities.has(assignment.kind)
         and assignment.travel_seconds == seconds_for(unit, call)
-        and assignment.added == not call.committed.has(unit.id)
+        and assignment.counts_as_added == counts_as_added(unit, call)
     }
   }
 
@@ -112,14 +127,15 @@ pub fn recommend(needs: Needs, fleet: [Unit], call: Call) -> Recommendation {
   claim is_unbeaten(needs, candidates(fleet, call), result.assignments)
 
   // Nobody waits for mutual aid, or for a farther unit, while one that could have gone stays
-  // behind, unless that saves adding it. And no unit is added for a job that a spare one could do.
+  // behind, unless that saves adding it. And no unit is added for a job that a spare one with
+  // preference could do.
   claim every unit in fleet {
     if can_go(unit, call) and not is_sent(result.assignments, unit.id) {
       is_not_needed(
         unit.id,
         unit.capabilities,
         seconds_for(unit, call),
-        not call.committed.has(unit.id),
+        counts_as_added(unit, call),
         result,
       )
     }
@@ -139,7 +155,7 @@ pub fn recommend(needs: Needs, fleet: [Unit], call: Call) -> Recommendation {
         units[at].unit_id,
         units[at].capabilities,
         units[at].travel_seconds,
-        not units[at].is_committed,
+        not units[at].has_preference,
         found,
       )
     }
@@ -167,12 +183,15 @@ spec fn is_not_needed(
   })
     and every each in found.assignments {
       if capabilities.has(each.kind) {
-        is_preferred((each.added, each.travel_seconds, each.unit_id), (is_new, seconds, id))
+        is_preferred(
+          (each.counts_as_added, each.travel_seconds, each.unit_id),
+          (is_new, seconds, id),
+        )
       }
     }
 }
 
-// A committed unit comes before one that would be added. Then the nearer does, and then the older.
+// A unit that counts as added comes after the others. Then the nearer does, and then the older.
 spec fn is_preferred(unit: (Bool, Int, Int), other: (Bool, Int, Int)) -> Bool {
   (is_new, seconds, id) = unit
   (other_is_new, other_seconds, other_id) = other
@@ -185,9 +204,9 @@ spec fn is_unbeaten(needs: Needs, units: [Candidate], assignments: [Assignment])
     if is_allowed(needs, units, other) {
       sent(other) < assignments.size
         or (sent(other) == assignments.size
-          and assignments.count(each => each.added) < added(units, other))
+          and assignments.count(each => each.counts_as_added) < added(units, other))
         or (sent(other) == assignments.size
-          and assignments.count(each => each.added) == added(units, other)
+          and assignments.count(each => each.counts_as_added) == added(units, other)
           and assignments.sum(each => each.travel_seconds) <= total_seconds(units, other))
     }
   }
@@ -203,11 +222,11 @@ spec fn stands_for(candidate: Candidate, unit: Unit, call: Call) -> Bool {
   candidate.unit_id == unit.id
     and candidate.capabilities == unit.capabilities
     and candidate.travel_seconds == seconds_for(unit, call)
-    and candidate.is_committed == call.committed.has(unit.id)
+    and candidate.has_preference != counts_as_added(unit, call)
 }
 
-// The units that can go, with the committed ones first and then the nearest. Those that tie stay in
-// the fleet's order.
+// The units that can go, with those that have preference first and then the nearest. Those that tie
+// stay in the fleet's order.
 fn candidates(fleet: [Unit], call: Call) -> List<Candidate> {
   proved require is_oldest_first(fleet)
   claim matching.is_cheapest_first(result)
@@ -246,15 +265,17 @@ fn candidates(fleet: [Unit], call: Call) -> List<Candidate> {
     travel_seconds =
       call.standing(unit.id)?.travel_seconds else travel.seconds(unit.position, call.scene)
     if travel_seconds > max_travel_seconds { continue }
+    has_preference = call.committed.get(unit.id) is some(then)
+      and Int(travel_seconds) - then.travel_seconds <= max_extra_seconds
     units.push(Candidate {
       unit_id: unit.id,
       capabilities: unit.capabilities,
       travel_seconds,
-      is_committed,
+      has_preference,
     })
   }
 
-  units.sort_by(unit => (not unit.is_committed, unit.travel_seconds))
+  units.sort_by(unit => (not unit.has_preference, unit.travel_seconds))
   units
 }
 
@@ -262,14 +283,14 @@ fn assignments_of(units: [Candidate], roles: Roles) -> List<Assignment> {
   proved require roles.size == units.size
   claim result.size == sent(roles),
     result.sum(each => each.travel_seconds) == total_seconds(units, roles),
-    result.count(each => each.added) == added(units, roles)
+    result.count(each => each.counts_as_added) == added(units, roles)
   claim every kind: Kind { assigned(result, kind) == filling(roles, kind) }
   claim every each in result {
     any at in 0..units.size {
       units[at].unit_id == each.unit_id
         and roles[at] == each.kind
         and units[at].travel_seconds == each.travel_seconds
-        and units[at].is_committed != each.added
+        and units[at].has_preference != each.counts_as_added
     }
   }
 
@@ -290,7 +311,7 @@ fn assignments_of(units: [Candidate], roles: Roles) -> List<Assignment> {
       unit_id: units[at].unit_id,
       kind,
       travel_seconds: units[at].travel_seconds,
-      added: not units[at].is_committed,
+      counts_as_added: not units[at].has_preference,
     })
   }
 

@@ -53,8 +53,8 @@ test "a committed unit is kept over a nearer one, and only what's lacking is add
     engine(3, 2, each(Status.available, Status.responding, Status.on_scene), each(none, some(7)))
   found = recommend(engines(2), [engine(1, 1), engine(2, 0), ours], call_with([3]))
   expect found.assignments == [
-    Assignment { unit_id: 3, kind: "engine", travel_seconds: 500, added: false },
-    Assignment { unit_id: 2, kind: "engine", travel_seconds: 39, added: true },
+    Assignment { unit_id: 3, kind: "engine", travel_seconds: 500, counts_as_added: false },
+    Assignment { unit_id: 2, kind: "engine", travel_seconds: 39, counts_as_added: true },
   ]
 }
 
@@ -71,4 +71,11 @@ test "a unit fills nothing if it's out of service, or the incident is to do with
   fleet = [engine(1, 0, :out_of_service, 7), engine(2, 0, :on_scene), engine(3, 0), engine(4, 1)]
   found = recommend(engines(4), fleet, call_with([1, 2], without: [3, 99, 2]))
   expect found.assignments.map(assignment => assignment.unit_id) == [4]
+}
+
+test "a committed unit that has lost its preference ties with a free one, and the older goes" {
+  ours = each(1, 2)
+  elsewhere = Position { ..scene, latitude: 39.5 }
+  found = recommend(engines(1), [engine(1, 1), engine(2, 1)], call_with([ours], elsewhere))
+  expect found.assignments == [Assignment { unit_id: 1, kind: "engine", travel_seconds: 955 }]
 }

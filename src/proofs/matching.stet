@@ -139,7 +139,7 @@ proof fn leads_past_idle_unit(
 const cost_of_adding = 1 << 32
 
 spec fn cost_of(unit: Candidate) -> Int {
-  unit.travel_seconds + if unit.is_committed { 0 } else { cost_of_adding }
+  unit.travel_seconds + if unit.has_preference { 0 } else { cost_of_adding }
 }
 
 spec fn total_cost(units: [Candidate], roles: [Kind?]) -> Int {
@@ -155,7 +155,7 @@ proof fn lead_bounds_cost(units: [Candidate], roles: [Kind?], other: [Kind?], n:
     1 <= n <= units.size
   require every m in 0..=n { sent(other[..m]) <= sent(roles[..m]) }
   claim added(units, roles[..n]) - added(units, other[..n])
-    <= if units[n - 1].is_committed { 0 } else { sent(roles[..n]) - sent(other[..n]) }
+    <= if units[n - 1].has_preference { 0 } else { sent(roles[..n]) - sent(other[..n]) }
   claim total_cost(units, roles[..n]) - total_cost(units, other[..n])
     <= (sent(roles[..n]) - sent(other[..n])) * cost_of(units[n - 1])
 
@@ -188,7 +188,11 @@ proof fn added_with_role(units: [Candidate], roles: [Kind?], at: Int, role: Kind
   require 0 <= at < roles.size <= units.size
   claim added(units, roles.with_item_at(at, role))
     == added(units, roles)
-      + if units[at].is_committed { 0 } else { Int(role is not none) - Int(roles[at] is not none) }
+      + if units[at].has_preference {
+        0
+      } else {
+        Int(role is not none) - Int(roles[at] is not none)
+      }
 
   if at < roles.size - 1 { added_with_role(units, roles[..roles.size - 1], at, role) }
 }

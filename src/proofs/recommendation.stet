@@ -6,8 +6,8 @@ spec fn is_in_order_of_preference(units: [Candidate]) -> Bool {
   every j in 0..units.size {
     every i in 0..j {
       is_preferred(
-        (not units[i].is_committed, units[i].travel_seconds, units[i].unit_id),
-        (not units[j].is_committed, units[j].travel_seconds, units[j].unit_id),
+        (not units[i].has_preference, units[i].travel_seconds, units[i].unit_id),
+        (not units[j].has_preference, units[j].travel_seconds, units[j].unit_id),
       )
     }
   }
@@ -34,7 +34,7 @@ proof fn idle_unit_is_not_needed(
       units[i].unit_id == each.unit_id
         and roles[i] == each.kind
         and units[i].travel_seconds == each.travel_seconds
-        and units[i].is_committed != each.added
+        and units[i].has_preference != each.counts_as_added
     }
   }
 
@@ -42,7 +42,7 @@ proof fn idle_unit_is_not_needed(
     units[at].unit_id,
     units[at].capabilities,
     units[at].travel_seconds,
-    not units[at].is_committed,
+    not units[at].has_preference,
     found,
   )
 
