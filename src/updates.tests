@@ -655,6 +655,84 @@ test "a unit that another fire has taken stays there, even once the first is clo
   })
 }
 
+test "units that went to work at another fire don't come back, though that one is closed too" {
+  with_six_units(county => {
+    _ = (county.fire(), county.close(a))
+    expect plan(county.fire_at(39.02)) == ["+E2:engine:39", "+Q1:engine:131"]
+    for id in [q1, e2] { county.say(id, "on_scene", 39.02) }
+    _ = county.close(b)
+
+    reopened = county.reopen(a)
+    expect committed(reopened).is_empty() and reopened.json_at("departed") == "[1,2]"
+    expect committed(county.reopen(b)) == [q1, e2]
+    expect plan(county.update(a)) == ["+E3:engine:314", "+F6:engine:6452"]
+  })
+}
+
+test "a unit that another fire took and released doesn't come back, but can be added afresh" {
+  with_six_units(county => {
+    _ = (county.fire(), county.close(a))
+    expect committed(county.fire()) == [q1, e2]
+    expect county.dispatcher.delete("/incidents/{b}/holds/{q1}").status() == 204
+    kill()
+    start([])
+
+    reopened = county.reopen(a)
+    expect committed(reopened).is_empty() and reopened.json_at("departed") == "[1,2]"
+    expect plan(county.update(a)) == ["+Q1:engine:131", "+E3:engine:314"]
+  })
+}
+
+// Fire 1 had all seven units. It was closed, reopened 60 minutes ago, and closed again 50 minutes
+// ago.
+//
+// - Unit 1 has had no other fire.
+// - Fire 2 has since taken 2 and 3, released 3, and closed.
+// - Fire 3 had 4 and 5 before fire 1 did. It has since been reopened, got both, and released 5.
+// - Fire 4 had 6 before fire 1 did, and fire 5 had 7 while fire 1 was first closed.
+test "a unit that another fire took under an earlier build doesn't come back either" {
+  rows: sql.Sql = """
+    alter table incident disable trigger user;
+    alter table requirement disable trigger user;
+    alter table assignment disable trigger user;
+    create table fire as
+      select id, now() - made * interval '1 minute' as made_at, units,
+        now() - closed * interval '1 minute' as closed_at,
+        now() - reopened * interval '1 minute' as reopened_at
+      from (values (1, 80, 50, 60, array[1, 2, 3, 4, 5, 6, 7]), (2, 40, 30, null, array[2, 3]),
+        (3, 99, null, 20, array[4, 5]), (4, 95, 90, null, array[6]), (5, 70, 65, null, array[7])
+      ) as given (id, made, closed, reopened, units);
+    insert into station (name) values ('North');
+    with entered as (
+      insert into incident (id, received_at, closed_at, reopened_at)
+      select id, made_at, closed_at, reopened_at from fire)
+    insert into incident_version
+      (incident_id, version, made_at, call_type, address, latitude, longitude, entrapment, hazmat)
+      select id, 1, made_at, 'structure_fire', '9 Elm St', 39, -77, false, false from fire;
+    insert into requirement select id, 'engine', cardinality(units), 0 from fire;
+    insert into assignment select id, n, 'E' || n, 'engine', 39, made_at from fire, unnest(units) n;
+    insert into unit (call_sign, station_id, capabilities, status, latitude, longitude, reported_at)
+      select 'E' || n, 1, array['engine'], 'available', 39, -77, now() from generate_series(1, 7) n;
+    update unit set held_for = 3, committed_to = 3, added_in = 1 where id = 4;
+    insert into freed_unit
+      select id, n, 1, made_at from fire, unnest(units) n where id <> 3 and (id, n) <> (2, 3);
+    drop table fire;
+    alter table incident enable trigger user;
+    alter table requirement enable trigger user;
+    alter table assignment enable trigger user
+    """
+  order = each([1, 2, 4, 5], [5, 4, 2, 1])
+  with_server(inserts: [rows], migrated: Migrations.steps[..70], () => {
+    admin = scenes.log_in("admin")
+    for id in order {
+      expect admin.post("/incidents/{id}/reopen", "").status() == 200
+    }
+
+    expect List.filled_by(5, at => committed(admin.get("/incidents/{at + 1}")))
+      == [[1, 6, 7], [2], [4], [], []]
+  })
+}
+
 test "a unit that two closed fires freed goes back to whichever is reopened first" {
   (first, second) = each((a, b), (b, a))
   with_five_units(county => {
