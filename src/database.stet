@@ -409,6 +409,16 @@ pub Migrations is db.Schema {
           or exists (select 1 from incident where id = new.committed_to and reopened_at = now())
         """,
     ),
+    // Once a unit is taken, no closed incident is left that would get it back. An older build would
+    // break this whenever it took such a unit, so it mustn't start.
+    db_rules.on_update(
+      "taken_unit_is_not_left_freed",
+      "unit",
+      """
+        new.committed_to is null or old.committed_to is not null
+          or not exists (select 1 from freed_unit where unit_id = new.id)
+        """,
+    ).block_rollback(),
   ]
 }
 

@@ -242,6 +242,15 @@ test "no unit is committed to a closed incident, which then stays as it is until
   })
 }
 
+test "a unit can't be taken while a closed incident would still get it back" {
+  after_a_collision(() => {
+    expect scenes.log_in("admin").post("/incidents/1/close", "").status() == 200
+    expect forge([held_engine], [held_engine]).contains("taken_unit_is_not_left_freed")
+    expect attempt("delete from freed_unit") == "saved"
+    expect forge([held_engine], [held_engine]) == "saved"
+  })
+}
+
 // Tries to give `held_engine` back to incident 1, while setting that incident's `reopened_at`.
 fn forge_reopening(held_for: Int?) -> Text {
   attempt("""
@@ -396,7 +405,11 @@ test "a database from before these rules keeps its incidents and holds, and gain
     insert into requirement values (1, 'engine', 2, 1);
     insert into assignment values (1, 1, 'E1', 'engine', 39, now())
     """
-  with_server(inserts: [rows], migrated: Migrations.steps[..11], () => {
+  with_server(inserts: [rows], migrated: Migrations.steps[..11], autostart: false, () => {
+    // On the simulated network, so many steps take longer than a scene's own start would wait.
+    _ = scenarios.start_command("")
+    wait(30s)
+
     admin = scenes.log_in("admin")
     expect admin.get("/incidents/1").text_at("assignments.0.call_sign") == "E1"
     expect attempt("delete from assignment").contains("committed_by_its_assignment")

@@ -40,6 +40,7 @@ data ModelUnit {
   held_since: Moment = Moment.epoch(),
   committed_to: Int? = none,
   added_with: Trip = Trip {},
+  last_taken_by: Int? = none,
   reports: List<(Text, Moment)> = [],
 }
 
@@ -276,7 +277,8 @@ fn Model.close(edit self, county: County, id: Int) {
   }
 }
 
-// Replays each freed unit's later reports, as if the incident had stayed open.
+// Replays each freed unit's later reports, as if the incident had stayed open. A unit that another
+// incident has taken since never comes back.
 fn Model.reopen(edit self, county: County, id: Int) {
   expect county.reopen(id).status() == 200
   if not @incidents[id - 1].is_closed { return }
@@ -285,7 +287,7 @@ fn Model.reopen(edit self, county: County, id: Int) {
     edit unit = @units.first_where(each => each.id == then.id) else continue
     var stayed = copy then
     for (status, time) in unit.reports[then.reports.size..] { stayed.hear(status, time) }
-    if unit.committed_to is none {
+    if unit.last_taken_by == id {
       (unit.held_for, unit.committed_to) = (stayed.held_for, stayed.committed_to)
       (unit.held_since, unit.added_with) = (then.held_since, then.added_with)
     }
@@ -348,7 +350,7 @@ fn Model.recommend(edit self, id: Int, asked: Asked, reply: Reply) {
     expect (sent.call_sign, sent.travel_seconds, sent.reported_at, sent.added)
       == (unit.call_sign, trip.seconds, trip.reported_at, unit.committed_to is none)
     if sent.added {
-      (unit.held_for, unit.committed_to) = (id, id)
+      (unit.held_for, unit.committed_to, unit.last_taken_by) = (id, id, id)
       (unit.held_since, unit.added_with) = (shown.made_at, trip)
     }
   }

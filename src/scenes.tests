@@ -18,10 +18,11 @@ pub fn database_keys() -> FakeKeys { FakeKeys.with_keys([("DATABASE_URL", "".byt
 pub fn with_server(
   inserts: [Sql] = [],
   migrated: [db.Step] = database.Migrations.steps,
+  autostart: Bool = true,
   scene: fn(),
 ) {
-  settings = ["ADMIN_NAME=admin", "ADMIN_PASSWORD={password_of("admin")}"]
-  test_db.run(main.main, migrated, settings: settings, inserts: inserts, scene)
+  settings = ["PORT=8090", "ADMIN_NAME=admin", "ADMIN_PASSWORD={password_of("admin")}"]
+  test_db.run(main.main, migrated, autostart, settings, inserts: inserts, scene)
 }
 
 pub fn password_of(name: Str) -> Text { "{name}'s own password" }
