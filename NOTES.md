@@ -1,11 +1,5 @@
 # Notes
 
-## Open questions about the spec
-- **Should reopening take a unit back from another incident?** The ticket on reopening gives back every
-  freed unit that hasn't been removed or reported its way out. But another incident may have taken one
-  since the closing, and rule 1 lets a unit have only one. So a unit that's committed to another
-  incident at the reopening stays there. To move it, release it from that incident *before* reopening.
-
 ## Rules that must always hold
 1. Each unit fills at most one requirement. It's held for or *committed* to at most one incident,
    which was assigned it and isn't closed. No other incident takes it meanwhile.
@@ -33,6 +27,8 @@
 12. Reopening makes no version, and changes no unit's status.
 13. A unit that a correction has left over five minutes farther away is never preferred to a nearer
     free one that could do its job.
+14. Reopening never gives back a unit that another incident has had since the closing, and never takes
+    one from another incident.
 
 ## Other rules
 - Kinds of unit, call types and occupancies are the county's own words, of up to 40 lower-case
@@ -56,9 +52,11 @@
   after such a report for as long as it's `responding` or `on_scene`. No hold or commitment ends with
   time alone, and no incident closes by itself.
 - Reopening gives an incident back the units that its latest closing freed, as they'd be if it had
-  stayed open through their reports since. That includes one that another incident took meanwhile, if
-  that one no longer has it. A unit that doesn't come back then has no further tie to the incident.
+  stayed open through their reports since. A unit that doesn't come back has no further tie to the
+  incident.
 - An incident that was closed by a build without reopening reopens with no units.
+- Builds before rule 14 didn't record which units a reopening got. So if one of them reopened an
+  incident after another was closed, that other gets back no unit that the first ever had.
 - A refused report changes nothing. So a `responding` that arrives after the next `available` leaves
   its unit held.
 - Only an update makes a new recommendation. A unit that breaks down or is released isn't replaced

@@ -18,8 +18,8 @@ For a real database, set `DATABASE_URL` and run the program by itself. It listen
 `PORT`, which default to 127.0.0.1:8080, and `HOSTS` lists the names that it answers to. It logs each
 version's recommendation and unmet requirements to standard error, as lines of JSON.
 
-**To upgrade from a build that couldn't reopen incidents, stop all of its servers first.** They
-wouldn't record what a closing frees, or apply reports to that, and they refuse to start on the
+**To upgrade, stop all of the old build's servers first.** They wouldn't keep track of which units a
+closed incident gets back, so they could fail to enter a call, and they refuse to start on the
 upgraded database. If the old build's incidents had no versions, the new one also moves their facts to
 another table as it starts, which took 8 seconds for 500,000.
 
@@ -125,7 +125,9 @@ its latest closing freed, spare ones too, each as added by the same version and 
 
 - Reports since the closing count as if the incident had stayed open, so a unit may come back held,
   come back committed but no longer held, or not come back.
-- A unit that has been removed doesn't come back. Nor does one that another incident now has.
+- A unit that has been removed doesn't come back. Nor does one that another incident has taken since
+  the closing, even if that incident has since released it or closed. An update may add it afresh once
+  it's free.
 - Check `departed` in the reply, since nothing replaces those units until an update.
 
 **Facts.** An incident needs a `call_type`, `address`, `latitude` and `longitude`. It may have an
@@ -189,6 +191,7 @@ transaction that would break one of these, whichever program sends it (src/datab
   no other. A commitment begins with a hold, while the unit is available, and has to end before
   another incident can have it. It only outlasts the hold while the unit is responding or on scene.
   Only the transaction that reopens an incident can commit a busy unit to it, held or not.
+- Once a unit is taken, it's no longer recorded as one that a closed incident gets back.
 - A version is assigned a unit at most once, and only one that has the capability, is in service and
   is committed to that incident. If the version adds the unit, it's then held.
 - A new version's assignments and `unmet` add up to each of its requirements.

@@ -419,6 +419,27 @@ pub Migrations is db.Schema {
           or not exists (select 1 from freed_unit where unit_id = new.id)
         """,
     ).block_rollback(),
+    // Older builds left a unit freed after another incident had taken it. They didn't record which
+    // units a reopening got, so one counts as having taken any that its incident ever had.
+    db.step(
+      "forget_taken_units",
+      """
+        delete from freed_unit where (incident_id, unit_id) not in (
+          select distinct on (unit_id) incident_id, unit_id
+          from freed_unit join incident on incident.id = incident_id join unit on unit.id = unit_id
+          where committed_to is null order by unit_id, closed_at desc);
+        with latest as materialized (
+          select unit_id, max(made_at) as added_at, max(reopened_at) as reopened_at
+          from assignment join incident_version using (incident_id, version)
+            join incident on incident.id = incident_id
+          where added group by unit_id)
+        delete from freed_unit using latest, incident, incident_version
+        where latest.unit_id = freed_unit.unit_id and incident.id = freed_unit.incident_id
+          and incident_version.incident_id = incident.id and incident_version.version = added_in
+          and (latest.added_at > greatest(incident_version.made_at, incident.reopened_at)
+            or latest.reopened_at > incident.closed_at)
+        """,
+    ),
   ]
 }
 

@@ -40,8 +40,8 @@ Units is row_ids.Table {
   fn column() -> row_ids.Column { Units.whole().ids_in("id") }
 }
 
-// The units that each closed incident would still have if it had stayed open. A unit may be listed
-// for several, and its rows are only written while it's locked.
+// The units that each closed incident would still have if it had stayed open, and that no other has
+// taken since. So a unit has at most one row, which is only written while the unit is locked.
 type FreedUnits {}
 FreedUnits is tables.Shared { name = "freed_unit" }
 
@@ -193,7 +193,7 @@ fn report(terminal: Terminal, edit tx: Tx, id: Int, new: Report) -> Unit {
   stays_committed = held_for is not none or new.is_working()
   committed_to = if stays_committed { unit.committed_to } else { none }
   added_in = if stays_committed { unit.added_in } else { none }
-  apply_to_closed_incidents(edit tx, id, new, reported_at)
+  apply_to_closed_incident(edit tx, id, new, reported_at)
   row.required(tx.execute_one<Unit>("""
     update {own}
     set status = {new.status},
@@ -204,8 +204,8 @@ fn report(terminal: Terminal, edit tx: Tx, id: Int, new: Report) -> Unit {
     """))
 }
 
-// Ends the holds and commitments that the report would have ended, if their incidents were open.
-fn apply_to_closed_incidents(edit tx: Tx, unit_id: Int, new: Report, reported_at: Moment) {
+// Ends any hold or commitment that the report would have ended, if its incident were open.
+fn apply_to_closed_incident(edit tx: Tx, unit_id: Int, new: Report, reported_at: Moment) {
   if new.is_busy() {
     tx.execute("""
       update {FreedUnits.rows()} set held_since = null
@@ -252,8 +252,10 @@ pub fn commitments(edit tx: Tx, incident_id: Int?) -> Commitments {
   Map.of(estimates, each => (each.unit_id, each.commitment))
 }
 
-// Commits the units to the version's incident, and holds them for it.
+// Commits the units to the version's incident, and holds them for it. No closed incident then gets
+// them back.
 pub fn hold(edit tx: Tx, unit_ids: [Int], by: VersionId) {
+  tx.execute("delete from {FreedUnits.rows()} where unit_id = any({unit_ids})")
   tx.execute("""
     update {Units.rows()}
     set held_for = {by.incident_id}, committed_to = {by.incident_id}, added_in = {by.version}
@@ -294,11 +296,11 @@ pub fn release_all(edit tx: Tx, incident_id: Int) {
     """)
 }
 
-// Gives a reopened incident the units that it would still have, except any that another now has.
+// Gives a reopened incident the units that are still recorded for it.
 pub fn give_back(edit tx: Tx, incident_id: Int) {
   freed = FreedUnits.rows().where("incident_id = {incident_id}")
 
-  // A report may change these rows until its unit is locked, even if that unit won't come back.
+  // A report or another incident may change these rows until their units are locked.
   _ = tx.all<Int>(
     "select id from {Units.rows()} where id in (select unit_id from {freed}) order by id for update"
   )
@@ -307,7 +309,7 @@ pub fn give_back(edit tx: Tx, incident_id: Int) {
     set committed_to = {incident_id},
       added_in = (select freed_unit.added_in from {freed} where unit_id = unit.id),
       held_for = (select incident_id from {freed} where unit_id = unit.id and held_since is not null)
-    where id in (select unit_id from {freed}) and committed_to is null
+    where id in (select unit_id from {freed})
     """)
   tx.execute("delete from {freed}")
 }

@@ -733,16 +733,16 @@ test "a unit that another fire took under an earlier build doesn't come back eit
   })
 }
 
-test "a unit that two closed fires freed goes back to whichever is reopened first" {
+test "a unit that two closed fires freed goes back to the later one, whichever is reopened first" {
   (first, second) = each((a, b), (b, a))
   with_five_units(county => {
     _ = (county.fire(), county.close(a), county.fire())
     county.say(q1, "responding")
     _ = county.close(b)
 
-    expect committed(county.reopen(first)) == [q1, e2]
-    expect county.reopen(second).json_at("departed") == "[1,2]"
-    expect county.ties_of(q1) == (none, first) and county.ties_of(e2) == (first, first)
+    _ = (county.reopen(first), county.reopen(second))
+    expect committed(county.show(b)) == [q1, e2] and county.show(a).json_at("departed") == "[1,2]"
+    expect county.ties_of(q1) == (none, b) and county.ties_of(e2) == (b, b)
   })
 }
 
@@ -814,14 +814,14 @@ test "a unit comes back just as it would have been if its fire had stayed open" 
   })
 }
 
-test "one report can end a hold for an earlier closed fire, and not for a later one" {
+test "a report from between two closed fires doesn't end the later one's hold" {
   with_five_units(county => {
     _ = (county.fire(), county.close(a))
     wait(1m)
     _ = (county.fire(), county.close(b))
     expect county.send(q1, report_body("out_of_service", 1, ago(30s))).status() == 200
 
-    expect committed(county.reopen(a)) == [e2] and committed(county.reopen(b)) == [q1]
+    expect committed(county.reopen(a)).is_empty() and committed(county.reopen(b)) == [q1, e2]
     expect county.ties_of(q1) == (b, b)
   })
 }
@@ -835,10 +835,23 @@ test "two reopenings and a new fire that all want the same units don't share the
     )
 
     got = [first, second, third].map(committed)
-    expect got.count(ids => ids == [q1, e2]) == 1
+    expect got[0].is_empty() and got.count(ids => ids == [q1, e2]) == 1
     expect got.flat_map(ids => copy ids).sorted()
       == if got[2] == [q1, e2] { [q1, e2] } else { [q1, e2, e3] }
     for at, ids in got { expect ids.all(id => county.ties_of(id) == (at + 1, at + 1)) }
+  })
+}
+
+test "a fire that's reopened while another takes its units and closes doesn't get them afterward" {
+  with_five_units(county => {
+    _ = (county.fire(), county.close(a))
+    (reopened, other) = simulate(
+      only: [],
+      () => tasks.all(() => county.reopen(a), () => (county.fire(), county.close(b)).0),
+    )
+
+    expect (committed(reopened) == [q1, e2] and committed(other) == [e3])
+      or (committed(reopened).is_empty() and committed(other) == [q1, e2])
   })
 }
 
