@@ -217,3 +217,54 @@ test "an address isn't logged when it's searched for, or when its request fails"
     expect since.was_logged("/incidents") and not since.was_logged("Elm")
   })
 }
+
+// Incident 1 is a tall fire, 2 is a fire, and 3 matched no rule.
+fn with_three_calls(scene: fn(County)) {
+  with_server(() => {
+    county = set_up_county()
+    fire = rule_body("Fire", `call_type = "structure_fire"`, [("engine", 2)])
+    expect county.officer.post("/rules", fire).status() == 201
+    for n in 1..=3 { _ = county.add_unit("E{n}", ["engine"], n) }
+    _ = county.add_unit("B5", ["battalion_chief"], 5)
+    for (call_type, more) in [
+      ("structure_fire", `,"floors":4`),
+      ("structure_fire", ""),
+      ("other", ""),
+    ] {
+      expect county.close(county.enter(call_type, more).int_at("id")).status() == 200
+    }
+
+    scene(county)
+  })
+}
+
+test "a negative test by itself on a list is refused, and the message says what to write" {
+  with_three_calls(county => {
+    for filter in [
+      `rules.name != "Tall fire"`,
+      `rules.name not in ("Tall fire")`,
+      `rules.name not like "Tall%"`,
+      `requirements.kind != "ladder"`,
+      `floors = 4 or assignments.call_sign != "B5"`,
+    ] {
+      refused = find(county, filter)
+      expect refused.status() == 400
+      expect refused.text_at("error").contains(`not rules.name = "Tall fire"`)
+    }
+  })
+}
+
+test "a negative test works if it's joined with another, or is on the incident's own fields" {
+  with_three_calls(county => {
+    cases: [(Str, List<Int>)] = [
+      (`not rules.name = "Tall fire"`, [3, 2]),
+      (`requirements.any(kind != "engine" and required = 1)`, [1]),
+      (`requirements.any(kind != "engine" or required = 1)`, [1]),
+      (`requirements.any(not (kind = "engine" or kind = "ladder"))`, [1]),
+      ("floors != 4", [3, 2]),
+      ("rules.any(^floors != 4)", [2]),
+      (`address != "rules.name != x"`, [3, 2, 1]),
+    ]
+    for (filter, expected) in cases { expect ids_in(find(county, filter)) == expected }
+  })
+}
