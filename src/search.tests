@@ -268,3 +268,48 @@ test "a negative test works if it's joined with another, or is on the incident's
     for (filter, expected) in cases { expect ids_in(find(county, filter)) == expected }
   })
 }
+
+test "a negative test that's answered finds just the incidents that the plain one doesn't" {
+  with_three_calls(county => {
+    for (field, value) in [
+      ("floors", "4"),
+      ("call_type", `"other"`),
+      ("rules.rule_id", "1"),
+      ("rules.name", `"Tall fire"`),
+      ("requirements.kind", `"ladder"`),
+      ("requirements.required", "1"),
+      ("requirements.unmet", "1"),
+      ("assignments.unit_id", "4"),
+      ("assignments.call_sign", `"B5"`),
+      ("assignments.kind", `"engine"`),
+      ("assignments.travel_seconds", "131"),
+    ] {
+      var pairs: List<(Text, Text)> = [
+        ("{field} = {value}", "{field} != {value}"),
+        ("{value} = {field}", "{value} != {field}"),
+        ("{field} = null", "{field} != null"),
+        ("{field} in ({value})", "{field} not in ({value})"),
+      ]
+      if value.starts_with(`"`) {
+        for word in ["like", "contains", "starts_with"] {
+          pairs.push(("{field} {word} {value}", "{field} not {word} {value}"))
+        }
+
+        pairs.push(("address = {field}", "address != {field}"))
+        pairs.push(("{field} = requirements.kind", "{field} != requirements.kind"))
+      }
+
+      for (plain, negative) in pairs {
+        opposite = ids_in(find(county, "not {plain}"))
+        for filter in ["{negative}", "id < 0 or ({negative} and id > 0)", "not not {negative}"] {
+          found = find(county, filter)
+          if found.status() == 400 {
+            expect negative.contains(".")
+          } else {
+            expect ids_in(found) == opposite
+          }
+        }
+      }
+    }
+  })
+}
