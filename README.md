@@ -145,6 +145,16 @@ latest version, and can also use these:
 - `requirements` (`kind`, `required`, `unmet`).
 - `assignments` (`unit_id`, `call_sign`, `kind`, `travel_seconds`), as in `assignments.travel_seconds > 480`.
 
+A test on one of those three lists finds the incidents where some item passes it. **A negative test by
+itself on a list gets 400,** since `rules.name != "Tall fire"` could mean "none of them is" or "one of
+them isn't". That covers `!=`, `not in`, `not like`, `not contains` and `not starts_with`, anywhere in
+the condition. It also covers a single negative test inside `any(…)`, as in `rules.any(name != "Tall fire")`
+or `rules.any(not name = "Tall fire")`.
+
+- For "none of them is", write `not rules.name = "Tall fire"`.
+- A negative test that's joined with another inside `any(…)` works, as in
+  `requirements.any(kind != "engine" and required = 1)`. So does one on the incident's own fields.
+
 ## What's proved, checked and tested
 
 The proofs stop at the SQL. They take the rules, units and incidents as they were loaded, and don't

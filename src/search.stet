@@ -1,6 +1,6 @@
 // Officers search past incidents, to review how well the rules perform.
 import error
-import filters
+import filters { Filter, Operand }
 import format
 import json { Json }
 import server/db_query { column, relation }
@@ -46,6 +46,12 @@ fn search(_: Officer, wanted: Search, paging: owned.Wanted<100>) -> Results {
 
   sort = filters.parse_sort(if wanted.sort.is_blank() { "-id" } else { wanted.sort })
   query = db_query.build("incidents", filter, sort, name => table_for(name))
+  if has_lone_negative(filter) {
+    fail error.bad_request(
+      `a negative test on a list could mean "none of them is" or "one of them isn't", so put "not" first, as in: not rules.name = "Tall fire"`
+    )
+  }
+
   (page, total) = slots.run_when_free("searches", () => max_searches, 10s, () => {
     (query.page<Summary>(paging.page()), query.count())
   }) else fail error.unavailable("too many searches are running")
@@ -64,6 +70,27 @@ fn search(_: Officer, wanted: Search, paging: owned.Wanted<100>) -> Results {
 
   Results { total, items, next: page.next }
 }
+
+// Whether all that's asked of some list's items is that one fails a test. That's what
+// `rules.name != "Tall fire"` is read as, though an officer may mean that none passes.
+fn has_lone_negative(filter: Filter) -> Bool {
+  match filter {
+    :all_of(parts) | :any_of(parts) | :none_of(parts) => parts.any(has_lone_negative)
+    :exists(_, :none_of([test])) if is_test_of_item(test) => true
+    :exists(_, inner) => has_lone_negative(inner)
+    :compare(_, _, _) | :one_of(_, _) | :is_null(_) => false
+  }
+}
+
+fn is_test_of_item(filter: Filter) -> Bool {
+  match filter {
+    :compare(left, _, right) => is_field_of_item(left) or is_field_of_item(right)
+    :one_of(operand, _) | :is_null(operand) => is_field_of_item(operand)
+    else => false
+  }
+}
+
+fn is_field_of_item(operand: Operand) -> Bool { operand is :field(name) and name.levels_up == 0 }
 
 // An incident has every field that a rule can test, so a rule's condition also works as a search.
 fn table_for(name: Str) -> db_query.Table {
