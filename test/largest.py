@@ -1,39 +1,15 @@
 #!/usr/bin/env python3
 """Runs the built server with the largest fleet and the largest rules that it allows."""
 import concurrent.futures
-import datetime
-import http.client
-import json
-import os
+import functools
 import random
-import subprocess
-import time
+import sys
 import urllib.parse
 
-PASSWORD = "a password for this test"
+sys.dont_write_bytecode = True
+from harness import call, in_parallel, kind, running_server, send_report, set_up_station, timed_call
+
 UNITS, KINDS, RULES = 2000, 100, 1000
-
-
-def call(token, method, path, body=None, status=200):
-    connection = http.client.HTTPConnection("127.0.0.1", int(os.environ["PORT"]))
-    headers = {"content-type": "application/json"}
-    if token:
-        headers["authorization"] = f"Bearer {token}"
-    connection.request(method, path, None if body is None else json.dumps(body), headers)
-    response = connection.getresponse()
-    text = response.read()
-    connection.close()
-    assert response.status == status, (method, path, response.status, text[:300])
-    return json.loads(text) if text else None
-
-
-def in_parallel(work, items):
-    with concurrent.futures.ThreadPoolExecutor(8) as pool:
-        return list(pool.map(work, items))
-
-
-def kind(n):
-    return f"{n:040}"
 
 
 def count_of(k):
@@ -41,10 +17,8 @@ def count_of(k):
 
 
 def run():
-    admin = call(None, "POST", "/login", {"name": "admin", "password": PASSWORD})["token"]
-    station = call(admin, "POST", "/stations", {"name": "North"}, 201)["id"]
-    new_key = {"label": "desk", "password": PASSWORD}
-    key = call(admin, "POST", f"/stations/{station}/keys", new_key, 201)["key"]
+    admin, station, key = set_up_station()
+    timed = functools.partial(timed_call, admin)
 
     # This is the matching's hardest case. The nearer half of the fleet fills every kind but the
     # last. Each of the others lists that one last, so it searches all the full kinds first.
@@ -56,10 +30,8 @@ def run():
         return call(admin, "POST", "/units", body, 201)["id"]
 
     def report(n, status="available"):
-        now = datetime.datetime.now(datetime.timezone.utc).isoformat()
-        latitude = 39 + 0.78 * n / UNITS  # The farthest unit is just within reach.
-        body = {"status": status, "latitude": latitude, "longitude": -77, "as_of": now}
-        call(key, "PUT", f"/terminal/units/{units[n]}", body)
+        # The farthest unit is just within reach.
+        send_report(key, units[n], status, 39 + 0.78 * n / UNITS)
 
     def add_rule(n):
         # Only a condition's last test passes, so all of them are tried. The first few rules
@@ -69,12 +41,6 @@ def run():
         requires = {kind(k): count_of(k) for k in range(n * 20, n * 20 + 20)}
         body = {"name": f"R{n}", "condition": condition, "requires": requires}
         call(admin, "POST", "/rules", body, 201)
-
-    def timed(method, path, body=None, status=200):
-        started = time.monotonic()
-        reply = call(admin, method, path, body, status)
-        print(f"{method} {path}: {time.monotonic() - started:.2f} s")
-        return reply
 
     def facts(call_type, hazmat=False):
         return {"call_type": call_type, "address": "a" * 300, "hazmat": hazmat, "latitude": 39, "longitude": -77}
@@ -156,15 +122,5 @@ def run():
     assert reopen()["committed"] == [each for each in emptied["committed"] if each["unit_id"] not in gone]
 
 
-settings = {**os.environ, "ADMIN_NAME": "admin", "ADMIN_PASSWORD": PASSWORD}
-with open("server.log", "w") as log:
-    server = subprocess.Popen([os.environ["PROGRAM"]], env=settings, stdout=subprocess.PIPE, stderr=log)
-try:
-    assert server.stdout.readline().startswith(b"ready"), "the server didn't start"
+with running_server():
     run()
-except Exception:
-    print(*[line for line in open("server.log") if '"audit' not in line][-10:])
-    raise
-finally:
-    server.terminate()
-    server.wait()
