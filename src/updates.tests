@@ -4,7 +4,7 @@ import keys { KeyChecks }
 import random
 import sql
 import tasks
-import server/scenarios { Reply, checkpoint, kill, move_clock, start, wait }
+import server/scenarios { Reply, checkpoint, kill, move_clock, set_peer, start, wait }
 import server/test_db
 import ./database { Migrations }
 import ./scenes { County, ago, hold_in, report_body, rule_body, unit_body, with_server }
@@ -398,6 +398,17 @@ test "a retried update makes one version, whatever failed the first time" {
     expect county.show(a).int_at("version") == 2
     expect test_db.rows("select call_sign, added_in from unit where held_for = 1 order by id")
       == [["Q1", "1"], ["E2", "1"], ["E3", "2"], ["B5", "2"]]
+  })
+}
+
+test "a call and its update are both recorded, though each takes over a minute" {
+  with_five_units(county => {
+    set_peer("sql", :slow(4s))
+    entered_at = Clock.now()
+    expect county.fire().status() == 201 and Clock.now() - entered_at > 1m
+    updated_at = Clock.now()
+    expect county.dispatcher.put("/incidents/1", fire_body(1)).status() == 200
+    expect Clock.now() - updated_at > 1m
   })
 }
 
