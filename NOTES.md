@@ -29,6 +29,7 @@
     free one that could do its job.
 14. Reopening never gives back a unit that another incident has had since the closing, and never takes
     one from another incident.
+15. No call within the limits is refused because its recommendation took long to work out.
 
 ## Other rules
 - Kinds of unit, call types and occupancies are the county's own words, of up to 40 lower-case
@@ -96,4 +97,8 @@
   server or the database fails as it's saved, even when the dispatcher's retry succeeds.
 - There can be 2,000 units with 100 kinds among them, and 1,000 rules. A unit or a rule names up to
   20 kinds, a count is up to 1,000, and a condition has up to 2,000 characters.
+- A server that's entering or updating an incident counts as stuck if the database hears nothing from
+  it for 10 seconds, plus 50 ms for each unit and rule, so 160 seconds at most. That call then gets 503,
+  and other incidents may have waited that long. Entering, updating, closing or reopening also gives up
+  after 5 minutes in all, or a minute of CPU time without a break.
 - Each server runs two searches at once. Another waits up to 10 seconds, and then gets 503.

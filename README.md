@@ -188,6 +188,8 @@ in service, within reach and not in `without`.
   match, the whole fleet, and that incident's committed units. For an update, those are the facts and
   `without` that the dispatcher sent. For a new incident, that's only tested.
 - That same recommendation is passed on to be saved, and just its added units to be held.
+- Its transaction has first asked the database for time to work it out. That the time is enough is
+  only tested.
 - Only entering or updating an incident calls the code that saves a version, so reopening doesn't.
 - An update makes a version only if the incident is open, and at the version that the dispatcher gave.
 - Only a closed incident is reopened and given units back. Reopening can hold units too, and which
@@ -229,5 +231,7 @@ transaction that would break one of these, whichever program sends it (src/datab
 
 src/main.tests compares the whole server with a plain model, through random shifts of reports,
 incidents, updates, closings, reopenings, edits and restarts. test/largest.py runs the built server
-with the most units and rules that it allows. Its hardest incident takes a second or two to enter,
-three or four to update and half a second to reopen, during which reports and other incidents wait.
+with the most units and rules that it allows, and test/hardest.py enters the slowest call that we know
+of, which needs all 2,000 units. **That takes 1.5 to 4.5 seconds to enter or update,** depending on the
+machine, and took 15 with ten busy programs on each core. Reopening takes half a second. Reports and
+other incidents wait meanwhile.

@@ -448,10 +448,3 @@ pub Migrations is db.Schema {
 pub fn take_turn(edit tx: db.Tx, name: Str) {
   tx.execute("select pg_advisory_xact_lock(hashtext(current_schema() || {name}))")
 }
-
-// Lets this transaction spend so long between statements. Postgres would end it after 3 seconds.
-pub fn allow_pause(edit tx: db.Tx, longest: Duration) {
-  tx.execute(
-    "select set_config('idle_in_transaction_session_timeout', {longest.ms()}::bigint::text, true)"
-  )
-}

@@ -10,18 +10,25 @@ import server/repeats
 import server/verbs { Verbs }
 import ./access { Dispatcher }
 import ./conditions { Facts }
-import ./database
 import ./decision
 import ./incidents { Version }
 import ./overview { Incident }
 import ./rules
 import ./units
 
-// The largest fleet and rules take longer than the usual limit, as test/largest.py shows.
-const cpu_limit = 10s
+// The largest fleet and rules take seconds, as the scripts in test/ show, and many times that on a
+// busy machine. So these limits are only meant to stop a server that's stuck. A request's time
+// includes its wait for the incidents ahead of it.
+const cpu_limit = 60s
+const time_limit = 5m
+
+// How long a transaction may compute between statements. It's as long as a server that freezes or
+// loses its connection can keep the fleet locked, so it only grows with the work.
+const least_pause = 10s
+const pause_per_unit_or_rule = 50ms
 
 pub fn add_routes(edit router: http.Router<Text>) {
-  router.with(http.Options { cpu: cpu_limit }, group => {
+  router.with(http.Options { cpu: cpu_limit, time_limit }, group => {
     group.write("POST /incidents", enter)
     group.write("PUT /incidents/:id", update)
     group.write("POST /incidents/:id/close", close)
@@ -43,14 +50,15 @@ fn enter(dispatcher: Dispatcher, request: Request, facts: Facts) -> Created<Inci
     repeats.key(request, whose: dispatcher.id, sent, compared: facts)
   }
 
-  (incident, is_new) = db.transaction(
-    tx => match tx.once(key, same => respond_to(edit same, none, facts, [])) {
+  (incident, is_new) = db.transaction(tx => {
+    allow_pause(edit tx)
+    match tx.once(key, same => respond_to(edit same, none, facts, [])) {
       :first(id) => (as_it_stands(edit tx, id), true)
       :repeat(id) => (as_it_stands(edit tx, id), false)
       :different => fail error.conflict("that key was for another request", code: "key_reused")
       :running => fail repeats.still_running()
     }
-  )
+  })
 
   // This comes after the commit, since a transaction may be run again or rolled back.
   if is_new { log(incident.id, incident.latest.value) }
@@ -62,6 +70,7 @@ data Update is Json { facts: format.Flat<Facts>, version: Int, without: List<Int
 
 fn update(_: Dispatcher, id: Int, wanted: Update) -> Incident {
   incident = db.transaction(tx => {
+    allow_pause(edit tx)
     make_next_version(edit tx, id, wanted)
     as_it_stands(edit tx, id)
   })
@@ -90,9 +99,19 @@ fn make_next_version(edit tx: Tx, id: Int, wanted: Update) {
     fail error.conflict("that isn't the incident's latest version", code: "stale_version")
   }
 
-  // Committed units all tend to fit, so the matching is slow to find out which kinds are full.
-  database.allow_pause(edit tx, cpu_limit)
   _ = respond_to(edit tx, id, wanted.facts.value, wanted.without else [])
+}
+
+// Postgres would otherwise end the transaction after a pause of 3 seconds. Call this first, since
+// another incident's work on the same core can cause a pause too. It's sent as a read, because no
+// write may come before an idempotency key is claimed.
+pub fn allow_pause(edit tx: Tx) {
+  _ = tx.one<Text>("""
+    select set_config('idle_in_transaction_session_timeout',
+      ({least_pause.ms()} + {pause_per_unit_or_rule.ms()}
+        * ((select count(*) from {units.all()}) + (select count(*) from {rules.all()})))::text,
+      true)
+    """)
 }
 
 fn as_it_stands(edit tx: Tx, id: Int) -> Incident {

@@ -32,7 +32,7 @@ pub fn add_routes(edit router: http.Router<Text>) {
   })
 }
 
-type Units {}
+pub type Units {}
 Units is tables.Shared { name = "unit" }
 
 Units is row_ids.Table {
@@ -219,6 +219,8 @@ fn apply_to_closed_incident(edit tx: Tx, unit_id: Int, new: Report, reported_at:
 }
 
 // ## For dispatch
+
+pub fn all() -> sql.Rows<Units> { Units.rows().read_only() }
 
 pub data Reported is Row { unit: recommendation.Unit, call_sign: Text, reported_at: Moment }
 

@@ -401,14 +401,14 @@ test "a retried update makes one version, whatever failed the first time" {
   })
 }
 
-test "a call and its update are both recorded, though each takes over a minute" {
+test "a call and its update are both recorded, though each takes over 30 seconds" {
   with_five_units(county => {
-    set_peer("sql", :slow(4s))
+    set_peer("sql", :slow(2s))
     entered_at = Clock.now()
-    expect county.fire().status() == 201 and Clock.now() - entered_at > 1m
+    expect county.fire().status() == 201 and Clock.now() - entered_at > 30s
     updated_at = Clock.now()
     expect county.dispatcher.put("/incidents/1", fire_body(1)).status() == 200
-    expect Clock.now() - updated_at > 1m
+    expect Clock.now() - updated_at > 30s
   })
 }
 
