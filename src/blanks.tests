@@ -1,0 +1,77 @@
+// Text that people tell things apart by has to say something.
+import json
+import keys { KeyChecks }
+import sql
+import server/scenarios { Reply }
+import server/test_db
+import ./scenes { County, county_with_one_rule, incident_body, rule_body, unit_body, with_server }
+
+with scenarios
+with Keys, KeyChecks = scenes.database_keys()
+
+fn fire_at(address: Str, more: Str = "") -> Text {
+  incident_body("structure_fire", more).replace(`"9 Elm St"`, json.quote(address))
+}
+
+fn is_refused(reply: Reply, field: Str) -> Bool {
+  reply.status() == 400 and reply.text_at("field") == field
+}
+
+test "a fire with a blank address holds no unit, and an update to one makes no version" {
+  blank = each(" ", "\t\n")
+  with_server(() => {
+    county = county_with_one_rule()
+    engine = county.add_e1()
+    expect is_refused(county.dispatcher.post("/incidents", fire_at(blank)), "address")
+    expect county.ties_of(engine) == (none, none)
+
+    fire = county.dispatcher.post("/incidents", fire_at(" 9 Elm St "))
+    expect fire.status() == 201 and fire.text_at("address") == " 9 Elm St "
+    expect is_refused(
+      county.dispatcher.put("/incidents/1", fire_at(blank, `,"version":1`)),
+      "address",
+    )
+    expect county.dispatcher.get("/incidents/1").body == fire.body
+  })
+}
+
+test "one space isn't a call sign, a station's name or a rule's name" {
+  with_server(() => {
+    County { officer, station_id, .. } = county_with_one_rule()
+    expect is_refused(officer.post("/units", unit_body(" ", station_id, ["engine"])), "call_sign")
+    expect is_refused(officer.post("/stations", `{"name":" "}`), "name")
+    expect is_refused(officer.post("/rules", rule_body(" ", "true", [("engine", 1)])), "name")
+  })
+}
+
+test "records that are already blank are still shown, searched and dispatched" {
+  rows: Sql = """
+    insert into station (name) values (' ');
+    insert into rule (name, condition, requires) values (' ', 'true', jsonb_build_object('engine', 1));
+    insert into unit (call_sign, station_id, capabilities) values (' ', 1, array['engine']);
+    with entered as (insert into incident (version) values (1))
+    insert into incident_version
+      (incident_id, version, call_type, address, latitude, longitude, entrapment, hazmat)
+    values (1, 1, 'structure_fire', ' ', 39, -77, false, false)
+    """
+  with_server(inserts: [rows], () => {
+    admin = scenes.log_in("admin")
+    for (path, field) in [
+      ("/stations", "name"),
+      ("/rules", "name"),
+      ("/units", "call_sign"),
+      ("/open-incidents", "address"),
+      ("/incidents?filter={`address = " "`.percent_encode()}", "address"),
+    ] {
+      expect admin.get(path).text_at("items.0.{field}") == " "
+    }
+
+    report = scenes.report_now("available", 1)
+    expect scenes.add_terminal(1).put("/terminal/units/1", report).status() == 200
+    updated = admin.put("/incidents/1", fire_at("9 Elm St", `,"version":1`))
+    expect updated.text_at("assignments.0.call_sign") == " "
+      and updated.text_at("rules.0.name") == " "
+    expect admin.post("/incidents/1/close", "").text_at("address") == "9 Elm St"
+    expect admin.get("/incidents/1/versions/1").text_at("address") == " "
+  })
+}
