@@ -1,9 +1,9 @@
 // Text that people tell things apart by has to say something.
 import json
 import keys { KeyChecks }
+import random
 import sql
 import server/scenarios { Reply }
-import server/test_db
 import ./scenes { County, county_with_one_rule, incident_body, rule_body, unit_body, with_server }
 
 with scenarios
@@ -41,6 +41,44 @@ test "one space isn't a call sign, a station's name or a rule's name" {
     expect is_refused(officer.post("/units", unit_body(" ", station_id, ["engine"])), "call_sign")
     expect is_refused(officer.post("/stations", `{"name":" "}`), "name")
     expect is_refused(officer.post("/rules", rule_body(" ", "true", [("engine", 1)])), "name")
+  })
+}
+
+const spaces: [Str] = [
+  " ",
+  "\t",
+  "\n",
+  "\r",
+  "\u{b}",
+  "\u{c}",
+  "\u{85}",
+  "\u{a0}",
+  "\u{2003}",
+  "\u{2028}",
+  "\u{3000}",
+]
+
+test "each route refuses white space alone, and keeps any other text as it was sent" (seed: u64) {
+  with_server(() => {
+    County { officer, station_id, .. } = county_with_one_rule()
+    expect officer.post("/units", unit_body("E1", station_id, ["engine"])).status() == 201
+    expect officer.post("/incidents", fire_at("9 Elm St")).status() == 201
+
+    var rng = random.new(seed)
+    blank = List.filled_by(1 + rng.below(3), _ => spaces[rng.below(spaces.size)]).join("")
+    for (added, changed) in [(blank, blank), ("{blank}x{blank}", "{blank}y{blank}")] {
+      for (field, text, reply) in [
+        ("address", added, officer.post("/incidents", fire_at(added))),
+        ("address", changed, officer.put("/incidents/1", fire_at(changed, `,"version":1`))),
+        ("call_sign", added, officer.post("/units", unit_body(added, station_id, ["engine"]))),
+        ("call_sign", changed, officer.put("/units/1", unit_body(changed, station_id, ["engine"]))),
+        ("name", added, officer.post("/rules", rule_body(added, "true", [("engine", 1)]))),
+        ("name", changed, officer.put("/rules/1", rule_body(changed, "true", [("engine", 1)]))),
+        ("name", added, officer.post("/stations", json.object().put("name", added).finish())),
+      ] {
+        expect if text == blank { is_refused(reply, field) } else { reply.text_at(field) == text }
+      }
+    }
   })
 }
 

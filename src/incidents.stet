@@ -64,6 +64,9 @@ pub fn save(
   without: [Int],
   outcome: Outcome,
 ) -> VersionId {
+  // An older version's address may be blank, so its type can't rule that out.
+  proved require not facts.address.is_blank()
+
   id = row.required(
     if updated is some(incident_id) {
       tx.execute_one<VersionId>("""
