@@ -64,6 +64,8 @@
   until then. If a released unit is available, the update may add it again, unless it's in `without`.
 - An update replaces all the facts, so one that's left out becomes unknown or false. If the incident
   is closed, it gets `incident_closed` whichever version it gives.
+- White space includes Unicode's spaces and zero-width characters. A record that's already blank can
+  only be changed by giving it real text too. A key's `label` may still be blank.
 - `without` is kept as it was sent. An id in it that isn't a unit's does nothing.
 - While the incident is exactly where it was when a committed unit was added, that unit keeps the
   travel time that it was added with. That time also says whether it's within reach, wherever it has

@@ -134,6 +134,10 @@ its latest closing freed, spare ones too, each as added by the same version and 
 `occupancy`, `floors` and `patients`, which are unknown if they're left out, and `entrapment` and
 `hazmat`, which are false.
 
+**Blank text.** An `address`, a unit's `call_sign`, or a station's or a rule's `name` that's only white
+space gets 400, naming the `field`, whether it's being added or changed. Other text is kept exactly as
+it was sent. Records that are already blank are still shown, searched and dispatched.
+
 **Conditions** test those facts with `=`, `!=`, `<`, `<=`, `>`, `>=`, `in (…)`, `contains`,
 `starts_with`, `like` and `= null`, joined by `and`, `or` and `not`. A search goes by each incident's
 latest version, and can also use these:
@@ -191,6 +195,7 @@ in service, within reach and not in `without`.
 - Its transaction has first asked the database for time to work it out. That the time is enough is
   only tested.
 - Only entering or updating an incident calls the code that saves a version, so reopening doesn't.
+- No version is saved with a blank address.
 - An update makes a version only if the incident is open, and at the version that the dispatcher gave.
 - Only a closed incident is reopened and given units back. Reopening can hold units too, and which
   ones it holds or commits is only tested.

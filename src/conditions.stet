@@ -23,6 +23,14 @@ pub data Facts is Json, Row {
   hazmat: Bool = false,
 }
 
+// For facts that have just been sent. An older version's address may be blank, and still has to
+// load.
+pub fn Facts.check(self) {
+  if @address.is_blank() {
+    fail error.with_field(error.bad_request("can't be blank"), "address")
+  }
+}
+
 pub fn Facts.record(self) -> filters.Record {
   Map.of_pairs([
     ("call_type", :text(@call_type)),

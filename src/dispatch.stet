@@ -42,6 +42,8 @@ pub fn add_routes(edit router: http.Router<Text>) {
 fn enter(dispatcher: Dispatcher, request: Request, facts: Facts) -> Created<Incident> {
   claim before respond_to(_, updated, _, without) { updated is none and without.is_empty() }
 
+  facts.check()
+
   // A blank key counts as none, or a console that always sent one could only enter one incident.
   sent = request.header("idempotency-key") else ""
   key = if sent.is_blank() {
@@ -69,6 +71,7 @@ fn enter(dispatcher: Dispatcher, request: Request, facts: Facts) -> Created<Inci
 data Update is Json { facts: format.Flat<Facts>, version: Int, without: List<Int>? = none }
 
 fn update(_: Dispatcher, id: Int, wanted: Update) -> Incident {
+  wanted.facts.value.check()
   incident = db.transaction(tx => {
     allow_pause(edit tx)
     make_next_version(edit tx, id, wanted)
@@ -80,6 +83,8 @@ fn update(_: Dispatcher, id: Int, wanted: Update) -> Incident {
 }
 
 fn make_next_version(edit tx: Tx, id: Int, wanted: Update) {
+  proved require not wanted.facts.value.address.is_blank()
+
   // Nobody updates a closed incident, or overwrites a version that they haven't seen.
   claim before respond_to(_, updated, facts, without) {
     updated == id
@@ -166,6 +171,8 @@ fn log(id: Int, made: Version) {
 // Saves the next version of the `updated` incident, or else the first of a new one, and holds the
 // units that it adds. Returns the incident's id.
 fn respond_to(edit tx: Tx, updated: Int?, facts: Facts, without: [Int]) -> Int {
+  proved require not facts.address.is_blank()
+
   // The decision is made from these facts, the rules that they match, the whole locked fleet, and
   // the units that this incident has once that's locked.
   claim before rules.matching(_, asked) { identical(asked, facts) }

@@ -64,7 +64,6 @@ pub fn save(
   without: [Int],
   outcome: Outcome,
 ) -> VersionId {
-  // An older version's address may be blank, so its type can't rule that out.
   proved require not facts.address.is_blank()
 
   id = row.required(

@@ -39,7 +39,7 @@ pub data Rule is Json, Row {
   requires: json.AsText<Needs>,
 }
 
-type Name = Text where 1 <= it.char_count() <= 100
+type Name = Text where 1 <= it.char_count() <= 100, not it.is_blank(), "can't be blank"
 type ConditionText = Text where 1 <= it.char_count() <= 2_000
 type Requires = Needs where 1 <= it.size <= 20, "must name 1 to 20 kinds"
 data Details is Json { name: Name, condition: ConditionText, requires: Requires }

@@ -31,7 +31,7 @@ Stations is row_ids.Table {
   fn column() -> row_ids.Column { Stations.whole().ids_in("id") }
 }
 
-type Name = Text where 1 <= it.char_count() <= 100
+type Name = Text where 1 <= it.char_count() <= 100, not it.is_blank(), "can't be blank"
 data NewStation is Json { name: Name }
 data Station is Json, Row { id: Id<Stations>, name: Text }
 
@@ -62,7 +62,8 @@ fn station_id(device_id: Str) -> Int {
   device_id.to_int() else panic("keys are only made for stations")
 }
 
-data NewKey is Json { label: Name, password: account.Password }
+type Label = Text where 1 <= it.char_count() <= 100
+data NewKey is Json { label: Label, password: account.Password }
 data KeyList is Json { items: List<api_keys_sql.Key> }
 
 // A key outlasts the session that makes it, so this asks for the officer's password.

@@ -61,7 +61,7 @@ data Unit is Json, Row {
 
 // ## For officers
 
-type CallSign = Text where 1 <= it.char_count() <= 40
+type CallSign = Text where 1 <= it.char_count() <= 40, not it.is_blank(), "can't be blank"
 type Capabilities = List<Kind> where 1 <= it.size <= 20, "must list 1 to 20 kinds"
 data Details is Json { call_sign: CallSign, station_id: Int, capabilities: Capabilities }
 
