@@ -152,8 +152,8 @@ latest version, and can also use these:
 A test on one of those three lists finds the incidents where some item passes it. **A negative test by
 itself on a list gets 400,** since `rules.name != "Tall fire"` could mean "none of them is" or "one of
 them isn't". That covers `!=`, `not in`, `not like`, `not contains` and `not starts_with`, anywhere in
-the condition. It also covers a single negative test inside `any(…)`, as in `rules.any(name != "Tall fire")`
-or `rules.any(not name = "Tall fire")`.
+the condition. It also covers a single negative test inside `any(…)`, as in
+`rules.any(name != "Tall fire")` or `requirements.any(not unmet > 0)`.
 
 - For "none of them is", write `not rules.name = "Tall fire"`.
 - A negative test that's joined with another inside `any(…)` works, as in
@@ -192,8 +192,8 @@ in service, within reach and not in `without`.
   match, the whole fleet, and that incident's committed units. For an update, those are the facts and
   `without` that the dispatcher sent. For a new incident, that's only tested.
 - That same recommendation is passed on to be saved, and just its added units to be held.
-- Its transaction has first asked the database for time to work it out. That the time is enough is
-  only tested.
+- A transaction that makes a recommendation first calls the code that asks the database for more
+  time. That the time is granted, and is enough, is only tested.
 - Only entering or updating an incident calls the code that saves a version, so reopening doesn't.
 - No version is saved with a blank address.
 - An update makes a version only if the incident is open, and at the version that the dispatcher gave.
@@ -230,6 +230,7 @@ transaction that would break one of these, whichever program sends it (src/datab
   one of two updates from the same version succeeds, and that a retry takes no more units. These
   simulations try a sample of the possible orders and faults.
 - That earlier builds' incidents come through the upgrade.
+- That a blank call sign or name is refused, and which searches are.
 - Which report is a unit's newest, when a hold or a commitment ends, and who may use each route.
 - That just one succeeds if two admins remove each other at once.
 - That the log has no addresses, and that a station's key is neither stored nor logged.

@@ -1,5 +1,8 @@
 # Reviews
 
+Both bugs below have been fixed, and the first question of each review has been answered by a new rule
+in README.md. The owner has settled the other questions as the program behaves.
+
 ## 2027-01-07, of eb88679
 
 One small bug, in searching. None was found in recommending, holding, closing or reopening, but the
