@@ -3,8 +3,10 @@ import json
 import keys { KeyChecks }
 import random
 import sql
-import server/scenarios { Reply }
-import ./scenes { County, county_with_one_rule, incident_body, rule_body, unit_body, with_server }
+import server/scenarios
+import ./scenes {
+  County, county_with_one_rule, incident_body, is_bad_field, rule_body, unit_body, with_server,
+}
 
 with scenarios
 with Keys, KeyChecks = scenes.database_keys()
@@ -13,21 +15,17 @@ fn fire_at(address: Str, more: Str = "") -> Text {
   incident_body("structure_fire", more).replace(`"9 Elm St"`, json.quote(address))
 }
 
-fn is_refused(reply: Reply, field: Str) -> Bool {
-  reply.status() == 400 and reply.text_at("field") == field
-}
-
 test "a fire with a blank address holds no unit, and an update to one makes no version" {
   blank = each(" ", "\t\n")
   with_server(() => {
     county = county_with_one_rule()
     engine = county.add_e1()
-    expect is_refused(county.dispatcher.post("/incidents", fire_at(blank)), "address")
+    expect is_bad_field(county.dispatcher.post("/incidents", fire_at(blank)), "address")
     expect county.ties_of(engine) == (none, none)
 
     fire = county.dispatcher.post("/incidents", fire_at(" 9 Elm St "))
     expect fire.status() == 201 and fire.text_at("address") == " 9 Elm St "
-    expect is_refused(
+    expect is_bad_field(
       county.dispatcher.put("/incidents/1", fire_at(blank, `,"version":1`)),
       "address",
     )
@@ -38,9 +36,9 @@ test "a fire with a blank address holds no unit, and an update to one makes no v
 test "one space isn't a call sign, a station's name or a rule's name" {
   with_server(() => {
     County { officer, station_id, .. } = county_with_one_rule()
-    expect is_refused(officer.post("/units", unit_body(" ", station_id, ["engine"])), "call_sign")
-    expect is_refused(officer.post("/stations", `{"name":" "}`), "name")
-    expect is_refused(officer.post("/rules", rule_body(" ", "true", [("engine", 1)])), "name")
+    expect is_bad_field(officer.post("/units", unit_body(" ", station_id, ["engine"])), "call_sign")
+    expect is_bad_field(officer.post("/stations", `{"name":" "}`), "name")
+    expect is_bad_field(officer.post("/rules", rule_body(" ", "true", [("engine", 1)])), "name")
   })
 }
 
@@ -76,7 +74,7 @@ test "each route refuses white space alone, and keeps any other text as it was s
         ("name", changed, officer.put("/rules/1", rule_body(changed, "true", [("engine", 1)]))),
         ("name", added, officer.post("/stations", json.object().put("name", added).finish())),
       ] {
-        expect if text == blank { is_refused(reply, field) } else { reply.text_at(field) == text }
+        expect if text == blank { is_bad_field(reply, field) } else { reply.text_at(field) == text }
       }
     }
   })

@@ -2,22 +2,15 @@ import json
 import keys { KeyChecks }
 import random
 import tasks
-import server/scenarios { Reply, checkpoint, wait }
+import server/scenarios { checkpoint, wait }
 import server/test_db
 import ./scenes {
-  busy_statuses, ago, county_with_one_rule, hold_in, incident_body, report_body, rule_body,
-  set_up_county, unit_body, with_server,
+  busy_statuses, ago, county_with_one_rule, hold_in, incident_body, is_bad_field, is_conflict, plan,
+  report_body, rule_body, set_up_county, unit_body, with_server,
 }
 
 with scenarios
 with Keys, KeyChecks = scenes.database_keys()
-
-// The recommended units, nearest first, each as "E1:engine".
-fn units_in(reply: Reply) -> List<Text> {
-  List.filled_by(reply.int_at("assignments.size"), i => {
-    "{reply.text_at("assignments.{i}.call_sign")}:{reply.text_at("assignments.{i}.kind")}"
-  })
-}
 
 test "a tall building's fire gets two engines, a ladder and a chief, in the least time" {
   with_server(() => {
@@ -33,7 +26,8 @@ test "a tall building's fire gets two engines, a ladder and a chief, in the leas
 
     fire = county.enter("structure_fire", `,"floors":3`)
     expect fire.status() == 201
-    expect units_in(fire) == ["Q1:ladder", "E2:engine", "E3:engine", "B1:battalion_chief"]
+    expect plan(fire)
+      == ["+Q1:ladder:131", "+E2:engine:222", "+E3:engine:314", "+B1:battalion_chief:955"]
     expect fire.int_at("total_travel_seconds") == 131 + 222 + 314 + 955
     expect fire.json_at("needs_mutual_aid") == "false"
   })
@@ -44,7 +38,7 @@ test "entrapment adds a rescue and no second engine, and what's missing is shown
     county = set_up_county()
     for n in 1..=2 { _ = county.add_unit("E{n}", ["engine"], n) }
     crash = county.enter("collision", `,"entrapment":true`)
-    expect units_in(crash) == ["E1:engine"] and crash.int_at("rules.size") == 2
+    expect plan(crash) == ["+E1:engine:131"] and crash.int_at("rules.size") == 2
     expect crash.json_at("needs_mutual_aid") == "true"
     expect crash.json_at("requirements")
       == `[{"kind":"engine","required":1,"unmet":0},{"kind":"rescue","required":1,"unmet":1}]`
@@ -66,7 +60,7 @@ test "rules that require different counts of a kind give the largest, wherever i
 
     fire = county.enter("brush_fire")
     expect fire.json_at("requirements") == `[{"kind":"engine","required":3,"unmet":0}]`
-    expect units_in(fire) == ["E1:engine", "E2:engine", "E3:engine"]
+    expect plan(fire) == ["+E1:engine:131", "+E2:engine:222", "+E3:engine:314"]
   })
 }
 
@@ -86,7 +80,7 @@ test "a unit with a quiet terminal still goes, and each shows when it last repor
     }
 
     fire = county.enter("structure_fire", `,"floors":3`)
-    expect units_in(fire) == ["Quiet:engine", "Far:engine"]
+    expect plan(fire) == ["+Quiet:engine:131", "+Far:engine:222"]
     expect fire.text_at("assignments.0.reported_at") == "2027-02-14T06:30:15.000Z"
     expect fire.text_at("assignments.1.reported_at") == "2027-03-01T08:59:00.000Z"
   })
@@ -102,8 +96,8 @@ test "of equally near units the first added goes, whichever has been updated sin
     expect county.officer.put("/units/{ids[0]}", renamed).status() == 200
     expect test_db.rows("select call_sign from unit order by ctid") == [["E1"], ["E2"], ["E9"]]
 
-    for expected in ["E9:engine", "E2:engine", "E1:engine"] {
-      expect units_in(county.enter("collision")) == [expected]
+    for expected in ["+E9:engine:131", "+E2:engine:131", "+E1:engine:131"] {
+      expect plan(county.enter("collision")) == [expected]
     }
   })
 }
@@ -113,7 +107,7 @@ test "an incident that matches no rule is still recorded" {
     county = set_up_county()
     _ = county.add_unit("E1", ["engine"], 1)
     odd = county.enter("cat_in_tree")
-    expect odd.status() == 201 and odd.int_at("rules.size") == 0 and units_in(odd).is_empty()
+    expect odd.status() == 201 and odd.int_at("rules.size") == 0 and plan(odd).is_empty()
     expect county.enter("collision", `,"entrapmnet":true`).status() == 400
     expect county.dispatcher.get("/incidents/2").status() == 404
   })
@@ -123,14 +117,14 @@ test "a unit is held until its crew reports something other than available" {
   with_server(() => {
     county = set_up_county()
     engine = county.add_unit("E1", ["engine"], 1)
-    expect units_in(county.enter("collision")) == ["E1:engine"]
+    expect plan(county.enter("collision")) == ["+E1:engine:131"]
     county.report(engine, "available")
     expect county.terminal.get("/terminal/units").int_at("items.0.held_for") == 1
-    expect units_in(county.enter("collision")).is_empty()
+    expect plan(county.enter("collision")).is_empty()
     county.report(engine, "responding")
-    expect units_in(county.enter("collision")).is_empty()
-    county.report(engine, "available")
-    expect units_in(county.enter("collision")) == ["E1:engine"]
+    expect plan(county.enter("collision")).is_empty()
+    county.report(engine, "available", 1)
+    expect plan(county.enter("collision")) == ["+E1:engine:131"]
   })
 }
 
@@ -139,12 +133,12 @@ test "reports from before an incident don't free its unit for another" {
     county = county_with_one_rule()
     engine = county.add_e1()
     first = county.enter("structure_fire")
-    expect units_in(first) == ["E1:engine"] and first.int_at("assignments.0.travel_seconds") == 131
+    expect plan(first) == ["+E1:engine:131"]
 
     broken = county.send(engine, report_body("out_of_service", 1, ago(4m)))
     mended = county.send(engine, report_body("available", 1, ago(3m)))
     second = county.enter("structure_fire")
-    expect units_in(second).is_empty() and second.int_at("requirements.0.unmet") == 1
+    expect plan(second).is_empty() and second.int_at("requirements.0.unmet") == 1
     expect second.json_at("needs_mutual_aid") == "true"
     expect broken.text_at("status") == "out_of_service"
     expect hold_in(broken) == first.int_at("id") and hold_in(mended) == first.int_at("id")
@@ -161,10 +155,10 @@ test "a held unit that's busy can be released, and isn't recommended until it's 
     first = county.enter("structure_fire").int_at("id")
     expect hold_in(county.send(engine, report_body("on_scene", 1, ago(1m)))) == first
     expect county.dispatcher.delete("/incidents/{first}/holds/{engine}").status() == 204
-    expect units_in(county.enter("structure_fire")).is_empty()
+    expect plan(county.enter("structure_fire")).is_empty()
 
     expect county.send(engine, report_body("available", 1, ago(0s))).status() == 200
-    expect units_in(county.enter("structure_fire")) == ["E1:engine"]
+    expect plan(county.enter("structure_fire")) == ["+E1:engine:131"]
     expect hold_in(county.send(engine, report_body("responding", 1))) is none
   })
 }
@@ -184,7 +178,7 @@ test "a hold lasts until it's released, or its crew is busy as of the incident o
           fire = county.enter("structure_fire")
           last_fire = json.decode<Moment>(fire.json_at("received_at"))
           is_free = status == "available" and held_for is none
-          expect units_in(fire).size == if is_free { 1 } else { 0 }
+          expect plan(fire).size == if is_free { 1 } else { 0 }
           if is_free { (held_for, held_since) = (fire.int_at("id"), last_fire) }
         }
         2 => if held_for.take() is some(id) {
@@ -225,9 +219,9 @@ test "a dispatcher releases a unit, but only from the incident that holds it" {
     path = "/incidents/{county.enter("collision").int_at("id")}/holds/{engine}"
     expect county.terminal.delete(path).status() == 401
     expect county.dispatcher.delete(path).status() == 204
-    expect units_in(county.enter("collision")) == ["E1:engine"]
+    expect plan(county.enter("collision")) == ["+E1:engine:131"]
     expect county.dispatcher.delete(path).status() == 404
-    expect units_in(county.enter("collision")).is_empty()
+    expect plan(county.enter("collision")).is_empty()
   })
 }
 
@@ -274,7 +268,7 @@ test "closing an incident frees its own units, leaves their statuses, and happen
     county = county_with_one_rule(engines: 3)
     for n in 1..=4 { _ = county.add_unit("E{n}", ["engine"], n) }
     fire = county.enter("structure_fire")
-    expect units_in(county.enter("structure_fire")) == ["E4:engine"]
+    expect plan(county.enter("structure_fire")) == ["+E4:engine:405"]
     county.report(1, "responding")
     county.report(3, "out_of_service")
 
@@ -289,7 +283,7 @@ test "closing an incident frees its own units, leaves their statuses, and happen
       == [["responding"], ["available"], ["out_of_service"], ["available"]]
 
     wait(1h)
-    expect units_in(county.enter("structure_fire")) == ["E2:engine"]
+    expect plan(county.enter("structure_fire")) == ["+E2:engine:222"]
     expect county.close(1).body == closed.body and county.ties_of(2) == (3, 3)
     expect county.dispatcher.get("/incidents/1").body == closed.body
     expect county.close(9).status() == 404
@@ -340,7 +334,7 @@ test "incidents that are entered at once get different units" {
     county = set_up_county()
     for n in 1..=2 { _ = county.add_unit("E{n}", ["engine"], n) }
     replies = simulate(only: [], () => tasks.map_index(3, _ => county.enter("collision")))
-    expect replies.flat_map(units_in).sorted() == ["E1:engine", "E2:engine"]
+    expect replies.flat_map(plan).sorted() == ["+E1:engine:131", "+E2:engine:222"]
     expect replies.count(reply => reply.int_at("requirements.0.unmet") == 1) == 1
   })
 }
@@ -359,7 +353,7 @@ test "a unit that breaks down during an incident's entry is chosen before that, 
 
     // The first report puts it 131 seconds away.
     expect crash.status() == 201
-    expect units_in(crash).is_empty() or crash.int_at("total_travel_seconds") == 131
+    expect plan(crash).is_empty() or crash.int_at("total_travel_seconds") == 131
     expect test_db.rows(
       "select 1 from unit where status = 'out_of_service' and held_for is null"
     ).size == 1
@@ -374,7 +368,7 @@ test "a retry takes no more units, whatever failed the first time" {
     dispatcher = county.dispatcher.with_header("idempotency-key", "call 17")
     _ = simulate(() => dispatcher.post("/incidents", incident_body("collision")))
 
-    expect units_in(dispatcher.post("/incidents", incident_body("collision"))) == ["E1:engine"]
+    expect plan(dispatcher.post("/incidents", incident_body("collision"))) == ["+E1:engine:131"]
     expect dispatcher.post("/incidents", incident_body("alarm")).status() == 409
     expect test_db.rows("select 1 from incident").size == 1
     expect test_db.rows("select 1 from unit where held_for is not null").size == 1
@@ -426,8 +420,8 @@ test "a unit that has left isn't recommended because its fast terminal's older r
 
     wait(delay)
     late = county.terminal.put(path, report_body("available", 1, "2027-03-01T09:01:00Z"))
-    expect units_in(county.enter("collision")).is_empty()
-    expect late.status() == 409 and late.text_at("code") == "stale_report"
+    expect plan(county.enter("collision")).is_empty()
+    expect is_conflict(late, "stale_report")
   })
 }
 
@@ -441,7 +435,7 @@ test "a unit that has left isn't recommended because its terminal retried an ear
       _ = county.send(engine, report_body(status, 1, as_of))
     }
 
-    expect units_in(county.enter("structure_fire")).is_empty()
+    expect plan(county.enter("structure_fire")).is_empty()
   })
 }
 
@@ -450,7 +444,7 @@ test "a unit becomes available only by a report with a time of its own" {
     county = county_with_one_rule()
     engine = county.add_e1()
     untimed = county.send(engine, report_body("available", 1))
-    expect untimed.status() == 400 and untimed.text_at("field") == "as_of"
+    expect is_bad_field(untimed, "as_of")
 
     time = Clock.now() - 1m
     for status in ["available", "available", "responding"] {
@@ -458,11 +452,11 @@ test "a unit becomes available only by a report with a time of its own" {
     }
 
     retried = county.send(engine, report_body("available", 1, "{time}"))
-    expect retried.status() == 409 and retried.text_at("code") == "stale_report"
-    expect units_in(county.enter("structure_fire")).is_empty()
+    expect is_conflict(retried, "stale_report")
+    expect plan(county.enter("structure_fire")).is_empty()
 
     expect county.send(engine, report_body("available", 1, "{time + 1s}")).status() == 200
-    expect units_in(county.enter("structure_fire")) == ["E1:engine"]
+    expect plan(county.enter("structure_fire")) == ["+E1:engine:131"]
   })
 }
 
@@ -475,11 +469,11 @@ test "a unit with no GPS fix can be taken out of service, and keeps its last pos
     expect first.status() == 200 and not first.contains("itude")
 
     fire = county.enter("structure_fire")
-    expect units_in(fire) == ["E1:engine"] and fire.int_at("assignments.0.travel_seconds") == 131
+    expect plan(fire) == ["+E1:engine:131"]
     shown = county.send(engine, broken)
     expect hold_in(shown) is none
     expect shown.json_at("latitude") == "39.01" and shown.json_at("longitude") == "-77"
-    expect units_in(county.enter("structure_fire")).is_empty()
+    expect plan(county.enter("structure_fire")).is_empty()
 
     expect county.send(engine, `{"status":"responding","latitude":39.01}`).status() == 400
     nowhere = json.object().put("status", "available").put("as_of", ago(0s)).finish()
@@ -504,7 +498,7 @@ test "a unit that's over two hours away isn't recommended or held, and its place
     }
 
     fire = county.enter("structure_fire")
-    expect units_in(fire) == ["E1:engine"] and fire.int_at("assignments.0.travel_seconds") == 7_200
+    expect plan(fire) == ["+E1:engine:7200"]
     expect fire.int_at("requirements.0.unmet") == 2 and fire.json_at("needs_mutual_aid") == "true"
     expect test_db.rows("select call_sign from unit where held_for is not null") == [["E1"]]
   })

@@ -422,8 +422,7 @@ fn Model.act(edit self, county: County, edit rng: random.Rng) {
 test "the server agrees with a plain model through a shift" (seed: u64) {
   set_time_limit(5m)
   with_server(() => {
-    county = scenes.set_up_county()
-    for id in 1..=3 { expect county.officer.delete("/rules/{id}").status() == 204 }
+    county = scenes.county_with([])
     var rng = random.new(seed), model = Model {}
     for _ in 0..3 { model.save_rule(county, edit rng) }
     for at in 0..7 {

@@ -1,7 +1,7 @@
 import keys { KeyChecks }
 import tasks
 import server/scenarios
-import ./scenes { add_person, rule_body, with_server }
+import ./scenes { add_person, is_bad_field, rule_body, with_server }
 
 with scenarios
 with Keys, KeyChecks = scenes.database_keys()
@@ -37,7 +37,7 @@ test "a rule that couldn't be applied is never saved" {
       ("requires.Engine", rule_body("Bad", "true", [("Engine", 1)])),
     ] {
       for reply in [admin.post("/rules", body), admin.put("/rules/1", body)] {
-        expect reply.status() == 400 and reply.text_at("field") == field
+        expect is_bad_field(reply, field)
       }
     }
   })

@@ -159,12 +159,6 @@ pub fn County.add_e1(self) -> Int {
 
 pub fn ago(span: Duration) -> Text { "{Clock.now() - span}" }
 
-// The incident that the unit in this reply is held for.
-pub fn hold_in(unit: Reply) -> Int? {
-  expect unit.status() == 200
-  json.parse(unit.body).at("held_for").opt_int()
-}
-
 // The incidents that the unit is held for and committed to.
 pub fn County.ties_of(self, unit_id: Int) -> (Int?, Int?) {
   fleet = json.parse(@dispatcher.get("/units").body)
@@ -198,9 +192,59 @@ pub fn County.enter(self, call_type: Str, more: Str = "") -> Reply {
 
 pub fn County.close(self, id: Int) -> Reply { @dispatcher.post("/incidents/{id}/close", "") }
 pub fn County.reopen(self, id: Int) -> Reply { @dispatcher.post("/incidents/{id}/reopen", "") }
+pub fn County.show(self, id: Int) -> Reply { @dispatcher.get("/incidents/{id}") }
+
+pub fn County.search(self, filter: Str) -> Reply {
+  @officer.get("/incidents?filter={filter.percent_encode()}")
+}
+
+// ## Reading replies
+
+// The assigned units, nearest first, each as "Q1:ladder:131", with a + in front if it was added.
+pub fn plan(reply: Reply) -> List<Text> {
+  List.filled_by(reply.int_at("assignments.size"), i => {
+    at = "assignments.{i}"
+    mark = if reply.json_at("{at}.added") == "true" { "+" } else { "" }
+    unit = "{reply.text_at("{at}.call_sign")}:{reply.text_at("{at}.kind")}"
+    "{mark}{unit}:{reply.int_at("{at}.travel_seconds")}"
+  })
+}
+
+pub fn committed(reply: Reply) -> List<Int> {
+  List.filled_by(reply.int_at("committed.size"), i => reply.int_at("committed.{i}.unit_id"))
+}
+
+pub fn spares(reply: Reply) -> List<Int> {
+  List
+    .filled_by(reply.int_at("committed.size"), i => i)
+    .filter(i => reply.json_at("committed.{i}.spare") == "true")
+    .map(i => reply.int_at("committed.{i}.unit_id"))
+}
 
 // The part of an incident's JSON that's its latest version, as that version's own route shows it.
 pub fn version_in(incident: Str) -> Text {
   rest = incident.cut_text(`"version":`).1 else panic("an incident has a version")
   `{"version":` + rest.cut_text(`,"committed":`).0 + `}`
+}
+
+// The incident that the unit in this reply is held for.
+pub fn hold_in(unit: Reply) -> Int? {
+  expect unit.status() == 200
+  json.parse(unit.body).at("held_for").opt_int()
+}
+
+// The ids on a page of a search's results. `total` is how many are on all the pages, if that's
+// more.
+pub fn ids_in(found: Reply, total: Int? = none) -> List<Int> {
+  size = found.int_at("items.size")
+  expect found.int_at("total") == (total else size)
+  List.filled_by(size, i => found.int_at("items.{i}.id"))
+}
+
+pub fn is_conflict(reply: Reply, code: Str) -> Bool {
+  reply.status() == 409 and reply.text_at("code") == code
+}
+
+pub fn is_bad_field(reply: Reply, field: Str) -> Bool {
+  reply.status() == 400 and reply.text_at("field") == field
 }

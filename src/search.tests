@@ -1,18 +1,10 @@
 import keys { KeyChecks }
 import tasks
-import server/scenarios { Reply, checkpoint, set_peer, wait }
-import ./scenes { County, incident_body, rule_body, set_up_county, with_server }
+import server/scenarios { checkpoint, set_peer, wait }
+import ./scenes { County, ids_in, incident_body, rule_body, set_up_county, with_server }
 
 with scenarios
 with Keys, KeyChecks = scenes.database_keys()
-
-fn ids_in(reply: Reply) -> List<Int> {
-  List.filled_by(reply.int_at("items.size"), i => reply.int_at("items.{i}.id"))
-}
-
-fn find(county: County, filter: Str) -> Reply {
-  county.officer.get("/incidents?filter={filter.percent_encode()}")
-}
 
 fn enter_four_incidents(county: County) {
   for reply in [
@@ -32,16 +24,16 @@ test "officers search by an incident's facts, its rules and its outcome" {
     _ = county.add_unit("E2", ["engine"], 10)
     enter_four_incidents(county)
 
-    expect ids_in(find(county, "")) == [4, 3, 2, 1]
-    expect ids_in(find(county, `call_type = "collision" and received_at >= 2027-03-01`)) == [2, 1]
-    expect ids_in(find(county, "unmet > 0")) == [3, 2]
-    expect ids_in(find(county, `rules.name = "Entrapment"`)) == [2]
-    expect ids_in(find(county, "not rules.any()")) == [4]
-    expect ids_in(find(county, "no_rule_matched")) == [4]
-    expect ids_in(find(county, `requirements.any(kind = "engine" and unmet > 0)`)) == [3]
-    expect ids_in(find(county, `assignments.travel_seconds > 480`)) == [2]
+    expect ids_in(county.search("")) == [4, 3, 2, 1]
+    expect ids_in(county.search(`call_type = "collision" and received_at >= 2027-03-01`)) == [2, 1]
+    expect ids_in(county.search("unmet > 0")) == [3, 2]
+    expect ids_in(county.search(`rules.name = "Entrapment"`)) == [2]
+    expect ids_in(county.search("not rules.any()")) == [4]
+    expect ids_in(county.search("no_rule_matched")) == [4]
+    expect ids_in(county.search(`requirements.any(kind = "engine" and unmet > 0)`)) == [3]
+    expect ids_in(county.search(`assignments.travel_seconds > 480`)) == [2]
 
-    crash = find(county, "id = 2")
+    crash = county.search("id = 2")
     expect crash.int_at("items.0.unmet") == 1
       and crash.int_at("items.0.total_travel_seconds") == 955
     expect county.dispatcher.get("/incidents").status() == 403
@@ -66,7 +58,7 @@ test "an incident that matched no rule says so, even after a rule is added for i
     late_rule = rule_body("Slip", `call_type = "structure_fier"`, [("engine", 1)])
     expect county.officer.post("/rules", late_rule).status() == 201
     expect county.dispatcher.get("/incidents/1").json_at("no_rule_matched") == "true"
-    expect find(county, "id = 1").json_at("items.0.no_rule_matched") == "true"
+    expect county.search("id = 1").json_at("items.0.no_rule_matched") == "true"
   })
 }
 
@@ -75,10 +67,9 @@ test "results come in pages, in the order that's asked for" {
     county = set_up_county()
     enter_four_incidents(county)
     first = county.officer.get("/incidents?sort=-unmet&limit=3")
-    expect ids_in(first) == [3, 2, 1] and first.int_at("total") == 4
-    expect ids_in(
-      county.officer.get("/incidents?sort=-unmet&limit=3&after={first.text_at("next")}")
-    ) == [4]
+    expect ids_in(first, total: 4) == [3, 2, 1]
+    second = county.officer.get("/incidents?sort=-unmet&limit=3&after={first.text_at("next")}")
+    expect ids_in(second, total: 4) == [4]
   })
 }
 
@@ -112,12 +103,9 @@ test "a search goes by each incident's latest version, and by whether any versio
       ("closed_at = null", [3, 1]),
       ("closed_at >= 2027-03-01", [2]),
     ]
-    for (filter, expected) in cases {
-      found = find(county, filter)
-      expect ids_in(found) == expected and found.int_at("total") == expected.size
-    }
+    for (filter, expected) in cases { expect ids_in(county.search(filter)) == expected }
 
-    second = find(county, "id = 2")
+    second = county.search("id = 2")
     expect second.int_at("items.0.version") == 2 and second.json_at("items.0.was_short") == "false"
     expect second.text_at("items.0.closed_at") == closed.text_at("closed_at")
 
@@ -134,7 +122,7 @@ test "a search goes by each incident's latest version, and by whether any versio
           page = county.officer.get("/incidents?sort={sort}&limit=1&after={page.text_at("next")}")
         }
 
-        expect ids_in(page) == [id]
+        expect ids_in(page, total: 3) == [id]
       }
     }
   })
@@ -150,7 +138,7 @@ test "a search that makes no sense is refused" {
       "units.any()",
       "1; drop table unit",
     ] {
-      expect find(county, filter).status() == 400
+      expect county.search(filter).status() == 400
     }
 
     expect county.officer.get("/incidents?sort=storeys").status() == 400
@@ -179,8 +167,8 @@ test "a rule's condition finds just the incidents that the rule matched" {
 
     enter_four_incidents(county)
     for n, (condition, expected) in cases {
-      expect ids_in(find(county, condition)) == expected
-      expect ids_in(find(county, `rules.name = ` + json.quote("R{n}"))) == expected
+      expect ids_in(county.search(condition)) == expected
+      expect ids_in(county.search(`rules.name = ` + json.quote("R{n}"))) == expected
     }
   })
 }
@@ -190,7 +178,7 @@ test "when searches pile up, the extra ones are refused and an incident still ge
     county = set_up_county()
     set_peer("sql", :slow(1s))
     (statuses, crash) = tasks.all(
-      () => tasks.map_index(30, _ => find(county, "unmet > 0").status()),
+      () => tasks.map_index(30, _ => county.search("unmet > 0").status()),
       () => {
         wait(5s)
         county.enter("collision")
@@ -207,13 +195,13 @@ test "an address isn't logged when it's searched for, or when its request fails"
     since = checkpoint()
     expect county.enter("collision", `,"floors":0`).status() == 400
     expect county.enter("collision").status() == 201
-    expect ids_in(find(county, `address = "9 Elm St"`)) == [1]
-    expect find(county, `floors = "9 Elm St"`).status() == 400
-    expect find(county, `address = "9 Elm St`).status() == 400
+    expect ids_in(county.search(`address = "9 Elm St"`)) == [1]
+    expect county.search(`floors = "9 Elm St"`).status() == 400
+    expect county.search(`address = "9 Elm St`).status() == 400
 
     set_peer("sql", :down)
     expect county.enter("collision").status() == 503
-    expect find(county, `address = "9 Elm St"`).status() == 503
+    expect county.search(`address = "9 Elm St"`).status() == 503
     expect since.was_logged("/incidents") and not since.was_logged("Elm")
   })
 }
@@ -247,7 +235,7 @@ test "a negative test by itself on a list is refused, and the message says what 
       `requirements.kind != "ladder"`,
       `floors = 4 or assignments.call_sign != "B5"`,
     ] {
-      refused = find(county, filter)
+      refused = county.search(filter)
       expect refused.status() == 400
       expect refused.text_at("error").contains(`not rules.name = "Tall fire"`)
     }
@@ -265,7 +253,7 @@ test "a negative test works if it's joined with another, or is on the incident's
       ("rules.any(^floors != 4)", [2]),
       (`address != "rules.name != x"`, [3, 2, 1]),
     ]
-    for (filter, expected) in cases { expect ids_in(find(county, filter)) == expected }
+    for (filter, expected) in cases { expect ids_in(county.search(filter)) == expected }
   })
 }
 
@@ -300,9 +288,9 @@ test "a negative test that's answered finds just the incidents that the plain on
       }
 
       for (plain, negative) in pairs {
-        opposite = ids_in(find(county, "not {plain}"))
+        opposite = ids_in(county.search("not {plain}"))
         for filter in ["{negative}", "id < 0 or ({negative} and id > 0)", "not not {negative}"] {
-          found = find(county, filter)
+          found = county.search(filter)
           if found.status() == 400 {
             expect negative.contains(".")
           } else {

@@ -3,8 +3,8 @@ import random
 import tasks
 import server/scenarios { TestClient, wait }
 import ./scenes {
-  add_person, add_station, add_terminal, busy_statuses, report_body, report_now, unit_body,
-  with_server,
+  add_person, add_station, add_terminal, busy_statuses, is_conflict, report_body, report_now,
+  unit_body, with_server,
 }
 
 with scenarios
@@ -170,7 +170,7 @@ test "a delayed report doesn't undo a newer one, and one from the future blocks 
     (terminal, path) = (lone_unit(scenes.log_in("admin")), "/terminal/units/1")
     expect terminal.put(path, report_body("responding", 0, "2027-03-01T08:59:00Z")).status() == 200
     late = terminal.put(path, report_body("available", 0, "2027-03-01T08:58:59Z"))
-    expect late.status() == 409 and late.text_at("code") == "stale_report"
+    expect is_conflict(late, "stale_report")
     expect terminal.get("/terminal/units").text_at("items.0.status") == "responding"
     expect terminal.put(path, report_body("on_scene", 0, "2027-03-01T08:59:00Z")).status() == 200
 

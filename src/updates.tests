@@ -7,7 +7,10 @@ import tasks
 import server/scenarios { Reply, checkpoint, kill, move_clock, set_peer, start, wait }
 import server/test_db
 import ./database { Migrations }
-import ./scenes { County, ago, hold_in, report_body, rule_body, unit_body, with_server }
+import ./scenes {
+  County, ago, committed, hold_in, ids_in, is_conflict, plan, report_body, rule_body, spares,
+  unit_body, with_server,
+}
 
 with scenarios
 with Keys, KeyChecks = scenes.database_keys()
@@ -63,7 +66,6 @@ fn County.say(self, unit_id: Int, status: Str, latitude: F64? = none) {
 }
 
 fn County.fire(self) -> Reply { @enter("structure_fire") }
-fn County.show(self, id: Int) -> Reply { @dispatcher.get("/incidents/{id}") }
 
 fn fire_body(
   version: Int?,
@@ -96,33 +98,6 @@ fn County.update(
   reply
 }
 
-// The assigned units, nearest first, each as "Q1:ladder:131", with a + in front if it was added.
-fn plan(reply: Reply) -> List<Text> {
-  List.filled_by(reply.int_at("assignments.size"), i => {
-    at = "assignments.{i}"
-    mark = if reply.json_at("{at}.added") == "true" { "+" } else { "" }
-    unit = "{reply.text_at("{at}.call_sign")}:{reply.text_at("{at}.kind")}"
-    "{mark}{unit}:{reply.int_at("{at}.travel_seconds")}"
-  })
-}
-
-fn spares(reply: Reply) -> List<Int> {
-  List
-    .filled_by(reply.int_at("committed.size"), i => i)
-    .filter(i => reply.json_at("committed.{i}.spare") == "true")
-    .map(i => reply.int_at("committed.{i}.unit_id"))
-}
-
-fn is_refused(reply: Reply, code: Str) -> Bool {
-  reply.status() == 409 and reply.text_at("code") == code
-}
-
-fn County.search(self, filter: Str) -> List<Int> {
-  found = @officer.get("/incidents?filter={filter.percent_encode()}")
-  expect found.int_at("total") == found.int_at("items.size")
-  List.filled_by(found.int_at("items.size"), i => found.int_at("items.{i}.id"))
-}
-
 test "a fire that turns out to be tall keeps its two units, and adds two" {
   with_five_units(county => {
     first = county.fire()
@@ -140,7 +115,7 @@ test "a fire that turns out to be tall keeps its two units, and adds two" {
     expect tall.text_at("received_at") == first.text_at("received_at")
     expect [q1, e2].all(id => county.ties_of(id) == (none, a))
     expect [e3, b5].all(id => county.ties_of(id) == (a, a)) and county.ties_of(l4) == (none, none)
-    expect is_refused(
+    expect is_conflict(
       county.dispatcher.put("/incidents/1", fire_body(1, floors: 4)),
       "stale_version",
     )
@@ -149,7 +124,8 @@ test "a fire that turns out to be tall keeps its two units, and adds two" {
     expect was.body == scenes.version_in(first.body)
     expect county.dispatcher.get("/incidents/1/versions/2").body == scenes.version_in(tall.body)
     expect county.dispatcher.get("/incidents/1/versions/3").status() == 404
-    expect county.search("floors = 4") == [a] and county.search("floors = null").is_empty()
+    expect ids_in(county.search("floors = 4")) == [a]
+      and ids_in(county.search("floors = null")).is_empty()
   })
 }
 
@@ -220,7 +196,8 @@ test "a fire that moves has its units' times worked out again" {
     expect far.json_at("needs_mutual_aid") == "true" and spares(far) == [q1, e2]
 
     expect plan(county.update(a)) == ["Q1:engine:131", "E2:engine:222"]
-    expect county.search("unmet > 0").is_empty() and county.search("was_short") == [a]
+    expect ids_in(county.search("unmet > 0")).is_empty()
+      and ids_in(county.search("was_short")) == [a]
   })
 }
 
@@ -292,7 +269,7 @@ test "a closed fire leaves the open list, gives up its units and can't be update
     expect county.ties_of(q1) == (none, none) and county.ties_of(e2) == (none, none)
     expect county.close(a).text_at("closed_at") == closed.text_at("closed_at")
     for version in 0..=2 {
-      expect is_refused(
+      expect is_conflict(
         county.dispatcher.put("/incidents/1", fire_body(version)),
         "incident_closed",
       )
@@ -316,7 +293,7 @@ test "of two dispatchers who correct a call type at once, one makes the next ver
     })
 
     expect replies.count(reply => reply.status() == 200) == 1
-    expect replies.count(reply => is_refused(reply, "stale_version")) == 1
+    expect replies.count(reply => is_conflict(reply, "stale_version")) == 1
     now = county.show(a)
     expect now.int_at("version") == 2 and plan(now) == ["+Q1:engine:131", "+E2:engine:222"]
     expect now.json_at("no_rule_matched") == "false"
@@ -357,7 +334,7 @@ test "a fire that's closed during its update, and during another's entry, keeps 
     )
 
     expect closed.status() == 200 and other.status() == 201
-    expect updated.status() == 200 or is_refused(updated, "incident_closed")
+    expect updated.status() == 200 or is_conflict(updated, "incident_closed")
     expect closed.int_at("version") == if updated.status() == 200 { 2 } else { 1 }
     expect county.show(a).body == closed.body and county.show(b).body == other.body
     expect test_db.rows("select 1 from unit where 1 in (committed_to, held_for)").is_empty()
@@ -394,7 +371,7 @@ test "a retried update makes one version, whatever failed the first time" {
     _ = county.fire()
     _ = simulate(() => county.dispatcher.put("/incidents/1", fire_body(1, floors: 4)))
     retry = county.dispatcher.put("/incidents/1", fire_body(1, floors: 4))
-    expect retry.status() == 200 or is_refused(retry, "stale_version")
+    expect retry.status() == 200 or is_conflict(retry, "stale_version")
     expect county.show(a).int_at("version") == 2
     expect test_db.rows("select call_sign, added_in from unit where held_for = 1 order by id")
       == [["Q1", "1"], ["E2", "1"], ["E3", "2"], ["B5", "2"]]
@@ -428,7 +405,7 @@ test "an update that makes no sense changes nothing" {
 
     expect county.dispatcher.put("/incidents/1", `{"version":1,"floors":4}`).status() == 400
     for version in [-1, 0, 2] {
-      expect is_refused(county.dispatcher.put("/incidents/1", fire_body(version)), "stale_version")
+      expect is_conflict(county.dispatcher.put("/incidents/1", fire_body(version)), "stale_version")
     }
 
     expect county.dispatcher.put("/incidents/2", fire_body(1)).status() == 404
@@ -542,10 +519,6 @@ test "a reopened incident is in the open list, and can be updated and closed, ho
   })
 }
 
-fn committed(reply: Reply) -> List<Int> {
-  List.filled_by(reply.int_at("committed.size"), i => reply.int_at("committed.{i}.unit_id"))
-}
-
 test "a fire that's closed by mistake gets its four units back just as they were" {
   with_five_units(county => {
     _ = county.enter("structure_fire", `,"floors":4`)
@@ -562,7 +535,7 @@ test "a fire that's closed by mistake gets its four units back just as they were
     expect [e3, b5].all(id => county.ties_of(id) == (a, a))
     expect reopened.body == fire.body and county.dispatcher.get("/units").body == fleet.body
     expect county.dispatcher.get("/open-incidents").json_at("items") == "[{fire.body}]"
-    expect county.search("closed_at = null") == [a]
+    expect ids_in(county.search("closed_at = null")) == [a]
   })
 }
 
