@@ -2,7 +2,7 @@ import keys { KeyChecks }
 import server/access_test { Customer }
 import server/scenarios
 import ./scenes {
-  add_person, add_station, add_terminal, incident_body, report_now, rule_body, unit_body,
+  add_person, add_station, add_terminal, ago, incident_body, report_body, rule_body, unit_body,
 }
 
 with scenarios
@@ -17,7 +17,8 @@ fn set_up(name: Str) -> Customer {
   _ = officer.post("/rules", rule_body(name, "true", [("engine", 1)]))
   unit_id = officer.post("/units", unit_body(name, station_id, ["engine"])).int_at("id")
   for status in ["out_of_service", "responding", "on_scene", "available"] {
-    _ = terminal.put("/terminal/units/{unit_id}", report_now(status, 1))
+    as_of: Text? = if status == "available" { ago(0s) } else { none }
+    _ = terminal.put("/terminal/units/{unit_id}", report_body(status, 39.01, as_of))
   }
 
   incident_id = dispatcher.post("/incidents", incident_body("alarm")).int_at("id")

@@ -102,7 +102,7 @@ test "records that are already blank are still shown, searched and dispatched" {
       expect admin.get(path).text_at("items.0.{field}") == " "
     }
 
-    report = scenes.report_now("available", 1)
+    report = scenes.report_body("available", 39.01, scenes.ago(0s))
     expect scenes.add_terminal(1).put("/terminal/units/1", report).status() == 200
     updated = admin.put("/incidents/1", fire_at("9 Elm St", `,"version":1`))
     expect updated.text_at("assignments.0.call_sign") == " "

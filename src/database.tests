@@ -5,7 +5,7 @@ import sql
 import server/db { Db }
 import server/scenarios { wait }
 import server/test_db
-import ./scenes { set_up_county, with_server }
+import ./scenes { north, set_up_county, with_server }
 
 with scenarios
 with Keys, KeyChecks = scenes.database_keys()
@@ -32,9 +32,9 @@ const free_ladder = 4
 fn after_a_collision(scene: fn()) {
   with_server(() => {
     county = set_up_county()
-    for n in 1..=3 { _ = county.add_unit("E{n}", ["engine"], n) }
-    county.report(busy_engine, "on_scene")
-    expect county.add_unit("L1", ["ladder"], 1) == free_ladder
+    for n in 1..=3 { _ = county.add_unit("E{n}", ["engine"], north(n)) }
+    county.report(busy_engine, "on_scene", age: none)
+    expect county.add_unit("L1", ["ladder"], 39.01) == free_ladder
     crash = county.enter("collision", `,"entrapment":true`)
     expect crash.int_at("assignments.0.unit_id") == held_engine
     scene()

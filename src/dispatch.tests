@@ -5,8 +5,8 @@ import tasks
 import server/scenarios { checkpoint, wait }
 import server/test_db
 import ./scenes {
-  busy_statuses, ago, county_with_one_rule, hold_in, incident_body, is_bad_field, is_conflict, plan,
-  report_body, rule_body, set_up_county, unit_body, with_server,
+  busy_statuses, ago, county_with_one_rule, hold_in, incident_body, is_bad_field, is_conflict,
+  north, plan, report_body, rule_body, set_up_county, unit_body, with_server,
 }
 
 with scenarios
@@ -15,13 +15,13 @@ with Keys, KeyChecks = scenes.database_keys()
 test "a tall building's fire gets two engines, a ladder and a chief, in the least time" {
   with_server(() => {
     county = set_up_county()
-    _ = county.add_unit("L9", ["ladder"], 30)
-    _ = county.add_unit("E3", ["engine"], 3)
-    _ = county.add_unit("Q1", ["engine", "ladder"], 1)
-    _ = county.add_unit("E2", ["engine"], 2)
-    _ = county.add_unit("B1", ["battalion_chief"], 10)
-    _ = county.add_unit("R1", ["rescue"], 0)
-    county.report(county.add_unit("E0", ["engine"], 0), "on_scene")
+    _ = county.add_unit("L9", ["ladder"], 39.3)
+    _ = county.add_unit("E3", ["engine"], 39.03)
+    _ = county.add_unit("Q1", ["engine", "ladder"], 39.01)
+    _ = county.add_unit("E2", ["engine"], 39.02)
+    _ = county.add_unit("B1", ["battalion_chief"], 39.1)
+    _ = county.add_unit("R1", ["rescue"], 39.0)
+    county.report(county.add_unit("E0", ["engine"], 39.0), "on_scene", age: none)
     _ = county.officer.post("/units", unit_body("Silent", county.station_id, ["engine"]))
 
     fire = county.enter("structure_fire", `,"floors":3`)
@@ -36,7 +36,7 @@ test "a tall building's fire gets two engines, a ladder and a chief, in the leas
 test "entrapment adds a rescue and no second engine, and what's missing is shown" {
   with_server(() => {
     county = set_up_county()
-    for n in 1..=2 { _ = county.add_unit("E{n}", ["engine"], n) }
+    for n in 1..=2 { _ = county.add_unit("E{n}", ["engine"], north(n)) }
     crash = county.enter("collision", `,"entrapment":true`)
     expect plan(crash) == ["+E1:engine:131"] and crash.int_at("rules.size") == 2
     expect crash.json_at("needs_mutual_aid") == "true"
@@ -49,7 +49,7 @@ test "rules that require different counts of a kind give the largest, wherever i
   counts = each([3, 1, 2], [1, 3, 2], [2, 1, 3])
   with_server(() => {
     county = set_up_county()
-    for n in 1..=6 { _ = county.add_unit("E{n}", ["engine"], n) }
+    for n in 1..=6 { _ = county.add_unit("E{n}", ["engine"], north(n)) }
     for count in counts {
       body = rule_body("Brush {count}", `call_type = "brush_fire"`, [("engine", count)])
       expect county.officer.post("/rules", body).status() == 201
@@ -68,14 +68,13 @@ test "rules that require different counts of a kind give the largest, wherever i
 test "a unit with a quiet terminal still goes, and each shows when it last reported" {
   with_server(() => {
     county = set_up_county()
-    for (call_sign, hundredths, times) in [
-      ("Far", 2, ["2027-03-01T07:00:00Z", "2027-03-01T08:59:00Z"]),
-      ("Quiet", 1, ["2027-02-01T06:00:00Z", "2027-02-14T06:30:15Z"]),
+    for (call_sign, latitude, times) in [
+      ("Far", 39.02, ["2027-03-01T07:00:00Z", "2027-03-01T08:59:00Z"]),
+      ("Quiet", 39.01, ["2027-02-01T06:00:00Z", "2027-02-14T06:30:15Z"]),
     ] {
-      unit = county.officer.post("/units", unit_body(call_sign, county.station_id, ["engine"]))
+      engine = county.add_engine(call_sign)
       for as_of in times {
-        report = report_body("available", hundredths, as_of)
-        expect county.terminal.put("/terminal/units/{unit.int_at("id")}", report).status() == 200
+        expect county.send(engine, report_body("available", latitude, as_of)).status() == 200
       }
     }
 
@@ -90,8 +89,8 @@ test "a unit with a quiet terminal still goes, and each shows when it last repor
 test "of equally near units the first added goes, whichever has been updated since" {
   with_server(() => {
     county = set_up_county()
-    ids = List.filled_by(3, n => county.add_unit("E{3 - n}", ["engine"], 1))
-    county.report(ids[1], "available", -1)
+    ids = List.filled_by(3, n => county.add_unit("E{3 - n}", ["engine"], 39.01))
+    county.report(ids[1], "available", 38.99)
     renamed = unit_body("E9", county.station_id, ["engine"])
     expect county.officer.put("/units/{ids[0]}", renamed).status() == 200
     expect test_db.rows("select call_sign from unit order by ctid") == [["E1"], ["E2"], ["E9"]]
@@ -105,7 +104,7 @@ test "of equally near units the first added goes, whichever has been updated sin
 test "an incident that matches no rule is still recorded" {
   with_server(() => {
     county = set_up_county()
-    _ = county.add_unit("E1", ["engine"], 1)
+    _ = county.add_unit("E1", ["engine"], 39.01)
     odd = county.enter("cat_in_tree")
     expect odd.status() == 201 and odd.int_at("rules.size") == 0 and plan(odd).is_empty()
     expect county.enter("collision", `,"entrapmnet":true`).status() == 400
@@ -116,14 +115,14 @@ test "an incident that matches no rule is still recorded" {
 test "a unit is held until its crew reports something other than available" {
   with_server(() => {
     county = set_up_county()
-    engine = county.add_unit("E1", ["engine"], 1)
+    engine = county.add_unit("E1", ["engine"], 39.01)
     expect plan(county.enter("collision")) == ["+E1:engine:131"]
     county.report(engine, "available")
     expect county.terminal.get("/terminal/units").int_at("items.0.held_for") == 1
     expect plan(county.enter("collision")).is_empty()
-    county.report(engine, "responding")
+    county.report(engine, "responding", age: none)
     expect plan(county.enter("collision")).is_empty()
-    county.report(engine, "available", 1)
+    county.report(engine, "available")
     expect plan(county.enter("collision")) == ["+E1:engine:131"]
   })
 }
@@ -135,15 +134,15 @@ test "reports from before an incident don't free its unit for another" {
     first = county.enter("structure_fire")
     expect plan(first) == ["+E1:engine:131"]
 
-    broken = county.send(engine, report_body("out_of_service", 1, ago(4m)))
-    mended = county.send(engine, report_body("available", 1, ago(3m)))
+    broken = county.send(engine, report_body("out_of_service", 39.01, ago(4m)))
+    mended = county.send(engine, report_body("available", 39.01, ago(3m)))
     second = county.enter("structure_fire")
     expect plan(second).is_empty() and second.int_at("requirements.0.unmet") == 1
     expect second.json_at("needs_mutual_aid") == "true"
     expect broken.text_at("status") == "out_of_service"
     expect hold_in(broken) == first.int_at("id") and hold_in(mended) == first.int_at("id")
 
-    left = report_body("responding", 1, first.text_at("received_at"))
+    left = report_body("responding", 39.01, first.text_at("received_at"))
     expect hold_in(county.send(engine, left)) is none
   })
 }
@@ -153,13 +152,13 @@ test "a held unit that's busy can be released, and isn't recommended until it's 
     county = county_with_one_rule()
     engine = county.add_e1()
     first = county.enter("structure_fire").int_at("id")
-    expect hold_in(county.send(engine, report_body("on_scene", 1, ago(1m)))) == first
+    expect hold_in(county.send(engine, report_body("on_scene", 39.01, ago(1m)))) == first
     expect county.dispatcher.delete("/incidents/{first}/holds/{engine}").status() == 204
     expect plan(county.enter("structure_fire")).is_empty()
 
-    expect county.send(engine, report_body("available", 1, ago(0s))).status() == 200
+    county.report(engine, "available")
     expect plan(county.enter("structure_fire")) == ["+E1:engine:131"]
-    expect hold_in(county.send(engine, report_body("responding", 1))) is none
+    expect hold_in(county.send(engine, report_body("responding", 39.01))) is none
   })
 }
 
@@ -194,7 +193,7 @@ test "a hold lasts until it's released, or its crew is busy as of the incident o
           }
 
           written: Text? = as_of.map(time => "{time}")
-          reply = county.send(engine, report_body(said, 1, written))
+          reply = county.send(engine, report_body(said, 39.01, written))
           if reply.status() == 200 {
             status = said
             if said != "available" and (as_of else Clock.now()) >= held_since { held_for = none }
@@ -215,7 +214,7 @@ test "a hold lasts until it's released, or its crew is busy as of the incident o
 test "a dispatcher releases a unit, but only from the incident that holds it" {
   with_server(() => {
     county = set_up_county()
-    engine = county.add_unit("E1", ["engine"], 1)
+    engine = county.add_unit("E1", ["engine"], 39.01)
     path = "/incidents/{county.enter("collision").int_at("id")}/holds/{engine}"
     expect county.terminal.delete(path).status() == 401
     expect county.dispatcher.delete(path).status() == 204
@@ -233,17 +232,17 @@ test "a unit is committed while it's held, and then until it stops responding or
     fire = county.enter("structure_fire").int_at("id")
     for status in ["out_of_service", "available"] {
       early = if status == "available" { ago(3m) } else { ago(4m) }
-      expect county.send(engine, report_body(status, 1, early)).int_at("committed_to") == fire
+      expect county.send(engine, report_body(status, 39.01, early)).int_at("committed_to") == fire
       expect county.ties_of(engine) == (fire, fire)
     }
 
     for status in ["responding", "on_scene", "responding"] {
-      county.report(engine, status)
+      county.report(engine, status, age: none)
       expect county.ties_of(engine) == (none, fire)
     }
 
     for status in [last, "responding"] {
-      county.report(engine, status)
+      county.report(engine, status, age: if status == "available" { 0s } else { none })
       expect county.ties_of(engine) == (none, none)
     }
   })
@@ -254,7 +253,7 @@ test "a unit that's on its way can be released, but only from its own incident" 
     county = county_with_one_rule()
     engine = county.add_e1()
     for _ in 1..=2 { _ = county.enter("structure_fire") }
-    county.report(engine, "responding")
+    county.report(engine, "responding", age: none)
     expect county.dispatcher.delete("/incidents/2/holds/{engine}").status() == 404
     expect county.dispatcher.delete("/incidents/1/holds/{engine}").status() == 204
     expect county.ties_of(engine) == (none, none)
@@ -266,11 +265,11 @@ test "a unit that's on its way can be released, but only from its own incident" 
 test "closing an incident frees its own units, leaves their statuses, and happens once" {
   with_server(() => {
     county = county_with_one_rule(engines: 3)
-    for n in 1..=4 { _ = county.add_unit("E{n}", ["engine"], n) }
+    for n in 1..=4 { _ = county.add_unit("E{n}", ["engine"], north(n)) }
     fire = county.enter("structure_fire")
     expect plan(county.enter("structure_fire")) == ["+E4:engine:405"]
-    county.report(1, "responding")
-    county.report(3, "out_of_service")
+    county.report(1, "responding", age: none)
+    county.report(3, "out_of_service", age: none)
 
     wait(1h)
     closed = county.close(1)
@@ -293,14 +292,14 @@ test "closing an incident frees its own units, leaves their statuses, and happen
 test "a past incident stays as it was when its rules and units change" {
   with_server(() => {
     county = set_up_county()
-    engine = county.add_unit("E1", ["engine"], 1)
+    engine = county.add_unit("E1", ["engine"], 39.01)
     crash =
       county.enter("collision", `,"entrapment":true,"patients":2,"floors":4,"occupancy":"garage"`)
     expect crash.int_at("patients") == 2 and crash.int_at("floors") == 4
     expect crash.text_at("occupancy") == "garage" and crash.json_at("hazmat") == "false"
     first = county.dispatcher.get("/incidents/1/versions/1")
 
-    county.report(engine, "responding", 7)
+    county.report(engine, "responding", 39.07, age: none)
     expect county.officer.put("/rules/2", rule_body("Other", "true", [("boat", 9)])).status() == 200
     expect county.officer.delete("/rules/3").status() == 204
     expect county.officer.delete("/units/{engine}").status() == 204
@@ -332,7 +331,7 @@ test "a new incident is at version 1, which was made as it was received" {
 test "incidents that are entered at once get different units" {
   with_server(() => {
     county = set_up_county()
-    for n in 1..=2 { _ = county.add_unit("E{n}", ["engine"], n) }
+    for n in 1..=2 { _ = county.add_unit("E{n}", ["engine"], north(n)) }
     replies = simulate(only: [], () => tasks.map_index(3, _ => county.enter("collision")))
     expect replies.flat_map(plan).sorted() == ["+E1:engine:131", "+E2:engine:222"]
     expect replies.count(reply => reply.int_at("requirements.0.unmet") == 1) == 1
@@ -342,12 +341,12 @@ test "incidents that are entered at once get different units" {
 test "a unit that breaks down during an incident's entry is chosen before that, or not at all" {
   with_server(() => {
     county = set_up_county()
-    engine = county.add_unit("E1", ["engine"], 1)
+    engine = county.add_unit("E1", ["engine"], 39.01)
     (crash, _) = simulate(
       only: [],
       () => tasks.all(
         () => county.enter("collision"),
-        () => county.report(engine, "out_of_service", 10),
+        () => county.report(engine, "out_of_service", 39.1, age: none),
       ),
     )
 
@@ -364,7 +363,7 @@ test "a retry takes no more units, whatever failed the first time" {
   set_time_limit(5m)
   with_server(() => {
     county = set_up_county()
-    for n in 1..=2 { _ = county.add_unit("E{n}", ["engine"], n) }
+    for n in 1..=2 { _ = county.add_unit("E{n}", ["engine"], north(n)) }
     dispatcher = county.dispatcher.with_header("idempotency-key", "call 17")
     _ = simulate(() => dispatcher.post("/incidents", incident_body("collision")))
 
@@ -378,7 +377,7 @@ test "a retry takes no more units, whatever failed the first time" {
 test "a recommendation and its unmet requirements are logged once, without the address" {
   with_server(() => {
     county = set_up_county()
-    _ = county.add_unit("E1", ["engine"], 1)
+    _ = county.add_unit("E1", ["engine"], 39.01)
     since = checkpoint()
     dispatcher = county.dispatcher.with_header("idempotency-key", "call 17")
     for _ in 0..2 {
@@ -414,12 +413,12 @@ test "a unit that has left isn't recommended because its fast terminal's older r
   delay = each(0s, 2m)
   with_server(() => {
     county = set_up_county()
-    path = "/terminal/units/{county.add_unit("E1", ["engine"], 1)}"
-    left = report_body("responding", 1, "2027-03-01T09:01:05Z")
+    path = "/terminal/units/{county.add_unit("E1", ["engine"], 39.01)}"
+    left = report_body("responding", 39.01, "2027-03-01T09:01:05Z")
     expect county.terminal.put(path, left).status() == 200
 
     wait(delay)
-    late = county.terminal.put(path, report_body("available", 1, "2027-03-01T09:01:00Z"))
+    late = county.terminal.put(path, report_body("available", 39.01, "2027-03-01T09:01:00Z"))
     expect plan(county.enter("collision")).is_empty()
     expect is_conflict(late, "stale_report")
   })
@@ -432,7 +431,7 @@ test "a unit that has left isn't recommended because its terminal retried an ear
     engine = county.add_e1()
     as_of: Text? = if is_timed { ago(1m) } else { none }
     for status in ["available", "responding", "available"] {
-      _ = county.send(engine, report_body(status, 1, as_of))
+      _ = county.send(engine, report_body(status, 39.01, as_of))
     }
 
     expect plan(county.enter("structure_fire")).is_empty()
@@ -443,19 +442,19 @@ test "a unit becomes available only by a report with a time of its own" {
   with_server(() => {
     county = county_with_one_rule()
     engine = county.add_e1()
-    untimed = county.send(engine, report_body("available", 1))
+    untimed = county.send(engine, report_body("available", 39.01))
     expect is_bad_field(untimed, "as_of")
 
     time = Clock.now() - 1m
     for status in ["available", "available", "responding"] {
-      expect county.send(engine, report_body(status, 1, "{time}")).status() == 200
+      expect county.send(engine, report_body(status, 39.01, "{time}")).status() == 200
     }
 
-    retried = county.send(engine, report_body("available", 1, "{time}"))
+    retried = county.send(engine, report_body("available", 39.01, "{time}"))
     expect is_conflict(retried, "stale_report")
     expect plan(county.enter("structure_fire")).is_empty()
 
-    expect county.send(engine, report_body("available", 1, "{time + 1s}")).status() == 200
+    expect county.send(engine, report_body("available", 39.01, "{time + 1s}")).status() == 200
     expect plan(county.enter("structure_fire")) == ["+E1:engine:131"]
   })
 }

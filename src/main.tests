@@ -4,7 +4,7 @@ import json { Json }
 import keys { KeyChecks }
 import random
 import server/scenarios { Reply, kill, start }
-import ./scenes { County, busy_statuses, rule_body, unit_body, version_in, with_server }
+import ./scenes { County, busy_statuses, north, rule_body, unit_body, version_in, with_server }
 
 with scenarios
 with Keys, KeyChecks = scenes.database_keys()
@@ -67,7 +67,7 @@ fn Asked.body(self, version: Int?) -> Text {
   var body = json.object()
     .put("call_type", "structure_fire")
     .put("address", "9 Elm St")
-    .put("latitude", 39.0 + F64(@place) / 100.0)
+    .put("latitude", north(@place))
     .put("longitude", -77.0)
     .put("floors", @floors)
   if version is some(seen) { body = body.put("version", seen).put("without", @without) }
@@ -186,7 +186,7 @@ fn Model.report(edit self, county: County, at: Int, status: Str, place: Place?, 
   edit unit = @units[at]
   body = json.object()
     .put("status", status)
-    .put("latitude", place.map(given => 39.0 + F64(given) / 100.0))
+    .put("latitude", place.map(north))
     .put("longitude", place.map(_ => -77.0))
     .put("as_of", as_of)
   reply = county.send(unit.id, body.finish())

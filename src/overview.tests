@@ -1,6 +1,6 @@
 import keys { KeyChecks }
 import server/scenarios
-import ./scenes { county_with_one_rule, unit_body, with_server }
+import ./scenes { county_with_one_rule, north, unit_body, with_server }
 
 with scenarios
 with Keys, KeyChecks = scenes.database_keys()
@@ -8,16 +8,16 @@ with Keys, KeyChecks = scenes.database_keys()
 test "an incident lists the units that it still has, and those that have gone, in id order" {
   with_server(() => {
     county = county_with_one_rule(engines: 5)
-    for n in 1..=5 { _ = county.add_unit("E{n}", ["engine"], 6 - n) }
+    for n in 1..=5 { _ = county.add_unit("E{n}", ["engine"], north(6 - n)) }
     fire = county.enter("structure_fire")
     expect fire.int_at("committed.size") == 5 and fire.json_at("departed") == "[]"
 
     expect county.dispatcher.delete("/incidents/1/holds/1").status() == 204
-    county.report(2, "on_scene")
+    county.report(2, "on_scene", age: none)
     expect county.officer.delete("/units/3").status() == 204
     renamed = unit_body("E9", county.station_id, ["engine"])
     expect county.officer.put("/units/4", renamed).status() == 200
-    county.report(5, "out_of_service")
+    county.report(5, "out_of_service", age: none)
 
     now = county.dispatcher.get("/incidents/1")
     expect now.json_at("departed") == "[1,3,5]"

@@ -70,22 +70,16 @@ pub fn unit_body(call_sign: Str, station_id: Int, capabilities: [Text]) -> Text 
 
 pub const busy_statuses: List<Text> = ["responding", "on_scene", "out_of_service"]
 
-// A report from so many hundredths of a degree north of latitude 39, where the tests' incidents
-// are.
-pub fn report_body(status: Str, hundredths: Int, as_of: Str? = none) -> Text {
-  latitude = 39.0 + F64(hundredths) / 100.0
+// The latitude that's so many hundredths of a degree north of 39, where the tests' incidents are.
+pub fn north(hundredths: Int) -> F64 { 39.0 + F64(hundredths) / 100.0 }
+
+pub fn report_body(status: Str, latitude: F64, as_of: Str? = none) -> Text {
   json.object()
     .put("status", status)
     .put("latitude", latitude)
     .put("longitude", -77.0)
     .put("as_of", as_of)
     .finish()
-}
-
-// This gives the time only if the status needs one.
-pub fn report_now(status: Str, hundredths: Int) -> Text {
-  as_of: Text? = if status == "available" { ago(0s) } else { none }
-  report_body(status, hundredths, as_of)
 }
 
 pub fn rule_body(name: Str, condition: Str, requires: [(Text, Int)]) -> Text {
@@ -141,20 +135,16 @@ pub fn County.send(self, unit_id: Int, report: Str) -> Reply {
   @terminal.put("/terminal/units/{unit_id}", report)
 }
 
-pub fn County.report(self, unit_id: Int, status: Str, hundredths: Int = 0) {
-  expect @send(unit_id, report_now(status, hundredths)).status() == 200
+// Sends a report that has to be accepted. With no `latitude`, it's from `north(unit_id)`. It was
+// made `age` ago, and if that's none, it doesn't say when.
+pub fn County.report(self, unit_id: Int, status: Str, latitude: F64? = none, age: Duration? = 0s) {
+  as_of = age.map(ago)
+  expect @send(unit_id, report_body(status, latitude else north(unit_id), as_of)).status() == 200
 }
 
 // Adds an engine that hasn't reported yet.
 pub fn County.add_engine(self, call_sign: Str) -> Int {
   @officer.post("/units", unit_body(call_sign, @station_id, ["engine"])).int_at("id")
-}
-
-// Adds E1, which is 131 seconds from the incidents, and available as of five minutes ago.
-pub fn County.add_e1(self) -> Int {
-  id = @add_engine("E1")
-  expect @send(id, report_body("available", 1, ago(5m))).status() == 200
-  id
 }
 
 pub fn ago(span: Duration) -> Text { "{Clock.now() - span}" }
@@ -171,12 +161,21 @@ pub fn County.ties_of(self, unit_id: Int) -> (Int?, Int?) {
   panic("there's no such unit")
 }
 
-// Adds a unit that's available, so many hundredths of a degree from the incidents.
-pub fn County.add_unit(self, call_sign: Str, capabilities: [Text], hundredths: Int) -> Int {
+// Adds a unit that has reported that it's available.
+pub fn County.add_unit(
+  self,
+  call_sign: Str,
+  capabilities: [Text],
+  latitude: F64,
+  age: Duration = 0s,
+) -> Int {
   id = @officer.post("/units", unit_body(call_sign, @station_id, capabilities)).int_at("id")
-  @report(id, "available", hundredths)
+  @report(id, "available", latitude, age)
   id
 }
+
+// Adds E1, which is 131 seconds from the incidents, and available as of five minutes ago.
+pub fn County.add_e1(self) -> Int { @add_unit("E1", ["engine"], 39.01, age: 5m) }
 
 // `more` has any other fields, each after a comma.
 pub fn incident_body(call_type: Str, more: Str = "") -> Text {

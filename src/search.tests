@@ -1,7 +1,7 @@
 import keys { KeyChecks }
 import tasks
 import server/scenarios { checkpoint, set_peer, wait }
-import ./scenes { County, ids_in, incident_body, rule_body, set_up_county, with_server }
+import ./scenes { County, ids_in, incident_body, north, rule_body, set_up_county, with_server }
 
 with scenarios
 with Keys, KeyChecks = scenes.database_keys()
@@ -20,8 +20,8 @@ fn enter_four_incidents(county: County) {
 test "officers search by an incident's facts, its rules and its outcome" {
   with_server(() => {
     county = set_up_county()
-    _ = county.add_unit("E1", ["engine"], 1)
-    _ = county.add_unit("E2", ["engine"], 10)
+    _ = county.add_unit("E1", ["engine"], 39.01)
+    _ = county.add_unit("E2", ["engine"], 39.1)
     enter_four_incidents(county)
 
     expect ids_in(county.search("")) == [4, 3, 2, 1]
@@ -76,7 +76,7 @@ test "results come in pages, in the order that's asked for" {
 test "a search goes by each incident's latest version, and by whether any version was short" {
   with_server(() => {
     county = set_up_county()
-    _ = (county.add_unit("E1", ["engine"], 1), county.add_unit("E2", ["engine"], 10))
+    _ = (county.add_unit("E1", ["engine"], 39.01), county.add_unit("E2", ["engine"], 39.1))
     _ = county.enter("collision", `,"entrapment":true`)
     _ = (county.enter("collision"), county.enter("alarm"))
     for (id, body) in [
@@ -212,8 +212,8 @@ fn with_three_calls(scene: fn(County)) {
     county = set_up_county()
     fire = rule_body("Fire", `call_type = "structure_fire"`, [("engine", 2)])
     expect county.officer.post("/rules", fire).status() == 201
-    for n in 1..=3 { _ = county.add_unit("E{n}", ["engine"], n) }
-    _ = county.add_unit("B5", ["battalion_chief"], 5)
+    for n in 1..=3 { _ = county.add_unit("E{n}", ["engine"], north(n)) }
+    _ = county.add_unit("B5", ["battalion_chief"], 39.05)
     for (call_type, more) in [
       ("structure_fire", `,"floors":4`),
       ("structure_fire", ""),

@@ -3,8 +3,8 @@ import random
 import tasks
 import server/scenarios { TestClient, wait }
 import ./scenes {
-  add_person, add_station, add_terminal, busy_statuses, is_conflict, report_body, report_now,
-  unit_body, with_server,
+  add_person, add_station, add_terminal, ago, busy_statuses, is_conflict, report_body, unit_body,
+  with_server,
 }
 
 with scenarios
@@ -79,7 +79,8 @@ test "a terminal sees and reports its own station's units, and no others" {
     (north, south) = (add_station(admin, "North"), add_station(admin, "South"))
     added = admin.post("/units", unit_body("E1", north, ["engine"]))
     expect added.text_at("status") == "out_of_service"
-    (path, ready) = ("/terminal/units/{added.int_at("id")}", report_now("available", 50))
+    (path, ready) =
+      ("/terminal/units/{added.int_at("id")}", report_body("available", 39.5, ago(0s)))
 
     (ours, theirs) = (add_terminal(north), add_terminal(south))
     expect theirs.put(path, ready).status() == 404 and admin.put(path, ready).status() == 401
@@ -107,9 +108,11 @@ test "a key outlasts the officer who made it, and ends when it's revoked" {
     made = olga.post("/stations/1/keys", scenes.key_body("olga"))
     terminal = scenes.with_key(made.text_at("key"))
     expect admin.delete("/accounts/{made.text_at("creator")}").status() == 204
-    expect terminal.put("/terminal/units/1", report_now("available", 0)).status() == 200
+    expect terminal.put("/terminal/units/1", report_body("available", 39.0, ago(0s))).status()
+      == 200
     expect admin.delete("/stations/1/keys/{made.text_at("id")}").status() == 204
-    expect terminal.put("/terminal/units/1", report_now("available", 0)).status() == 401
+    expect terminal.put("/terminal/units/1", report_body("available", 39.0, ago(0s))).status()
+      == 401
   })
 }
 
@@ -117,13 +120,13 @@ test "a report needs a known status and a place on the Earth" {
   with_server(() => {
     terminal = lone_unit(scenes.log_in("admin"))
     for body in [
-      report_body("asleep", 0),
-      report_now("available", 5_101),
+      report_body("asleep", 39.0),
+      report_body("available", 90.01, ago(0s)),
       `{"status":"available","latitude":39,"longitude":-180.5,"as_of":"2027-03-01T09:00:00Z"}`,
       `{"status":"available","latitude":"NaN","longitude":0,"as_of":"2027-03-01T09:00:00Z"}`,
       `{"status":"available"}`,
       `{"status":"available","as_of":"2027-03-01T09:00:00Z"}`,
-      report_body("available", 0, "0000-01-01T00:00:00+23:59"),
+      report_body("available", 39.0, "0000-01-01T00:00:00+23:59"),
     ] {
       expect terminal.put("/terminal/units/1", body).status() == 400
     }
@@ -168,15 +171,17 @@ test "a crew can say that it's busy whatever its terminal lacks, and no position
 test "a delayed report doesn't undo a newer one, and one from the future blocks nothing" {
   with_server(() => {
     (terminal, path) = (lone_unit(scenes.log_in("admin")), "/terminal/units/1")
-    expect terminal.put(path, report_body("responding", 0, "2027-03-01T08:59:00Z")).status() == 200
-    late = terminal.put(path, report_body("available", 0, "2027-03-01T08:58:59Z"))
+    expect terminal.put(path, report_body("responding", 39.0, "2027-03-01T08:59:00Z")).status()
+      == 200
+    late = terminal.put(path, report_body("available", 39.0, "2027-03-01T08:58:59Z"))
     expect is_conflict(late, "stale_report")
     expect terminal.get("/terminal/units").text_at("items.0.status") == "responding"
-    expect terminal.put(path, report_body("on_scene", 0, "2027-03-01T08:59:00Z")).status() == 200
+    expect terminal.put(path, report_body("on_scene", 39.0, "2027-03-01T08:59:00Z")).status() == 200
 
-    expect terminal.put(path, report_body("available", 0, "2099-01-01T00:00:00Z")).status() == 200
+    expect terminal.put(path, report_body("available", 39.0, "2099-01-01T00:00:00Z")).status()
+      == 200
     wait(1s)
-    expect terminal.put(path, report_body("out_of_service", 0)).status() == 200
+    expect terminal.put(path, report_body("out_of_service", 39.0)).status() == 200
   })
 }
 
@@ -200,7 +205,7 @@ test "a unit shows the newest report to have arrived, however fast or slow its t
       var newest = 0
       for Arrival { report, pause_seconds } in arrivals {
         wait(1s * pause_seconds)
-        body = report_body(status_in(report), report * 100, "{first_made + 1m * report}")
+        body = report_body(status_in(report), 39.0 + F64(report), "{first_made + 1m * report}")
         reply = terminal.put("/terminal/units/{id}", body)
         newest = max(newest, report)
 
@@ -230,7 +235,7 @@ test "no retry makes a busy unit available, whatever times its terminal gives" (
         wait(1s * rng.below(30))
         time = "{Clock.now().round_down(1m) + 1m * minutes_fast}"
         said = if rng.below(2) == 0 { "available" } else { busy_statuses[rng.below(3)] }
-        sent.push(report_body(said, 0, if rng.below(3) == 0 { none } else { time }))
+        sent.push(report_body(said, 39.0, if rng.below(3) == 0 { none } else { time }))
         if county.send(engine, sent[sent.size - 1]).status() == 200 { status = said }
 
         retry = county.send(engine, sent[rng.below(sent.size)])
@@ -247,13 +252,13 @@ test "a fast clock that's put right is refused for at most five minutes" {
   with_server(() => {
     (terminal, path) = (lone_unit(scenes.log_in("admin")), "/terminal/units/1")
     put_right = Clock.now() + 1s
-    fast = report_body("available", 0, "{put_right + 1s * seconds_fast}")
+    fast = report_body("available", 39.0, "{put_right + 1s * seconds_fast}")
     expect terminal.put(path, fast).status() == 200
     wait(2s)
-    expect terminal.put(path, report_body("responding", 0, "{put_right}")).status() == status
+    expect terminal.put(path, report_body("responding", 39.0, "{put_right}")).status() == status
 
     wait(5m)
-    expect terminal.put(path, report_body("on_scene", 0, "{put_right + 5m}")).status() == 200
+    expect terminal.put(path, report_body("on_scene", 39.0, "{put_right + 5m}")).status() == 200
   })
 }
 
@@ -264,8 +269,8 @@ test "a report with no time is taken after a fast one, and doesn't let an older 
   )
   with_server(() => {
     (terminal, path) = (lone_unit(scenes.log_in("admin")), "/terminal/units/1")
-    expect terminal.put(path, report_body("responding", 0, newer)).status() == 200
-    expect terminal.put(path, report_body("on_scene", 0)).status() == 200
-    expect terminal.put(path, report_body("available", 0, older)).status() == 409
+    expect terminal.put(path, report_body("responding", 39.0, newer)).status() == 200
+    expect terminal.put(path, report_body("on_scene", 39.0)).status() == 200
+    expect terminal.put(path, report_body("available", 39.0, older)).status() == 409
   })
 }

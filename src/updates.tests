@@ -8,7 +8,7 @@ import server/scenarios { Reply, checkpoint, kill, move_clock, set_peer, start, 
 import server/test_db
 import ./database { Migrations }
 import ./scenes {
-  County, ago, committed, hold_in, ids_in, is_conflict, plan, report_body, rule_body, spares,
+  County, ago, committed, hold_in, ids_in, is_conflict, north, plan, report_body, rule_body, spares,
   unit_body, with_server,
 }
 
@@ -45,24 +45,12 @@ fn with_five_units(scene: fn(County)) {
       ("L4", ["ladder"]),
       ("B5", ["battalion_chief"]),
     ]
-    for (call_sign, kinds) in fleet {
-      id = county.officer.post("/units", unit_body(call_sign, county.station_id, kinds))
-        .int_at("id")
-      expect county.send(id, report_body("available", id, ago(5m))).status() == 200
+    for at, (call_sign, kinds) in fleet {
+      _ = county.add_unit(call_sign, kinds, north(at + 1), age: 5m)
     }
 
     scene(county)
   })
-}
-
-// A report as of now. With no `latitude`, it's from where the unit began.
-fn County.say(self, unit_id: Int, status: Str, latitude: F64? = none) {
-  report = json.object()
-    .put("status", status)
-    .put("latitude", latitude else (39.0 + F64(unit_id) / 100.0))
-    .put("longitude", -77.0)
-    .put("as_of", Clock.now())
-  expect @send(unit_id, report.finish()).status() == 200
 }
 
 fn County.fire(self) -> Reply { @enter("structure_fire") }
@@ -103,8 +91,8 @@ test "a fire that turns out to be tall keeps its two units, and adds two" {
     first = county.fire()
     expect plan(first) == ["+Q1:engine:131", "+E2:engine:222"]
     expect first.int_at("total_travel_seconds") == 353
-    county.say(q1, "responding", 39.005)
-    county.say(e2, "responding")
+    county.report(q1, "responding", 39.005)
+    county.report(e2, "responding")
     expect county.ties_of(q1) == (none, a) and county.ties_of(e2) == (none, a)
 
     tall = county.update(a, floors: 4)
@@ -132,8 +120,8 @@ test "a fire that turns out to be tall keeps its two units, and adds two" {
 test "an update replaces an engine that broke down, and holds the new one from that moment" {
   with_five_units(county => {
     _ = county.fire()
-    county.say(e2, "responding")
-    county.say(e2, "out_of_service")
+    county.report(e2, "responding")
+    county.report(e2, "out_of_service")
     expect county.show(a).int_at("version") == 1 and county.show(a).json_at("departed") == "[2]"
 
     wait(1m)
@@ -141,9 +129,9 @@ test "an update replaces an engine that broke down, and holds the new one from t
     expect plan(topped_up) == ["Q1:engine:131", "+E3:engine:314"]
     expect topped_up.int_at("total_travel_seconds") == 445 and topped_up.json_at("departed") == "[]"
 
-    early = report_body("responding", 3, ago(30s))
+    early = report_body("responding", 39.03, ago(30s))
     expect hold_in(county.send(e3, early)) == a
-    _ = county.send(e3, report_body("responding", 3, topped_up.text_at("made_at")))
+    _ = county.send(e3, report_body("responding", 39.03, topped_up.text_at("made_at")))
     expect county.ties_of(e3) == (none, a)
 
     // Q1's hold still goes by the version that added it.
@@ -160,10 +148,10 @@ test "a fire that turns out to be small keeps its spare units until they're rele
     expect [e3, b5].all(id => county.ties_of(id) == (a, a))
     expect plan(county.fire()).is_empty()
 
-    county.say(e3, "responding")
+    county.report(e3, "responding")
     expect county.dispatcher.delete("/incidents/{a}/holds/{e3}").status() == 204
     expect county.ties_of(e3) == (none, none)
-    county.say(e3, "available")
+    county.report(e3, "available")
     other = county.update(b)
     expect plan(other) == ["+E3:engine:314"] and other.int_at("requirements.0.unmet") == 1
   })
@@ -172,7 +160,7 @@ test "a fire that turns out to be small keeps its spare units until they're rele
 test "a nearer engine is only added if the dispatcher does without a committed one" {
   with_five_units(county => {
     _ = county.fire()
-    county.say(e3, "available", 39.005)
+    county.report(e3, "available", 39.005)
     expect plan(county.update(a)) == ["Q1:engine:131", "E2:engine:222"]
 
     swapped = county.update(a, without: [e2])
@@ -206,16 +194,16 @@ test "each unit keeps the time from the version that last added it, and from no 
     _ = county.fire()
     expect plan(county.update(a, latitude: 39.03, without: [e2]))
       == ["+E3:engine:39", "Q1:engine:222"]
-    county.say(q1, "responding", 39.02)
-    county.say(e3, "responding", 39.04)
+    county.report(q1, "responding", 39.02)
+    county.report(e3, "responding", 39.04)
     expect plan(county.update(a, latitude: 39.03, without: [e2]))
       == ["E3:engine:39", "Q1:engine:131"]
     expect plan(county.update(a, without: [e2])) == ["Q1:engine:131", "E3:engine:405"]
 
-    county.say(q1, "available", 39.0)
+    county.report(q1, "available", 39.0)
     again = county.update(a, without: [e3])
     expect plan(again) == ["+Q1:engine:39", "E2:engine:222"]
-    county.say(q1, "responding", 39.05)
+    county.report(q1, "responding", 39.05)
     kept = county.update(a)
     expect plan(kept) == ["Q1:engine:39", "E2:engine:222"]
     expect kept.text_at("assignments.0.reported_at") == again.text_at("assignments.0.reported_at")
@@ -232,7 +220,7 @@ test "an update goes by the rules and the units as they now are" {
       == 200
 
     // This report is from before the fire, so Q1 is out of service but still held.
-    expect hold_in(county.send(q1, report_body("out_of_service", 1, ago(1m)))) == a
+    expect hold_in(county.send(q1, report_body("out_of_service", 39.01, ago(1m)))) == a
     changed = county.update(a)
     expect plan(changed) == ["L2:ladder:222", "+E3:engine:314"] and spares(changed) == [q1]
     expect county.ties_of(q1) == (a, a)
@@ -242,12 +230,12 @@ test "an update goes by the rules and the units as they now are" {
 test "a unit that has gone on to another fire is no longer the first one's" {
   with_five_units(county => {
     _ = county.fire()
-    county.say(q1, "responding")
-    county.say(q1, "available")
+    county.report(q1, "responding")
+    county.report(q1, "available")
     expect county.ties_of(q1) == (none, none) and county.show(a).json_at("departed") == "[1]"
 
     expect plan(county.fire()) == ["+Q1:engine:131", "+E3:engine:314"]
-    county.say(q1, "responding")
+    county.report(q1, "responding")
     expect county.ties_of(q1) == (none, b)
     expect county.dispatcher.delete("/incidents/{a}/holds/{q1}").status() == 404
 
@@ -259,7 +247,7 @@ test "a unit that has gone on to another fire is no longer the first one's" {
 test "a closed fire leaves the open list, gives up its units and can't be updated" {
   with_five_units(county => {
     _ = county.fire()
-    county.say(q1, "responding")
+    county.report(q1, "responding")
     expect county.dispatcher.get("/open-incidents").json_at("items") == "[{county.show(a).body}]"
 
     closed = county.close(a)
@@ -345,7 +333,7 @@ test "a unit that leaves during an update is counted on before that, or is repla
   is_released = each(false, true)
   with_five_units(county => {
     _ = county.fire()
-    county.say(e2, "on_scene")
+    county.report(e2, "on_scene")
     (updated, _) = simulate(
       only: [],
       () => tasks.all(
@@ -353,7 +341,7 @@ test "a unit that leaves during an update is counted on before that, or is repla
         () => if is_released {
           expect county.dispatcher.delete("/incidents/{a}/holds/{e2}").status() == 204
         } else {
-          county.say(e2, "out_of_service")
+          county.report(e2, "out_of_service")
         },
       ),
     )
@@ -451,8 +439,7 @@ const f6 = 6
 
 fn with_six_units(scene: fn(County)) {
   with_five_units(county => {
-    expect county.send(county.add_engine("F6"), report_body("available", 70, ago(5m))).status()
-      == 200
+    _ = county.add_unit("F6", ["engine"], 39.7, age: 5m)
     scene(county)
   })
 }
@@ -467,7 +454,7 @@ test "an engine that a correction leaves far away gives way to a nearer one, and
   has_left = each(false, true)
   with_six_units(county => {
     expect plan(county.fire_at(39.7)) == ["+F6:engine:39", "+E3:engine:6177"]
-    if has_left { county.say(f6, "responding", 39.7) }
+    if has_left { county.report(f6, "responding", 39.7) }
 
     corrected = county.update(a)
     expect plan(corrected) == ["+Q1:engine:131", "E3:engine:314"]
@@ -479,13 +466,13 @@ test "an engine that a correction leaves far away gives way to a nearer one, and
 
 test "an engine that a correction leaves far away is kept until a nearer one is free" {
   with_six_units(county => {
-    for id in [q1, e2] { county.say(id, "out_of_service") }
+    for id in [q1, e2] { county.report(id, "out_of_service") }
     _ = county.fire_at(39.7)
     corrected = county.update(a)
     expect plan(corrected) == ["E3:engine:314", "F6:engine:6452"]
     expect corrected.json_at("needs_mutual_aid") == "false"
 
-    county.say(e2, "available")
+    county.report(e2, "available")
     again = county.update(a)
     expect plan(again) == ["+E2:engine:222", "E3:engine:314"]
     expect again.int_at("total_travel_seconds") == 536 and spares(again) == [f6]
@@ -522,8 +509,8 @@ test "a reopened incident is in the open list, and can be updated and closed, ho
 test "a fire that's closed by mistake gets its four units back just as they were" {
   with_five_units(county => {
     _ = county.enter("structure_fire", `,"floors":4`)
-    county.say(q1, "on_scene")
-    county.say(e2, "responding")
+    county.report(q1, "on_scene")
+    county.report(e2, "responding")
     (fire, fleet) = (county.show(a), county.dispatcher.get("/units"))
     expect county.close(a).status() == 200
 
@@ -542,7 +529,7 @@ test "a fire that's closed by mistake gets its four units back just as they were
 test "a unit that comes back after a restart keeps the time that it was added with" {
   with_five_units(county => {
     first = county.fire()
-    county.say(q1, "responding", 39.005)
+    county.report(q1, "responding", 39.005)
     _ = county.close(a)
     kill()
     start([])
@@ -559,11 +546,11 @@ test "a unit that comes back after a restart keeps the time that it was added wi
 test "reports count while a fire is closed, and not only the last one" {
   with_five_units(county => {
     _ = county.fire()
-    county.say(q1, "on_scene")
+    county.report(q1, "on_scene")
     _ = county.close(a)
-    county.say(q1, "available")
-    county.say(q1, "responding")
-    county.say(e2, "responding")
+    county.report(q1, "available")
+    county.report(q1, "responding")
+    county.report(e2, "responding")
 
     expect county.reopen(a).json_at("departed") == "[1]"
     expect county.ties_of(e2) == (none, a) and county.ties_of(q1) == (none, none)
@@ -576,7 +563,7 @@ test "a spare unit comes back, but not one that was released or removed" {
     expect spares(county.update(a, floors: 1)) == [e3, b5]
     expect county.dispatcher.delete("/incidents/{a}/holds/{e2}").status() == 204
     _ = county.close(a)
-    county.say(q1, "available")
+    county.report(q1, "available")
     expect county.officer.delete("/units/{b5}").status() == 204
 
     reopened = county.reopen(a)
@@ -590,8 +577,9 @@ test "a unit that broke down comes back only if it said so as of before the fire
   with_five_units(county => {
     received_at = json.decode<Moment>(county.fire().json_at("received_at"))
     _ = county.close(a)
-    expect county.send(q1, report_body("out_of_service", 1, "{received_at - 1m}")).status() == 200
-    county.say(e2, "out_of_service")
+    expect county.send(q1, report_body("out_of_service", 39.01, "{received_at - 1m}")).status()
+      == 200
+    county.report(e2, "out_of_service")
 
     reopened = county.reopen(a)
     expect county.ties_of(q1) == (a, a)
@@ -625,7 +613,7 @@ test "a unit that another fire has taken stays there, even once the first is clo
     _ = county.fire()
     _ = county.close(a)
     expect plan(county.fire()) == ["+Q1:engine:131", "+E2:engine:222"]
-    county.say(q1, "responding")
+    county.report(q1, "responding")
     other = county.show(b)
 
     reopened = county.reopen(a)
@@ -643,7 +631,7 @@ test "units that went to work at another fire don't come back, though that one i
   with_six_units(county => {
     _ = (county.fire(), county.close(a))
     expect plan(county.fire_at(39.02)) == ["+E2:engine:39", "+Q1:engine:131"]
-    for id in [q1, e2] { county.say(id, "on_scene", 39.02) }
+    for id in [q1, e2] { county.report(id, "on_scene", 39.02) }
     _ = county.close(b)
 
     reopened = county.reopen(a)
@@ -721,7 +709,7 @@ test "a unit that two closed fires freed goes back to the later one, whichever i
   (first, second) = each((a, b), (b, a))
   with_five_units(county => {
     _ = (county.fire(), county.close(a), county.fire())
-    county.say(q1, "responding")
+    county.report(q1, "responding")
     _ = county.close(b)
 
     _ = (county.reopen(first), county.reopen(second))
@@ -784,8 +772,8 @@ test "a unit comes back just as it would have been if its fire had stayed open" 
       for n in 0..4 {
         if n == reports_before_closing { _ = county.close(ids[0]) }
         (status, offset) = (statuses[rng.below(4)], 1us * (n + rng.below(3) - 3))
-        expect county.send(q1, report_body(status, q1, "{made[0] + offset}")).status()
-          == county.send(e2, report_body(status, e2, "{made[1] + offset}")).status()
+        expect county.send(q1, report_body(status, north(q1), "{made[0] + offset}")).status()
+          == county.send(e2, report_body(status, north(e2), "{made[1] + offset}")).status()
       }
 
       _ = county.reopen(ids[0])
@@ -793,7 +781,7 @@ test "a unit comes back just as it would have been if its fire had stayed open" 
       expect county.ties_of(q1) == (held_for.map(_ => ids[0]), committed_to.map(_ => ids[0]))
 
       for id in ids { _ = county.close(id) }
-      for unit in [q1, e2] { county.say(unit, "available") }
+      for unit in [q1, e2] { county.report(unit, "available") }
     }
   })
 }
@@ -803,7 +791,7 @@ test "a report from between two closed fires doesn't end the later one's hold" {
     _ = (county.fire(), county.close(a))
     wait(1m)
     _ = (county.fire(), county.close(b))
-    expect county.send(q1, report_body("out_of_service", 1, ago(30s))).status() == 200
+    county.report(q1, "out_of_service", age: 30s)
 
     expect committed(county.reopen(a)).is_empty() and committed(county.reopen(b)) == [q1, e2]
     expect county.ties_of(q1) == (b, b)
@@ -842,13 +830,13 @@ test "a fire that's reopened while another takes its units and closes doesn't ge
 test "no report or removal is lost while a fire is closed and reopened" {
   with_five_units(county => {
     _ = county.enter("structure_fire", `,"floors":4`)
-    county.say(q1, "on_scene")
+    county.report(q1, "on_scene")
     _ = simulate(
       only: [],
       () => tasks.all(
         () => expect county.close(a).status() == 200 and county.reopen(a).status() == 200,
-        () => for status in ["available", "responding"] { county.say(q1, status) },
-        () => for status in ["available", "responding"] { county.say(e2, status) },
+        () => for status in ["available", "responding"] { county.report(q1, status) },
+        () => for status in ["available", "responding"] { county.report(e2, status) },
         () => expect county.officer.delete("/units/{b5}").status() == 204,
       ),
     )
