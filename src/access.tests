@@ -2,7 +2,7 @@ import keys { KeyChecks }
 import server/access_test { Customer }
 import server/scenarios
 import ./scenes {
-  add_person, add_station, add_terminal, ago, incident_body, report_body, rule_body, unit_body,
+  Form, add_person, add_station, add_terminal, ago, alarm, report_body, rule_body, unit_body,
 }
 
 with scenarios
@@ -21,9 +21,12 @@ fn set_up(name: Str) -> Customer {
     _ = terminal.put("/terminal/units/{unit_id}", report_body(status, 39.01, as_of))
   }
 
-  incident_id = dispatcher.post("/incidents", incident_body("alarm")).int_at("id")
-  more = `,"version":1,"floors":2,"patients":1,"entrapment":false,"hazmat":false,"without":[8,9]`
-  _ = dispatcher.put("/incidents/{incident_id}", incident_body("alarm", more))
+  incident_id = dispatcher.post("/incidents", alarm.body()).int_at("id")
+  facts = Form { ..alarm, floors: 2, patients: 1, entrapment: false, hazmat: false }
+  _ = dispatcher.put(
+    "/incidents/{incident_id}",
+    Form { ..facts, version: 1, without: [8, 9] }.body(),
+  )
   _ = officer.get("/incidents?filter=not%20hazmat&sort=id")
   Customer {
     people: [scenes.log_in("admin"), officer, dispatcher, terminal],

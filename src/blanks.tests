@@ -5,31 +5,24 @@ import random
 import sql
 import server/scenarios
 import ./scenes {
-  County, county_with_one_rule, incident_body, is_bad_field, rule_body, unit_body, with_server,
+  County, Form, county_with_one_rule, is_bad_field, rule_body, unit_body, with_server,
 }
 
 with scenarios
 with Keys, KeyChecks = scenes.database_keys()
-
-fn fire_at(address: Str, more: Str = "") -> Text {
-  incident_body("structure_fire", more).replace(`"9 Elm St"`, json.quote(address))
-}
 
 test "a fire with a blank address holds no unit, and an update to one makes no version" {
   blank = each(" ", "\t\n")
   with_server(() => {
     county = county_with_one_rule()
     engine = county.add_e1()
-    expect is_bad_field(county.dispatcher.post("/incidents", fire_at(blank)), "address")
+    expect is_bad_field(county.enter(Form { address: blank }), "address")
     expect county.ties_of(engine) == (none, none)
 
-    fire = county.dispatcher.post("/incidents", fire_at(" 9 Elm St "))
+    fire = county.enter(Form { address: " 9 Elm St " })
     expect fire.status() == 201 and fire.text_at("address") == " 9 Elm St "
-    expect is_bad_field(
-      county.dispatcher.put("/incidents/1", fire_at(blank, `,"version":1`)),
-      "address",
-    )
-    expect county.dispatcher.get("/incidents/1").body == fire.body
+    expect is_bad_field(county.try_update(1, Form { address: blank, version: 1 }), "address")
+    expect county.show(1).body == fire.body
   })
 }
 
@@ -60,14 +53,18 @@ test "each route refuses white space alone, and keeps any other text as it was s
   with_server(() => {
     County { officer, station_id, .. } = county_with_one_rule()
     expect officer.post("/units", unit_body("E1", station_id, ["engine"])).status() == 201
-    expect officer.post("/incidents", fire_at("9 Elm St")).status() == 201
+    expect officer.post("/incidents", Form {}.body()).status() == 201
 
     var rng = random.new(seed)
     blank = List.filled_by(1 + rng.below(3), _ => spaces[rng.below(spaces.size)]).join("")
     for (added, changed) in [(blank, blank), ("{blank}x{blank}", "{blank}y{blank}")] {
       for (field, text, reply) in [
-        ("address", added, officer.post("/incidents", fire_at(added))),
-        ("address", changed, officer.put("/incidents/1", fire_at(changed, `,"version":1`))),
+        ("address", added, officer.post("/incidents", Form { address: added }.body())),
+        (
+          "address",
+          changed,
+          officer.put("/incidents/1", Form { address: changed, version: 1 }.body()),
+        ),
         ("call_sign", added, officer.post("/units", unit_body(added, station_id, ["engine"]))),
         ("call_sign", changed, officer.put("/units/1", unit_body(changed, station_id, ["engine"]))),
         ("name", added, officer.post("/rules", rule_body(added, "true", [("engine", 1)]))),
@@ -104,7 +101,7 @@ test "records that are already blank are still shown, searched and dispatched" {
 
     report = scenes.report_body("available", 39.01, scenes.ago(0s))
     expect scenes.add_terminal(1).put("/terminal/units/1", report).status() == 200
-    updated = admin.put("/incidents/1", fire_at("9 Elm St", `,"version":1`))
+    updated = admin.put("/incidents/1", Form { version: 1 }.body())
     expect updated.text_at("assignments.0.call_sign") == " "
       and updated.text_at("rules.0.name") == " "
     expect admin.post("/incidents/1/close", "").text_at("address") == "9 Elm St"

@@ -5,7 +5,7 @@ import sql
 import server/db { Db }
 import server/scenarios { wait }
 import server/test_db
-import ./scenes { north, set_up_county, with_server }
+import ./scenes { Form, alarm, collision, north, set_up_county, with_server }
 
 with scenarios
 with Keys, KeyChecks = scenes.database_keys()
@@ -35,7 +35,7 @@ fn after_a_collision(scene: fn()) {
     for n in 1..=3 { _ = county.add_unit("E{n}", ["engine"], north(n)) }
     county.report(busy_engine, "on_scene", age: none)
     expect county.add_unit("L1", ["ladder"], 39.01) == free_ladder
-    crash = county.enter("collision", `,"entrapment":true`)
+    crash = county.enter(Form { ..collision, entrapment: true })
     expect crash.int_at("assignments.0.unit_id") == held_engine
     scene()
   })
@@ -182,7 +182,7 @@ test "a unit that's extra in one kind doesn't make up for one that's missing in 
 test "a past incident's rows can't be changed, removed or added to" {
   after_a_collision(() => {
     // This leaves incident 2 with no other rows, and nothing that refers to incident 1's.
-    expect scenes.log_in("admin").post("/incidents", scenes.incident_body("alarm")).status() == 201
+    expect scenes.log_in("admin").post("/incidents", alarm.body()).status() == 201
     expect free_all() == "saved"
     wait(1s)
 
@@ -200,7 +200,7 @@ test "a past incident's rows can't be changed, removed or added to" {
       .contains("incident_is_kept")
     expect attempt("delete from incident_version where incident_id = 2")
       .contains("latest_version_exists")
-    again = scenes.incident_body("alarm", `,"version":1`)
+    again = Form { ..alarm, version: 1 }.body()
     expect scenes.log_in("admin").put("/incidents/2", again).status() == 200
     expect attempt("delete from incident_version where incident_id = 2 and version = 1")
       .contains("version_is_kept")

@@ -5,8 +5,8 @@ import tasks
 import server/scenarios { checkpoint, wait }
 import server/test_db
 import ./scenes {
-  busy_statuses, ago, county_with_one_rule, hold_in, incident_body, is_bad_field, is_conflict,
-  north, plan, report_body, rule_body, set_up_county, unit_body, with_server,
+  Form, ago, alarm, busy_statuses, collision, county_with_one_rule, hold_in, is_bad_field,
+  is_conflict, north, plan, report_body, rule_body, set_up_county, unit_body, with_server,
 }
 
 with scenarios
@@ -24,7 +24,7 @@ test "a tall building's fire gets two engines, a ladder and a chief, in the leas
     county.report(county.add_unit("E0", ["engine"], 39.0), "on_scene", age: none)
     _ = county.officer.post("/units", unit_body("Silent", county.station_id, ["engine"]))
 
-    fire = county.enter("structure_fire", `,"floors":3`)
+    fire = county.enter(Form { floors: 3 })
     expect fire.status() == 201
     expect plan(fire)
       == ["+Q1:ladder:131", "+E2:engine:222", "+E3:engine:314", "+B1:battalion_chief:955"]
@@ -37,7 +37,7 @@ test "entrapment adds a rescue and no second engine, and what's missing is shown
   with_server(() => {
     county = set_up_county()
     for n in 1..=2 { _ = county.add_unit("E{n}", ["engine"], north(n)) }
-    crash = county.enter("collision", `,"entrapment":true`)
+    crash = county.enter(Form { ..collision, entrapment: true })
     expect plan(crash) == ["+E1:engine:131"] and crash.int_at("rules.size") == 2
     expect crash.json_at("needs_mutual_aid") == "true"
     expect crash.json_at("requirements")
@@ -58,7 +58,7 @@ test "rules that require different counts of a kind give the largest, wherever i
     unmatched = rule_body("Spill", "hazmat", [("engine", 5)])
     expect county.officer.post("/rules", unmatched).status() == 201
 
-    fire = county.enter("brush_fire")
+    fire = county.enter(Form { call_type: "brush_fire" })
     expect fire.json_at("requirements") == `[{"kind":"engine","required":3,"unmet":0}]`
     expect plan(fire) == ["+E1:engine:131", "+E2:engine:222", "+E3:engine:314"]
   })
@@ -78,7 +78,7 @@ test "a unit with a quiet terminal still goes, and each shows when it last repor
       }
     }
 
-    fire = county.enter("structure_fire", `,"floors":3`)
+    fire = county.enter(Form { floors: 3 })
     expect plan(fire) == ["+Quiet:engine:131", "+Far:engine:222"]
     expect fire.text_at("assignments.0.reported_at") == "2027-02-14T06:30:15.000Z"
     expect fire.text_at("assignments.1.reported_at") == "2027-03-01T08:59:00.000Z"
@@ -96,7 +96,7 @@ test "of equally near units the first added goes, whichever has been updated sin
     expect test_db.rows("select call_sign from unit order by ctid") == [["E1"], ["E2"], ["E9"]]
 
     for expected in ["+E9:engine:131", "+E2:engine:131", "+E1:engine:131"] {
-      expect plan(county.enter("collision")) == [expected]
+      expect plan(county.enter(collision)) == [expected]
     }
   })
 }
@@ -105,10 +105,11 @@ test "an incident that matches no rule is still recorded" {
   with_server(() => {
     county = set_up_county()
     _ = county.add_unit("E1", ["engine"], 39.01)
-    odd = county.enter("cat_in_tree")
+    odd = county.enter(Form { call_type: "cat_in_tree" })
     expect odd.status() == 201 and odd.int_at("rules.size") == 0 and plan(odd).is_empty()
-    expect county.enter("collision", `,"entrapmnet":true`).status() == 400
-    expect county.dispatcher.get("/incidents/2").status() == 404
+    expect county.dispatcher.post("/incidents", collision.body_with("entrapmnet", true)).status()
+      == 400
+    expect county.show(2).status() == 404
   })
 }
 
@@ -116,14 +117,14 @@ test "a unit is held until its crew reports something other than available" {
   with_server(() => {
     county = set_up_county()
     engine = county.add_unit("E1", ["engine"], 39.01)
-    expect plan(county.enter("collision")) == ["+E1:engine:131"]
+    expect plan(county.enter(collision)) == ["+E1:engine:131"]
     county.report(engine, "available")
     expect county.terminal.get("/terminal/units").int_at("items.0.held_for") == 1
-    expect plan(county.enter("collision")).is_empty()
+    expect plan(county.enter(collision)).is_empty()
     county.report(engine, "responding", age: none)
-    expect plan(county.enter("collision")).is_empty()
+    expect plan(county.enter(collision)).is_empty()
     county.report(engine, "available")
-    expect plan(county.enter("collision")) == ["+E1:engine:131"]
+    expect plan(county.enter(collision)) == ["+E1:engine:131"]
   })
 }
 
@@ -131,12 +132,12 @@ test "reports from before an incident don't free its unit for another" {
   with_server(() => {
     county = county_with_one_rule()
     engine = county.add_e1()
-    first = county.enter("structure_fire")
+    first = county.fire()
     expect plan(first) == ["+E1:engine:131"]
 
     broken = county.send(engine, report_body("out_of_service", 39.01, ago(4m)))
     mended = county.send(engine, report_body("available", 39.01, ago(3m)))
-    second = county.enter("structure_fire")
+    second = county.fire()
     expect plan(second).is_empty() and second.int_at("requirements.0.unmet") == 1
     expect second.json_at("needs_mutual_aid") == "true"
     expect broken.text_at("status") == "out_of_service"
@@ -151,13 +152,13 @@ test "a held unit that's busy can be released, and isn't recommended until it's 
   with_server(() => {
     county = county_with_one_rule()
     engine = county.add_e1()
-    first = county.enter("structure_fire").int_at("id")
+    first = county.fire().int_at("id")
     expect hold_in(county.send(engine, report_body("on_scene", 39.01, ago(1m)))) == first
     expect county.dispatcher.delete("/incidents/{first}/holds/{engine}").status() == 204
-    expect plan(county.enter("structure_fire")).is_empty()
+    expect plan(county.fire()).is_empty()
 
     county.report(engine, "available")
-    expect plan(county.enter("structure_fire")) == ["+E1:engine:131"]
+    expect plan(county.fire()) == ["+E1:engine:131"]
     expect hold_in(county.send(engine, report_body("responding", 39.01))) is none
   })
 }
@@ -174,7 +175,7 @@ test "a hold lasts until it's released, or its crew is busy as of the incident o
     for _ in 0..80 {
       match rng.below(8) {
         0 | 1 => {
-          fire = county.enter("structure_fire")
+          fire = county.fire()
           last_fire = json.decode<Moment>(fire.json_at("received_at"))
           is_free = status == "available" and held_for is none
           expect plan(fire).size == if is_free { 1 } else { 0 }
@@ -215,12 +216,12 @@ test "a dispatcher releases a unit, but only from the incident that holds it" {
   with_server(() => {
     county = set_up_county()
     engine = county.add_unit("E1", ["engine"], 39.01)
-    path = "/incidents/{county.enter("collision").int_at("id")}/holds/{engine}"
+    path = "/incidents/{county.enter(collision).int_at("id")}/holds/{engine}"
     expect county.terminal.delete(path).status() == 401
     expect county.dispatcher.delete(path).status() == 204
-    expect plan(county.enter("collision")) == ["+E1:engine:131"]
+    expect plan(county.enter(collision)) == ["+E1:engine:131"]
     expect county.dispatcher.delete(path).status() == 404
-    expect plan(county.enter("collision")).is_empty()
+    expect plan(county.enter(collision)).is_empty()
   })
 }
 
@@ -229,7 +230,7 @@ test "a unit is committed while it's held, and then until it stops responding or
   with_server(() => {
     county = county_with_one_rule()
     engine = county.add_e1()
-    fire = county.enter("structure_fire").int_at("id")
+    fire = county.fire().int_at("id")
     for status in ["out_of_service", "available"] {
       early = if status == "available" { ago(3m) } else { ago(4m) }
       expect county.send(engine, report_body(status, 39.01, early)).int_at("committed_to") == fire
@@ -252,7 +253,7 @@ test "a unit that's on its way can be released, but only from its own incident" 
   with_server(() => {
     county = county_with_one_rule()
     engine = county.add_e1()
-    for _ in 1..=2 { _ = county.enter("structure_fire") }
+    for _ in 1..=2 { _ = county.fire() }
     county.report(engine, "responding", age: none)
     expect county.dispatcher.delete("/incidents/2/holds/{engine}").status() == 404
     expect county.dispatcher.delete("/incidents/1/holds/{engine}").status() == 204
@@ -266,8 +267,8 @@ test "closing an incident frees its own units, leaves their statuses, and happen
   with_server(() => {
     county = county_with_one_rule(engines: 3)
     for n in 1..=4 { _ = county.add_unit("E{n}", ["engine"], north(n)) }
-    fire = county.enter("structure_fire")
-    expect plan(county.enter("structure_fire")) == ["+E4:engine:405"]
+    fire = county.fire()
+    expect plan(county.fire()) == ["+E4:engine:405"]
     county.report(1, "responding", age: none)
     county.report(3, "out_of_service", age: none)
 
@@ -282,9 +283,9 @@ test "closing an incident frees its own units, leaves their statuses, and happen
       == [["responding"], ["available"], ["out_of_service"], ["available"]]
 
     wait(1h)
-    expect plan(county.enter("structure_fire")) == ["+E2:engine:222"]
+    expect plan(county.fire()) == ["+E2:engine:222"]
     expect county.close(1).body == closed.body and county.ties_of(2) == (3, 3)
-    expect county.dispatcher.get("/incidents/1").body == closed.body
+    expect county.show(1).body == closed.body
     expect county.close(9).status() == 404
   })
 }
@@ -293,8 +294,14 @@ test "a past incident stays as it was when its rules and units change" {
   with_server(() => {
     county = set_up_county()
     engine = county.add_unit("E1", ["engine"], 39.01)
-    crash =
-      county.enter("collision", `,"entrapment":true,"patients":2,"floors":4,"occupancy":"garage"`)
+    crash = county.enter(Form {
+      ..collision,
+      entrapment: true,
+      patients: 2,
+      floors: 4,
+      occupancy: "garage",
+    })
+
     expect crash.int_at("patients") == 2 and crash.int_at("floors") == 4
     expect crash.text_at("occupancy") == "garage" and crash.json_at("hazmat") == "false"
     first = county.dispatcher.get("/incidents/1/versions/1")
@@ -304,7 +311,7 @@ test "a past incident stays as it was when its rules and units change" {
     expect county.officer.delete("/rules/3").status() == 204
     expect county.officer.delete("/units/{engine}").status() == 204
     expect county.dispatcher.get("/incidents/1/versions/1").body == first.body
-    expect scenes.version_in(county.dispatcher.get("/incidents/1").body) == first.body
+    expect scenes.version_in(county.show(1).body) == first.body
     expect scenes.version_in(crash.body) == first.body
   })
 }
@@ -313,7 +320,7 @@ test "a new incident is at version 1, which was made as it was received" {
   with_server(() => {
     county = county_with_one_rule()
     _ = county.add_e1()
-    fire = county.enter("structure_fire")
+    fire = county.fire()
     expect fire.int_at("version") == 1 and fire.text_at("made_at") == fire.text_at("received_at")
     expect fire.json_at("assignments.0.added") == "true" and fire.json_at("without") == "[]"
 
@@ -332,7 +339,7 @@ test "incidents that are entered at once get different units" {
   with_server(() => {
     county = set_up_county()
     for n in 1..=2 { _ = county.add_unit("E{n}", ["engine"], north(n)) }
-    replies = simulate(only: [], () => tasks.map_index(3, _ => county.enter("collision")))
+    replies = simulate(only: [], () => tasks.map_index(3, _ => county.enter(collision)))
     expect replies.flat_map(plan).sorted() == ["+E1:engine:131", "+E2:engine:222"]
     expect replies.count(reply => reply.int_at("requirements.0.unmet") == 1) == 1
   })
@@ -345,7 +352,7 @@ test "a unit that breaks down during an incident's entry is chosen before that, 
     (crash, _) = simulate(
       only: [],
       () => tasks.all(
-        () => county.enter("collision"),
+        () => county.enter(collision),
         () => county.report(engine, "out_of_service", 39.1, age: none),
       ),
     )
@@ -365,10 +372,10 @@ test "a retry takes no more units, whatever failed the first time" {
     county = set_up_county()
     for n in 1..=2 { _ = county.add_unit("E{n}", ["engine"], north(n)) }
     dispatcher = county.dispatcher.with_header("idempotency-key", "call 17")
-    _ = simulate(() => dispatcher.post("/incidents", incident_body("collision")))
+    _ = simulate(() => dispatcher.post("/incidents", collision.body()))
 
-    expect plan(dispatcher.post("/incidents", incident_body("collision"))) == ["+E1:engine:131"]
-    expect dispatcher.post("/incidents", incident_body("alarm")).status() == 409
+    expect plan(dispatcher.post("/incidents", collision.body())) == ["+E1:engine:131"]
+    expect dispatcher.post("/incidents", alarm.body()).status() == 409
     expect test_db.rows("select 1 from incident").size == 1
     expect test_db.rows("select 1 from unit where held_for is not null").size == 1
   })
@@ -381,10 +388,10 @@ test "a recommendation and its unmet requirements are logged once, without the a
     since = checkpoint()
     dispatcher = county.dispatcher.with_header("idempotency-key", "call 17")
     for _ in 0..2 {
-      _ = dispatcher.post("/incidents", incident_body("collision", `,"entrapment":true`))
+      _ = dispatcher.post("/incidents", Form { ..collision, entrapment: true }.body())
     }
 
-    _ = county.enter("cat_in_tree")
+    _ = county.enter(Form { call_type: "cat_in_tree" })
 
     lines = since.log_lines().filter(line => line.contains(`"incident":`))
     expect lines.map(line => Text(line.cut_text(`Z",`).1 else line)) == [
@@ -403,7 +410,7 @@ test "a blank idempotency key isn't shared by every incident" {
   with_server(() => {
     dispatcher = scenes.log_in("admin").with_header("idempotency-key", "")
     for id in 1..=2 {
-      expect dispatcher.post("/incidents", incident_body("alarm")).int_at("id") == id
+      expect dispatcher.post("/incidents", alarm.body()).int_at("id") == id
     }
   })
 }
@@ -419,7 +426,7 @@ test "a unit that has left isn't recommended because its fast terminal's older r
 
     wait(delay)
     late = county.terminal.put(path, report_body("available", 39.01, "2027-03-01T09:01:00Z"))
-    expect plan(county.enter("collision")).is_empty()
+    expect plan(county.enter(collision)).is_empty()
     expect is_conflict(late, "stale_report")
   })
 }
@@ -434,7 +441,7 @@ test "a unit that has left isn't recommended because its terminal retried an ear
       _ = county.send(engine, report_body(status, 39.01, as_of))
     }
 
-    expect plan(county.enter("structure_fire")).is_empty()
+    expect plan(county.fire()).is_empty()
   })
 }
 
@@ -452,10 +459,10 @@ test "a unit becomes available only by a report with a time of its own" {
 
     retried = county.send(engine, report_body("available", 39.01, "{time}"))
     expect is_conflict(retried, "stale_report")
-    expect plan(county.enter("structure_fire")).is_empty()
+    expect plan(county.fire()).is_empty()
 
     expect county.send(engine, report_body("available", 39.01, "{time + 1s}")).status() == 200
-    expect plan(county.enter("structure_fire")) == ["+E1:engine:131"]
+    expect plan(county.fire()) == ["+E1:engine:131"]
   })
 }
 
@@ -467,12 +474,12 @@ test "a unit with no GPS fix can be taken out of service, and keeps its last pos
     first = county.send(unplaced, broken)
     expect first.status() == 200 and not first.contains("itude")
 
-    fire = county.enter("structure_fire")
+    fire = county.fire()
     expect plan(fire) == ["+E1:engine:131"]
     shown = county.send(engine, broken)
     expect hold_in(shown) is none
     expect shown.json_at("latitude") == "39.01" and shown.json_at("longitude") == "-77"
-    expect plan(county.enter("structure_fire")).is_empty()
+    expect plan(county.fire()).is_empty()
 
     expect county.send(engine, `{"status":"responding","latitude":39.01}`).status() == 400
     nowhere = json.object().put("status", "available").put("as_of", ago(0s)).finish()
@@ -496,7 +503,7 @@ test "a unit that's over two hours away isn't recommended or held, and its place
       expect county.send(county.add_engine(call_sign), report.finish()).status() == 200
     }
 
-    fire = county.enter("structure_fire")
+    fire = county.fire()
     expect plan(fire) == ["+E1:engine:7200"]
     expect fire.int_at("requirements.0.unmet") == 2 and fire.json_at("needs_mutual_aid") == "true"
     expect test_db.rows("select call_sign from unit where held_for is not null") == [["E1"]]

@@ -4,7 +4,9 @@ import json { Json }
 import keys { KeyChecks }
 import random
 import server/scenarios { Reply, kill, start }
-import ./scenes { County, busy_statuses, north, rule_body, unit_body, version_in, with_server }
+import ./scenes {
+  County, Form, busy_statuses, north, rule_body, unit_body, version_in, with_server,
+}
 
 with scenarios
 with Keys, KeyChecks = scenes.database_keys()
@@ -63,16 +65,7 @@ fn ModelUnit.counts_as_added(self, to: Place) -> Bool {
 // What a dispatcher enters.
 data Asked { floors: Int, place: Place, without: List<Int> = [] }
 
-fn Asked.body(self, version: Int?) -> Text {
-  var body = json.object()
-    .put("call_type", "structure_fire")
-    .put("address", "9 Elm St")
-    .put("latitude", north(@place))
-    .put("longitude", -77.0)
-    .put("floors", @floors)
-  if version is some(seen) { body = body.put("version", seen).put("without", @without) }
-  body.finish()
-}
+fn Asked.form(self) -> Form { Form { latitude: north(@place), floors: @floors } }
 
 fn ModelUnit.can_go(self, incident: Int, asked: Asked) -> Bool {
   (@committed_to == incident or (@status == "available" and @held_for is none))
@@ -251,13 +244,13 @@ fn best_possible(units: [ModelUnit], open: [Text], to: Place) -> (Int, Int, Int,
 
 fn Model.enter(edit self, county: County, asked: Asked) {
   @incidents.push(ModelIncident {})
-  @recommend(@incidents.size, asked, county.dispatcher.post("/incidents", asked.body(none)))
+  @recommend(@incidents.size, asked, county.enter(asked.form()))
 }
 
 // The dispatcher has missed the last `behind` versions.
 fn Model.update(edit self, county: County, id: Int, asked: Asked, behind: Int) {
-  reply =
-    county.dispatcher.put("/incidents/{id}", asked.body(@incidents[id - 1].versions.size - behind))
+  version = @incidents[id - 1].versions.size - behind
+  reply = county.try_update(id, Form { ..asked.form(), version, without: asked.without })
   if @incidents[id - 1].is_closed {
     expect reply.text_at("code") == "incident_closed"
   } else if behind > 0 {
@@ -297,7 +290,7 @@ fn Model.reopen(edit self, county: County, id: Int) {
 // This has to leave no trace, so the model isn't told of it.
 fn Model.close_by_mistake(self, county: County, id: Int) {
   if @incidents[id - 1].is_closed { return }
-  (incident, fleet) = (county.dispatcher.get("/incidents/{id}"), county.dispatcher.get("/units"))
+  (incident, fleet) = (county.show(id), county.dispatcher.get("/units"))
   expect county.close(id).contains("closed_at") and county.reopen(id).body == incident.body
   expect county.dispatcher.get("/units").body == fleet.body
 }
@@ -450,8 +443,7 @@ test "the server agrees with a plain model through a shift" (seed: u64) {
     for at, ModelIncident { versions, no_rule_matched, was_short, .. } in model.incidents {
       id = at + 1
       expect found[at] == FoundIncident { id, version: versions.size, no_rule_matched, was_short }
-      expect version_in(county.dispatcher.get("/incidents/{id}").body)
-        == versions[versions.size - 1]
+      expect version_in(county.show(id).body) == versions[versions.size - 1]
       for n, body in versions {
         expect county.dispatcher.get("/incidents/{id}/versions/{n + 1}").body == body
       }

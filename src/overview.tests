@@ -9,7 +9,7 @@ test "an incident lists the units that it still has, and those that have gone, i
   with_server(() => {
     county = county_with_one_rule(engines: 5)
     for n in 1..=5 { _ = county.add_unit("E{n}", ["engine"], north(6 - n)) }
-    fire = county.enter("structure_fire")
+    fire = county.fire()
     expect fire.int_at("committed.size") == 5 and fire.json_at("departed") == "[]"
 
     expect county.dispatcher.delete("/incidents/1/holds/1").status() == 204
@@ -19,7 +19,7 @@ test "an incident lists the units that it still has, and those that have gone, i
     expect county.officer.put("/units/4", renamed).status() == 200
     county.report(5, "out_of_service", age: none)
 
-    now = county.dispatcher.get("/incidents/1")
+    now = county.show(1)
     expect now.json_at("departed") == "[1,3,5]"
     expect now.json_at("committed")
       == `[{"unit_id":2,"call_sign":"E2","status":"on_scene","spare":false},`
@@ -33,7 +33,7 @@ test "the open incidents come in full, oldest first, in pages" {
     county = county_with_one_rule()
     _ = county.add_e1()
     expect county.dispatcher.get("/open-incidents").json_at("items") == "[]"
-    fires = List.filled_by(4, _ => county.enter("structure_fire").body)
+    fires = List.filled_by(4, _ => county.fire().body)
     expect county.close(2).status() == 200
 
     first = county.dispatcher.get("/open-incidents?limit=2")

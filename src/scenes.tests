@@ -1,6 +1,6 @@
 // Helpers for tests that run the real server beside an empty database, on a simulated network and
 // clock.
-import json
+import json { Json, RawJson }
 import keys { FakeKeys }
 import sql
 import server/db { Schema }
@@ -9,6 +9,8 @@ import server/test_db
 import ./access { Role }
 import ./database
 import ./main
+
+// ## The server and its people
 
 // The test database accepts any client, so its password is empty.
 pub fn database_keys() -> FakeKeys { FakeKeys.with_keys([("DATABASE_URL", "".bytes)]) }
@@ -89,6 +91,8 @@ pub fn rule_body(name: Str, condition: Str, requires: [(Text, Int)]) -> Text {
     .put("requires", Map.of_pairs(copy requires))
     .finish()
 }
+
+// ## A county and its units
 
 // A station, its terminal, and the people who work with it.
 pub data County {
@@ -177,16 +181,50 @@ pub fn County.add_unit(
 // Adds E1, which is 131 seconds from the incidents, and available as of five minutes ago.
 pub fn County.add_e1(self) -> Int { @add_unit("E1", ["engine"], 39.01, age: 5m) }
 
-// `more` has any other fields, each after a comma.
-pub fn incident_body(call_type: Str, more: Str = "") -> Text {
-  `{"address":"9 Elm St","latitude":39,"longitude":-77,"call_type":`
-    + json.quote(call_type)
-    + more
-    + `}`
+// ## Incidents
+
+// What a dispatcher fills in to enter or update an incident. By default it's a fire, with unknown
+// floors. A field that's none isn't sent.
+pub data Form is Json {
+  call_type: Text = "structure_fire",
+  address: Text = "9 Elm St",
+  latitude: F64 = 39.0,
+  longitude: F64 = -77.0,
+  occupancy: Text? = none,
+  floors: Int? = none,
+  patients: Int? = none,
+  entrapment: Bool? = none,
+  hazmat: Bool? = none,
+  version: Int? = none,
+  without: List<Int>? = none,
 }
 
-pub fn County.enter(self, call_type: Str, more: Str = "") -> Reply {
-  @dispatcher.post("/incidents", incident_body(call_type, more))
+pub const collision = Form { call_type: "collision" }
+pub const alarm = Form { call_type: "alarm" }
+
+pub fn Form.body(self) -> Text { json.encode(self) }
+
+// For a field or a value that a Form can't hold.
+pub fn Form.body_with<T: Json>(self, field: Str, value: T) -> Text {
+  var fields = json.decode<Map<Text, RawJson>>(@body())
+  fields[field] = json.encode_raw(value)
+  json.encode(fields)
+}
+
+pub fn County.enter(self, form: Form) -> Reply { @dispatcher.post("/incidents", form.body()) }
+pub fn County.fire(self) -> Reply { @enter(Form {}) }
+
+// Sends the form as it is, so it needs its `version`.
+pub fn County.try_update(self, id: Int, form: Form) -> Reply {
+  @dispatcher.put("/incidents/{id}", form.body())
+}
+
+// Updates the incident from its latest version, which has to succeed.
+pub fn County.update(self, id: Int, form: Form = Form {}) -> Reply {
+  version = @show(id).int_at("version")
+  reply = @try_update(id, Form { ..form, version })
+  expect reply.status() == 200 and reply.int_at("version") == version + 1
+  reply
 }
 
 pub fn County.close(self, id: Int) -> Reply { @dispatcher.post("/incidents/{id}/close", "") }

@@ -1,17 +1,19 @@
 import keys { KeyChecks }
 import tasks
 import server/scenarios { checkpoint, set_peer, wait }
-import ./scenes { County, ids_in, incident_body, north, rule_body, set_up_county, with_server }
+import ./scenes {
+  County, Form, alarm, collision, ids_in, north, rule_body, set_up_county, with_server,
+}
 
 with scenarios
 with Keys, KeyChecks = scenes.database_keys()
 
 fn enter_four_incidents(county: County) {
   for reply in [
-    county.enter("collision"),
-    county.enter("collision", `,"entrapment":true,"patients":2`),
-    county.enter("structure_fire", `,"floors":3,"occupancy":"school","patients":0`),
-    county.enter("structure_fire", `,"floors":1,"occupancy":"house","hazmat":true`),
+    county.enter(collision),
+    county.enter(Form { ..collision, entrapment: true, patients: 2 }),
+    county.enter(Form { floors: 3, occupancy: "school", patients: 0 }),
+    county.enter(Form { floors: 1, occupancy: "house", hazmat: true }),
   ] {
     expect reply.status() == 201
   }
@@ -49,7 +51,7 @@ test "an incident that matched no rule says so, even after a rule is added for i
       ("structure_fire", 1, "false", "false"),
       ("structure_fire", 0, "false", "true"),
     ] {
-      entered = county.enter(call_type)
+      entered = county.enter(Form { call_type })
       expect entered.status() == 201 and entered.int_at("assignments.size") == units
       expect entered.json_at("no_rule_matched") == no_rule_matched
       expect entered.json_at("needs_mutual_aid") == needs_mutual_aid
@@ -57,7 +59,7 @@ test "an incident that matched no rule says so, even after a rule is added for i
 
     late_rule = rule_body("Slip", `call_type = "structure_fier"`, [("engine", 1)])
     expect county.officer.post("/rules", late_rule).status() == 201
-    expect county.dispatcher.get("/incidents/1").json_at("no_rule_matched") == "true"
+    expect county.show(1).json_at("no_rule_matched") == "true"
     expect county.search("id = 1").json_at("items.0.no_rule_matched") == "true"
   })
 }
@@ -77,15 +79,9 @@ test "a search goes by each incident's latest version, and by whether any versio
   with_server(() => {
     county = set_up_county()
     _ = (county.add_unit("E1", ["engine"], 39.01), county.add_unit("E2", ["engine"], 39.1))
-    _ = county.enter("collision", `,"entrapment":true`)
-    _ = (county.enter("collision"), county.enter("alarm"))
-    for (id, body) in [
-      (1, incident_body("alarm", `,"version":1`)),
-      (1, incident_body("collision", `,"version":2`)),
-      (2, incident_body("alarm", `,"version":1`)),
-    ] {
-      expect county.dispatcher.put("/incidents/{id}", body).status() == 200
-    }
+    _ = county.enter(Form { ..collision, entrapment: true })
+    _ = (county.enter(collision), county.enter(alarm))
+    _ = (county.update(1, alarm), county.update(1, collision), county.update(2, alarm))
 
     closed = county.close(2)
     cases: [(Str, List<Int>)] = [
@@ -181,7 +177,7 @@ test "when searches pile up, the extra ones are refused and an incident still ge
       () => tasks.map_index(30, _ => county.search("unmet > 0").status()),
       () => {
         wait(5s)
-        county.enter("collision")
+        county.enter(collision)
       },
     )
     expect crash.status() == 201
@@ -193,14 +189,14 @@ test "an address isn't logged when it's searched for, or when its request fails"
   with_server(() => {
     county = set_up_county()
     since = checkpoint()
-    expect county.enter("collision", `,"floors":0`).status() == 400
-    expect county.enter("collision").status() == 201
+    expect county.enter(Form { ..collision, floors: 0 }).status() == 400
+    expect county.enter(collision).status() == 201
     expect ids_in(county.search(`address = "9 Elm St"`)) == [1]
     expect county.search(`floors = "9 Elm St"`).status() == 400
     expect county.search(`address = "9 Elm St`).status() == 400
 
     set_peer("sql", :down)
-    expect county.enter("collision").status() == 503
+    expect county.enter(collision).status() == 503
     expect county.search(`address = "9 Elm St"`).status() == 503
     expect since.was_logged("/incidents") and not since.was_logged("Elm")
   })
@@ -214,12 +210,8 @@ fn with_three_calls(scene: fn(County)) {
     expect county.officer.post("/rules", fire).status() == 201
     for n in 1..=3 { _ = county.add_unit("E{n}", ["engine"], north(n)) }
     _ = county.add_unit("B5", ["battalion_chief"], 39.05)
-    for (call_type, more) in [
-      ("structure_fire", `,"floors":4`),
-      ("structure_fire", ""),
-      ("other", ""),
-    ] {
-      expect county.close(county.enter(call_type, more).int_at("id")).status() == 200
+    for form in [Form { floors: 4 }, Form {}, Form { call_type: "other" }] {
+      expect county.close(county.enter(form).int_at("id")).status() == 200
     }
 
     scene(county)

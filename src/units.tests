@@ -160,8 +160,7 @@ test "a crew can say that it's busy whatever its terminal lacks, and no position
       }
 
       is_available = if is_taken { status == :available } else { has_reported }
-      expect county.enter("structure_fire").int_at("assignments.size")
-        == if is_available { 1 } else { 0 }
+      expect county.fire().int_at("assignments.size") == if is_available { 1 } else { 0 }
       expect county.officer.delete("/units/{engine}").status() == 204
     }
   })

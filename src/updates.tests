@@ -8,8 +8,8 @@ import server/scenarios { Reply, checkpoint, kill, move_clock, set_peer, start, 
 import server/test_db
 import ./database { Migrations }
 import ./scenes {
-  County, ago, committed, hold_in, ids_in, is_conflict, north, plan, report_body, rule_body, spares,
-  unit_body, with_server,
+  County, Form, ago, alarm, committed, hold_in, ids_in, is_conflict, north, plan, report_body,
+  rule_body, spares, unit_body, with_server,
 }
 
 with scenarios
@@ -53,39 +53,6 @@ fn with_five_units(scene: fn(County)) {
   })
 }
 
-fn County.fire(self) -> Reply { @enter("structure_fire") }
-
-fn fire_body(
-  version: Int?,
-  floors: Int? = none,
-  latitude: F64 = 39.0,
-  without: List<Int>? = none,
-) -> Text {
-  json.object()
-    .put("call_type", "structure_fire")
-    .put("address", "9 Elm St")
-    .put("latitude", latitude)
-    .put("longitude", -77.0)
-    .put("floors", floors)
-    .put("version", version)
-    .put("without", without)
-    .finish()
-}
-
-// Updates the incident from its latest version.
-fn County.update(
-  self,
-  id: Int,
-  floors: Int? = none,
-  latitude: F64 = 39.0,
-  without: List<Int>? = none,
-) -> Reply {
-  version = @show(id).int_at("version")
-  reply = @dispatcher.put("/incidents/{id}", fire_body(version, floors, latitude, without))
-  expect reply.status() == 200 and reply.int_at("version") == version + 1
-  reply
-}
-
 test "a fire that turns out to be tall keeps its two units, and adds two" {
   with_five_units(county => {
     first = county.fire()
@@ -95,7 +62,7 @@ test "a fire that turns out to be tall keeps its two units, and adds two" {
     county.report(e2, "responding")
     expect county.ties_of(q1) == (none, a) and county.ties_of(e2) == (none, a)
 
-    tall = county.update(a, floors: 4)
+    tall = county.update(a, Form { floors: 4 })
     expect tall.int_at("version") == 2 and tall.int_at("total_travel_seconds") == 1_164
     expect plan(tall)
       == ["Q1:ladder:131", "E2:engine:222", "+E3:engine:314", "+B5:battalion_chief:497"]
@@ -103,10 +70,7 @@ test "a fire that turns out to be tall keeps its two units, and adds two" {
     expect tall.text_at("received_at") == first.text_at("received_at")
     expect [q1, e2].all(id => county.ties_of(id) == (none, a))
     expect [e3, b5].all(id => county.ties_of(id) == (a, a)) and county.ties_of(l4) == (none, none)
-    expect is_conflict(
-      county.dispatcher.put("/incidents/1", fire_body(1, floors: 4)),
-      "stale_version",
-    )
+    expect is_conflict(county.try_update(a, Form { version: 1, floors: 4 }), "stale_version")
 
     was = county.dispatcher.get("/incidents/1/versions/1")
     expect was.body == scenes.version_in(first.body)
@@ -141,9 +105,9 @@ test "an update replaces an engine that broke down, and holds the new one from t
 
 test "a fire that turns out to be small keeps its spare units until they're released" {
   with_five_units(county => {
-    expect plan(county.enter("structure_fire", `,"floors":4`))
+    expect plan(county.enter(Form { floors: 4 }))
       == ["+Q1:ladder:131", "+E2:engine:222", "+E3:engine:314", "+B5:battalion_chief:497"]
-    small = county.update(a, floors: 1)
+    small = county.update(a, Form { floors: 1 })
     expect plan(small) == ["Q1:engine:131", "E2:engine:222"] and spares(small) == [e3, b5]
     expect [e3, b5].all(id => county.ties_of(id) == (a, a))
     expect plan(county.fire()).is_empty()
@@ -163,7 +127,7 @@ test "a nearer engine is only added if the dispatcher does without a committed o
     county.report(e3, "available", 39.005)
     expect plan(county.update(a)) == ["Q1:engine:131", "E2:engine:222"]
 
-    swapped = county.update(a, without: [e2])
+    swapped = county.update(a, Form { without: [e2] })
     expect plan(swapped) == ["+E3:engine:85", "Q1:engine:131"]
     expect swapped.int_at("total_travel_seconds") == 216
     expect spares(swapped) == [e2] and county.ties_of(e2) == (a, a)
@@ -177,9 +141,9 @@ test "a nearer engine is only added if the dispatcher does without a committed o
 test "a fire that moves has its units' times worked out again" {
   with_five_units(county => {
     _ = county.fire()
-    expect plan(county.update(a, latitude: 39.03)) == ["E2:engine:131", "Q1:engine:222"]
+    expect plan(county.update(a, Form { latitude: 39.03 })) == ["E2:engine:131", "Q1:engine:222"]
 
-    far = county.update(a, latitude: 41.0)
+    far = county.update(a, Form { latitude: 41.0 })
     expect plan(far).is_empty() and far.int_at("requirements.0.unmet") == 2
     expect far.json_at("needs_mutual_aid") == "true" and spares(far) == [q1, e2]
 
@@ -192,16 +156,16 @@ test "a fire that moves has its units' times worked out again" {
 test "each unit keeps the time from the version that last added it, and from no other" {
   with_five_units(county => {
     _ = county.fire()
-    expect plan(county.update(a, latitude: 39.03, without: [e2]))
+    expect plan(county.update(a, Form { latitude: 39.03, without: [e2] }))
       == ["+E3:engine:39", "Q1:engine:222"]
     county.report(q1, "responding", 39.02)
     county.report(e3, "responding", 39.04)
-    expect plan(county.update(a, latitude: 39.03, without: [e2]))
+    expect plan(county.update(a, Form { latitude: 39.03, without: [e2] }))
       == ["E3:engine:39", "Q1:engine:131"]
-    expect plan(county.update(a, without: [e2])) == ["Q1:engine:131", "E3:engine:405"]
+    expect plan(county.update(a, Form { without: [e2] })) == ["Q1:engine:131", "E3:engine:405"]
 
     county.report(q1, "available", 39.0)
-    again = county.update(a, without: [e3])
+    again = county.update(a, Form { without: [e3] })
     expect plan(again) == ["+Q1:engine:39", "E2:engine:222"]
     county.report(q1, "responding", 39.05)
     kept = county.update(a)
@@ -257,10 +221,7 @@ test "a closed fire leaves the open list, gives up its units and can't be update
     expect county.ties_of(q1) == (none, none) and county.ties_of(e2) == (none, none)
     expect county.close(a).text_at("closed_at") == closed.text_at("closed_at")
     for version in 0..=2 {
-      expect is_conflict(
-        county.dispatcher.put("/incidents/1", fire_body(version)),
-        "incident_closed",
-      )
+      expect is_conflict(county.try_update(a, Form { version }), "incident_closed")
     }
 
     next = county.fire()
@@ -271,13 +232,13 @@ test "a closed fire leaves the open list, gives up its units and can't be update
 
 test "of two dispatchers who correct a call type at once, one makes the next version" {
   with_five_units(county => {
-    expect plan(county.enter("structure_fier")).is_empty()
-    expect county.dispatcher.put("/incidents/1", fire_body(none)).status() == 400
-    expect county.terminal.put("/incidents/1", fire_body(1)).status() == 401
+    expect plan(county.enter(Form { call_type: "structure_fier" })).is_empty()
+    expect county.try_update(a, Form {}).status() == 400
+    expect county.terminal.put("/incidents/1", Form { version: 1 }.body()).status() == 401
 
     people = [county.dispatcher, scenes.add_person("dave", :dispatcher)]
     replies = simulate(only: [], () => {
-      tasks.map_index(2, i => people[i].put("/incidents/1", fire_body(1)))
+      tasks.map_index(2, i => people[i].put("/incidents/1", Form { version: 1 }.body()))
     })
 
     expect replies.count(reply => reply.status() == 200) == 1
@@ -292,11 +253,11 @@ test "of two dispatchers who correct a call type at once, one makes the next ver
 
 test "updates and a new fire that all want the last engine don't share it" {
   with_five_units(county => {
-    _ = (county.fire(), county.enter("structure_fier"))
+    _ = (county.fire(), county.enter(Form { call_type: "structure_fier" }))
     (first, second, third) = simulate(
       only: [],
       () => tasks.all(
-        () => county.update(a, without: [e2]),
+        () => county.update(a, Form { without: [e2] }),
         () => county.update(b),
         () => county.fire(),
       ),
@@ -315,7 +276,7 @@ test "a fire that's closed during its update, and during another's entry, keeps 
     (updated, closed, other) = simulate(
       only: [],
       () => tasks.all(
-        () => county.dispatcher.put("/incidents/1", fire_body(1, floors: 4)),
+        () => county.try_update(a, Form { version: 1, floors: 4 }),
         () => county.close(a),
         () => county.fire(),
       ),
@@ -357,8 +318,8 @@ test "a retried update makes one version, whatever failed the first time" {
   set_time_limit(5m)
   with_five_units(county => {
     _ = county.fire()
-    _ = simulate(() => county.dispatcher.put("/incidents/1", fire_body(1, floors: 4)))
-    retry = county.dispatcher.put("/incidents/1", fire_body(1, floors: 4))
+    _ = simulate(() => county.try_update(a, Form { version: 1, floors: 4 }))
+    retry = county.try_update(a, Form { version: 1, floors: 4 })
     expect retry.status() == 200 or is_conflict(retry, "stale_version")
     expect county.show(a).int_at("version") == 2
     expect test_db.rows("select call_sign, added_in from unit where held_for = 1 order by id")
@@ -372,7 +333,7 @@ test "a call and its update are both recorded, though each takes over 30 seconds
     entered_at = Clock.now()
     expect county.fire().status() == 201 and Clock.now() - entered_at > 30s
     updated_at = Clock.now()
-    expect county.dispatcher.put("/incidents/1", fire_body(1)).status() == 200
+    expect county.try_update(a, Form { version: 1 }).status() == 200
     expect Clock.now() - updated_at > 30s
   })
 }
@@ -380,33 +341,43 @@ test "a call and its update are both recorded, though each takes over 30 seconds
 test "an update that makes no sense changes nothing" {
   with_five_units(county => {
     fire = county.fire()
-    for more in [
-      `,"version":"1"`,
-      `,"version":null`,
-      `,"version":1,"floors":0`,
-      `,"version":1,"storeys":4`,
-      `,"version":1,"without":["E2"]`,
+    good = Form { version: 1 }
+    for body in [
+      good.body_with("version", "1"),
+      good.body_with<Int?>("version", none),
+      Form { ..good, floors: 0 }.body(),
+      good.body_with("storeys", 4),
+      good.body_with<List<Text>>("without", ["E2"]),
     ] {
-      body = scenes.incident_body("structure_fire", more)
       expect county.dispatcher.put("/incidents/1", body).status() == 400
     }
 
     expect county.dispatcher.put("/incidents/1", `{"version":1,"floors":4}`).status() == 400
     for version in [-1, 0, 2] {
-      expect is_conflict(county.dispatcher.put("/incidents/1", fire_body(version)), "stale_version")
+      expect is_conflict(county.try_update(a, Form { version }), "stale_version")
     }
 
-    expect county.dispatcher.put("/incidents/2", fire_body(1)).status() == 404
+    expect county.try_update(b, Form { version: 1 }).status() == 404
     expect county.show(a).body == fire.body
+  })
+}
+
+test "an update takes a null for a field that it may leave out" {
+  field = each("floors", "without")
+  with_five_units(county => {
+    _ = county.fire()
+    updated =
+      county.dispatcher.put("/incidents/1", Form { version: 1 }.body_with<Int?>(field, none))
+    expect plan(updated) == ["Q1:engine:131", "E2:engine:222"]
   })
 }
 
 test "a retried entry shows the incident as it now is, and adds nothing" {
   with_five_units(county => {
     dispatcher = county.dispatcher.with_header("idempotency-key", "call 17")
-    body = scenes.incident_body("structure_fire")
+    body = Form {}.body()
     _ = dispatcher.post("/incidents", body)
-    tall = county.update(a, floors: 4)
+    tall = county.update(a, Form { floors: 4 })
     expect dispatcher.post("/incidents", body).body == tall.body
     closed = dispatcher.post("/incidents/1/close", "")
     expect dispatcher.post("/incidents", body).body == closed.body
@@ -418,7 +389,7 @@ test "each version is logged once, without the address" {
     _ = county.fire()
     since = checkpoint()
     for _ in 0..2 {
-      _ = county.dispatcher.put("/incidents/1", fire_body(1, without: [e2, e3]))
+      _ = county.try_update(a, Form { version: 1, without: [e2, e3] })
     }
 
     lines = since.log_lines().filter(line => line.contains(`"incident":`))
@@ -444,16 +415,10 @@ fn with_six_units(scene: fn(County)) {
   })
 }
 
-fn County.fire_at(self, latitude: F64) -> Reply {
-  body =
-    scenes.incident_body("structure_fire").replace(`"latitude":39`, `"latitude":` + "{latitude}")
-  @dispatcher.post("/incidents", body)
-}
-
 test "an engine that a correction leaves far away gives way to a nearer one, and stays committed" {
   has_left = each(false, true)
   with_six_units(county => {
-    expect plan(county.fire_at(39.7)) == ["+F6:engine:39", "+E3:engine:6177"]
+    expect plan(county.enter(Form { latitude: 39.7 })) == ["+F6:engine:39", "+E3:engine:6177"]
     if has_left { county.report(f6, "responding", 39.7) }
 
     corrected = county.update(a)
@@ -467,7 +432,7 @@ test "an engine that a correction leaves far away gives way to a nearer one, and
 test "an engine that a correction leaves far away is kept until a nearer one is free" {
   with_six_units(county => {
     for id in [q1, e2] { county.report(id, "out_of_service") }
-    _ = county.fire_at(39.7)
+    _ = county.enter(Form { latitude: 39.7 })
     corrected = county.update(a)
     expect plan(corrected) == ["E3:engine:314", "F6:engine:6452"]
     expect corrected.json_at("needs_mutual_aid") == "false"
@@ -482,8 +447,8 @@ test "an engine that a correction leaves far away is kept until a nearer one is 
 test "a unit keeps its preference at 300 seconds more than it was added with, and not at 301" {
   with_six_units(county => {
     expect plan(county.fire()) == ["+Q1:engine:131", "+E2:engine:222"]
-    expect plan(county.update(a, latitude: 39.0528)) == ["E2:engine:340", "Q1:engine:431"]
-    farther = county.update(a, latitude: 39.0529)
+    expect plan(county.update(a, Form { latitude: 39.0528 })) == ["E2:engine:340", "Q1:engine:431"]
+    farther = county.update(a, Form { latitude: 39.0529 })
     expect plan(farther) == ["+E3:engine:249", "E2:engine:340"] and spares(farther) == [q1]
   })
 }
@@ -492,14 +457,14 @@ test "a unit keeps its preference at 300 seconds more than it was added with, an
 
 test "a reopened incident is in the open list, and can be updated and closed, however late" {
   with_five_units(county => {
-    first = county.enter("structure_fier")
+    first = county.enter(Form { call_type: "structure_fier" })
     closed = county.close(a)
     move_clock(24h * 400)
     dispatcher = scenes.log_in("dana")
     expect dispatcher.post("/incidents/1/reopen", "").body == first.body
     expect dispatcher.get("/open-incidents").json_at("items") == "[{first.body}]"
 
-    expect plan(dispatcher.put("/incidents/1", fire_body(1)))
+    expect plan(dispatcher.put("/incidents/1", Form { version: 1 }.body()))
       == ["+Q1:engine:131", "+E2:engine:222"]
     expect dispatcher.post("/incidents/1/close", "").text_at("closed_at")
       > closed.text_at("closed_at")
@@ -508,7 +473,7 @@ test "a reopened incident is in the open list, and can be updated and closed, ho
 
 test "a fire that's closed by mistake gets its four units back just as they were" {
   with_five_units(county => {
-    _ = county.enter("structure_fire", `,"floors":4`)
+    _ = county.enter(Form { floors: 4 })
     county.report(q1, "on_scene")
     county.report(e2, "responding")
     (fire, fleet) = (county.show(a), county.dispatcher.get("/units"))
@@ -535,7 +500,7 @@ test "a unit that comes back after a restart keeps the time that it was added wi
     start([])
     _ = county.reopen(a)
 
-    tall = county.update(a, floors: 4)
+    tall = county.update(a, Form { floors: 4 })
     expect tall.int_at("version") == 2 and tall.int_at("total_travel_seconds") == 1_164
     expect plan(tall)
       == ["Q1:ladder:131", "E2:engine:222", "+E3:engine:314", "+B5:battalion_chief:497"]
@@ -559,8 +524,8 @@ test "reports count while a fire is closed, and not only the last one" {
 
 test "a spare unit comes back, but not one that was released or removed" {
   with_five_units(county => {
-    _ = county.enter("structure_fire", `,"floors":4`)
-    expect spares(county.update(a, floors: 1)) == [e3, b5]
+    _ = county.enter(Form { floors: 4 })
+    expect spares(county.update(a, Form { floors: 1 })) == [e3, b5]
     expect county.dispatcher.delete("/incidents/{a}/holds/{e2}").status() == 204
     _ = county.close(a)
     county.report(q1, "available")
@@ -630,7 +595,7 @@ test "a unit that another fire has taken stays there, even once the first is clo
 test "units that went to work at another fire don't come back, though that one is closed too" {
   with_six_units(county => {
     _ = (county.fire(), county.close(a))
-    expect plan(county.fire_at(39.02)) == ["+E2:engine:39", "+Q1:engine:131"]
+    expect plan(county.enter(Form { latitude: 39.02 })) == ["+E2:engine:39", "+Q1:engine:131"]
     for id in [q1, e2] { county.report(id, "on_scene", 39.02) }
     _ = county.close(b)
 
@@ -751,7 +716,7 @@ test "a fire that an earlier build closed reopens with no units" {
     reopened = dispatcher.post("/incidents/1/reopen", "")
     expect reopened.status() == 200 and not reopened.contains("closed_at")
     expect reopened.json_at("committed") == "[]" and reopened.json_at("departed") == "[1,2]"
-    expect plan(dispatcher.put("/incidents/1", fire_body(1)))
+    expect plan(dispatcher.put("/incidents/1", Form { version: 1 }.body()))
       == ["+Q1:engine:131", "+E2:engine:222"]
   })
 }
@@ -764,10 +729,11 @@ test "a unit comes back just as it would have been if its fire had stayed open" 
     var rng = random.new(seed)
     statuses = ["available", "responding", "on_scene", "out_of_service"]
     for _ in 0..8 {
-      ids = List.filled_by(2, _ => county.enter("alarm").int_at("id"))
-      made = [county.update(ids[0], without: [e2, e3]), county.update(ids[1], without: [e3])].map(
-        reply => json.decode<Moment>(reply.json_at("made_at"))
-      )
+      ids = List.filled_by(2, _ => county.enter(alarm).int_at("id"))
+      made = [
+        county.update(ids[0], Form { without: [e2, e3] }),
+        county.update(ids[1], Form { without: [e3] }),
+      ].map(reply => json.decode<Moment>(reply.json_at("made_at")))
       reports_before_closing = rng.below(2)
       for n in 0..4 {
         if n == reports_before_closing { _ = county.close(ids[0]) }
@@ -829,7 +795,7 @@ test "a fire that's reopened while another takes its units and closes doesn't ge
 
 test "no report or removal is lost while a fire is closed and reopened" {
   with_five_units(county => {
-    _ = county.enter("structure_fire", `,"floors":4`)
+    _ = county.enter(Form { floors: 4 })
     county.report(q1, "on_scene")
     _ = simulate(
       only: [],
