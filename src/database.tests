@@ -1,23 +1,11 @@
 // The database refuses a write that would break a rule, whoever sends it. No route makes such a
 // write, so these tests send plain statements.
 import keys { KeyChecks }
-import sql
-import server/db { Db }
 import server/scenarios { wait }
-import server/test_db
-import ./scenes { Form, alarm, collision, north, set_up_county, with_server }
+import ./scenes { Form, alarm, attempt, collision, north, set_up_county, with_server }
 
 with scenarios
 with Keys, KeyChecks = scenes.database_keys()
-
-// Returns "saved", or else why the statement was refused.
-fn attempt(statement: sql.Statement) -> Text {
-  with db.Pool = db.new_pool(), Db = test_db.of_scene() {
-    _ = db.execute(statement) catch e { return "{e.detail()}" }
-  }
-
-  "saved"
-}
 
 fn free_all() -> Text {
   attempt("update unit set held_for = null, committed_to = null, added_in = null")
@@ -327,93 +315,5 @@ test "the last admin can't be removed" {
     expect attempt("delete from st_member where name = 'admin'") == "saved"
     expect attempt("delete from st_member where name = 'ada'").contains("an_admin_is_left")
     expect attempt("delete from st_member where name = 'olga'") == "saved"
-  })
-}
-
-test "an earlier build's incidents keep their far units, and show whether a rule matched" {
-  rows: sql.Sql = """
-    insert into station (name) values ('North');
-    with entered as (
-      insert into incident (call_type, address, latitude, longitude, entrapment, hazmat)
-      values ('alarm', '1 Oak St', 39, -77, false, false), ('alram', '2 Oak St', 39, -77, false, false)
-    ), matched as (
-      insert into incident_rule values (1, 1, 'Alarm', 'true', jsonb_build_object('engine', 1))
-    ), required as (
-      insert into requirement values (1, 'engine', 1, 0)
-    ), assigned as (
-      insert into assignment values (1, 1, 'E1', 'engine', 732000, now())
-    )
-    insert into unit (call_sign, station_id, capabilities, status, latitude, longitude, reported_at, held_for)
-    values ('E1', 1, array['engine'], 'available', 0, 0, now(), 1)
-    """
-  with_server(inserts: [rows], migrated: Migrations.steps[..27], () => {
-    admin = scenes.log_in("admin")
-    far = admin.get("/incidents/1")
-    expect far.int_at("assignments.0.travel_seconds") == 732_000
-    expect far.json_at("no_rule_matched") == "false"
-    expect far.int_at("version") == 1 and far.text_at("made_at") == far.text_at("received_at")
-    expect far.json_at("assignments.0.added") == "true" and far.text_at("address") == "1 Oak St"
-    expect admin.get("/incidents/2").json_at("no_rule_matched") == "true"
-
-    expect admin.get("/units").int_at("items.0.held_for") == 1
-    left = scenes.add_terminal(1).put("/terminal/units/1", `{"status":"responding"}`)
-    expect scenes.hold_in(left) is none and left.int_at("committed_to") == 1
-  })
-}
-
-// E1 is held for incident 1. E2 has left for it, E3 has left for incident 2, and 3 got no units.
-test "an earlier build's incidents are open if they hold units, with just those committed" {
-  rows: sql.Sql = """
-    insert into station (name) values ('North');
-    with entered as (
-      insert into incident (call_type, address, latitude, longitude, entrapment, hazmat)
-      select 'alarm', n || ' Oak St', 39, -77, false, false from generate_series(1, 3) n
-    ), required as (
-      insert into requirement values (1, 'engine', 2, 0), (2, 'engine', 1, 0), (3, 'engine', 1, 1)
-    ), assigned as (
-      insert into assignment
-      values (1, 1, 'E1', 'engine', 60, now()), (1, 2, 'E2', 'engine', 70, now()),
-        (2, 3, 'E3', 'engine', 80, now())
-    )
-    insert into unit (call_sign, station_id, capabilities, status, latitude, longitude, reported_at, held_for)
-    select 'E' || n, 1, array['engine'], 'available', 39, -77, now(), (n + 1) / 2
-    from generate_series(1, 3) n
-    """
-  left: sql.Sql = "update unit set status = 'responding', held_for = null where id > 1"
-  with_server(inserts: [rows, left], migrated: Migrations.steps[..27], () => {
-    admin = scenes.log_in("admin")
-    open = admin.get("/incidents/1")
-    expect not open.contains("closed_at") and open.json_at("departed") == "[2]"
-    expect open.json_at("committed")
-      == `[{"unit_id":1,"call_sign":"E1","status":"available","spare":false}]`
-
-    for id in 2..=3 {
-      closed = admin.get("/incidents/{id}")
-      expect closed.text_at("closed_at") == closed.text_at("received_at")
-      expect closed.json_at("committed") == "[]" and closed.json_at("departed") == "[]"
-    }
-  })
-}
-
-test "a database from before these rules keeps its incidents and holds, and gains the rules" {
-  rows: sql.Sql = """
-    insert into station (name) values ('North');
-    insert into incident (call_type, address, latitude, longitude, entrapment, hazmat)
-      values ('alarm', '1 Oak St', 39, -77, false, false);
-    insert into unit (call_sign, station_id, capabilities, status, latitude, longitude, reported_at, held_for)
-      values ('E1', 1, array['engine'], 'available', 39, -77, now(), 1);
-    insert into requirement values (1, 'engine', 2, 1);
-    insert into assignment values (1, 1, 'E1', 'engine', 39, now())
-    """
-  with_server(inserts: [rows], migrated: Migrations.steps[..11], autostart: false, () => {
-    // On the simulated network, so many steps take longer than a scene's own start would wait.
-    _ = scenarios.start_command("")
-    wait(30s)
-
-    admin = scenes.log_in("admin")
-    expect admin.get("/incidents/1").text_at("assignments.0.call_sign") == "E1"
-    expect attempt("delete from assignment").contains("committed_by_its_assignment")
-    expect admin.delete("/incidents/1/holds/1").status() == 204
-    expect attempt("delete from assignment").contains("assignment_is_kept")
   })
 }

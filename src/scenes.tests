@@ -3,7 +3,7 @@
 import json { Json, RawJson }
 import keys { FakeKeys }
 import sql
-import server/db { Schema }
+import server/db { Db, Schema }
 import server/scenarios { Reply, TestClient, anonymous, as_user }
 import server/test_db
 import ./access { Role }
@@ -25,6 +25,15 @@ pub fn with_server(
 ) {
   settings = ["PORT=8090", "ADMIN_NAME=admin", "ADMIN_PASSWORD={password_of("admin")}"]
   test_db.run(main.main, migrated, autostart, settings, inserts: inserts, scene)
+}
+
+// Sends a statement straight to the database. Returns "saved", or else why it was refused.
+pub fn attempt(statement: sql.Statement) -> Text {
+  with db.Pool = db.new_pool(), Db = test_db.of_scene() {
+    _ = db.execute(statement) catch e { return "{e.detail()}" }
+  }
+
+  "saved"
 }
 
 pub fn password_of(name: Str) -> Text { "{name}'s own password" }

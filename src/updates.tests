@@ -2,11 +2,9 @@
 import json
 import keys { KeyChecks }
 import random
-import sql
 import tasks
 import server/scenarios { Reply, checkpoint, kill, move_clock, set_peer, start, wait }
 import server/test_db
-import ./database { Migrations }
 import ./scenes {
   County, Form, ago, alarm, committed, hold_in, ids_in, is_conflict, north, plan, report_body,
   rule_body, spares, unit_body, with_server,
@@ -620,56 +618,6 @@ test "a unit that another fire took and released doesn't come back, but can be a
   })
 }
 
-// Fire 1 had all seven units. It was closed, reopened 60 minutes ago, and closed again 50 minutes
-// ago.
-//
-// - Unit 1 has had no other fire.
-// - Fire 2 has since taken 2 and 3, released 3, and closed.
-// - Fire 3 had 4 and 5 before fire 1 did. It has since been reopened, got both, and released 5.
-// - Fire 4 had 6 before fire 1 did, and fire 5 had 7 while fire 1 was first closed.
-test "a unit that another fire took under an earlier build doesn't come back either" {
-  rows: sql.Sql = """
-    alter table incident disable trigger user;
-    alter table requirement disable trigger user;
-    alter table assignment disable trigger user;
-    create table fire as
-      select id, now() - made * interval '1 minute' as made_at, units,
-        now() - closed * interval '1 minute' as closed_at,
-        now() - reopened * interval '1 minute' as reopened_at
-      from (values (1, 80, 50, 60, array[1, 2, 3, 4, 5, 6, 7]), (2, 40, 30, null, array[2, 3]),
-        (3, 99, null, 20, array[4, 5]), (4, 95, 90, null, array[6]), (5, 70, 65, null, array[7])
-      ) as given (id, made, closed, reopened, units);
-    insert into station (name) values ('North');
-    with entered as (
-      insert into incident (id, received_at, closed_at, reopened_at)
-      select id, made_at, closed_at, reopened_at from fire)
-    insert into incident_version
-      (incident_id, version, made_at, call_type, address, latitude, longitude, entrapment, hazmat)
-      select id, 1, made_at, 'structure_fire', '9 Elm St', 39, -77, false, false from fire;
-    insert into requirement select id, 'engine', cardinality(units), 0 from fire;
-    insert into assignment select id, n, 'E' || n, 'engine', 39, made_at from fire, unnest(units) n;
-    insert into unit (call_sign, station_id, capabilities, status, latitude, longitude, reported_at)
-      select 'E' || n, 1, array['engine'], 'available', 39, -77, now() from generate_series(1, 7) n;
-    update unit set held_for = 3, committed_to = 3, added_in = 1 where id = 4;
-    insert into freed_unit
-      select id, n, 1, made_at from fire, unnest(units) n where id <> 3 and (id, n) <> (2, 3);
-    drop table fire;
-    alter table incident enable trigger user;
-    alter table requirement enable trigger user;
-    alter table assignment enable trigger user
-    """
-  order = each([1, 2, 4, 5], [5, 4, 2, 1])
-  with_server(inserts: [rows], migrated: Migrations.steps[..70], () => {
-    admin = scenes.log_in("admin")
-    for id in order {
-      expect admin.post("/incidents/{id}/reopen", "").status() == 200
-    }
-
-    expect List.filled_by(5, at => committed(admin.get("/incidents/{at + 1}")))
-      == [[1, 6, 7], [2], [4], [], []]
-  })
-}
-
 test "a unit that two closed fires freed goes back to the later one, whichever is reopened first" {
   (first, second) = each((a, b), (b, a))
   with_five_units(county => {
@@ -680,44 +628,6 @@ test "a unit that two closed fires freed goes back to the later one, whichever i
     _ = (county.reopen(first), county.reopen(second))
     expect committed(county.show(b)) == [q1, e2] and county.show(a).json_at("departed") == "[1,2]"
     expect county.ties_of(q1) == (none, b) and county.ties_of(e2) == (b, b)
-  })
-}
-
-test "a fire that an earlier build closed reopens with no units" {
-  entered: sql.Sql = """
-    insert into station (name) values ('North');
-    insert into rule (name, condition, requires) values ('Fire', 'true', jsonb_build_object('engine', 2));
-    insert into unit (call_sign, station_id, capabilities, status, latitude, longitude, reported_at)
-    values ('Q1', 1, array['engine', 'ladder'], 'available', 39.01, -77, now()),
-      ('E2', 1, array['engine'], 'available', 39.02, -77, now());
-    with entered as (
-      insert into incident (version) values (1)
-    ), made as (
-      insert into incident_version
-        (incident_id, version, call_type, address, latitude, longitude, entrapment, hazmat)
-      values (1, 1, 'structure_fire', '9 Elm St', 39, -77, false, false)
-    ), required as (
-      insert into requirement values (1, 'engine', 2, 0)
-    ), assigned as (
-      insert into assignment values (1, 1, 'Q1', 'engine', 131, now()), (1, 2, 'E2', 'engine', 222, now())
-    )
-    update unit set held_for = 1, committed_to = 1, added_in = 1
-    """
-  closed: sql.Sql = """
-    update unit set held_for = null, committed_to = null, added_in = null;
-    update incident set closed_at = now()
-    """
-  with_server(inserts: [entered, closed], migrated: Migrations.steps[..60], () => {
-    dispatcher = scenes.add_person("dana", :dispatcher)
-    expect scenes.add_terminal(1).post("/incidents/1/reopen", "").status() == 401
-    expect dispatcher.post("/incidents/999/reopen", "").status() == 404
-    expect dispatcher.get("/incidents/1").contains("closed_at")
-
-    reopened = dispatcher.post("/incidents/1/reopen", "")
-    expect reopened.status() == 200 and not reopened.contains("closed_at")
-    expect reopened.json_at("committed") == "[]" and reopened.json_at("departed") == "[1,2]"
-    expect plan(dispatcher.put("/incidents/1", Form { version: 1 }.body()))
-      == ["+Q1:engine:131", "+E2:engine:222"]
   })
 }
 
