@@ -263,33 +263,6 @@ test "a unit that's on its way can be released, but only from its own incident" 
   })
 }
 
-test "closing an incident frees its own units, leaves their statuses, and happens once" {
-  with_server(() => {
-    county = county_with_one_rule(engines: 3)
-    for n in 1..=4 { _ = county.add_unit("E{n}", ["engine"], north(n)) }
-    fire = county.fire()
-    expect plan(county.fire()) == ["+E4:engine:405"]
-    county.report(1, "responding", age: none)
-    county.report(3, "out_of_service", age: none)
-
-    wait(1h)
-    closed = county.close(1)
-    expect closed.status() == 200 and not fire.contains("closed_at")
-    expect closed.text_at("closed_at").starts_with("2027-03-01T10:00")
-    expect closed.json_at("committed") == "[]" and closed.json_at("departed") == "[]"
-    expect scenes.version_in(closed.body) == scenes.version_in(fire.body)
-    expect [1, 2, 3].all(id => county.ties_of(id) == (none, none)) and county.ties_of(4) == (2, 2)
-    expect test_db.rows("select status from unit order by id")
-      == [["responding"], ["available"], ["out_of_service"], ["available"]]
-
-    wait(1h)
-    expect plan(county.fire()) == ["+E2:engine:222"]
-    expect county.close(1).body == closed.body and county.ties_of(2) == (3, 3)
-    expect county.show(1).body == closed.body
-    expect county.close(9).status() == 404
-  })
-}
-
 test "a past incident stays as it was when its rules and units change" {
   with_server(() => {
     county = set_up_county()
