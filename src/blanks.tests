@@ -5,7 +5,7 @@ import random
 import sql
 import server/scenarios
 import ./scenes {
-  County, Form, county_with_one_rule, is_bad_field, rule_body, unit_body, with_server,
+  County, Form, county_with_one_rule, is_bad_field, password_of, rule_body, unit_body, with_server,
 }
 
 with scenarios
@@ -32,6 +32,18 @@ test "one space isn't a call sign, a station's name or a rule's name" {
     expect is_bad_field(officer.post("/units", unit_body(" ", station_id, ["engine"])), "call_sign")
     expect is_bad_field(officer.post("/stations", `{"name":" "}`), "name")
     expect is_bad_field(officer.post("/rules", rule_body(" ", "true", [("engine", 1)])), "name")
+  })
+}
+
+test "a zero-width space is blank too, but a key's label may be blank" {
+  with_server(() => {
+    county = county_with_one_rule()
+    expect is_bad_field(county.enter(Form { address: "\u{200b}" }), "address")
+    station = json.object().put("name", "\u{200b}").finish()
+    expect is_bad_field(county.officer.post("/stations", station), "name")
+
+    key = json.object().put("label", " ").put("password", password_of("olga")).finish()
+    expect county.officer.post("/stations/{county.station_id}/keys", key).status() == 201
   })
 }
 

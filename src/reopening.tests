@@ -3,9 +3,11 @@ import json
 import keys { KeyChecks }
 import random
 import tasks
-import server/scenarios { kill, move_clock, start, wait }
-import ./fires { a, b, b5, e2, e3, q1, with_five_units, with_six_units }
-import ./scenes { Form, alarm, committed, ids_in, north, plan, report_body, spares }
+import server/scenarios { checkpoint, kill, move_clock, start, wait }
+import ./fires { a, b, b5, e2, e3, f6, q1, with_five_units, with_six_units }
+import ./scenes {
+  Form, alarm, committed, ids_in, is_bad_field, is_conflict, north, plan, report_body, spares,
+}
 
 with scenarios
 with Keys, KeyChecks = scenes.database_keys()
@@ -63,6 +65,19 @@ test "a unit that comes back after a restart keeps the time that it was added wi
   })
 }
 
+test "a far engine that comes back has no preference once the fire's place is corrected" {
+  with_six_units(county => {
+    expect committed(county.enter(Form { latitude: 39.7 })) == [e3, f6]
+    county.report(f6, "responding", 39.7)
+    _ = (county.close(a), county.reopen(a))
+
+    corrected = county.update(a)
+    expect corrected.int_at("version") == 2
+    expect plan(corrected) == ["+Q1:engine:131", "E3:engine:314"]
+    expect spares(corrected) == [f6] and county.ties_of(f6) == (none, a)
+  })
+}
+
 test "reports count while a fire is closed, and not only the last one" {
   with_five_units(county => {
     _ = county.fire()
@@ -90,6 +105,29 @@ test "a spare unit comes back, but not one that was released or removed" {
     expect reopened.int_at("version") == 2 and committed(reopened) == [q1, e3]
     expect [q1, e3].all(id => county.ties_of(id) == (a, a))
     expect spares(reopened) == [e3] and reopened.json_at("departed") == "[2]"
+  })
+}
+
+test "a fire that came to match no rule gets its spare units back, and only its versions are logged" {
+  with_six_units(county => {
+    since = checkpoint()
+    _ = (county.fire(), county.update(a, Form { call_type: "other" }), county.close(a))
+
+    reopened = county.reopen(a)
+    expect reopened.int_at("version") == 2 and plan(reopened).is_empty()
+    expect reopened.json_at("no_rule_matched") == "true"
+    expect reopened.json_at("needs_mutual_aid") == "false"
+    expect spares(reopened) == [q1, e2] and [q1, e2].all(id => county.ties_of(id) == (a, a))
+
+    lines =
+      since.log_lines().filter(line => line.contains(`"incident":1,`)).map(line => json.parse(line))
+    expect lines.map(line => "{line.at("version").int()}: {line.at("msg").text()}") == [
+      "1: recommendation",
+      "1: unit recommended",
+      "1: unit recommended",
+      "2: recommendation",
+      "2: no rule matched",
+    ]
   })
 }
 
@@ -172,6 +210,31 @@ test "a unit that another fire took and released doesn't come back, but can be a
     reopened = county.reopen(a)
     expect committed(reopened).is_empty() and reopened.json_at("departed") == "[1,2]"
     expect plan(county.update(a)) == ["+Q1:engine:131", "+E3:engine:314"]
+  })
+}
+
+test "a unit that another fire's update took doesn't come back, but one that it did without does" {
+  with_six_units(county => {
+    _ = (county.fire(), county.close(a), county.enter(Form { call_type: "structure_fier" }))
+    expect plan(county.update(b, Form { without: [e2] })) == ["+Q1:engine:131", "+E3:engine:314"]
+    _ = county.close(b)
+
+    expect county.reopen(a).json_at("departed") == "[1]" and county.ties_of(e2) == (a, a)
+    _ = county.reopen(b)
+    expect [q1, e3].all(id => county.ties_of(id) == (b, b))
+  })
+}
+
+test "an update that's refused takes no unit from a closed fire, and a blank address is refused first" {
+  with_six_units(county => {
+    _ = (county.fire(), county.close(a), county.enter(Form { call_type: "structure_fier" }))
+    expect is_conflict(county.try_update(b, Form { version: 2 }), "stale_version")
+    for id in [a, 999] {
+      expect is_bad_field(county.try_update(id, Form { address: " ", version: 1 }), "address")
+    }
+
+    _ = county.reopen(a)
+    expect [q1, e2].all(id => county.ties_of(id) == (a, a))
   })
 }
 

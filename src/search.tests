@@ -1,6 +1,7 @@
 import keys { KeyChecks }
 import tasks
 import server/scenarios { checkpoint, set_peer, wait }
+import ./fires { a, b5, with_six_units }
 import ./scenes {
   County, Form, alarm, collision, ids_in, north, rule_body, set_up_county, with_server,
 }
@@ -121,6 +122,27 @@ test "a search goes by each incident's latest version, and by whether any versio
         expect ids_in(page, total: 3) == [id]
       }
     }
+  })
+}
+
+test "a result has just the latest version's facts and totals, in this order" {
+  with_six_units(county => {
+    _ = county.enter(Form { floors: 4 })
+    _ = county.update(a, Form { floors: 4, without: [b5] })
+    _ = county.update(a, Form { floors: 4, occupancy: "school" })
+    closed = county.close(a)
+
+    expect county.search("id = 1").json_at("items")
+      == `[{"id":1,"received_at":`
+        + closed.json_at("received_at")
+        + `,"call_type":"structure_fire","address":"9 Elm St","latitude":39,"longitude":-77`
+        + `,"occupancy":"school","floors":4,"entrapment":false,"hazmat":false`
+        + `,"no_rule_matched":false,"unmet":0,"total_travel_seconds":1164,"version":3`
+        + `,"closed_at":`
+        + closed.json_at("closed_at")
+        + `,"was_short":true}]`
+    expect ids_in(county.search(`assignments.call_sign = "B5"`)) == [a]
+    expect ids_in(county.search("requirements.unmet > 0")).is_empty()
   })
 }
 

@@ -358,3 +358,15 @@ test "a unit keeps its preference at 300 seconds more than it was added with, an
     expect plan(farther) == ["+E3:engine:249", "E2:engine:340"] and spares(farther) == [q1]
   })
 }
+
+test "a unit has its preference again once the fire is moved back, and its stand-in stays held" {
+  with_six_units(county => {
+    _ = county.fire()
+    away = county.update(a, Form { latitude: 39.0529 })
+    expect plan(away) == ["+E3:engine:249", "E2:engine:340"] and spares(away) == [q1]
+
+    back = county.update(a)
+    expect back.int_at("version") == 3 and plan(back) == ["Q1:engine:131", "E2:engine:222"]
+    expect spares(back) == [e3] and county.ties_of(e3) == (a, a)
+  })
+}
