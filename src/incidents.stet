@@ -35,7 +35,8 @@ pub data MatchedRule is Json, Row {
 }
 
 // `reported_at` is the time of the report that the travel time was estimated from. `added` is true
-// if this version committed the unit.
+// if this version committed the unit, so it's false for any that was kept, with or without
+// preference.
 pub data Assignment is Json, Row {
   unit_id: Int,
   call_sign: Text,

@@ -57,9 +57,8 @@ fn ModelUnit.trip(self, to: Place) -> Trip {
   Trip { to, seconds: seconds_to_cover((@place - to).abs()), reported_at: @reported_at }
 }
 
-// A free unit does, and so does a committed one that has lost its preference.
-fn ModelUnit.counts_as_added(self, to: Place) -> Bool {
-  @committed_to is none or @trip(to).seconds - @added_with.seconds > 300
+fn ModelUnit.has_preference(self, to: Place) -> Bool {
+  @committed_to is not none and @trip(to).seconds - @added_with.seconds <= 300
 }
 
 // What a dispatcher enters.
@@ -225,17 +224,21 @@ fn Model.release(edit self, county: County, at: Int, incident: Int) {
   if unit.committed_to == incident { (unit.held_for, unit.committed_to) = (none, none) }
 }
 
-// Tries every choice, and returns the fewest places left open. Then come the fewest units added for
-// that, the least time, and for ties the least sum of ids.
+// Tries every choice, and returns the fewest places left open. Then come the fewest units without
+// preference for that, the least time, and for ties the least sum of ids.
 fn best_possible(units: [ModelUnit], open: [Text], to: Place) -> (Int, Int, Int, Int) {
   unit = units.first() else return (open.size, 0, 0, 0)
   var best = best_possible(units[1..], open, to)
   for kind in unit.capabilities {
     var rest = copy open
     _ = rest.remove(open.find(kind) else continue)
-    (unmet, added, seconds, ids) = best_possible(units[1..], rest, to)
-    with_it =
-      (unmet, added + Int(unit.counts_as_added(to)), seconds + unit.trip(to).seconds, ids + unit.id)
+    (unmet, without_preference, seconds, ids) = best_possible(units[1..], rest, to)
+    with_it = (
+      unmet,
+      without_preference + Int(not unit.has_preference(to)),
+      seconds + unit.trip(to).seconds,
+      ids + unit.id,
+    )
     if with_it < best { best = with_it }
   }
 
@@ -328,10 +331,10 @@ fn Model.recommend(edit self, id: Int, asked: Asked, reply: Reply) {
   expect shown.requirements == requirements
 
   usable = @units.filter(unit => unit.can_go(id, asked))
-  (unmet, added, seconds, ids) = best_possible(usable, open, asked.place)
+  (unmet, without_preference, seconds, ids) = best_possible(usable, open, asked.place)
   expect shown.assignments.size == open.size - unmet and shown.needs_mutual_aid == (unmet > 0)
   chosen = usable.filter(unit => shown.assignments.any(sent => sent.unit_id == unit.id))
-  expect chosen.count(unit => unit.counts_as_added(asked.place)) == added
+  expect chosen.count(unit => not unit.has_preference(asked.place)) == without_preference
   expect shown.total_travel_seconds == seconds
   expect shown.assignments.sum(sent => sent.unit_id) == ids
   expect shown.assignments.map(sent => sent.travel_seconds).is_sorted()

@@ -1,5 +1,5 @@
-// Matches units to requirements, so that as many as possible are filled, by adding the fewest units
-// to those that have preference, and then in the least total time.
+// Matches units to requirements, so that as many as possible are filled, with the fewest units that
+// lack preference, and then in the least total time. recommendation.stet says which have it.
 //
 // A unit costs the same whichever role it fills. So it's enough to go through those with preference
 // and then the others, each nearest first, and take every one that can be fitted in, if need be by
@@ -30,11 +30,10 @@ pub spec fn total_seconds(units: [Candidate], roles: [Kind?]) -> Int {
     + if roles[last] is none { 0 } else { units[last].travel_seconds }
 }
 
-// How many of the units that are sent count as added, since they have no preference.
-pub spec fn added(units: [Candidate], roles: [Kind?]) -> Int {
+pub spec fn sent_without_preference(units: [Candidate], roles: [Kind?]) -> Int {
   if roles.is_empty() or roles.size > units.size { return 0 }
   last = roles.size - 1
-  added(units, roles[..last])
+  sent_without_preference(units, roles[..last])
     + if roles[last] is none or units[last].has_preference { 0 } else { 1 }
 }
 
@@ -47,15 +46,16 @@ pub spec fn is_allowed(needs: Needs, units: [Candidate], roles: [Kind?]) -> Bool
     and (every kind: Kind { filling(roles, kind) <= required(needs, kind) })
 }
 
-// No other allowed choice fills more requirements, or as many by adding fewer units, or as many
-// with as few in less time.
+// No other allowed choice fills more requirements, or as many with fewer units that lack
+// preference, or as many with as few of those in less time.
 pub spec fn is_best(needs: Needs, units: [Candidate], roles: [Kind?]) -> Bool {
   every other: Roles {
     if is_allowed(needs, units, other) {
       sent(other) < sent(roles)
-        or (sent(other) == sent(roles) and added(units, roles) < added(units, other))
         or (sent(other) == sent(roles)
-          and added(units, roles) == added(units, other)
+          and sent_without_preference(units, roles) < sent_without_preference(units, other))
+        or (sent(other) == sent(roles)
+          and sent_without_preference(units, roles) == sent_without_preference(units, other)
           and total_seconds(units, roles) <= total_seconds(units, other))
     }
   }
@@ -97,10 +97,11 @@ pub proof fn no_exchange_helps(needs: Needs, units: [Candidate], roles: Roles, i
 
   exchanged = roles.with_item_at(i, roles[j]).with_item_at(j, roles[i])
 
-  // The exchange adds as many units, and is one of the choices that `is_best` compares with.
-  added_with_role(units, roles, i, roles[j])
-  added_with_role(units, roles.with_item_at(i, roles[j]), j, roles[i])
-  prove added(units, exchanged) == added(units, roles)
+  // The exchange sends as many units without preference, and is one of the choices that `is_best`
+  // compares with.
+  one_role_changes_count(units, roles, i, roles[j])
+  one_role_changes_count(units, roles.with_item_at(i, roles[j]), j, roles[i])
+  prove sent_without_preference(units, exchanged) == sent_without_preference(units, roles)
   prove is_allowed(needs, units, exchanged) and sent(exchanged) == sent(roles)
 }
 

@@ -37,7 +37,7 @@ test "nobody goes if there are no units, or no requirements" {
   expect roles_for([], ["engine"]) == ["-"]
 }
 
-// Adding a unit costs more than all the travel in these tests.
+// Lacking preference costs more than all the travel in these tests.
 fn price(unit: Candidate) -> u32 {
   unit.travel_seconds + if unit.has_preference { 0 } else { 1_000 }
 }

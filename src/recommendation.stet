@@ -4,7 +4,8 @@ part proofs/recommendation
 import json { Json }
 import sql { Row }
 import ./matching {
-  Candidate, Roles, added, filling, is_allowed, is_best, required, sent, total_seconds,
+  Candidate, Roles, filling, is_allowed, is_best, required, sent, sent_without_preference,
+  total_seconds,
 }
 import ./needs { Count, Kind, Needs }
 import ./travel { Position, Seconds }
@@ -12,7 +13,8 @@ import ./travel { Position, Seconds }
 // A unit that's farther away than this is out of reach.
 const max_travel_seconds = 7_200
 
-// A committed unit has preference unless its time has grown by more than this since it was added.
+// A unit with *preference* is chosen over one without, even a nearer one. A committed unit has it,
+// unless its time has grown by more than this since it was added. A free unit never does.
 const max_extra_seconds = 300
 
 // What a unit's terminal last said that it's doing.
@@ -43,12 +45,11 @@ pub fn Call.standing(self, unit_id: Int) -> Commitment? {
   if commitment.scene == @scene { commitment } else { none }
 }
 
-// A unit counts as added unless it has preference, even if it's already committed.
 pub data Assignment {
   unit_id: Int,
   kind: Kind,
   travel_seconds: Seconds,
-  counts_as_added: Bool = true,
+  has_preference: Bool = false,
 }
 
 pub data Requirement is Json, Row { kind: Kind, required: Count, unmet: Size }
@@ -66,9 +67,9 @@ spec fn seconds_for(unit: Unit, call: Call) -> Int {
   }
 }
 
-spec fn counts_as_added(unit: Unit, call: Call) -> Bool {
-  then = call.committed.get(unit.id) else return true
-  seconds_for(unit, call) > then.travel_seconds + 300
+spec fn has_preference(unit: Unit, call: Call) -> Bool {
+  then = call.committed.get(unit.id) else return false
+  seconds_for(unit, call) <= then.travel_seconds + 300
 }
 
 spec fn can_go(unit: Unit, call: Call) -> Bool {
@@ -106,7 +107,7 @@ pub fn recommend(needs: Needs, fleet: [Unit], call: Call) -> Recommendation {
         and can_go(unit, call)
         and unit.capabilities.has(assignment.kind)
         and assignment.travel_seconds == seconds_for(unit, call)
-        and assignment.counts_as_added == counts_as_added(unit, call)
+        and assignment.has_preference == has_preference(unit, call)
     }
   }
 
@@ -122,20 +123,22 @@ pub fn recommend(needs: Needs, fleet: [Unit], call: Call) -> Recommendation {
 
   claim every assignment in result.assignments { needs.has(assignment.kind) }
 
-  // No other choice among the units that can go fills more requirements, or as many by adding fewer
-  // units, or as many with as few in less time.
+  // No other choice among the units that can go fills more requirements, or as many with fewer
+  // units that lack preference, or as many with as few of those in less time.
   claim is_unbeaten(needs, candidates(fleet, call), result.assignments)
 
   // Nobody waits for mutual aid, or for a farther unit, while one that could have gone stays
-  // behind, unless that saves adding it. And no unit is added for a job that a spare one with
-  // preference could do.
+  // behind, unless only the farther one has preference. And no unit without preference takes a job
+  // that a spare one with it could do.
   claim every unit in fleet {
     if can_go(unit, call) and not is_sent(result.assignments, unit.id) {
       is_not_needed(
-        unit.id,
+        Rank {
+          has_preference: has_preference(unit, call),
+          seconds: seconds_for(unit, call),
+          id: unit.id,
+        },
         unit.capabilities,
-        seconds_for(unit, call),
-        counts_as_added(unit, call),
         result,
       )
     }
@@ -151,13 +154,7 @@ pub fn recommend(needs: Needs, fleet: [Unit], call: Call) -> Recommendation {
   found = Recommendation { assignments, requirements: requirements_of(needs, assignments) }
   prove every at in 0..units.size {
     if roles[at] is none {
-      is_not_needed(
-        units[at].unit_id,
-        units[at].capabilities,
-        units[at].travel_seconds,
-        not units[at].has_preference,
-        found,
-      )
+      is_not_needed(rank_of(units[at]), units[at].capabilities, found)
     }
   } by {
     idle_unit_is_not_needed(needs, units, roles, found, at)
@@ -170,33 +167,32 @@ spec fn is_sent(assignments: [Assignment], unit_id: Int) -> Bool {
   any each in assignments { each.unit_id == unit_id }
 }
 
-// Each requirement that the unit could fill has been filled, by units that are preferred to it.
-spec fn is_not_needed(
-  id: Int,
-  capabilities: [Kind],
-  seconds: Int,
-  is_new: Bool,
-  found: Recommendation,
-) -> Bool {
+// What decides which of two units is chosen first.
+data Rank { has_preference: Bool, seconds: Int, id: Int }
+
+// A unit with preference comes first, then a nearer one, and then an older one.
+spec fn comes_before(unit: Rank, other: Rank) -> Bool {
+  if unit.has_preference != other.has_preference { return unit.has_preference }
+  unit.seconds < other.seconds or (unit.seconds == other.seconds and unit.id < other.id)
+}
+
+// Each requirement that the unit could fill has been filled, by units that come before it.
+spec fn is_not_needed(unit: Rank, capabilities: [Kind], found: Recommendation) -> Bool {
   (every each in found.requirements {
     if capabilities.has(each.kind) { each.unmet == 0 }
   })
     and every each in found.assignments {
       if capabilities.has(each.kind) {
-        is_preferred(
-          (each.counts_as_added, each.travel_seconds, each.unit_id),
-          (is_new, seconds, id),
+        comes_before(
+          Rank {
+            has_preference: each.has_preference,
+            seconds: each.travel_seconds,
+            id: each.unit_id,
+          },
+          unit,
         )
       }
     }
-}
-
-// A unit that counts as added comes after the others. Then the nearer does, and then the older.
-spec fn is_preferred(unit: (Bool, Int, Int), other: (Bool, Int, Int)) -> Bool {
-  (is_new, seconds, id) = unit
-  (other_is_new, other_seconds, other_id) = other
-  if is_new != other_is_new { return other_is_new }
-  seconds < other_seconds or (seconds == other_seconds and id < other_id)
 }
 
 spec fn is_unbeaten(needs: Needs, units: [Candidate], assignments: [Assignment]) -> Bool {
@@ -204,9 +200,11 @@ spec fn is_unbeaten(needs: Needs, units: [Candidate], assignments: [Assignment])
     if is_allowed(needs, units, other) {
       sent(other) < assignments.size
         or (sent(other) == assignments.size
-          and assignments.count(each => each.counts_as_added) < added(units, other))
+          and assignments.count(each => not each.has_preference)
+            < sent_without_preference(units, other))
         or (sent(other) == assignments.size
-          and assignments.count(each => each.counts_as_added) == added(units, other)
+          and assignments.count(each => not each.has_preference)
+            == sent_without_preference(units, other)
           and assignments.sum(each => each.travel_seconds) <= total_seconds(units, other))
     }
   }
@@ -222,7 +220,7 @@ spec fn stands_for(candidate: Candidate, unit: Unit, call: Call) -> Bool {
   candidate.unit_id == unit.id
     and candidate.capabilities == unit.capabilities
     and candidate.travel_seconds == seconds_for(unit, call)
-    and candidate.has_preference != counts_as_added(unit, call)
+    and candidate.has_preference == has_preference(unit, call)
 }
 
 // The units that can go, with those that have preference first and then the nearest. Those that tie
@@ -240,7 +238,7 @@ fn candidates(fleet: [Unit], call: Call) -> List<Candidate> {
     any unit in fleet { can_go(unit, call) and stands_for(candidate, unit, call) }
   }
 
-  claim are_distinct(result), is_in_order_of_preference(result)
+  claim are_distinct(result), is_in_order_of_choice(result)
 
   var units = List<Candidate>()
   for at, unit in fleet {
@@ -265,13 +263,12 @@ fn candidates(fleet: [Unit], call: Call) -> List<Candidate> {
     travel_seconds =
       call.standing(unit.id)?.travel_seconds else travel.seconds(unit.position, call.scene)
     if travel_seconds > max_travel_seconds { continue }
-    has_preference = call.committed.get(unit.id) is some(then)
-      and Int(travel_seconds) - then.travel_seconds <= max_extra_seconds
     units.push(Candidate {
       unit_id: unit.id,
       capabilities: unit.capabilities,
       travel_seconds,
-      has_preference,
+      has_preference: call.committed.get(unit.id) is some(then)
+        and Int(travel_seconds) - then.travel_seconds <= max_extra_seconds,
     })
   }
 
@@ -283,14 +280,14 @@ fn assignments_of(units: [Candidate], roles: Roles) -> List<Assignment> {
   proved require roles.size == units.size
   claim result.size == sent(roles),
     result.sum(each => each.travel_seconds) == total_seconds(units, roles),
-    result.count(each => each.counts_as_added) == added(units, roles)
+    result.count(each => not each.has_preference) == sent_without_preference(units, roles)
   claim every kind: Kind { assigned(result, kind) == filling(roles, kind) }
   claim every each in result {
     any at in 0..units.size {
       units[at].unit_id == each.unit_id
         and roles[at] == each.kind
         and units[at].travel_seconds == each.travel_seconds
-        and units[at].has_preference != each.counts_as_added
+        and units[at].has_preference == each.has_preference
     }
   }
 
@@ -311,7 +308,7 @@ fn assignments_of(units: [Candidate], roles: Roles) -> List<Assignment> {
       unit_id: units[at].unit_id,
       kind,
       travel_seconds: units[at].travel_seconds,
-      counts_as_added: not units[at].has_preference,
+      has_preference: units[at].has_preference,
     })
   }
 

@@ -53,8 +53,8 @@ test "a committed unit is kept over a nearer one, and only what's lacking is add
     engine(3, 2, each(Status.available, Status.responding, Status.on_scene), each(none, some(7)))
   found = recommend(engines(2), [engine(1, 1), engine(2, 0), ours], call_with([3]))
   expect found.assignments == [
-    Assignment { unit_id: 3, kind: "engine", travel_seconds: 500, counts_as_added: false },
-    Assignment { unit_id: 2, kind: "engine", travel_seconds: 39, counts_as_added: true },
+    Assignment { unit_id: 3, kind: "engine", travel_seconds: 500, has_preference: true },
+    Assignment { unit_id: 2, kind: "engine", travel_seconds: 39, has_preference: false },
   ]
 }
 

@@ -136,25 +136,25 @@ proof fn leads_past_idle_unit(
 // ## From the lead to the least cost
 
 // This is longer than any one unit's travel time, so that the units' costs are in their order.
-const cost_of_adding = 1 << 32
+const cost_without_preference = 1 << 32
 
 spec fn cost_of(unit: Candidate) -> Int {
-  unit.travel_seconds + if unit.has_preference { 0 } else { cost_of_adding }
+  unit.travel_seconds + if unit.has_preference { 0 } else { cost_without_preference }
 }
 
 spec fn total_cost(units: [Candidate], roles: [Kind?]) -> Int {
-  total_seconds(units, roles) + cost_of_adding * added(units, roles)
+  total_seconds(units, roles) + cost_without_preference * sent_without_preference(units, roles)
 }
 
-// Each unit of the lead has cost no more than the last unit so far, and has only been added if that
-// one would be.
+// Each unit of the lead has cost no more than the last unit so far, and only lacks preference if
+// that one does.
 proof fn lead_bounds_cost(units: [Candidate], roles: [Kind?], other: [Kind?], n: Int) {
   require is_cheapest_first(units),
     roles.size == units.size,
     other.size == units.size,
     1 <= n <= units.size
   require every m in 0..=n { sent(other[..m]) <= sent(roles[..m]) }
-  claim added(units, roles[..n]) - added(units, other[..n])
+  claim sent_without_preference(units, roles[..n]) - sent_without_preference(units, other[..n])
     <= if units[n - 1].has_preference { 0 } else { sent(roles[..n]) - sent(other[..n]) }
   claim total_cost(units, roles[..n]) - total_cost(units, other[..n])
     <= (sent(roles[..n]) - sent(other[..n])) * cost_of(units[n - 1])
@@ -174,7 +174,7 @@ proof fn leader_is_best(needs: Needs, units: [Candidate], roles: [Kind?]) {
   prove leads_at(needs, units, roles, units.size)
   prove every other: Roles {
     if is_allowed(needs, units, other) and sent(other) == sent(roles) {
-      added(units, roles) <= added(units, other)
+      sent_without_preference(units, roles) <= sent_without_preference(units, other)
         and total_cost(units, roles) <= total_cost(units, other)
     }
   } by {
@@ -184,15 +184,17 @@ proof fn leader_is_best(needs: Needs, units: [Candidate], roles: [Kind?]) {
 
 // ## Changing one role
 
-proof fn added_with_role(units: [Candidate], roles: [Kind?], at: Int, role: Kind?) {
+proof fn one_role_changes_count(units: [Candidate], roles: [Kind?], at: Int, role: Kind?) {
   require 0 <= at < roles.size <= units.size
-  claim added(units, roles.with_item_at(at, role))
-    == added(units, roles)
+  claim sent_without_preference(units, roles.with_item_at(at, role))
+    == sent_without_preference(units, roles)
       + if units[at].has_preference {
         0
       } else {
         Int(role is not none) - Int(roles[at] is not none)
       }
 
-  if at < roles.size - 1 { added_with_role(units, roles[..roles.size - 1], at, role) }
+  if at < roles.size - 1 {
+    one_role_changes_count(units, roles[..roles.size - 1], at, role)
+  }
 }

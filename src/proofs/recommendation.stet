@@ -1,15 +1,14 @@
 // Why a unit that stays behind wasn't needed. The matching passes over nobody in its list, and that
-// list is in the order of preference.
+// list is in the order that `comes_before` gives.
 part of recommendation
 
-spec fn is_in_order_of_preference(units: [Candidate]) -> Bool {
+spec fn rank_of(unit: Candidate) -> Rank {
+  Rank { has_preference: unit.has_preference, seconds: unit.travel_seconds, id: unit.unit_id }
+}
+
+spec fn is_in_order_of_choice(units: [Candidate]) -> Bool {
   every j in 0..units.size {
-    every i in 0..j {
-      is_preferred(
-        (not units[i].has_preference, units[i].travel_seconds, units[i].unit_id),
-        (not units[j].has_preference, units[j].travel_seconds, units[j].unit_id),
-      )
-    }
+    every i in 0..j { comes_before(rank_of(units[i]), rank_of(units[j])) }
   }
 }
 
@@ -24,7 +23,7 @@ proof fn idle_unit_is_not_needed(
     is_best(needs, units, roles),
     at < units.size,
     roles[at] is none
-  require is_in_order_of_preference(units), matching.passes_nobody_over(units, roles)
+  require is_in_order_of_choice(units), matching.passes_nobody_over(units, roles)
   require every each in found.requirements {
     filling(roles, each.kind) + each.unmet == required(needs, each.kind)
   }
@@ -34,17 +33,11 @@ proof fn idle_unit_is_not_needed(
       units[i].unit_id == each.unit_id
         and roles[i] == each.kind
         and units[i].travel_seconds == each.travel_seconds
-        and units[i].has_preference != each.counts_as_added
+        and units[i].has_preference == each.has_preference
     }
   }
 
-  claim is_not_needed(
-    units[at].unit_id,
-    units[at].capabilities,
-    units[at].travel_seconds,
-    not units[at].has_preference,
-    found,
-  )
+  claim is_not_needed(rank_of(units[at]), units[at].capabilities, found)
 
   prove every each in found.requirements {
     if units[at].capabilities.has(each.kind) { each.unmet == 0 }
