@@ -25,7 +25,7 @@ pub data Facts is Json, Row {
 
 // For facts that have just been sent. An older version's address may be blank, and still has to
 // load.
-pub fn Facts.check(self) {
+pub fn Facts.refuse_blank_address(self) {
   if @address.is_blank() {
     fail error.with_field(error.bad_request("can't be blank"), "address")
   }

@@ -1,9 +1,8 @@
 // A dispatcher enters an incident, updates it as more is learned, and closes or reopens it. Each
-// version says which units to send.
+// version says which units to send, and `respond_to` makes all of them.
 import error
 import format
 import json { Json }
-import logging
 import server/db { Tx }
 import server/http { Created, Request }
 import server/repeats
@@ -11,24 +10,15 @@ import server/verbs { Verbs }
 import ./access { Dispatcher }
 import ./conditions { Facts }
 import ./decision
-import ./incidents { Version }
+import ./incidents
 import ./overview { Incident }
+import ./recommendation_log
 import ./rules
+import ./time_limits
 import ./units
 
-// The largest fleet and rules take seconds, as the scripts in test/ show, and many times that on a
-// busy machine. So these limits are only meant to stop a server that's stuck. A request's time
-// includes its wait for the incidents ahead of it.
-const cpu_limit = 60s
-const time_limit = 5m
-
-// How long a transaction may compute between statements. It's as long as a server that freezes or
-// loses its connection can keep the fleet locked, so it only grows with the work.
-const least_pause = 10s
-const pause_per_unit_or_rule = 50ms
-
 pub fn add_routes(edit router: http.Router<Text>) {
-  router.with(http.Options { cpu: cpu_limit, time_limit }, group => {
+  router.with(time_limits.for_incidents, group => {
     group.write("POST /incidents", enter)
     group.write("PUT /incidents/:id", update)
     group.write("POST /incidents/:id/close", close)
@@ -38,135 +28,7 @@ pub fn add_routes(edit router: http.Router<Text>) {
   router.change("DELETE /incidents/:id/holds/:unit_id", release)
 }
 
-// A retry with the same idempotency-key gets the first incident, and takes no more units.
-fn enter(dispatcher: Dispatcher, request: Request, facts: Facts) -> Created<Incident> {
-  claim before respond_to(_, updated, _, without) { updated is none and without.is_empty() }
-
-  facts.check()
-
-  // A blank key counts as none, or a console that always sent one could only enter one incident.
-  sent = request.header("idempotency-key") else ""
-  key = if sent.is_blank() {
-    none
-  } else {
-    repeats.key(request, whose: dispatcher.id, sent, compared: facts)
-  }
-
-  (incident, is_new) = db.transaction(tx => {
-    allow_pause(edit tx)
-    match tx.once(key, same => respond_to(edit same, none, facts, [])) {
-      :first(id) => (as_it_stands(edit tx, id), true)
-      :repeat(id) => (as_it_stands(edit tx, id), false)
-      :different => fail error.conflict("that key was for another request", code: "key_reused")
-      :running => fail repeats.still_running()
-    }
-  })
-
-  // This comes after the commit, since a transaction may be run again or rolled back.
-  if is_new { log(incident.id, incident.latest.value) }
-  Created(incident)
-}
-
-// `version` is the one that the dispatcher last saw.
-data Update is Json { facts: format.Flat<Facts>, version: Int, without: List<Int>? = none }
-
-fn update(_: Dispatcher, id: Int, wanted: Update) -> Incident {
-  wanted.facts.value.check()
-  incident = db.transaction(tx => {
-    allow_pause(edit tx)
-    make_next_version(edit tx, id, wanted)
-    as_it_stands(edit tx, id)
-  })
-
-  log(id, incident.latest.value)
-  incident
-}
-
-fn make_next_version(edit tx: Tx, id: Int, wanted: Update) {
-  proved require not wanted.facts.value.address.is_blank()
-
-  // Nobody updates a closed incident, or overwrites a version that they haven't seen.
-  claim before respond_to(_, updated, facts, without) {
-    updated == id
-      and identical(facts, wanted.facts.value)
-      and without == (wanted.without else [])
-      and any incidents.lock(_, locked) returned entry {
-        locked == id and entry.closed_at is none and entry.version == wanted.version
-      }
-  }
-
-  entry = incidents.lock(edit tx, id)
-  if entry.closed_at is not none {
-    fail error.conflict("the incident is closed", code: "incident_closed")
-  }
-
-  if entry.version != wanted.version {
-    fail error.conflict("that isn't the incident's latest version", code: "stale_version")
-  }
-
-  _ = respond_to(edit tx, id, wanted.facts.value, wanted.without else [])
-}
-
-// Postgres would otherwise end the transaction after a pause of 3 seconds. Call this first, since
-// another incident's work on the same core can cause a pause too. It's sent as a read, because no
-// write may come before an idempotency key is claimed.
-pub fn allow_pause(edit tx: Tx) {
-  _ = tx.one<Text>("""
-    select set_config('idle_in_transaction_session_timeout',
-      ({least_pause.ms()} + {pause_per_unit_or_rule.ms()}
-        * ((select count(*) from {units.all()}) + (select count(*) from {rules.all()})))::text,
-      true)
-    """)
-}
-
-fn as_it_stands(edit tx: Tx, id: Int) -> Incident {
-  entry = incidents.lock(edit tx, id)
-  overview.load(edit tx, entry)
-}
-
-// Each unit and each unmet kind has a line of its own, since the log cuts a long value short. The
-// address is left out, as it may be someone's home.
-fn log(id: Int, made: Version) {
-  outcome = made.outcome.value
-  logging.log(
-    :info,
-    "recommendation",
-    [("call_type", "{made.facts.value.call_type}")],
-    [
-      ("incident", id),
-      ("version", made.version),
-      ("rules", outcome.rules.size),
-      ("units", outcome.assignments.size),
-    ],
-  )
-  if outcome.rules.is_empty() {
-    logging.log(:warn, "no rule matched", [], [("incident", id), ("version", made.version)])
-  }
-
-  for each in outcome.assignments {
-    logging.log(
-      :info,
-      "unit recommended",
-      [("unit", "{each.call_sign}"), ("kind", "{each.kind}")],
-      [("incident", id), ("version", made.version), ("travel_seconds", each.travel_seconds)],
-    )
-  }
-
-  for each in outcome.requirements {
-    if each.unmet == 0 { continue }
-    logging.log(
-      :warn,
-      "requirement unmet",
-      [("kind", "{each.kind}")],
-      [
-        ("incident", id),
-        ("version", made.version),
-        ("required", each.required),
-        ("unmet", each.unmet),
-      ],
-    )
-  }
-}
+// ## Making a version
 
 // Saves the next version of the `updated` incident, or else the first of a new one, and holds the
 // units that it adds. Returns the incident's id.
@@ -216,6 +78,82 @@ fn respond_to(edit tx: Tx, updated: Int?, facts: Facts, without: [Int]) -> Int {
   units.hold(edit tx, added.map(assignment => assignment.unit_id), id)
   id.incident_id
 }
+
+// A retry with the same idempotency-key gets the first incident, and takes no more units.
+fn enter(dispatcher: Dispatcher, request: Request, facts: Facts) -> Created<Incident> {
+  claim before respond_to(_, updated, _, without) { updated is none and without.is_empty() }
+
+  facts.refuse_blank_address()
+
+  // A blank key counts as none, or a console that always sent one could only enter one incident.
+  sent = request.header("idempotency-key") else ""
+  key = if sent.is_blank() {
+    none
+  } else {
+    repeats.key(request, whose: dispatcher.id, sent, compared: facts)
+  }
+
+  (incident, is_new) = db.transaction(tx => {
+    time_limits.allow_pause(edit tx)
+    match tx.once(key, same => respond_to(edit same, none, facts, [])) {
+      :first(id) => (as_it_stands(edit tx, id), true)
+      :repeat(id) => (as_it_stands(edit tx, id), false)
+      :different => fail error.conflict("that key was for another request", code: "key_reused")
+      :running => fail repeats.still_running()
+    }
+  })
+
+  // This comes after the commit, since a transaction may be run again or rolled back.
+  if is_new { recommendation_log.write(incident.id, incident.latest.value) }
+  Created(incident)
+}
+
+// `version` is the one that the dispatcher last saw.
+data Update is Json { facts: format.Flat<Facts>, version: Int, without: List<Int>? = none }
+
+fn update(_: Dispatcher, id: Int, wanted: Update) -> Incident {
+  wanted.facts.value.refuse_blank_address()
+  incident = db.transaction(tx => {
+    time_limits.allow_pause(edit tx)
+    make_next_version(edit tx, id, wanted)
+    as_it_stands(edit tx, id)
+  })
+
+  recommendation_log.write(id, incident.latest.value)
+  incident
+}
+
+fn make_next_version(edit tx: Tx, id: Int, wanted: Update) {
+  proved require not wanted.facts.value.address.is_blank()
+
+  // Nobody updates a closed incident, or overwrites a version that they haven't seen.
+  claim before respond_to(_, updated, facts, without) {
+    updated == id
+      and identical(facts, wanted.facts.value)
+      and without == (wanted.without else [])
+      and any incidents.lock(_, locked) returned entry {
+        locked == id and entry.closed_at is none and entry.version == wanted.version
+      }
+  }
+
+  entry = incidents.lock(edit tx, id)
+  if entry.closed_at is not none {
+    fail error.conflict("the incident is closed", code: "incident_closed")
+  }
+
+  if entry.version != wanted.version {
+    fail error.conflict("that isn't the incident's latest version", code: "stale_version")
+  }
+
+  _ = respond_to(edit tx, id, wanted.facts.value, wanted.without else [])
+}
+
+fn as_it_stands(edit tx: Tx, id: Int) -> Incident {
+  entry = incidents.lock(edit tx, id)
+  overview.load(edit tx, entry)
+}
+
+// ## Closing, reopening and releasing
 
 fn close(_: Dispatcher, id: Int) -> Incident {
   db.transaction(tx => {

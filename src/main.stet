@@ -18,6 +18,7 @@ import ./dispatch
 import ./incidents
 import ./overview
 import ./rules
+import ./time_limits
 import ./units
 import ./stations
 
@@ -32,7 +33,7 @@ claim never uses incidents.reopen except [dispatch.undo_closing]
 claim never uses dispatch.respond_to except [dispatch.enter, dispatch.make_next_version]
 
 // A transaction is allowed to pause before it works out any part of a recommendation.
-claim before dispatch.respond_to inside db.transaction { dispatch.allow_pause called }
+claim before dispatch.respond_to inside db.transaction { time_limits.allow_pause called }
 
 fn add_routes(edit router: http.Router<Text>) {
   accounts.add_routes(edit router)

@@ -44,7 +44,8 @@ type ConditionText = Text where 1 <= it.char_count() <= 2_000
 type Requires = Needs where 1 <= it.size <= 20, "must name 1 to 20 kinds"
 data Details is Json { name: Name, condition: ConditionText, requires: Requires }
 
-pub fn all() -> sql.Rows<Rules> { Rules.rows().read_only() }
+// Only for `time_limits.allow_pause`, which counts them in its own statement.
+pub fn rows_to_count() -> sql.Rows<Rules> { Rules.rows().read_only() }
 
 // The rules that an incident with these facts matches, oldest first.
 pub fn matching(edit tx: Tx, facts: conditions.Facts) -> List<Rule> {

@@ -111,7 +111,8 @@ fn remove_unit(_: Officer, edit tx: Tx, id: Int) {
 
 // ## For recommendations
 
-pub fn all() -> sql.Rows<Units> { Units.rows().read_only() }
+// Only for `time_limits.allow_pause`, which counts them in its own statement.
+pub fn rows_to_count() -> sql.Rows<Units> { Units.rows().read_only() }
 
 pub data Reported is Row { unit: recommendation.Unit, call_sign: Text, reported_at: Moment }
 
