@@ -1,4 +1,64 @@
-// The tables.
+// The database as it is today, and below that the migrations that build it. When you add a step,
+// bring this account up to date.
+//
+// ## Tables
+// Each one's key is before the bar, and a ? marks a column that can be null. The libraries have
+// their own tables, for accounts, sessions, stations' keys and idempotency keys.
+//
+//   station           id | name (unique)
+//   rule              id | name (unique), condition, requires
+//   unit              id | call_sign (unique), station_id, capabilities,
+//                       status, latitude?, longitude?, reported_at?, last_as_of?,
+//                       held_for?, committed_to?, added_in?
+//   incident          id | received_at, version (its latest), closed_at?, reopened_at?
+//   incident_version  incident_id, version | made_at, without_units, call_type, address, latitude,
+//                       longitude, occupancy?, floors?, patients?, entrapment, hazmat
+//   incident_rule     incident_id, version, rule_id | name, condition, requires
+//   requirement       incident_id, version, kind | required, unmet
+//   assignment        incident_id, version, unit_id | call_sign, kind, travel_seconds, reported_at,
+//                       added
+//   freed_unit        incident_id, unit_id | added_in, held_since?
+//
+// A version's rows are copies, so they outlast the rules and units that they name. `freed_unit` has
+// what a closed incident gets back if it's reopened, and a row goes when its unit does.
+//
+// ## Rules in force
+// A write that breaks one is refused, with its name.
+//
+// Reports:
+// - A unit that's in service has reported (in_service_has_reported). A position has both its parts
+//   and a time (position_is_whole, position_was_reported), and an available unit has one
+//   (available_has_position).
+//
+// Holds and commitments:
+// - A new unit has neither (unit_is_added_free, unit_is_added_uncommitted).
+// - A unit is only held for the incident that it's committed to (held_unit_is_committed). That's
+//   open (committed_only_while_open), and its version `added_in` assigned the unit
+//   (commitment_is_whole, committed_by_its_assignment).
+// - Except as an incident is reopened, a commitment begins with a hold, and a hold while the unit
+//   is available (commitment_begins_with_hold_or_reopened,
+//   hold_begins_while_available_or_reopened).
+// - A commitment only outlasts its hold while the unit is responding or on scene
+//   (committed_while_held_or_working).
+// - Each has to end before another incident's begins (hold_is_not_overwritten,
+//   commitment_is_not_overwritten).
+// - A unit that's taken has no row left in `freed_unit` (taken_unit_is_not_left_freed).
+//
+// Incidents:
+// - One is never deleted (incident_is_kept). It keeps its `received_at`, and goes up one version at
+//   a time (incident_only_moves_on, latest_version_exists, version_is_the_latest).
+// - A closed one can only be reopened (closed_incident_only_reopens), and only that sets
+//   `reopened_at` (new_incident_is_not_reopened, open_incident_is_not_reopened).
+//
+// Versions, with their rows in `incident_rule`, `requirement` and `assignment`:
+// - They're written together, and never updated or deleted (*_comes_with_version, *_is_final,
+//   *_is_kept).
+// - The assignments and `unmet` add up to each requirement (version_adds_up).
+// - An assigned unit is capable, in service and committed to the incident, and is held if that
+//   version added it (assigned_unit_is_committed_and_capable).
+//
+// Accounts:
+// - The last admin's isn't deleted (an_admin_is_left).
 import server/api_keys_sql
 import server/db
 import server/db_rules
@@ -17,7 +77,8 @@ const is_being_made: Literal = """
   """
 
 // At startup the server runs any of these that it hasn't run before. To change a table, add a step
-// at the end, and never edit one that has run.
+// at the end, and never edit one that has run. Each step's comment is about the database as it was
+// then.
 pub Migrations is db.Schema {
   steps = [
     db.app_id("01f8d098fd8015b9"),
@@ -109,7 +170,8 @@ pub Migrations is db.Schema {
           add constraint held_while_available check (held_for is null or status = 'available')
         """,
     ),
-    // Builds from before these rules keep them too, so it's safe to go back to one.
+    // These were `ignorable` because the builds before them kept the rules too. There's no going
+    // back to those now, since later steps stop an older build from starting.
     db.step(
       "tie_hold_to_assignment",
       """
@@ -441,10 +503,4 @@ pub Migrations is db.Schema {
         """,
     ),
   ]
-}
-
-// Waits for any other transaction that has taken the turn with this name, and keeps it until the
-// commit. A write takes one before it counts rows against a quota.
-pub fn take_turn(edit tx: db.Tx, name: Str) {
-  tx.execute("select pg_advisory_xact_lock(hashtext(current_schema() || {name}))")
 }

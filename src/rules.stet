@@ -11,8 +11,8 @@ import server/tables
 import server/verbs { Verbs }
 import ./access { Dispatcher, Officer }
 import ./conditions
-import ./database
 import ./needs { Needs }
+import ./quotas
 
 // Every rule is tried on every incident, so this bounds the work of a recommendation.
 const max_rules = 1_000
@@ -66,7 +66,7 @@ fn list_rules(_: Dispatcher, paging: owned.Wanted<100>) -> Page<Rule> {
 // Here and below, a name that's taken gets a 409 from the unique key.
 fn add_rule(_: Officer, edit tx: Tx, new: Details) -> Created<Rule> {
   check_condition(new.condition)
-  database.take_turn(edit tx, "rules")
+  quotas.take_turn(edit tx, "rules")
   if row.required(tx.one<Int>("select count(*) from {Rules.rows()}")) >= max_rules {
     fail error.conflict("there can be {max_rules} rules", code: "over_quota")
   }

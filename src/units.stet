@@ -14,9 +14,9 @@ import server/row_ids { Id }
 import server/tables
 import server/verbs { Verbs }
 import ./access { Dispatcher, Officer, Terminal }
-import ./database
 import ./incidents { Estimate, VersionId }
 import ./needs { Kind }
+import ./quotas
 import ./recommendation { Commitments, Status }
 import ./stations
 import ./travel { Latitude, Longitude }
@@ -89,7 +89,7 @@ fn save(edit tx: Tx, new: Details, statement: sql.Statement<sql.Returning<Unit>>
     fail error.with_field(error.bad_request("there's no such station"), "station_id")
   }
 
-  database.take_turn(edit tx, "units")
+  quotas.take_turn(edit tx, "units")
   saved = error.found(tx.execute_one<Unit>(statement))
   units = row.required(tx.one<Int>("select count(*) from {Units.rows()}"))
   kinds = row.required(
