@@ -194,10 +194,10 @@ pub fn reopen(edit tx: Tx, id: Int) {
 
 // An incident's latest version, with totals in place of its lists. `unmet` is how many units it was
 // short of, and `was_short` is true if any version was short of one.
-pub data Summary is Row {
+pub data Summary is Json, Row {
   id: Int,
   received_at: Moment,
-  facts: Facts,
+  facts: format.Flat<Facts>,
   no_rule_matched: Bool,
   unmet: Int,
   total_travel_seconds: Int,
@@ -227,27 +227,18 @@ pub fn summaries() -> sql.Rows<Summary> {
     """
 }
 
-// These three have just the rows of each incident's latest version.
 pub fn matched_rules() -> sql.Rows<MatchedRules> {
-  MatchedRules.rows()
-    .read_only()
-    .where(
-      "(incident_id, version) in (select incident.id, incident.version from {Incidents.rows()})"
-    )
+  of_latest_version(MatchedRules.rows().read_only())
 }
 
 pub fn requirements() -> sql.Rows<Requirements> {
-  Requirements.rows()
-    .read_only()
-    .where(
-      "(incident_id, version) in (select incident.id, incident.version from {Incidents.rows()})"
-    )
+  of_latest_version(Requirements.rows().read_only())
 }
 
-pub fn assignments() -> sql.Rows<Assignments> {
-  Assignments.rows()
-    .read_only()
-    .where(
-      "(incident_id, version) in (select incident.id, incident.version from {Incidents.rows()})"
-    )
+pub fn assignments() -> sql.Rows<Assignments> { of_latest_version(Assignments.rows().read_only()) }
+
+fn of_latest_version<T: sql.Named>(rows: sql.Rows<T>) -> sql.Rows<T> {
+  rows.where(
+    "(incident_id, version) in (select incident.id, incident.version from {Incidents.rows()})"
+  )
 }

@@ -1,7 +1,6 @@
 // Officers search past incidents, to review how well the rules perform.
 import error
 import filters { Filter, Operand }
-import format
 import json { Json }
 import server/db_query { column, relation }
 import server/http
@@ -9,7 +8,6 @@ import server/owned
 import server/slots
 import server/verbs { Verbs }
 import ./access { Officer }
-import ./conditions { Facts }
 import ./incidents { Summary }
 
 pub fn add_routes(edit router: http.Router<Text>) {
@@ -22,20 +20,8 @@ const max_searches = 2
 
 data Search is http.Query { filter: Text = "", sort: Text = "" }
 
-data Found is Json {
-  id: Int,
-  received_at: Moment,
-  facts: format.Flat<Facts>,
-  no_rule_matched: Bool,
-  unmet: Int,
-  total_travel_seconds: Int,
-  version: Int,
-  closed_at: Moment?,
-  was_short: Bool,
-}
-
 // `total` counts the matches on all pages.
-data Results is Json { total: Int, items: List<Found>, next: Text? }
+data Results is Json { total: Int, items: List<Summary>, next: Text? }
 
 fn search(_: Officer, wanted: Search, paging: owned.Wanted<100>) -> Results {
   filter = if wanted.filter.is_blank() {
@@ -56,23 +42,14 @@ fn search(_: Officer, wanted: Search, paging: owned.Wanted<100>) -> Results {
     (query.page<Summary>(paging.page()), query.count())
   }) else fail error.unavailable("too many searches are running")
 
-  items = page.items.map(row => Found {
-    id: row.id,
-    received_at: row.received_at,
-    facts: format.Flat(row.facts),
-    no_rule_matched: row.no_rule_matched,
-    unmet: row.unmet,
-    total_travel_seconds: row.total_travel_seconds,
-    version: row.version,
-    closed_at: row.closed_at,
-    was_short: row.was_short,
-  })
-
-  Results { total, items, next: page.next }
+  Results { total, items: page.items, next: page.next }
 }
 
 // Whether all that's asked of some list's items is that one fails a test. That's what
 // `rules.name != "Tall fire"` is read as, though an officer may mean that none passes.
+//
+// A Filter has no case for a negative test. The parser turns `!=`, `not in` and the like into a
+// `:none_of` around the plain test, and a test through a list into an `:exists` around that.
 fn has_lone_negative(filter: Filter) -> Bool {
   match filter {
     :all_of(parts) | :any_of(parts) | :none_of(parts) => parts.any(has_lone_negative)
@@ -82,6 +59,8 @@ fn has_lone_negative(filter: Filter) -> Bool {
   }
 }
 
+expect filters.parse("rules.rule_id != 1") is :exists(_, :none_of([:compare(_, :equal, _)]))
+
 fn is_test_of_item(filter: Filter) -> Bool {
   match filter {
     :compare(left, _, right) => is_field_of_item(left) or is_field_of_item(right)
@@ -90,6 +69,8 @@ fn is_test_of_item(filter: Filter) -> Bool {
   }
 }
 
+// `levels_up` counts the ^ signs before a name, each of which steps out of a list. So
+// `rules.any(^floors != 4)` tests the incident's own field, and can only mean one thing.
 fn is_field_of_item(operand: Operand) -> Bool { operand is :field(name) and name.levels_up == 0 }
 
 // An incident has every field that a rule can test, so a rule's condition also works as a search.
