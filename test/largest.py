@@ -20,8 +20,8 @@ def run():
     admin, station, key = set_up_station()
     timed = functools.partial(timed_call, admin)
 
-    # This is the matching's hardest case. The nearer half of the fleet fills every kind but the
-    # last. Each of the others lists that one last, so it searches all the full kinds first.
+    # The nearer half of the fleet fills every kind but the last. Each of the others lists that one
+    # last, so the matching searches all the full kinds first. hardest.py has a slower fleet still.
     def add_unit(n):
         capabilities = [kind(k) for k in random.Random(n).sample(range(KINDS - 1), 20)]
         if n >= UNITS // 2:
