@@ -97,11 +97,12 @@ pub proof fn no_exchange_helps(needs: Needs, units: [Candidate], roles: Roles, i
 
   exchanged = roles.with_item_at(i, roles[j]).with_item_at(j, roles[i])
 
-  // The exchange sends as many units without preference, and is one of the choices that `is_best`
-  // compares with.
+  // The exchange sends as many units without preference.
   one_role_changes_count(units, roles, i, roles[j])
   one_role_changes_count(units, roles.with_item_at(i, roles[j]), j, roles[i])
   prove sent_without_preference(units, exchanged) == sent_without_preference(units, roles)
+
+  // It's also one of the choices that `is_best` compares with.
   prove is_allowed(needs, units, exchanged) and sent(exchanged) == sent(roles)
 }
 
