@@ -278,9 +278,9 @@ SPEC.md has four rules, and each is proved of the code that works out a recommen
 The proofs stop at the SQL. They take the rules, units and incidents as they were loaded, and don't
 see what a statement reads, locks or writes. Nor do they say that a unit's status is up to date.
 
-These are **proved** of each version's recommendation (src/decision.stet and src/recommendation.stet). A unit
-*can go* if it's available and not held, or is already committed to this incident. It also has to be
-in service, within reach and not in `without`.
+These are **proved** of each version's recommendation (src/decision.stet and src/recommendation.stet).
+A unit *can go* if it's available and not held, or is already committed to this incident. It also has
+to be in service, within reach and not in `without`.
 
 - Each kind gets the largest count that any of the matching rules requires.
 - Each unit fills at most one requirement. Every recommended unit can go, and has the capability that
@@ -313,9 +313,9 @@ These are **proved** of entering, updating and reopening an incident (src/dispat
 - Only a closed incident is reopened and given units back. Reopening can hold units too, and which
   ones it holds or commits is only tested.
 
-These are **checked at run time**, and not proved. Each time that the fleet is loaded, the server checks that
-it lists each unit once, oldest first, which the proofs rely on. And the database refuses a
-transaction that would break one of these, whichever program sends it (src/database.stet):
+These are **checked at run time**, and not proved. Each time that the fleet is loaded, the server
+checks that it lists each unit once, oldest first, which the proofs rely on. And the database refuses
+a transaction that would break one of these, whichever program sends it (src/database.stet):
 
 - A unit is committed to at most one incident, which was assigned it and isn't closed, and is held for
   no other. A commitment begins with a hold, while the unit is available, and has to end before
