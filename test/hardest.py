@@ -1,8 +1,10 @@
 #!/usr/bin/env python3
 """Enters a call that needs the whole of the largest fleet, and is slow to work out."""
 import concurrent.futures
+import os
 import random
 import signal
+import subprocess
 import sys
 import time
 
@@ -21,14 +23,14 @@ def run(server):
 
     # The nearest 196 units fill kinds 0 to 97. Each of the others searches those before it takes
     # its last kind.
-    def add_unit(n):
+    def unit_row(n):
         kinds = random.Random(n).sample(range(98), 20)
-        latitude = 39 + 0.7 * n / UNITS
         if n >= 196:
             kinds[-1] = 98 + n % 2
-            latitude += 0.01
-        body = {"call_sign": f"U{n}", "station_id": station, "capabilities": [kind(k) for k in kinds]}
-        send_report(key, call(admin, "POST", "/units", body, 201)["id"], "available", latitude)
+        return f"({n + 1}, 'U{n}', {station}, array{[kind(k) for k in kinds]})"
+
+    def report(n):
+        send_report(key, n + 1, "available", 39 + 0.7 * n / UNITS + (0.01 if n >= 196 else 0))
 
     def with_stall(method, path, body, status):
         with concurrent.futures.ThreadPoolExecutor(1) as pool:
@@ -41,7 +43,12 @@ def run(server):
                 server.send_signal(signal.SIGCONT)
             return reply.result()
 
-    in_parallel(add_unit, range(UNITS))
+    # Adding these by the route takes half a minute, and largest.py already does that.
+    insert = "insert into unit (id, call_sign, station_id, capabilities) values "
+    insert += ", ".join(map(unit_row, range(UNITS)))
+    psql = ["psql", "-qX", "-v", "ON_ERROR_STOP=1", os.environ["DATABASE_URL"]]
+    subprocess.run(psql, input=insert, text=True, check=True)
+    in_parallel(report, range(UNITS))
     for n in range(5):
         requires = {kind(k): 2 if k < 98 else 1000 for k in range(n * 20, n * 20 + 20)}
         call(admin, "POST", "/rules", {"name": f"R{n}", "condition": "hazmat", "requires": requires}, 201)
